@@ -1,0 +1,118 @@
+// Affine arithmetic: bounds on a quantity over a whole block of space, as a linear function of the
+// position, give or take some slack. Halving a block quarters the slack of a smooth quantity, where
+// it would only halve the width of an interval.
+//
+// Each operation encloses the exact result for all values that its operands enclose. It adds its
+// own rounding errors to the slack.
+
+import vectors { Vec3 }
+
+pub type Triple = Vec3<F64>
+
+// At a position t, whose coordinates go from -1 to 1 across the block, the quantity is within
+// `slack` of `center + slope.dot(t)`.
+pub data Linear { center: F64, slope: Triple, slack: F64 }
+
+// This is 90 times the relative error of one rounding, and no operation here rounds nearly so
+// often.
+const relative_error = 1e-14
+
+// This covers underflow, and keeps squares and divisors away from zero.
+const absolute_error = 1e-100
+
+pub fn constant(value: F64) -> Linear { sloping(value, Triple.zero()) }
+
+// Returns a linear function whose coefficients may have been rounded.
+pub fn sloping(center: F64, slope: Triple) -> Linear {
+  exact = Linear { center, slope, slack: 0.0 }
+  exact.with_rounding(exact.magnitude())
+}
+
+// Returns how far the quantity may be from its center.
+pub fn Linear.reach(self) -> F64 { @slope.x.abs() + @slope.y.abs() + @slope.z.abs() + @slack }
+
+pub fn Linear.low(self) -> F64 { @center - @reach() }
+pub fn Linear.high(self) -> F64 { @center + @reach() }
+
+fn Linear.magnitude(self) -> F64 { @center.abs() + @reach() }
+
+// Allows for the rounding in a calculation on numbers up to `magnitude`.
+fn Linear.with_rounding(self, magnitude: F64) -> Linear {
+  Linear { ..self, slack: @slack + (magnitude * relative_error + absolute_error) }
+}
+
+// Allows for the quantity to be larger by anything from 0 to `excess`.
+fn Linear.with_excess(self, excess: F64) -> Linear {
+  raised = Linear { ..self, center: @center + excess / 2.0, slack: @slack + excess / 2.0 }
+  raised.with_rounding(@magnitude() + excess)
+}
+
+pub fn Linear.negated(self) -> Linear { Linear { ..self, center: -@center, slope: -@slope } }
+
+pub fn Linear.plus(self, amount: F64) -> Linear {
+  Linear { ..self, center: @center + amount }.with_rounding(@magnitude() + amount.abs())
+}
+
+pub fn Linear.times(self, factor: F64) -> Linear {
+  product = Linear {
+    center: @center * factor,
+    slope: @slope * factor,
+    slack: @slack * factor.abs(),
+  }
+
+  product.with_rounding(product.magnitude())
+}
+
+pub fn Linear.minus(self, other: Linear) -> Linear { mix(self, 1.0, other, -1.0) }
+
+// Returns a weighted sum. The weights are from -1 to 1, and may be off by a few roundings, as a
+// computed sine is.
+pub fn mix(a: Linear, a_weight: F64, b: Linear, b_weight: F64) -> Linear {
+  sum = Linear {
+    center: a.center * a_weight + b.center * b_weight,
+    slope: a.slope * a_weight + b.slope * b_weight,
+    slack: a.slack * a_weight.abs() + b.slack * b_weight.abs(),
+  }
+
+  sum.with_rounding(a.magnitude() + b.magnitude())
+}
+
+pub fn Linear.abs(self) -> Linear {
+  if @low() >= 0.0 { self } else if @high() <= 0.0 { @negated() } else { larger(self, @negated()) }
+}
+
+pub fn larger(a: Linear, b: Linear) -> Linear {
+  lead = a.minus(b)
+  (behind, ahead) = (-lead.low(), lead.high())
+  if behind <= 0.0 { return a }
+  if ahead <= 0.0 { return b }
+
+  // The larger is never below a weighted mean, and is furthest above it at the ends of the lead.
+  weight = ahead / (ahead + behind)
+  mix(a, weight, b, 1.0 - weight).with_excess(weight * behind)
+}
+
+// Returns the length of the vector (a, b).
+pub fn length(a: Linear, b: Linear) -> Linear { length_toward(a, b, a.center, b.center) }
+
+// Returns the distance from (a, b) to the quadrant where both are negative. Inside the quadrant,
+// it's the larger of the two.
+pub fn past_corner(a: Linear, b: Linear) -> Linear {
+  if a.high() <= 0.0 or b.high() <= 0.0 { return larger(a, b) }
+
+  // The distance is at most the vector's length, and at least its component in any direction that
+  // has no negative part.
+  length_toward(a, b, a.high() + max(a.low(), 0.0), b.high() + max(b.low(), 0.0))
+}
+
+// Encloses everything from the component of (a, b) in the direction (x, y) up to its full length.
+fn length_toward(a: Linear, b: Linear, x: F64, y: F64) -> Linear {
+  norm = (x * x + y * y).sqrt()
+  (cosine, sine) = if norm > absolute_error { (x / norm, y / norm) } else { (1.0, 0.0) }
+  along = mix(a, cosine, b, sine)
+  across = mix(a, -sine, b, cosine)
+
+  // The length exceeds `along` by most where that's least and `across` is largest.
+  (least, widest) = (along.low(), across.magnitude())
+  along.with_excess((least * least + widest * widest).sqrt() - least)
+}
