@@ -1,0 +1,61 @@
+// Space is a grid of cells, each a micron wide. Volumes are counts of cells, so they add up
+// exactly.
+
+import vectors { Axis }
+
+pub const microns_per_mm = 1000
+pub const cells_per_microliter = 1_000_000_000
+
+// The cells within a meter of the origin on each axis are about as many as an Int can count.
+pub const max_microns = 1_000_000
+
+pub type Microns = Int where -max_microns <= it <= max_microns
+
+// The cells from `low` up to `high` along one axis, not including `high`.
+pub data Span { low: Microns, high: Microns } where low < high
+
+// A box of whole cells.
+pub data Block { x: Span, y: Span, z: Span }
+
+pub fn Span.length(self) -> Int { @high - @low }
+
+pub fn Block.cells(self) -> Int { @x.length() * @y.length() * @z.length() }
+
+pub fn Block.span(self, axis: Axis) -> Span {
+  if axis == 0 { @x } else if axis == 1 { @y } else { @z }
+}
+
+pub fn Block.longest_axis(self) -> Axis {
+  (x, y, z) = (@x.length(), @y.length(), @z.length())
+  if x >= y and x >= z { 0 } else if y >= z { 1 } else { 2 }
+}
+
+spec fn Block.count_of(self, x: Int, y: Int, z: Int) -> Int {
+  if @x.low <= x < @x.high and @y.low <= y < @y.high and @z.low <= z < @z.high { 1 } else { 0 }
+}
+
+pub fn Block.halves(self, axis: Axis) -> (Block, Block) {
+  require @span(axis).length() > 1
+
+  claim result.0.cells() + result.1.cells() == @cells()
+
+  // Each of the block's cells is in exactly one half, and no other cell is in either.
+  claim every x: Int, y: Int, z: Int {
+    result.0.count_of(x, y, z) + result.1.count_of(x, y, z) == @count_of(x, y, z)
+  }
+
+  span = @span(axis)
+  middle = span.low + span.length() / 2
+  (first, second) = (Span { low: span.low, high: middle }, Span { low: middle, high: span.high })
+  match axis {
+    0 => (Block { ..self, x: first }, Block { ..self, x: second })
+    1 => (Block { ..self, y: first }, Block { ..self, y: second })
+    else => (Block { ..self, z: first }, Block { ..self, z: second })
+  }
+}
+
+// Returns the part of the block that's below `height`, if there is any.
+pub fn Block.below(self, height: Int) -> Block? {
+  if height <= @z.low { return none }
+  Block { ..self, z: Span { low: @z.low, high: min(height, @z.high) } }
+}
