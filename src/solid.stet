@@ -1,0 +1,65 @@
+// Solids that are built from others.
+
+import ./linear { Linear, larger, mix }
+import ./primitive { Primitive }
+import ./region { Extent, Placement, Region }
+
+pub type Solid =
+  | primitive(Primitive)
+  | placed(Solid, Placement)
+  | combined(Combination, Solid, Solid)
+
+pub type Combination = union | difference | intersection
+
+// A crack or a film thinner than this many millimeters, the size of an atom, is taken not to exist.
+// Without that, the face that two stacked solids share could never be decided.
+const contact = 1e-7
+
+// Bounds a function that's negative where the region is inside the solid and positive where it's
+// outside. Only its sign has a meaning, and it needn't be the same function for another region.
+pub fn Solid.field(self, at: Region) -> Linear {
+  match self {
+    :primitive(primitive) => primitive.field(at)
+    :placed(solid, placement) => {
+      field = solid.field(at.placed(placement.inverse()))
+
+      // Distances are stretched too, so that `contact` doesn't grow with the solid.
+      if placement is :stretch(by) { field.times(max(by.x, max(by.y, by.z))) } else { field }
+    }
+    :combined(:union, a, b) => overlap(a.field(at).negated(), () => b.field(at).negated()).negated()
+    :combined(:difference, a, b) => overlap(a.field(at), () => b.field(at).negated())
+    :combined(:intersection, a, b) => overlap(a.field(at), () => b.field(at))
+  }
+}
+
+// Returns a field that's negative where both are. It only works out the second if that matters.
+fn overlap(a: Linear, second: fn() -> Linear) -> Linear {
+  if a.low() > 0.0 { return a }
+  b = second()
+  if a.high() < 0.0 or b.low() > 0.0 { return b }
+  if b.high() < 0.0 { return a }
+
+  // With these weights, the slopes of opposite faces cancel, and leave the distance between them.
+  weight = b.reach() / (a.reach() + b.reach())
+  only_touch = mix(a, weight, b, 1.0 - weight).low() > -contact / 2.0
+  if only_touch { linear.constant(1.0) } else { larger(a, b) }
+}
+
+// Returns a box around the solid, or none if it's plainly empty.
+pub fn Solid.extent(self) -> Extent? {
+  match self {
+    :primitive(primitive) => primitive.extent()
+    :placed(solid, placement) => (try solid.extent()).region().placed(placement).extent()
+    :combined(:union, a, b) => {
+      first = a.extent() else return b.extent()
+      second = b.extent() else return first
+      Extent { low: first.low.min(second.low), high: first.high.max(second.high) }
+    }
+    :combined(:difference, a, _) => a.extent()
+    :combined(:intersection, a, b) => {
+      (first, second) = (try a.extent(), try b.extent())
+      (low, high) = (first.low.max(second.low), first.high.min(second.high))
+      if low.x < high.x and low.y < high.y and low.z < high.z { Extent { low, high } } else { none }
+    }
+  }
+}
