@@ -1,0 +1,81 @@
+// How a solid meets a block of the grid. This is where floats become exact integers.
+
+import vectors { vec3 }
+import ./grid { Block, Microns, Span, max_microns, microns_per_mm }
+import ./half_space { HalfSpace, Normal, Slope, max_slope }
+import ./linear { Linear, Triple }
+import ./region { Extent, Region }
+
+pub type Cut = inside | outside | undecided(Slab)
+
+// Two parallel planes that have a solid's surface between them, within one block.
+pub type Slab { normal: Normal, inner_limit: Int, outer_limit: Int }
+
+pub fn Slab.surely_inside(self) -> HalfSpace { HalfSpace { normal: @normal, limit: @inner_limit } }
+pub fn Slab.maybe_inside(self) -> HalfSpace { HalfSpace { normal: @normal, limit: @outer_limit } }
+
+// Returns the cells that cover an extent, or none if it reaches beyond those that can be counted.
+pub fn grid_around(extent: Extent) -> Block? {
+  Block {
+    x: try span_around(extent.low.x, extent.high.x),
+    y: try span_around(extent.low.y, extent.high.y),
+    z: try span_around(extent.low.z, extent.high.z),
+  }
+}
+
+// The spare cell at each end covers the rounding of the products.
+fn span_around(low: F64, high: F64) -> Span? {
+  Span { low: try microns(low, -1.0), high: try microns(high, 1.0) }
+}
+
+fn microns(mm: F64, spare: F64) -> Microns? {
+  ((mm * microns_per_mm).round() + spare).to_int(-max_microns, max_microns)
+}
+
+pub fn region_of(block: Block) -> Region {
+  (middle, half) = (middle_of(block) / microns_per_mm, half_of(block) / microns_per_mm)
+  Extent { low: middle - half, high: middle + half }.region()
+}
+
+fn middle_of(block: Block) -> Triple {
+  Block { x, y, z } = block
+  vec3(F64(x.low + x.high), F64(y.low + y.high), F64(z.low + z.high)) / 2.0
+}
+
+fn half_of(block: Block) -> Triple {
+  vec3(F64(block.x.length()), F64(block.y.length()), F64(block.z.length())) / 2.0
+}
+
+// Says where in the block a field is negative. The field is over `region_of(block)`.
+pub fn Cut.of(field: Linear, block: Block) -> Cut {
+  if field.high() < 0.0 { return :inside }
+  if field.low() > 0.0 { return :outside }
+
+  // The field is scaled so that little is lost by rounding its slopes to whole numbers.
+  half = half_of(block)
+  slope = field.slope / half
+  steepest = max(max(slope.x.abs(), slope.y.abs()), max(slope.z.abs(), field.slack / max_microns))
+  scale = F64(max_slope - 1) / steepest
+  normal = Normal {
+    x: whole(slope.x * scale),
+    y: whole(slope.y * scale),
+    z: whole(slope.z * scale),
+  }
+
+  // The field is 0 where the plane's own value equals this offset.
+  direction = vec3(F64(normal.x), F64(normal.y), F64(normal.z))
+  plane = linear.sloping(direction.dot(middle_of(block)), direction * half)
+  offset = plane.minus(field.times(scale))
+  :undecided(Slab {
+    normal,
+    inner_limit: exact(offset.low().floor()),
+    outer_limit: exact(offset.high().ceil()),
+  })
+}
+
+fn whole(slope: F64) -> Slope {
+  truncated = exact(slope.trunc())
+  if truncated == 0 { 1 } else { truncated }
+}
+
+fn exact(number: F64) -> Int { number.to_int() else panic("a scaled field is finite") }
