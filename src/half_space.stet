@@ -38,6 +38,16 @@ fn cube(depth: Int) -> i128 {
   side * side * side
 }
 
+// Returns the height of the lowest point that it shares with the block, if there is one.
+pub fn HalfSpace.lowest(self, block: Block, rounding: Round) -> Int? {
+  depth = @depth(block)
+  if depth < 0 { return none }
+  if @normal.z > 0 { return block.z.low }
+
+  fall = depth.mul_div(1, @normal.z, rounding) else panic("no slope is 0")
+  max(block.z.low, block.z.high + fall)
+}
+
 // Returns how far under the limit the block's deepest corner is.
 fn HalfSpace.depth(self, block: Block) -> Int {
   @limit - least(@normal.x, block.x) - least(@normal.y, block.y) - least(@normal.z, block.z)

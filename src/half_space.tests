@@ -47,3 +47,11 @@ test "the volume is between the cells that are under it and those that touch it"
   expect under <= HalfSpace { normal, limit }.volume(cube_between(-4, 4), :floor)
   expect touching >= HalfSpace { normal, limit }.volume(cube_between(-4, 4), :ceiling)
 }
+
+test "the lowest point over a sloping floor is at a corner" {
+  above = HalfSpace { normal: Normal { x: 1, y: -1, z: -4 }, limit: -20 }
+  expect above.lowest(cube_between(0, 10), :floor) == 2
+  expect above.lowest(cube_between(0, 10), :ceiling) == 3
+  expect above.lowest(cube_between(7, 10), :floor) == 7
+  expect above.lowest(cube_between(0, 3), :floor) is none
+}

@@ -13,7 +13,7 @@ pub type Combination = union | difference | intersection
 
 // A crack or a film thinner than this many millimeters, the size of an atom, is taken not to exist.
 // Without that, the face that two stacked solids share could never be decided.
-const contact = 1e-7
+pub const contact = 1e-7
 
 // Bounds a function that's negative where the region is inside the solid and positive where it's
 // outside. Only its sign has a meaning, and it needn't be the same function for another region.
@@ -33,7 +33,7 @@ pub fn Solid.field(self, at: Region) -> Linear {
 }
 
 // Returns a field that's negative where both are. It only works out the second if that matters.
-fn overlap(a: Linear, second: fn() -> Linear) -> Linear {
+pub fn overlap(a: Linear, second: fn() -> Linear) -> Linear {
   if a.low() > 0.0 { return a }
   b = second()
   if a.high() < 0.0 or b.low() > 0.0 { return b }

@@ -1,0 +1,63 @@
+import vectors { vec3 }
+import ./primitive { Cylinder, Sphere }
+import ./region { Turn }
+
+fn drum(radius: F64, bottom: F64, top: F64) -> Solid {
+  cylinder = Cylinder { radius, height: top - bottom, rounding: 0.0 }
+  :placed(:primitive(:cylinder(cylinder)), :move(vec3(0.0, 0.0, bottom)))
+}
+
+// Expects the true height to be within the bounds all the way, and returns the last bounds' width.
+fn final_doubt(body: Solid, cavity: Solid, mm: F64) -> Int {
+  extent = cavity.extent() else panic("the cavity isn't empty")
+  var search = BrimSearch(body, cavity, cut.grid_around(extent) else panic("the cavity is small"))
+  for round in 0..=15 {
+    search.refine(1 << round)
+    expect F64(search.height().low) <= mm * 1000.0 <= F64(search.height().high)
+  }
+
+  search.height().high - search.height().low
+}
+
+test "the brim of a cup is its top, even if its wall is thin" {
+  inner_radius = each(15.0, 19.8)
+  expect final_doubt(drum(20.0, 0.0, 50.0), drum(inner_radius, 5.0, each(50.0, 60.0)), 50.0) <= 2
+}
+
+test "the joint between stacked solids doesn't leak" {
+  body = Solid.combined(:union, drum(20.0, 0.0, 20.1), drum(18.0, 20.1, 50.0))
+  expect final_doubt(body, drum(15.0, 5.0, 60.0), 50.0) <= 2
+}
+
+test "a cavity that reaches the base leaks there" {
+  bottom = each(0.0, -1.0)
+  expect final_doubt(drum(20.0, 0.0, 50.0), drum(15.0, bottom, 60.0), bottom) <= 2
+}
+
+test "a wall of no thickness is never taken to be sealed" {
+  _ = final_doubt(drum(20.0, 0.0, 50.0), drum(20.0, 5.0, 60.0), 5.0)
+}
+
+test "a pinhole is found" {
+  pin = Solid.placed(
+    :placed(drum(0.01, 0.0, 30.0), :turn(Turn(1, 90.0))),
+    :move(vec3(0.0, 0.0, 17.0)),
+  )
+  cavity = Solid.combined(:union, drum(15.0, 5.0, 60.0), pin)
+  expect final_doubt(drum(20.0, 0.0, 50.0), cavity, 16.99) <= 20
+}
+
+test "a ball that bulges through the wall leaks where they meet" {
+  ball = Solid.placed(:primitive(:sphere(Sphere { radius: 25.0 })), :move(vec3(0.0, 0.0, 5.0)))
+  expect final_doubt(drum(20.0, 0.0, 50.0), ball, 15.0) <= 200
+}
+
+test "a tilted cup spills over the low side of its mouth" {
+  tilt = Turn(0, 30.0)
+  (body, cavity) = (drum(20.0, 0.0, 50.0), drum(15.0, 5.0, 60.0))
+  expect final_doubt(
+    :placed(body, :turn(tilt)),
+    :placed(cavity, :turn(tilt)),
+    50.0 * tilt.cosine - 7.5,
+  ) <= 5
+}
