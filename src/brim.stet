@@ -3,7 +3,7 @@
 
 import ./bounds { Bounds }
 import ./cut { Cut }
-import ./grid { Block }
+import ./grid { Block, Span }
 import ./linear { Linear }
 import ./solid { Solid }
 
@@ -43,7 +43,7 @@ const resolution = 2
 pub fn BrimSearch.refine(edit self, max_work: Size) {
   claim @work <= max(old @work, max_work)
 
-  while @work + 2 <= max_work {
+  while @work + 3 <= max_work {
     Suspect { block, lowest } = @suspects.peek() else return
     if @highest - lowest <= resolution or block.cells() == 1 { return }
 
@@ -51,7 +51,8 @@ pub fn BrimSearch.refine(edit self, max_work: Size) {
     (first, second) = block.halves(block.longest_axis())
     @examine(first, lowest)
     @examine(second, lowest)
-    @work += 2
+    @probe(block, lowest)
+    @work += 3
   }
 }
 
@@ -75,6 +76,28 @@ fn BrimSearch.examine(edit self, block: Block, sealed_below: Int) {
   lowest = max(max(sealed_below, both_from), max(hollow_from, exposed_from))
   if lowest < @highest { @suspects.push(Suspect { block, lowest }, comes_first) }
   if certain_opening(hollow, exposed, block) is some(height) { @highest = min(@highest, height) }
+}
+
+// Looks for an opening in a thin column through the middle of a suspect. The column ends just above
+// the block, since a mouth that's level with the block's top can't be seen from within it.
+fn BrimSearch.probe(edit self, block: Block, lowest: Int) {
+  top = min(block.z.high + resolution, @highest)
+  if top <= lowest { return }
+
+  column = Block {
+    x: middle_cell(block.x),
+    y: middle_cell(block.y),
+    z: Span { low: lowest, high: top },
+  }
+
+  region = cut.region_of(column)
+  opening = certain_opening(@cavity.field(region), @body.field(region).negated(), column)
+  if opening is some(height) { @highest = height }
+}
+
+fn middle_cell(span: Span) -> Span {
+  low = span.low + span.length() / 2
+  Span { low, high: low + 1 }
 }
 
 // Returns a height at or below which the block is sure to have an opening, if it knows one.

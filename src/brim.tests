@@ -61,3 +61,7 @@ test "a tilted cup spills over the low side of its mouth" {
     50.0 * tilt.cosine - 7.5,
   ) <= 5
 }
+
+test "a mouth is found even if it lies just where the grid is split" {
+  expect final_doubt(drum(20.0, 0.0, 50.0), drum(15.0, 5.0, 65.0), 50.0) <= 2
+}
