@@ -1,0 +1,35 @@
+import math { pi }
+import vectors { vec3 }
+import ./cut
+import ./primitive { Cylinder }
+
+fn drum(radius: F64, height: F64) -> Solid {
+  :primitive(:cylinder(Cylinder { radius, height, rounding: 0.0 }))
+}
+
+fn grid_of(solid: Solid) -> Block {
+  cut.grid_around(solid.extent() else panic("it isn't empty")) else panic("it's small")
+}
+
+// A cup 50 mm tall, with a base of 5 mm. Its cavity is described as going on above its mouth.
+fn cup() -> Shape {
+  (body, cavity) = (drum(20.0, 50.0), Solid.placed(drum(15.0, 60.0), :move(vec3(0.0, 0.0, 5.0))))
+  Shape { body, body_grid: grid_of(body), cavity, cavity_grid: grid_of(cavity) }
+}
+
+fn has(bounds: Bounds, value: F64) -> Bool { F64(bounds.low) <= value <= F64(bounds.high) }
+
+test "a cup's true measures are within the bounds after every round" {
+  found = Study.after(cup(), 20_000, each(0..=13)).findings
+  expect has(found.capacity, 225.0 * pi * 45.0)
+  expect has(found.glass, 400.0 * pi * 50.0 - 225.0 * pi * 45.0)
+  expect has(found.brim, 50_000.0)
+  expect has(found.level, (5.0 + 20_000.0 / (225.0 * pi)) * 1000.0)
+}
+
+test "a little work gives close bounds" {
+  found = Study.after(cup(), 20_000, 14).findings
+  expect found.capacity.high - found.capacity.low < 500
+  expect found.glass.high - found.glass.low < 2000
+  expect found.level.high - found.level.low < 500
+}
