@@ -4,44 +4,63 @@ import scan { Position }
 import unicode
 import ./problem { Problem }
 
-pub type Tokens { scanner: scan.Scanner }
-
-pub fn Tokens.new(source: Str) -> Tokens {
-  var scanner = scan.new(source, scan.Comments { line: "#" })
-  _ = scanner.eat("\u{feff}")  // Some editors begin a file with a byte order mark.
-  Tokens { scanner }
+pub type Tokens {
+  scanner: scan.Scanner,
+  counted_bytes: Size = 0,
+  counted: Position = Position { line: 1, column: 1 },
 }
 
-// Returns the offset of the next token. French text has no-break spaces, which are skipped too.
-pub fn Tokens.offset(edit self) -> Size {
+pub fn Tokens.new(source: Str) -> Tokens {
+  text = source.trim_prefix("\u{feff}")  // Some editors begin a file with a byte order mark.
+  Tokens { scanner: scan.new(text, scan.Comments { line: "#" }) }
+}
+
+// French text has no-break spaces, so those are skipped too.
+fn Tokens.skip_blanks(edit self) {
   loop {
     _ = @scanner.skip_to_token()
-    spaces = @scanner.eat_chars_while(c => unicode.category(c) is :space_separator)
-    if spaces.is_empty() { return @scanner.offset() }
+    if @scanner.eat_chars_while(c => unicode.category(c) is :space_separator).is_empty() { return }
   }
 }
 
-pub fn Tokens.is_at_end(edit self) -> Bool { @offset() == @scanner.text.size }
+// Returns where the next token starts. It counts on from its last answer, so it's cheap to ask.
+pub fn Tokens.position(edit self) -> Position {
+  @skip_blanks()
+  for c in @scanner.text_since(@counted_bytes).chars {
+    Position { line, column } = @counted
+    @counted = if c == '\n' {
+      Position { line: line + 1, column: 1 }
+    } else {
+      Position { line, column: column + 1 }
+    }
+  }
+
+  @counted_bytes = @scanner.offset()
+  @counted
+}
+
+pub fn Tokens.is_at_end(edit self) -> Bool {
+  @skip_blanks()
+  @scanner.is_at_end()
+}
 
 pub fn Tokens.eat(edit self, punctuation: Str) -> Bool {
-  _ = @offset()
+  @skip_blanks()
   @scanner.eat(punctuation)
 }
 
 pub fn Tokens.demand(edit self, punctuation: Str) {
-  if not @eat(punctuation) {
-    fail @problem_at(@scanner.offset(), "expected `{punctuation}`")
-  }
+  if not @eat(punctuation) { fail mistake(@position(), "expected `{punctuation}`") }
 }
 
 pub fn Tokens.demand_word(edit self, word: Str) {
-  start = @offset()
-  if @name() != word { fail @problem_at(start, "expected `{word}`") }
+  start = @position()
+  if @name() != word { fail mistake(start, "expected `{word}`") }
 }
 
 // Reads a name, if one is next. An accent gives the same name however it's encoded.
 pub fn Tokens.name(edit self) -> Text? {
-  _ = @offset()
+  @skip_blanks()
   if not unicode.is_letter(try @scanner.peek()) { return none }
   unicode.nfc(@scanner.eat_chars_while(continues_name))
 }
@@ -54,13 +73,13 @@ const number_characters = ascii_set("0123456789.")
 
 // Reads a number with no sign, if one is next.
 pub fn Tokens.number(edit self) -> F64? {
-  start = @offset()
+  start = @position()
   digits = @scanner.eat_while(number_characters)
   if digits.is_empty() { return none }
   if digits.to_float() is some(value) and value.is_finite() { return value }
-  fail @problem_at(start, "this isn't a number")
+  fail mistake(start, "this isn't a number")
 }
 
-pub fn Tokens.problem_at(self, offset: Size, message: Str) -> Problem {
-  Problem { kind: :bad_description, message, position: scan.position(@scanner.text, offset) }
+pub fn mistake(position: Position, message: Str) -> Problem {
+  Problem { kind: :bad_description, message, position }
 }
