@@ -1,16 +1,41 @@
 // Compiles a description in one pass. README.md describes the language.
 
 import scan { Position }
+import ./forms { Form, Label, Motion }
 import ./numbers { Dimension, Numbers, Operator, Slot }
 import ./problem { Problem }
+import ./program { Operand, Part, PartId, Program }
+import ./solid { Combination }
 import ./tokens { Tokens, mistake }
 
-// This keeps the parser's recursion well within the stack of a host's thread.
+// These keep the recursion over a formula, and over a solid, within the stack of a host's thread.
 const max_nesting = 100
+const max_layers = 250
 
-type Compiler { tokens: Tokens, numbers: Numbers = Numbers {}, names: Map<Text, Slot> = Map() }
+// A named solid is copied wherever it's used, so a few lines could otherwise fill the memory.
+const max_parts = 10_000
 
-pub fn compile(source: Str) -> Numbers fails Problem {
+type Value = number(Slot) | solid(Assembly)
+
+// A part, with the size and the height of its tree once every name in it is expanded.
+data Assembly { id: PartId, parts: Int, layers: Int }
+
+table Sign  | symbol: Str | on_numbers: Operator? | on_solids: Combination? {
+  plus      | "+"         | :add                  | :union
+  minus     | "-"         | :subtract             | :difference
+  star      | "*"         | :multiply             | none
+  slash     | "/"         | :divide               | none
+  ampersand | "&"         | none                  | :intersection
+}
+
+type Compiler {
+  tokens: Tokens,
+  numbers: Numbers = Numbers {},
+  parts: List<Part> = [],
+  names: Map<Text, Value> = Map(),
+}
+
+pub fn compile(source: Str) -> Program fails Problem {
   var compiler = Compiler { tokens: Tokens(source) }
   while not compiler.tokens.is_at_end() {
     compiler.statement() catch TooDeep(_) {
@@ -18,7 +43,13 @@ pub fn compile(source: Str) -> Numbers fails Problem {
     }
   }
 
-  compiler.numbers
+  (body, cavity) = (compiler.output("body"), compiler.output("cavity"))
+  Program { numbers: compiler.numbers, parts: compiler.parts, body, cavity }
+}
+
+fn Compiler.output(self, name: Str) -> PartId {
+  if @names.get(name) is some(:solid(assembly)) { return assembly.id }
+  fail Problem { kind: :bad_description, message: "there's no solid named `{name}`" }
 }
 
 fn Compiler.statement(edit self) {
@@ -48,7 +79,7 @@ fn Compiler.dimension(edit self) {
   high = @signed_number()
   if not low <= initial <= high { fail mistake(position, "`{name}` starts outside its range") }
 
-  @names[name] = @numbers.add(:dimension(@numbers.dimensions.size))
+  @names[name] = :number(@numbers.add(:dimension(@numbers.dimensions.size)))
   @numbers.dimensions.push(Dimension { name, initial, min: low, max: high })
 }
 
@@ -58,68 +89,141 @@ fn Compiler.signed_number(edit self) -> F64 {
   if is_negative { -number } else { number }
 }
 
-fn Compiler.sum(edit self) -> Slot {
+fn Compiler.sum(edit self) -> Value {
   var value = @product()
   loop {
     position = @tokens.position()
-    operator = @eat_operator([:add, :subtract]) else return value
+    sign = @eat_sign([:plus, :minus]) else return value
     other = @product()
-    value = @combine(operator, value, other, position)
+    value = @combine(sign, value, other, position)
   }
 }
 
-fn Compiler.product(edit self) -> Slot {
+fn Compiler.product(edit self) -> Value {
   var value = @factor()
   loop {
     position = @tokens.position()
-    operator = @eat_operator([:multiply, :divide]) else return value
+    sign = @eat_sign([:star, :slash, :ampersand]) else return value
     other = @factor()
-    value = @combine(operator, value, other, position)
+    value = @combine(sign, value, other, position)
   }
 }
 
-table symbol(operator: Operator) -> Str {
-  :add      => "+"
-  :subtract => "-"
-  :multiply => "*"
-  :divide   => "/"
-}
-
-fn Compiler.eat_operator(edit self, choices: [Operator]) -> Operator? {
-  for operator in choices {
-    if @tokens.eat(symbol(operator)) { return operator }
+fn Compiler.eat_sign(edit self, choices: [Sign]) -> Sign? {
+  for sign in choices {
+    if @tokens.eat(sign.symbol) { return sign }
   }
 
   none
 }
 
-fn Compiler.combine(edit self, operator: Operator, a: Slot, b: Slot, position: Position) -> Slot {
-  @numbers.add(:arithmetic(operator, a, b, position))
+fn Compiler.combine(edit self, sign: Sign, left: Value, right: Value, position: Position) -> Value {
+  match (left, right) {
+    (:number(a), :number(b)) => {
+      operator = sign.on_numbers else fail mistake(position, "`{sign.symbol}` is only for solids")
+      :number(@numbers.add(:arithmetic(operator, a, b, position)))
+    }
+    (:solid(a), :solid(b)) => {
+      how = sign.on_solids else fail mistake(position, "`{sign.symbol}` is only for numbers")
+      @add_part(:combined(how, a.id, b.id), [a, b], position)
+    }
+    else => fail mistake(position, "`{sign.symbol}` can't mix a number and a solid")
+  }
 }
 
-fn Compiler.factor(edit self) -> Slot {
+fn Compiler.add_part(edit self, take part: Part, inputs: [Assembly], position: Position) -> Value {
+  parts = 1 + inputs.sum(input => input.parts)
+  layers = 1 + (inputs.map(input => input.layers).max() else 0)
+  if parts > max_parts {
+    fail mistake(position, "this solid has more than {max_parts} parts")
+  }
+
+  if layers > max_layers {
+    fail mistake(position, "this chains more than {max_layers} solids, so put some in parentheses")
+  }
+
+  @parts.push(part)
+  :solid(Assembly { id: @parts.size - 1, parts, layers })
+}
+
+fn Compiler.factor(edit self) -> Value {
   max_depth max_nesting
 
   position = @tokens.position()
   if @tokens.eat("-") {
     zero = @numbers.add(:literal(0.0))
     operand = @factor()
-    return @combine(:subtract, zero, operand, position)
+    return @combine(:minus, :number(zero), operand, position)
   }
 
-  @atom()
+  var value = @atom()
+  while @tokens.eat(".") { value = @motion(value) }
+  value
 }
 
-fn Compiler.atom(edit self) -> Slot {
+fn Compiler.motion(edit self, value: Value) -> Value {
+  position = @tokens.position()
+  name = @tokens.name() else fail mistake(position, "expected a name")
+  motion = Motion.from_name(name) else fail mistake(position, one_of(Motion.all.map(m => m.name)))
+  :solid(inner) = value else fail mistake(position, "`{name}` is only for solids")
+
+  @tokens.demand("(")
+  operands = @operands(forms.motion_labels, position)
+  @add_part(:placed(inner.id, motion, operands), [inner], position)
+}
+
+fn Compiler.atom(edit self) -> Value {
   if @tokens.eat("(") {
     value = @sum()
     @tokens.demand(")")
     return value
   }
 
-  if @tokens.number() is some(number) { return @numbers.add(:literal(number)) }
+  if @tokens.number() is some(number) { return :number(@numbers.add(:literal(number))) }
 
   position = @tokens.position()
   name = @tokens.name() else fail mistake(position, "expected a number, a name or `(`")
-  @names.get(name) else fail mistake(position, "`{name}` isn't defined above")
+  if not @tokens.eat("(") {
+    return @names.get(name) else fail mistake(position, "`{name}` isn't defined above")
+  }
+
+  form = Form.from_name(name) else fail mistake(position, one_of(Form.all.map(f => f.name)))
+  operands = @operands(forms.labels_of(form), position)
+  @add_part(:form(form, operands), [], position)
 }
+
+// Reads labeled arguments, up to the closing parenthesis of the call that starts at `call`.
+fn Compiler.operands(edit self, labels: [Label], call: Position) -> List<Operand> {
+  var operands = List<Operand>()
+  while not @tokens.eat(")") {
+    operand = @operand(labels)
+    if operands.any(earlier => earlier.label == operand.label) {
+      fail mistake(operand.position, "`{operand.label.name}` is given twice")
+    }
+
+    operands.push(operand)
+    if @tokens.eat(")") { break }
+    if not @tokens.eat(",") { fail mistake(@tokens.position(), "expected `,` or `)`") }
+  }
+
+  for label in labels {
+    if not label.is_optional() and operands.all(operand => operand.label != label) {
+      fail mistake(call, "`{label.name}` is missing")
+    }
+  }
+
+  operands
+}
+
+fn Compiler.operand(edit self, labels: [Label]) -> Operand {
+  position = @tokens.position()
+  name = @tokens.name()
+  label = labels.first_where(choice => name == choice.name)
+    else fail mistake(position, one_of(labels.map(choice => choice.name)))
+
+  @tokens.demand(":")
+  :number(slot) = @sum() else fail mistake(position, "`{label.name}` must be a number")
+  Operand { label, slot, position }
+}
+
+fn one_of(names: [Str]) -> Text { "expected one of: {names.join(", ")}" }

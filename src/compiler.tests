@@ -1,11 +1,17 @@
+import vectors { vec3 }
 import ./numbers { Setting }
+import ./primitive { Sphere }
+import ./solid { Solid }
+
+const any_bottle = "body = sphere(diameter: 9) cavity = body"
 
 fn value_of(formula: Str, settings: [Setting] = []) -> F64? {
-  compile("dimension wall = 3 from -1 to 5\nanswer = {formula}").evaluate(settings).last()
+  source = "{any_bottle}\ndimension wall = 3 from -1 to 5\nanswer = {formula}"
+  compile(source).numbers.evaluate(settings).last()
 }
 
 fn complaint(source: Str) -> Text {
-  _ = compile(source).evaluate([]) catch found { return "{found}" }
+  _ = compile(source).shape([]) catch found { return "{found}" }
   "accepted"
 }
 
@@ -39,7 +45,7 @@ test "a mistake in a number says where it is" {
   expect complaint("a = 1\na = 2") == "line 2, column 1: `a` is already defined"
   expect complaint("a = 1,5") == "line 1, column 6: expected a name"
   expect complaint("a = (1") == "line 1, column 7: expected `)`"
-  expect complaint("é = 1 / (2 - 2)") == "line 1, column 7: this divides by zero"
+  expect complaint("é = 1 / (2 - 2) {any_bottle}") == "line 1, column 7: this divides by zero"
   expect complaint("dimension a = 1") == "line 1, column 16: expected `from`"
   expect complaint("dimension a = 1 from 2 to 3")
     == "line 1, column 11: `a` starts outside its range"
@@ -47,4 +53,53 @@ test "a mistake in a number says where it is" {
 
 test "endless nesting is refused" {
   expect complaint("a = " + each("(", "-").repeat(10_000)).ends_with("nested more than 100 deep")
+}
+
+const three_balls = "a = sphere(diameter: 2) b = sphere(diameter: 4) cavity = sphere(diameter: 6,)"
+
+fn body_of(formula: Str) -> Solid { compile("{three_balls} body = {formula}").shape([]).body }
+fn body_complaint(formula: Str) -> Text { complaint("{three_balls} body =\n{formula}") }
+fn ball(radius: F64) -> Solid { :primitive(:sphere(Sphere { radius })) }
+
+test "solids combine from the left, after motions and intersections" {
+  (a, b, c) = (ball(1.0), ball(2.0), ball(3.0))
+  expect body_of("a - b + cavity") == :combined(:union, :combined(:difference, a, b), c)
+  expect body_of("a - b & cavity") == :combined(:difference, a, :combined(:intersection, b, c))
+  expect body_of("a + b.move(z: 1 + 2, x: -1)")
+    == :combined(:union, a, :placed(b, :move(vec3(-1.0, 0.0, 3.0))))
+}
+
+test "a mistake in a solid says where it is" {
+  (formula, column, message) = each(
+    ("a * b", 3, "`*` is only for numbers"),
+    ("1 & 2", 3, "`&` is only for solids"),
+    ("a + 1", 3, "`+` can't mix a number and a solid"),
+    ("cube(side: 1)", 1, "expected one of: sphere, box, cylinder, cone, torus"),
+    ("a.spin(z: 1)", 3, "expected one of: move, stretch, turn"),
+    ("(1).move(z: 1)", 5, "`move` is only for solids"),
+    ("a.move(z: 1,5)", 13, "expected one of: x, y, z"),
+    ("a.move(z: 1 x: 2)", 13, "expected `,` or `)`"),
+    ("a.move(z: 1, z: 2)", 14, "`z` is given twice"),
+    ("a.move(z: b)", 8, "`z` must be a number"),
+    ("cylinder(diameter: 3)", 1, "`height` is missing"),
+    ("sphere(diameter: 2 - 3)", 8, "`diameter` is -1, but must be from 0.001 to 1000000"),
+  )
+
+  expect body_complaint(formula) == "line 2, column {column}: {message}"
+}
+
+test "a bottle needs a body and a cavity that can be measured" {
+  expect complaint("") == "there's no solid named `body`"
+  expect complaint("body = sphere(diameter: 1) cavity = 2") == "there's no solid named `cavity`"
+  expect body_complaint("a & a.move(x: 5)") == "`body` is empty"
+  expect body_complaint("a.move(z: 999)") == "`body` must stay within 1000 mm of the origin"
+  expect body_complaint("a" + ".stretch(x: 0.001)".repeat(200))
+    == "`body` is stretched too far to be measured"
+}
+
+test "a solid that would exhaust the memory or the stack is refused" {
+  doublings = List.filled_by(60, n => "s{n + 1} = s{n} + s{n}").join("\n")
+  expect complaint("s0 = sphere(diameter: 1)\n{doublings}").ends_with("more than 10000 parts")
+  expect body_complaint("a" + " + a".repeat(249)) == "accepted"
+  expect body_complaint("a" + " + a".repeat(250)).contains("chains more than 250 solids")
 }

@@ -63,3 +63,16 @@ pub fn Solid.extent(self) -> Extent? {
     }
   }
 }
+
+// Returns a factor that no part of the solid is stretched or squeezed by more than.
+pub fn Solid.distortion(self) -> F64 {
+  match self {
+    :primitive(_) => 1.0
+    :placed(solid, :stretch(by)) => {
+      most = by.map(factor => max(factor, 1.0 / factor))
+      solid.distortion() * max(most.x, max(most.y, most.z))
+    }
+    :placed(solid, _) => solid.distortion()
+    :combined(_, a, b) => max(a.distortion(), b.distortion())
+  }
+}
