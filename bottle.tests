@@ -1,0 +1,90 @@
+import math { pi }
+
+const flacon_file: [u8] = embed "examples/flacon.bottle"
+const fifty_ml = Contents { perfume_ul: 50_000, air_ul: 3000 }
+
+fn flacon() -> Design { Design.compile(flacon_file.utf8_lossy()) }
+fn set(name: Str, value: F64) -> Setting { Setting { name, value } }
+fn has(bounds: Bounds, value: F64) -> Bool { F64(bounds.low) <= value <= F64(bounds.high) }
+
+test "a design lists its dimensions" {
+  design = flacon()
+  expect design.dimensions().size == 6
+  expect design.dimensions()[0] == Dimension { name: "width", initial: 56.0, min: 30.0, max: 80.0 }
+}
+
+test "the verdict follows the dimensions and the budget" {
+  expect flacon().measure([], fifty_ml, 16_384).verdict == :large_enough
+  expect flacon().measure([], fifty_ml, 1).verdict == :undecided
+  narrow = flacon().measure([set("width", 40.0)], fifty_ml, 4096)
+  expect narrow.verdict == :too_small and narrow.fill_height_um is none
+}
+
+test "a dimple that breaks through the base leaves no capacity" {
+  leaking = flacon().measure([set("base", 2.0)], fifty_ml, 4096)
+  expect leaking.verdict == :too_small and has(leaking.brim_um, 2000.0)
+  expect leaking.capacity_ul.low == 0 and leaking.capacity_ul.high < 10
+}
+
+const tank = """
+  body = box(width: 60, depth: 50, height: 30)
+  cavity = box(width: 50, depth: 40, height: 25).move(z: 5)
+  """
+
+test "the air space has to fit too" {
+  (air_ul, expected) = each(
+    (9990, Verdict.large_enough),
+    (10_000, :undecided),
+    (10_010, :too_small),
+    (Int.max_value(), Verdict.too_small),
+  )
+  measured = Design.compile(tank).measure([], Contents { perfume_ul: 40_000, air_ul }, 131_072)
+  expect measured.verdict == expected
+  expect measured.fill_height_um is some(height) and has(height, 25_000.0)
+}
+
+test "a bad request is refused" {
+  (perfume_ul, air_ul, budget) = each((0, 0, 1), (1, -1, 1), (1, 0, 0), (1, 0, max_budget + 1))
+  expect Design.compile(tank).measure([], Contents { perfume_ul, air_ul }, budget) fails Problem {
+    kind: :bad_request,
+    ..,
+  }
+}
+
+// Its solids are stacked exactly, and all of its measures have formulas.
+const carafe = """
+  dimension radius = 20 from 5 to 50
+  dimension tall = 40 from 5 to 50
+  dimension wall = 2 from 0.5 to 5
+  body = cylinder(diameter: 2 * (radius + wall), height: wall + tall)
+    + cone(bottom: 2 * (radius + wall), top: radius + 2 * wall, height: 12).move(z: wall + tall)
+  cavity = (cylinder(diameter: 2 * radius, height: tall)
+    + cone(bottom: 2 * radius, top: radius, height: 12).move(z: tall)).move(z: wall)
+  """
+
+fn frustum(bottom: F64, top: F64) -> F64 { 4.0 * pi * (bottom * bottom + bottom * top + top * top) }
+
+test "a carafe's true measures are within the bounds" (sizes: [u8; 3], share: u8, work: u16) {
+  (radius, tall, wall) =
+    (5.0 + F64(sizes[0]) / 7.0, 5.0 + F64(sizes[1]) / 7.0, 0.5 + F64(sizes[2]) / 70.0)
+  (area, outer) = (pi * radius * radius, radius + wall)
+  capacity = area * tall + frustum(radius, radius / 2.0)
+  body = pi * outer * outer * (wall + tall) + frustum(outer, radius / 2.0 + wall)
+  perfume = (capacity * F64(share) / 220.0).floor() + 1.0
+
+  contents = Contents { perfume_ul: perfume.to_int() else panic("it's finite"), air_ul: 0 }
+  settings = [set("radius", radius), set("tall", tall), set("wall", wall)]
+  measured = Design.compile(carafe).measure(settings, contents, 1 + work % 3000)
+  expect has(measured.capacity_ul, capacity) and has(measured.glass_ul, body - capacity)
+  expect has(measured.brim_um, (wall + tall + 12.0) * 1000.0)
+
+  // The shoulder is the lower half of a cone 24 mm tall.
+  in_shoulder = perfume - area * tall
+  depth = if in_shoulder <= 0.0 {
+    perfume / area
+  } else {
+    tall + 24.0 * (1.0 - (1.0 - in_shoulder / (8.0 * area)).cbrt())
+  }
+
+  if measured.fill_height_um is some(height) { expect has(height, (wall + depth) * 1000.0) }
+}
