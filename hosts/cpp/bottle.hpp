@@ -1,0 +1,109 @@
+// A C++17 interface to the library, which frees what it owns and throws its failures. The fields of
+// a Report are described in the generated bottle.h.
+#pragma once
+
+#include <map>
+#include <memory>
+#include <optional>
+#include <stdexcept>
+#include <string>
+#include <string_view>
+#include <vector>
+
+// If the C types were hidden, GCC would warn about each class of yours that holds one.
+#ifndef STET_HIDES_NOTHING
+#define STET_HIDES_NOTHING
+#endif
+#include "bottle.h"
+
+namespace bottle {
+
+using Bounds = bottle_Bounds;
+using Contents = bottle_Contents;
+using Report = bottle_Report;
+using Settings = std::map<std::string, double>;
+
+struct Dimension {
+  std::string name;
+  double initial, min, max;
+};
+
+// A mistake in a description, its dimensions or a request.
+class Problem : public std::runtime_error {
+ public:
+  explicit Problem(const bottle_Problem &problem)
+      : std::runtime_error(std::string(problem.message.data, problem.message.size)),
+        kind(problem.kind) {
+    if (problem.position.is_some) position = problem.position.value;
+  }
+
+  bottle_ProblemKind kind;
+  std::optional<bottle_Position> position;
+};
+
+// A call was given text that isn't UTF-8, ran out of memory or stack, or met a bug in the library.
+// Every Design can still be used.
+class Stopped : public std::runtime_error {
+ public:
+  using std::runtime_error::runtime_error;
+};
+
+// A compiled description. Copies share it, and any number of threads may measure it at once.
+class Design {
+ public:
+  explicit Design(std::string_view description) : heap_(std::make_shared<Heap>()) {
+    bottle_DesignOrProblem result;
+    check(bottle_try_Design_compile(&heap_->raw, {description.data(), description.size()}, &result));
+    if (result.kind == bottle_DesignOrProblem_failed) throw Problem(result.failed);
+    design_ = result.ok;
+  }
+
+  // These serve for moves too, so that no Design is ever left without its heap.
+  Design(const Design &) = default;
+  Design &operator=(const Design &) = default;
+
+  std::vector<Dimension> dimensions() const {
+    const bottle_DimensionSlice slice = bottle_Design_dimensions(&design_);
+    std::vector<Dimension> all;
+    for (size_t i = 0; i < slice.size; i++) {
+      const bottle_Dimension &each = slice.data[i];
+      all.push_back({{each.name.data, each.name.size}, each.initial, each.min, each.max});
+    }
+    return all;
+  }
+
+  Report measure(const Settings &settings, Contents contents, int64_t budget) const {
+    std::vector<bottle_Setting> borrowed;
+    for (const auto &[name, value] : settings) {
+      borrowed.push_back({{name.data(), name.size(), 0}, value});
+    }
+
+    // A call that stops loses its heap, so this one doesn't use the design's.
+    Heap scratch;
+    bottle_ReportOrProblem result;
+    check(bottle_try_Design_measure(&scratch.raw, &design_, {borrowed.data(), borrowed.size()},
+                                    &contents, budget, &result));
+    if (result.kind == bottle_ReportOrProblem_failed) throw Problem(result.failed);
+    return result.ok;
+  }
+
+ private:
+  // Owns everything that the calls made with it allocate.
+  struct Heap {
+    Heap() = default;
+    Heap(const Heap &) = delete;
+    Heap &operator=(const Heap &) = delete;
+    ~Heap() { bottle_free_heap(&raw); }
+
+    bottle_Heap raw{};
+  };
+
+  static void check(bottle_TryStatus status) {
+    if (status != bottle_RETURNED) throw Stopped(bottle_stopped());
+  }
+
+  std::shared_ptr<Heap> heap_;
+  bottle_Design design_;
+};
+
+}  // namespace bottle
