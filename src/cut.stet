@@ -1,6 +1,6 @@
 // How a solid meets a block of the grid. This is where floats become exact integers.
 
-import vectors { vec3 }
+import vectors { Axis, vec3 }
 import ./grid { Block, Microns, Span, max_microns, microns_per_mm }
 import ./half_space { HalfSpace, Normal, Slope, max_slope }
 import ./linear { Linear, Triple }
@@ -51,11 +51,9 @@ pub fn Cut.of(field: Linear, block: Block) -> Cut {
   if field.high() < 0.0 { return :inside }
   if field.low() > 0.0 { return :outside }
 
-  // The field is scaled so that little is lost by rounding its slopes to whole numbers.
   half = half_of(block)
   slope = field.slope / half
-  steepest = max(max(slope.x.abs(), slope.y.abs()), max(slope.z.abs(), field.slack / max_microns))
-  scale = F64(max_slope - 1) / steepest
+  scale = scale_for(field, half)
   normal = Normal {
     x: whole(slope.x * scale),
     y: whole(slope.y * scale),
@@ -71,6 +69,29 @@ pub fn Cut.of(field: Linear, block: Block) -> Cut {
     inner_limit: exact(offset.low().floor()),
     outer_limit: exact(offset.high().ceil()),
   })
+}
+
+// Returns a factor that makes a field's slopes so large that rounding them loses little.
+fn scale_for(field: Linear, half: Triple) -> F64 {
+  slope = (field.slope / half).map(rise => rise.abs())
+  F64(max_slope - 1) / max(max(slope.x, slope.y), max(slope.z, field.slack / max_microns))
+}
+
+// Chooses the axis that's most to blame for a slab's thickness. So a block on a straight edge or an
+// upright wall stays long in the direction where nothing changes.
+pub fn axis_to_split(field: Linear, block: Block) -> Axis {
+  // Rounding a slope tilts the planes, which costs most along a long side.
+  half = half_of(block)
+  blame = field.blame + half / scale_for(field, half)
+  axis: Axis = if blame.x >= blame.y and blame.x >= blame.z {
+    0
+  } else if blame.y >= blame.z {
+    1
+  } else {
+    2
+  }
+
+  if block.span(axis).length() > 1 { axis } else { block.longest_axis() }
 }
 
 fn whole(slope: F64) -> Slope {

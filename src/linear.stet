@@ -11,7 +11,9 @@ pub type Triple = Vec3<F64>
 
 // At a position t, whose coordinates go from -1 to 1 across the block, the quantity is within
 // `slack` of `center + slope.dot(t)`.
-pub data Linear { center: F64, slope: Triple, slack: F64 }
+// `blame` estimates how much of the slack comes from the block's length along each axis. It only
+// guides where to split, and no bound depends on it.
+pub data Linear { center: F64, slope: Triple, slack: F64, blame: Triple }
 
 // This is 90 times the relative error of one rounding, and no operation here rounds nearly so
 // often.
@@ -24,7 +26,7 @@ pub fn constant(value: F64) -> Linear { sloping(value, Triple.zero()) }
 
 // Returns a linear function whose coefficients may have been rounded.
 pub fn sloping(center: F64, slope: Triple) -> Linear {
-  exact = Linear { center, slope, slack: 0.0 }
+  exact = Linear { center, slope, slack: 0.0, blame: Triple.zero() }
   exact.with_rounding(exact.magnitude())
 }
 
@@ -41,9 +43,11 @@ fn Linear.with_rounding(self, magnitude: F64) -> Linear {
   Linear { ..self, slack: @slack + (magnitude * relative_error + absolute_error) }
 }
 
-// Allows for the quantity to be larger by anything from 0 to `excess`.
-fn Linear.with_excess(self, excess: F64) -> Linear {
-  raised = Linear { ..self, center: @center + excess / 2.0, slack: @slack + excess / 2.0 }
+// Allows for the quantity to be larger by anything from 0 to `excess`, as `cause` varies.
+fn Linear.with_excess(self, excess: F64, cause: Linear) -> Linear {
+  half = excess / 2.0
+  blame = @blame + (cause.slope.map(rise => rise.abs()) + cause.blame) * (half / cause.reach())
+  raised = Linear { ..self, center: @center + half, slack: @slack + half, blame }
   raised.with_rounding(@magnitude() + excess)
 }
 
@@ -58,6 +62,7 @@ pub fn Linear.times(self, factor: F64) -> Linear {
     center: @center * factor,
     slope: @slope * factor,
     slack: @slack * factor.abs(),
+    blame: @blame * factor.abs(),
   }
 
   product.with_rounding(product.magnitude())
@@ -72,6 +77,7 @@ pub fn mix(a: Linear, a_weight: F64, b: Linear, b_weight: F64) -> Linear {
     center: a.center * a_weight + b.center * b_weight,
     slope: a.slope * a_weight + b.slope * b_weight,
     slack: a.slack * a_weight.abs() + b.slack * b_weight.abs(),
+    blame: a.blame * a_weight.abs() + b.blame * b_weight.abs(),
   }
 
   sum.with_rounding(a.magnitude() + b.magnitude())
@@ -89,7 +95,7 @@ pub fn larger(a: Linear, b: Linear) -> Linear {
 
   // The larger is never below a weighted mean, and is furthest above it at the ends of the lead.
   weight = ahead / (ahead + behind)
-  mix(a, weight, b, 1.0 - weight).with_excess(weight * behind)
+  mix(a, weight, b, 1.0 - weight).with_excess(weight * behind, lead)
 }
 
 // Returns the length of the vector (a, b).
@@ -114,5 +120,5 @@ fn length_toward(a: Linear, b: Linear, x: F64, y: F64) -> Linear {
 
   // The length exceeds `along` by most where that's least and `across` is largest.
   (least, widest) = (along.low(), across.magnitude())
-  along.with_excess((least * least + widest * widest).sqrt() - least)
+  along.with_excess((least * least + widest * widest).sqrt() - least, across)
 }

@@ -7,7 +7,7 @@ data Sample { center: i16, slope: [i8; 3], slack: u8, error: Tenths }
 
 fn Sample.bounds(self) -> Linear {
   slope = vec3(F64(@slope[0]), F64(@slope[1]), F64(@slope[2])) / 7.0
-  sloping(F64(@center) / 7.0, slope).with_excess(F64(@slack) / 7.0)
+  sloping(F64(@center) / 7.0, slope).with_excess(F64(@slack) / 7.0, constant(0.0))
 }
 
 fn Sample.value_at(self, at: Triple) -> F64 {

@@ -1,5 +1,6 @@
 // Subdivides a grid to bound the volume of a solid.
 
+import vectors { Axis }
 import ./bounds { Bounds }
 import ./cut { Cut, Slab }
 import ./grid { Block }
@@ -9,7 +10,7 @@ import ./solid { Solid }
 pub data Cells { inside: Int, outside: Int, undecided: Int, whole_grid: Int }
 
 // An undecided block. `doubt` is how much of its volume is between the slab's planes.
-type Piece { block: Block, slab: Slab, doubt: Int }
+type Piece { block: Block, slab: Slab, doubt: Int, split: Axis }
 
 // Every block that has been classified and not split.
 type Blocks { inside: List<Block> = [], outside_cells: Int = 0, undecided: List<Piece> = [] }
@@ -39,12 +40,14 @@ spec fn Blocks.cells(self) -> Int {
 fn Blocks.classify(edit self, solid: Solid, block: Block) {
   claim @cells() == (old self).cells() + block.cells()
 
-  match Cut.of(solid.field(cut.region_of(block)), block) {
+  field = solid.field(cut.region_of(block))
+  match Cut.of(field, block) {
     :inside => @inside.push(block)
     :outside => @outside_cells += block.cells()
     :undecided(slab) => {
       volume = volume_in(slab, block)
-      @undecided.push(Piece { block, slab, doubt: volume.high - volume.low })
+      split = cut.axis_to_split(field, block)
+      @undecided.push(Piece { block, slab, doubt: volume.high - volume.low, split })
     }
   }
 }
@@ -77,8 +80,8 @@ pub fn Survey.refine(edit self, max_work: Size) {
       @cursor += 1
     } else {
       // Its doubt is over one cell, so it has a side that can be split.
-      block = @blocks.undecided.swap_remove(@cursor).block
-      (first, second) = block.halves(block.longest_axis())
+      piece = @blocks.undecided.swap_remove(@cursor)
+      (first, second) = piece.block.halves(piece.split)
       @blocks.classify(@solid, first)
       @blocks.classify(@solid, second)
       @work += 2

@@ -73,3 +73,14 @@ test "half of a ball is below its center" {
   half = surveyed(ball(10.0), 10_000).volume_below(10_000)
   expect half.low <= 2_094_395_102_393 < half.high and half.high - half.low < half.low / 50
 }
+
+test "straight edges and upright walls take little work" {
+  expect_volume(
+    :primitive(:box(Cuboid { size: vec3(40.0, 20.0, 30.0), rounding: 0.0 })),
+    24_000.0,
+    20_000,
+    1e-4,
+  )
+  tube = Cylinder { radius: 1.0, height: 500.0, rounding: 0.0 }
+  expect_volume(:primitive(:cylinder(tube)), 500.0 * pi, 20_000, 1e-3)
+}
