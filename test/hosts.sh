@@ -4,10 +4,12 @@ set -eu
 
 stet build --lib c bottle.stet -o dist
 (cd dist && cc -O2 -c bottle_rt.c bottle_try.c && ar rs libbottle.a bottle_rt.o bottle_try.o)
-for name in gauge; do
+for name in gauge tests; do
   c++ -std=c++17 -O2 -Wall -Wextra -Werror -Idist "hosts/cpp/$name.cpp" dist/libbottle.a -pthread \
     -o "dist/$name"
 done
+
+dist/tests
 
 # Runs the gauge on the flacon, and expects an exit code and the end of what it prints.
 expect_gauge() {
