@@ -19,7 +19,8 @@ body = belly + dome + neck - dimple
 
 inner_width = width - 2 * wall
 inner_depth = depth - 2 * wall
-chamber = box(width: inner_width, depth: inner_depth, height: height - base - wall, rounding: 5)
+inner_height = height - base - wall
+chamber = box(width: inner_width, depth: inner_depth, height: inner_height, rounding: 8 - wall)
 vault = ball.stretch(x: inner_width, y: inner_depth, z: 4 * shoulder - 2 * wall)
 bore = cylinder(diameter: 8, height: shoulder + 20).move(z: height - 7)
 
