@@ -74,6 +74,11 @@ export fn Design.measure(self, settings: [Setting], contents: Contents, budget: 
   claim if succeeds { adds_up(result.cavity_cells) and adds_up(result.glass_cells) }
   claim if succeeds { result.work <= budget }
 
+  // A sound request is never refused.
+  claim if @program.shape(settings) returns _ {
+    succeeds == (contents.perfume_ul > 0 and contents.air_ul >= 0 and 1 <= budget <= max_budget)
+  }
+
   // Whatever air space is asked for, an approved bottle holds the perfume and has a fill line.
   claim if succeeds and result.verdict is :large_enough {
     result.capacity_ul.low >= contents.perfume_ul > 0 and result.fill_height_um is not none
@@ -87,6 +92,42 @@ export fn Design.measure(self, settings: [Setting], contents: Contents, budget: 
 
   shape = @program.shape(settings)
   report(Study.after(shape, contents.perfume_ul, rounds_within(budget)), contents)
+}
+
+pub proof fn a_larger_budget_never_widens(
+  design: Design,
+  settings: [Setting],
+  contents: Contents,
+  smaller: Int,
+  larger: Int,
+) {
+  require 1 <= smaller <= larger <= max_budget
+
+  claim if design.measure(settings, contents, smaller) returns rough
+      and design.measure(settings, contents, larger) returns fine {
+    fine.refines(rough)
+  }
+
+  if design.program.shape(settings) returns shape
+      and rounds_within(smaller) returns fewer
+      and rounds_within(larger) returns more {
+    study.more_rounds_only_narrow(shape, contents.perfume_ul, fewer, more)
+  }
+}
+
+// No bound is wider, and neither a fill height nor a verdict is taken back.
+spec fn Report.refines(self, rough: Report) -> Bool {
+  keeps_fill_height = if rough.fill_height_um is some(wide) {
+    @fill_height_um is some(height) and height.is_within(wide)
+  } else {
+    true
+  }
+
+  @capacity_ul.is_within(rough.capacity_ul)
+    and @glass_ul.is_within(rough.glass_ul)
+    and @brim_um.is_within(rough.brim_um)
+    and keeps_fill_height
+    and (rough.verdict is :undecided or @verdict == rough.verdict)
 }
 
 spec fn adds_up(cells: Cells) -> Bool {

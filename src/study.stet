@@ -37,6 +37,18 @@ pub fn Study.after(shape: Shape, perfume: Int, rounds: Rounds) -> Study {
   Study.after(shape, perfume, rounds - 1).refined(perfume, 1 << rounds)
 }
 
+pub proof fn more_rounds_only_narrow(shape: Shape, perfume: Int, fewer: Rounds, more: Rounds) {
+  require fewer <= more
+  decreases more
+
+  claim if Study.after(shape, perfume, fewer) returns rough
+      and Study.after(shape, perfume, more) returns fine {
+    fine.findings.is_within(rough.findings)
+  }
+
+  if fewer < more { more_rounds_only_narrow(shape, perfume, fewer, more - 1) }
+}
+
 fn Study.new(shape: Shape, perfume: Int) -> Study {
   searches = Searches {
     cavity: Survey(shape.cavity, shape.cavity_grid),
