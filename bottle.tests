@@ -1,4 +1,5 @@
 import math { pi }
+import random
 
 const flacon_file: [u8] = embed "examples/flacon.bottle"
 const fifty_ml = Contents { perfume_ul: 50_000, air_ul: 3000 }
@@ -87,4 +88,47 @@ test "a carafe's true measures are within the bounds" (sizes: [u8; 3], share: u8
   }
 
   if measured.fill_height_um is some(height) { expect has(height, (wall + depth) * 1000.0) }
+}
+
+// With so few sizes, faces often coincide, touch or cancel, which is where bounds are hardest.
+fn any_solid(edit rng: random.Rng, depth: Int) -> Text {
+  (a, b, c) = (rng.below(3) * 5, rng.below(3) * 5, rng.below(3) * 5)
+  if depth == 0 {
+    return match rng.below(5) {
+      0 => "sphere(diameter: {a + 10})"
+      1 => "box(width: {a + 10}, depth: 10, height: {b + 10}, rounding: {c % 10})"
+      2 => "cylinder(diameter: {a + 10}, height: {b + 10}, rounding: {c % 10})"
+      3 => "cone(bottom: {2 * a}, top: {2 * b}, height: {c + 5})"
+      else => "torus(diameter: {a + 15}, thickness: {b + 5})"
+    }
+  }
+
+  inner = any_solid(edit rng, depth - 1)
+  match rng.below(7) {
+    0 => "{inner}.move(x: {a % 10}, z: {b})"
+    1 => "{inner}.stretch(x: {a + 5} / 10, z: {b + 5} / 10)"
+    2 => "{inner}.turn(x: {a * 18}, z: {b * 9})"
+    3 => "({inner} & {any_solid(edit rng, depth - 1)})"
+    4 => "({inner} - {any_solid(edit rng, depth - 1)})"
+    else => "({inner} + {any_solid(edit rng, depth - 1)})"
+  }
+}
+
+fn meet(a: Bounds, b: Bounds) -> Bool { a.low <= b.high and b.low <= a.high }
+
+test "an odd bottle's bounds agree with those of the same bottle on another grid" (seed: u32) {
+  var rng = random.new(seed)
+  (outer, inner) = (any_solid(edit rng, 3), any_solid(edit rng, 2))
+  design = Design.compile("""
+    dimension angle = 0 from 0 to 90
+    body = ({outer} + box(width: 20, depth: 20, height: 10).move(z: -10)).turn(z: angle)
+    cavity = ({inner} + sphere(diameter: 5)).turn(z: angle)
+    """)
+
+  contents = Contents { perfume_ul: 20, air_ul: 0 }
+  (first, second) =
+    (design.measure([], contents, 2048), design.measure([set("angle", 31.0)], contents, 1024))
+  expect meet(first.capacity_ul, second.capacity_ul) and meet(first.glass_ul, second.glass_ul)
+  expect meet(first.brim_um, second.brim_um)
+  if first.fill_height_um is some(a) and second.fill_height_um is some(b) { expect meet(a, b) }
 }
