@@ -2,7 +2,7 @@
 
 dimension width = 56 from 30 to 80
 dimension depth = 32 from 24 to 50
-dimension height = 52 from 30 to 90
+dimension height = 52 from 45 to 90
 dimension shoulder = 8 from 4 to 14
 dimension base = 8 from 1 to 15
 dimension wall = 3 from 1 to 5
