@@ -16,3 +16,21 @@
 4. A larger work budget never widens a bound, and never takes back a verdict.
 5. Room that perfume would leak out of is never promised as capacity.
 6. A mistake in my description or my dimensions is reported, and never crashes my modeling program.
+
+## Other rules
+- A fill height is given only once the perfume alone is sure to fit. It ignores the meniscus.
+- A bottle whose capacity is exactly what's needed stays undecided, whatever the budget.
+- A budget is from 1 to 16,777,216, which limits a call's memory. It's rounded down to a power of two.
+- The perfume is at least a microliter, and the air space isn't negative.
+- A cavity with no opening has its brim at the top of its grid.
+- A wall of no thickness is a leak. A crack or a film under 0.1 nm is taken not to exist.
+- Parts of a body that only touch, along a curve or an edge that passes through the cavity, can't be
+  shown to be sealed. That bottle stays undecided.
+- A description's arithmetic is done in doubles, and the bounds are for the sizes that it gives.
+- A size is from a micron to a kilometer, though a cone's end or a rounding may be 0. A rounding is
+  at most half of the shortest side. A stretch is positive, and nested ones multiply to at most 10^12.
+- Only the solids that the body or the cavity uses have their sizes checked.
+- The boxes around the body and the cavity stay within a meter of the origin, so that their cells
+  can be counted in 64 bits.
+- To protect the caller's memory and stack, a solid has at most 10,000 parts in 250 layers, and a
+  formula nests at most 100 deep.
