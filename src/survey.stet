@@ -52,6 +52,20 @@ fn Blocks.classify(edit self, solid: Solid, block: Block) {
   }
 }
 
+// Replaces an undecided block with its halves.
+fn Blocks.split(edit self, solid: Solid, at: Size) {
+  claim @cells() == (old self).cells()
+
+  piece = @undecided.swap_remove(at)
+
+  // The count is now short by just the cells that the halves put back.
+  prove @cells() + piece.block.cells() == (old self).cells()
+
+  (first, second) = piece.block.halves(piece.split)
+  @classify(solid, first)
+  @classify(solid, second)
+}
+
 fn volume_in(slab: Slab, block: Block) -> Bounds {
   Bounds {
     low: slab.surely_inside().volume(block, :floor),
@@ -80,10 +94,7 @@ pub fn Survey.refine(edit self, max_work: Size) {
       @cursor += 1
     } else {
       // Its doubt is over one cell, so it has a side that can be split.
-      piece = @blocks.undecided.swap_remove(@cursor)
-      (first, second) = piece.block.halves(piece.split)
-      @blocks.classify(@solid, first)
-      @blocks.classify(@solid, second)
+      @blocks.split(@solid, @cursor)
       @work += 2
     }
   }
