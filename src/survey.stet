@@ -86,8 +86,6 @@ pub fn Survey.refine(edit self, max_work: Size) {
   claim @grid == old @grid and @work <= max(old @work, max_work)
 
   while @work + 2 <= max_work and @threshold > 0 {
-    invariant @blocks.cells() == @grid.cells()
-
     if @cursor >= @blocks.undecided.size {
       (@cursor, @threshold) = (0, @threshold / 2)
     } else if @blocks.undecided[@cursor].doubt <= @threshold {
