@@ -62,10 +62,9 @@ fn comes_first(a: Suspect, b: Suspect) -> Bool {
 }
 
 fn BrimSearch.examine(edit self, block: Block, sealed_below: Int) {
-  region = cut.region_of(block)
-  hollow = @cavity.field(region)
+  hollow = cut.field_with_faces(@cavity, block)
   hollow_from = lowest_possible(hollow, block) else return
-  exposed = @body.field(region).negated()
+  exposed = cut.field_with_faces(@body, block).negated()
   nearly_exposed = exposed.plus(-solid.contact)
   exposed_from = lowest_possible(nearly_exposed, block) else return
 

@@ -5,6 +5,7 @@ import ./grid { Block, Microns, Span, max_microns, microns_per_mm }
 import ./half_space { HalfSpace, Normal, Slope, max_slope }
 import ./linear { Linear, Triple }
 import ./region { Extent, Region }
+import ./solid { Solid }
 
 pub type Cut = inside | outside | undecided(Slab)
 
@@ -32,9 +33,21 @@ fn microns(mm: F64, spare: F64) -> Microns? {
   ((mm * microns_per_mm).round() + spare).to_int(-max_microns, max_microns)
 }
 
-pub fn region_of(block: Block) -> Region {
-  (middle, half) = (middle_of(block) / microns_per_mm, half_of(block) / microns_per_mm)
-  Extent { low: middle - half, high: middle + half }.region()
+pub fn region_of(block: Block) -> Region { region_around(middle_of(block), half_of(block)) }
+
+fn region_around(middle: Triple, half: Triple) -> Region {
+  Extent { low: (middle - half) / microns_per_mm, high: (middle + half) / microns_per_mm }.region()
+}
+
+// In microns. It's well over `solid.contact`, and well under a cell.
+const margin = 0.01
+
+// Returns a solid's field over a block, such that it also holds on the block's faces. A plain field
+// can call all of a block inside when the surface lies on a face, so this looks a little beyond.
+pub fn field_with_faces(solid: Solid, block: Block) -> Linear {
+  half = half_of(block)
+  wider = half.map(side => side + margin)
+  solid.field(region_around(middle_of(block), wider)).over_middle(half / wider)
 }
 
 fn middle_of(block: Block) -> Triple {

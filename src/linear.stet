@@ -51,6 +51,11 @@ fn Linear.with_excess(self, excess: F64, cause: Linear) -> Linear {
   raised.with_rounding(@magnitude() + excess)
 }
 
+// Returns the bounds over the middle of the block, which takes up a `share` of each side.
+pub fn Linear.over_middle(self, share: Triple) -> Linear {
+  Linear { ..self, slope: @slope * share }.with_rounding(@magnitude())
+}
+
 pub fn Linear.negated(self) -> Linear { Linear { ..self, center: -@center, slope: -@slope } }
 
 pub fn Linear.plus(self, amount: F64) -> Linear {

@@ -1,0 +1,154 @@
+// Bottles made of boxes whose corners are on a lattice. Listing their cubes gives each measure
+// exactly, with none of the library's geometry. Faces coincide everywhere, as do the grid's splits.
+
+import random
+import ../bottle { Contents, Design, Report }
+
+// A cube of the lattice, by its lowest corner.
+type Cube = [Int; 3]
+
+// A solid, both as a description and as its cubes.
+data Model { text: Text, cubes: Set<Cube> }
+
+// The description's `pitch` is the side of a cube.
+fn box_between(low: Cube, high: Cube, is_stretched: Bool = false) -> Model {
+  var cubes = Set<Cube>()
+  for x in low[0]..high[0] {
+    for y in low[1]..high[1] {
+      for z in low[2]..high[2] { cubes.add([x, y, z]) }
+    }
+  }
+
+  sides = [0, 1, 2].map(axis => high[axis] - low[axis])
+  form = if is_stretched {
+    "box(width: pitch, depth: pitch, height: pitch)"
+      + ".stretch(x: {sides[0]}, y: {sides[1]}, z: {sides[2]})"
+  } else {
+    "box(width: {sides[0]} * pitch, depth: {sides[1]} * pitch, height: {sides[2]} * pitch)"
+  }
+
+  middle = "x: {low[0] + high[0]} * pitch / 2, y: {low[1] + high[1]} * pitch / 2"
+  Model { text: "{form}.move({middle}, z: {low[2]} * pitch)", cubes }
+}
+
+fn Model.plus(self, other: Model) -> Model {
+  Model { text: "({@text} + {other.text})", cubes: @cubes.union(other.cubes) }
+}
+
+fn Model.minus(self, other: Model) -> Model {
+  Model { text: "({@text} - {other.text})", cubes: @cubes.difference(other.cubes) }
+}
+
+fn Model.overlap(self, other: Model) -> Model {
+  Model { text: "({@text} & {other.text})", cubes: @cubes.intersection(other.cubes) }
+}
+
+fn Model.on_its_side(self) -> Model {
+  cubes = Set.of(@cubes.keys().map(cube => [cube[0], -1 - cube[2], cube[1]]))
+  Model { text: "{@text}.turn(x: 90)", cubes }
+}
+
+// Draws a box, and a larger one that has a wall around it on most sides.
+fn any_room(edit rng: random.Rng) -> (Model, Model) {
+  var low = [0; 3], high = [0; 3], outer_low = [0; 3], outer_high = [0; 3]
+  for axis in 0..3 {
+    low[axis] = rng.below(3) - 2
+    high[axis] = low[axis] + 1 + rng.below(2 - low[axis])
+    outer_low[axis] = low[axis] - Int(rng.below(8) > 0)
+    outer_high[axis] = high[axis] + Int(rng.below(8) > 0)
+  }
+
+  (box_between(outer_low, outer_high, rng.below(4) == 0), box_between(low, high, rng.below(4) == 0))
+}
+
+// Returns a body and a cavity.
+fn any_bottle(edit rng: random.Rng, depth: Int) -> (Model, Model) {
+  if depth == 0 { return any_room(edit rng) }
+  (body, cavity) = any_bottle(edit rng, depth - 1)
+  (outer, inner) = any_bottle(edit rng, rng.below(depth))
+  match rng.below(8) {
+    0 => (body.on_its_side(), cavity.on_its_side())
+    1 => (body.overlap(outer), cavity.overlap(inner))
+    2 => (body.minus(inner), cavity.minus(outer))
+    3 => (body.minus(inner).plus(inner), cavity)
+    4 => (body.plus(body), cavity.overlap(cavity))
+    else => (body.plus(outer), cavity.plus(inner))
+  }
+}
+
+// Returns the lowest level at which a cube of the cavity touches one that isn't in the body.
+fn lowest_opening(body: Model, cavity: Model) -> Int? {
+  var levels = List<Int>()
+  for cube in cavity.cubes {
+    for step in 0..27 {
+      near = [cube[0] + step % 3 - 1, cube[1] + step / 3 % 3 - 1, cube[2] + step / 9 - 1]
+      if not body.cubes.has(near) { levels.push(max(cube[2], near[2])) }
+    }
+  }
+
+  levels.min()
+}
+
+fn Model.cubes_below(self, level: Int) -> Int { @cubes.count(cube => cube[2] < level) }
+
+// Returns the volume below a height, in cubic microns.
+fn Model.volume_below(self, microns: Int, pitch: Int) -> Int {
+  @cubes.keys().sum(cube => pitch * pitch * (microns - cube[2] * pitch).clamp(0, pitch))
+}
+
+const microliter = 1_000_000_000
+
+// Expects the true measures to be within a report's bounds. The pitch is in microns.
+fn measured(body: Model, cavity: Model, pitch: Int, perfume_ul: Int, budget: Int) -> Report {
+  description = "pitch = {pitch} / 1000\nbody = {body.text}\ncavity = {cavity.text}"
+  report = Design.compile(description).measure([], Contents { perfume_ul, air_ul: 0 }, budget)
+
+  opening = lowest_opening(body, cavity)
+  if opening is some(level) {
+    expect report.brim_um.low <= level * pitch <= report.brim_um.high
+  }
+
+  capacity = cavity.volume_below((opening else 99) * pitch, pitch)
+  expect report.capacity_ul.low * microliter <= capacity <= report.capacity_ul.high * microliter
+
+  glass = body.minus(cavity).volume_below(99 * pitch, pitch)
+  expect report.glass_ul.low * microliter <= glass <= report.glass_ul.high * microliter
+
+  if report.fill_height_um is some(height) {
+    expect cavity.volume_below(height.low, pitch) < perfume_ul * microliter
+    expect cavity.volume_below(height.high, pitch) >= perfume_ul * microliter
+  }
+
+  report
+}
+
+fn check_drawn_bottle(seed: u32, budget: Int) {
+  var rng = random.new(seed)
+  (body, cavity) = any_bottle(edit rng, rng.below(4))
+  if body.cubes.is_empty() or cavity.cubes.is_empty() { return }
+
+  // With a pitch of a few microns, the search gets down to single cells.
+  pitch = [2, 3, 1000, 5000][rng.below(4)]
+  _ = measured(body, cavity, pitch, 1 + rng.below(8) * pitch / 40, budget)
+}
+
+test "a bottle of boxes has its true measures within the bounds" (seed: u32, work: u8) {
+  check_drawn_bottle(seed, 1 << (work % 13))
+}
+
+test "drawn bottles whose leaks were once missed" {
+  check_drawn_bottle(each(106, 173, 269, 361, 385, 1674), 4096)
+}
+
+test "an open side is found when it's on a face that two solids share" {
+  (body, cavity) = (box_between([-2, -1, -1], [2, 3, 2]), box_between([-1, 0, 0], [1, 3, 1]))
+  report = measured(body.plus(body), cavity.overlap(cavity), 3, 1, 4096)
+  expect report.brim_um.low <= 0
+}
+
+test "a sound bottle of boxes is measured closely" {
+  body = box_between([-3, -3, -1], [3, 3, 0]).plus(box_between([-3, -3, 0], [3, 3, 4]))
+  cavity = box_between([-2, -2, 0], [2, 2, 2]).plus(box_between([-1, -1, 2], [1, 1, 4]))
+  report = measured(body, cavity, 10_000, 39_000, 16_384)
+  expect report.verdict == :large_enough and report.brim_um.high - report.brim_um.low <= 2
+}
