@@ -107,7 +107,7 @@ fn certain_opening(hollow: Linear, exposed: Linear, block: Block) -> Int? {
     return max(beyond, try lowest_certain(hollow, block))
   }
 
-  lowest_certain(solid.overlap(hollow, () => exposed), block)
+  lowest_certain(solid.overlap(hollow, solid.contact, () => exposed), block)
 }
 
 // Returns a height below which the field is positive, or none if it's positive in all of the block.

@@ -17,23 +17,33 @@ pub const contact = 1e-7
 
 // Bounds a function that's negative where the region is inside the solid and positive where it's
 // outside. Only its sign has a meaning, and it needn't be the same function for another region.
-pub fn Solid.field(self, at: Region) -> Linear {
+// `thinnest` is `contact` in the solid's own units, before the stretches that are around it.
+pub fn Solid.field(self, at: Region, thinnest: F64 = contact) -> Linear {
   match self {
     :primitive(primitive) => primitive.field(at)
     :placed(solid, placement) => {
-      field = solid.field(at.placed(placement.inverse()))
+      inner = at.placed(placement.inverse())
+      :stretch(by) = placement else return solid.field(inner, thinnest)
 
-      // Distances are stretched too, so that `contact` doesn't grow with the solid.
-      if placement is :stretch(by) { field.times(max(by.x, max(by.y, by.z))) } else { field }
+      // A stretch widens the cracks within the solid, and the distances that are measured from it.
+      most = max(by.x, max(by.y, by.z))
+      solid.field(inner, thinnest / most).times(most)
     }
-    :combined(:union, a, b) => overlap(a.field(at).negated(), () => b.field(at).negated()).negated()
-    :combined(:difference, a, b) => overlap(a.field(at), () => b.field(at).negated())
-    :combined(:intersection, a, b) => overlap(a.field(at), () => b.field(at))
+    :combined(:union, a, b) => {
+      overlap(a.field(at, thinnest).negated(), thinnest, () => b.field(at, thinnest).negated())
+        .negated()
+    }
+    :combined(:difference, a, b) => {
+      overlap(a.field(at, thinnest), thinnest, () => b.field(at, thinnest).negated())
+    }
+    :combined(:intersection, a, b) => {
+      overlap(a.field(at, thinnest), thinnest, () => b.field(at, thinnest))
+    }
   }
 }
 
 // Returns a field that's negative where both are. It only works out the second if that matters.
-pub fn overlap(a: Linear, second: fn() -> Linear) -> Linear {
+pub fn overlap(a: Linear, thinnest: F64, second: fn() -> Linear) -> Linear {
   if a.low() > 0.0 { return a }
   b = second()
   if a.high() < 0.0 or b.low() > 0.0 { return b }
@@ -41,7 +51,7 @@ pub fn overlap(a: Linear, second: fn() -> Linear) -> Linear {
 
   // With these weights, the slopes of opposite faces cancel, and leave the distance between them.
   weight = b.reach() / (a.reach() + b.reach())
-  only_touch = mix(a, weight, b, 1.0 - weight).low() > -contact / 2.0
+  only_touch = mix(a, weight, b, 1.0 - weight).low() > -thinnest / 2.0
   if only_touch { linear.constant(1.0) } else { larger(a, b) }
 }
 

@@ -107,3 +107,16 @@ test "a cut that ends flush with a face leaves no film, but a film of a nanomete
   expect Solid.combined(:difference, slab(0.0, 10.3), slab(0.1, 10.2)).field(joint).low() > 0.0
   expect Solid.combined(:difference, slab(0.0, 10.300001), slab(0.1, 10.2)).field(joint).low() < 0.0
 }
+
+test "a crack or a film that's stretched to 20 microns isn't ignored" {
+  thickened = Placement.stretch(vec3(1.0, 1.0, 1000.0))
+  cracked = Solid.combined(:union, slab(0.0, 0.01), slab(0.01000002, 0.01))
+  expect Solid.placed(cracked, thickened).field(joint).high() > 0.0
+  filmed = Solid.combined(:difference, slab(0.0, 0.01000002), slab(0.0, 0.01))
+  expect Solid.placed(filmed, thickened).field(joint).low() < 0.0
+}
+
+test "stacked solids that are then stretched still have no crack" {
+  stacked = Solid.combined(:union, slab(0.001, 0.102), slab(0.103, 0.09))
+  expect Solid.placed(stacked, :stretch(vec3(1.0, 1.0, 100.0))).field(joint).high() < 0.0
+}
