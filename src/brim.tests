@@ -1,6 +1,10 @@
+import random
 import vectors { vec3 }
+import ./linear { Triple }
+import ./points { any_solid, any_triple, has }
 import ./primitive { Cylinder, Sphere }
 import ./region { Turn }
+import ./solid { Combination }
 
 fn drum(radius: F64, bottom: F64, top: F64) -> Solid {
   cylinder = Cylinder { radius, height: top - bottom, rounding: 0.0 }
@@ -64,4 +68,38 @@ test "a tilted cup spills over the low side of its mouth" {
 
 test "a mouth is found even if it lies just where the grid is split" {
   expect final_doubt(drum(20.0, 0.0, 50.0), drum(15.0, 5.0, 65.0), 50.0) <= 2
+}
+
+// Walks down through the points that are in the cavity and not in the body, if it finds any.
+fn low_spill(body: Solid, cavity: Solid, edit rng: random.Rng) -> Triple? {
+  extent = try cavity.extent()
+  var lowest: Triple? = none
+  for step in 0..1000 {
+    point = if step >= 300 and lowest is some(best) {
+      best + any_triple(edit rng, -1.0, 1.0) * (F64(500 - step) / 50.0).exp2()
+    } else {
+      extent.low + (extent.high - extent.low) * any_triple(edit rng, 0.0, 1.0)
+    }
+
+    is_lower = point.z < (lowest?.z else F64.infinity())
+    if is_lower and has(cavity, point) and not has(body, point) { lowest = point }
+  }
+
+  lowest
+}
+
+test "no point that spills is below the brim, whatever the solids" (seed: u32) {
+  var rng = random.new(seed)
+  cavity = any_solid(edit rng, rng.below(3))
+
+  // The cavity stands in a block of glass that has some other solid joined to it or cut from it.
+  block = drum(100.0, -100.0, 5.0 + 10.0 * rng.float())
+  how = if rng.below(2) == 0 { Combination.union } else { :difference }
+  body = Solid.combined(how, block, any_solid(edit rng, rng.below(3)))
+  spill = low_spill(body, cavity, edit rng) else return
+
+  around = cut.grid_around(cavity.extent() else panic("it has a point")) else panic("it's small")
+  var search = BrimSearch(body, cavity, around)
+  search.refine(3000)
+  expect F64(search.height().low) <= spill.z * 1000.0
 }

@@ -1,0 +1,53 @@
+import random
+import ./points { any_solid, any_triple, has }
+
+fn in_mm(block: Block, at: Triple) -> Triple {
+  (middle_of(block) + half_of(block) * at) / microns_per_mm
+}
+
+fn is_under(side: HalfSpace, mm: Triple) -> Bool {
+  Normal { x, y, z } = side.normal
+  vec3(F64(x), F64(y), F64(z)).dot(mm * microns_per_mm) <= F64(side.limit)
+}
+
+fn expect_agreement(solid: Solid, found: Cut, point: Triple) {
+  match found {
+    :inside => { expect has(solid, point) }
+    :outside => { expect not has(solid, point) }
+    :undecided(slab) => if has(solid, point) {
+      expect is_under(slab.maybe_inside(), point)
+    } else {
+      expect not is_under(slab.surely_inside(), point)
+    }
+  }
+}
+
+// The proofs of the bounds take this for granted.
+test "a block's cut agrees with the model, down to single cells on the surface" (seed: u32) {
+  var rng = random.new(seed)
+  solid = any_solid(edit rng, rng.below(4))
+  var block = grid_around(solid.extent() else return) else panic("it's small")
+  while block.cells() > 1 {
+    cuts = [
+      Cut.of(solid.field(region_of(block)), block),
+      Cut.of(field_with_faces(solid, block), block),
+    ]
+
+    // The walk halves the way from a point inside to one outside, and so closes in on the surface.
+    var inner: Triple? = none, outer: Triple? = none
+    for step in 0..20 {
+      point = if step >= 8 and inner is some(a) and outer is some(b) {
+        (a + b) / 2.0
+      } else {
+        in_mm(block, any_triple(edit rng, -1.5, 1.5).map(t => t.clamp(-0.9999, 0.9999)))
+      }
+
+      for found in cuts { expect_agreement(solid, found, point) }
+      if has(solid, point) { inner = point } else { outer = point }
+    }
+
+    (first, second) = block.halves(block.longest_axis())
+    (one, other) = if rng.below(2) == 0 { (first, second) } else { (second, first) }
+    block = if Cut.of(solid.field(region_of(one)), one) is :undecided(_) { one } else { other }
+  }
+}
