@@ -2,7 +2,7 @@
 
 import vectors { Axis, vec3 }
 import ./grid { Block, Microns, Span, max_microns, microns_per_mm }
-import ./half_space { HalfSpace, Normal, Slope, max_slope }
+import ./half_space { HalfSpace, Limit, Normal, Slope, max_limit, max_slope }
 import ./linear { Linear, Triple }
 import ./region { Extent, Region }
 import ./solid { Solid }
@@ -10,7 +10,8 @@ import ./solid { Solid }
 pub type Cut = inside | outside | undecided(Slab)
 
 // Two parallel planes that have a solid's surface between them, within one block.
-pub type Slab { normal: Normal, inner_limit: Int, outer_limit: Int }
+pub type Slab { normal: Normal, inner_limit: Limit, outer_limit: Limit }
+  where inner_limit <= outer_limit
 
 pub fn Slab.surely_inside(self) -> HalfSpace { HalfSpace { normal: @normal, limit: @inner_limit } }
 pub fn Slab.maybe_inside(self) -> HalfSpace { HalfSpace { normal: @normal, limit: @outer_limit } }
@@ -61,6 +62,8 @@ fn half_of(block: Block) -> Triple {
 
 // Says where in the block a field is negative. The field is over `region_of(block)`.
 pub fn Cut.of(field: Linear, block: Block) -> Cut {
+  claim never panics except [field_is_broken]
+
   if field.high() < 0.0 { return :inside }
   if field.low() > 0.0 { return :outside }
 
@@ -77,11 +80,10 @@ pub fn Cut.of(field: Linear, block: Block) -> Cut {
   direction = vec3(F64(normal.x), F64(normal.y), F64(normal.z))
   plane = linear.sloping(direction.dot(middle_of(block)), direction * half)
   offset = plane.minus(field.times(scale))
-  :undecided(Slab {
-    normal,
-    inner_limit: exact(offset.low().floor()),
-    outer_limit: exact(offset.high().ceil()),
-  })
+  inner_limit = exact(offset.low().floor(), max_limit)
+  outer_limit = exact(offset.high().ceil(), max_limit)
+  if inner_limit > outer_limit { field_is_broken() }
+  :undecided(Slab { normal, inner_limit, outer_limit })
 }
 
 // Returns a factor that makes a field's slopes so large that rounding them loses little.
@@ -108,8 +110,12 @@ pub fn axis_to_split(field: Linear, block: Block) -> Axis {
 }
 
 fn whole(slope: F64) -> Slope {
-  truncated = exact(slope.trunc())
+  truncated = exact(slope, max_slope)
   if truncated == 0 { 1 } else { truncated }
 }
 
-fn exact(number: F64) -> Int { number.to_int() else panic("a scaled field is finite") }
+// Drops the fraction.
+fn exact(number: F64, most: Size) -> Int { number.to_int(-most, most) else field_is_broken() }
+
+// The limits on sizes and stretches are meant to rule this out.
+pub fn field_is_broken() -> never { panic("a field isn't finite, or has a negative slack") }

@@ -30,8 +30,11 @@ pub fn Block.longest_axis(self) -> Axis {
   if x >= y and x >= z { 0 } else if y >= z { 1 } else { 2 }
 }
 
-spec fn Block.count_of(self, x: Int, y: Int, z: Int) -> Int {
-  if @x.low <= x < @x.high and @y.low <= y < @y.high and @z.low <= z < @z.high { 1 } else { 0 }
+// A cell, or a smaller cube, by its lowest corner.
+pub spec data Cube { x: Int, y: Int, z: Int }
+
+pub spec fn Block.has(self, cell: Cube) -> Bool {
+  @x.low <= cell.x < @x.high and @y.low <= cell.y < @y.high and @z.low <= cell.z < @z.high
 }
 
 pub fn Block.halves(self, axis: Axis) -> (Block, Block) {
@@ -40,8 +43,8 @@ pub fn Block.halves(self, axis: Axis) -> (Block, Block) {
   claim result.0.cells() + result.1.cells() == @cells()
 
   // Each of the block's cells is in exactly one half, and no other cell is in either.
-  claim every x: Int, y: Int, z: Int {
-    result.0.count_of(x, y, z) + result.1.count_of(x, y, z) == @count_of(x, y, z)
+  claim every cell: Cube {
+    Int(result.0.has(cell)) + Int(result.1.has(cell)) == Int(@has(cell))
   }
 
   span = @span(axis)

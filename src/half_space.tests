@@ -1,5 +1,3 @@
-import ./grid { max_microns }
-
 fn cube_between(low: Int, high: Int) -> Block {
   side = Span { low, high }
   Block { x: side, y: side, z: side }
