@@ -1,6 +1,7 @@
 // How a solid meets a block of the grid. This is where floats become exact integers.
 
 import vectors { Axis, vec3 }
+import ./figure { Figure }
 import ./grid { Block, Microns, Span, max_microns, microns_per_mm }
 import ./half_space { HalfSpace, Limit, Normal, Slope, max_limit, max_slope }
 import ./linear { Linear, Triple }
@@ -15,6 +16,36 @@ pub type Slab { normal: Normal, inner_limit: Limit, outer_limit: Limit }
 
 pub fn Slab.surely_inside(self) -> HalfSpace { HalfSpace { normal: @normal, limit: @inner_limit } }
 pub fn Slab.maybe_inside(self) -> HalfSpace { HalfSpace { normal: @normal, limit: @outer_limit } }
+
+pub spec fn Cut.is_true_of(self, figure: Figure, block: Block) -> Bool {
+  opaque
+
+  match self {
+    :inside => figure.fills(block)
+    :outside => figure.filled_in(block) == 0
+    :undecided(slab) => {
+      slab.surely_inside().is_within(figure, block) and slab.maybe_inside().encloses(figure, block)
+    }
+  }
+}
+
+// True if this is what the floating-point geometry says of the block.
+pub spec fn Cut.is_found(self, solid: Solid, block: Block) -> Bool {
+  opaque
+
+  Cut.of(solid.field(region_of(block)), block) returns _
+    and if Cut.of(solid.field(region_of(block)), block) returns found { found == self }
+}
+
+// True if the figure is the solid, as far as the floating-point geometry can tell: it's within the
+// grid, and it agrees with each single block's cut. The proofs of the volumes start from this.
+pub spec fn is_figure_of(figure: Figure, solid: Solid, grid: Block) -> Bool {
+  figure.is_well_formed()
+    and (every speck in figure.filled { grid.has(figure.cell_of(speck)) })
+    and every block: Block, found: Cut {
+      if found.is_found(solid, block) { found.is_true_of(figure, block) }
+    }
+}
 
 // Returns the cells that cover an extent, or none if it reaches beyond those that can be counted.
 pub fn grid_around(extent: Extent) -> Block? {
@@ -95,6 +126,8 @@ fn scale_for(field: Linear, half: Triple) -> F64 {
 // Chooses the axis that's most to blame for a slab's thickness. So a block on a straight edge or an
 // upright wall stays long in the direction where nothing changes.
 pub fn axis_to_split(field: Linear, block: Block) -> Axis {
+  claim block.cells() == 1 or block.span(result).length() > 1
+
   // Rounding a slope tilts the planes, which costs most along a long side.
   half = half_of(block)
   blame = field.blame + half / scale_for(field, half)

@@ -37,3 +37,21 @@ pub spec fn Figure.fills(self, block: Block) -> Bool {
     if block.has(@cell_of(speck)) { @touched.has(speck) }
   }
 }
+
+pub spec fn Figure.touched_below(self, height: Int) -> Int {
+  @touched.count(speck => @cell_of(speck).z < height)
+}
+
+pub spec fn Figure.filled_below(self, height: Int) -> Int {
+  @filled.count(speck => @cell_of(speck).z < height)
+}
+
+// True if the volume below a height in microns is at least this many cells.
+pub spec fn Figure.has_at_least(self, cells: Int, height: Int) -> Bool {
+  cells * @specks_per_cell() <= @touched_below(height)
+}
+
+// True if the volume below a height in microns is at most this many cells.
+pub spec fn Figure.has_at_most(self, cells: Int, height: Int) -> Bool {
+  @filled_below(height) <= cells * @specks_per_cell()
+}

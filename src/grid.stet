@@ -19,13 +19,21 @@ pub data Block { x: Span, y: Span, z: Span }
 
 pub fn Span.length(self) -> Int { @high - @low }
 
-pub fn Block.cells(self) -> Int { @x.length() * @y.length() * @z.length() }
+pub const max_cells = 8 * max_microns * max_microns * max_microns
+
+pub fn Block.cells(self) -> Int {
+  claim 1 <= result <= max_cells
+
+  @x.length() * @y.length() * @z.length()
+}
 
 pub fn Block.span(self, axis: Axis) -> Span {
   if axis == 0 { @x } else if axis == 1 { @y } else { @z }
 }
 
 pub fn Block.longest_axis(self) -> Axis {
+  claim @cells() == 1 or @span(result).length() > 1
+
   (x, y, z) = (@x.length(), @y.length(), @z.length())
   if x >= y and x >= z { 0 } else if y >= z { 1 } else { 2 }
 }
@@ -59,6 +67,12 @@ pub fn Block.halves(self, axis: Axis) -> (Block, Block) {
 
 // Returns the part of the block that's below `height`, if there is any.
 pub fn Block.below(self, height: Int) -> Block? {
+  claim every cell: Cube {
+    (result is some(part) and part.has(cell)) == (@has(cell) and cell.z < height)
+  }
+
+  claim if result is some(part) { part.cells() <= @cells() }
+
   if height <= @z.low { return none }
   Block { ..self, z: Span { low: @z.low, high: min(height, @z.high) } }
 }

@@ -1,9 +1,13 @@
 // Subdivides a grid to bound the volume of a solid.
 
+part proofs/survey
+
 import vectors { Axis }
 import ./bounds { Bounds }
 import ./cut { Cut, Slab }
-import ./grid { Block }
+import ./figure { Figure }
+import ./grid { Block, Cube, max_cells }
+import ./half_space
 import ./solid { Solid }
 
 // Counts of cells, each a cubic micron. The undecided ones are in blocks that a surface may cross.
@@ -11,12 +15,18 @@ pub data Cells { inside: Int, outside: Int, undecided: Int, whole_grid: Int }
 
 // An undecided block. `doubt` is how much of its volume is between the slab's planes.
 type Piece { block: Block, slab: Slab, doubt: Int, split: Axis }
+  claim @doubt <= 1 or @block.span(@split).length() > 1
 
 // Every block that has been classified and not split.
-type Blocks { inside: List<Block> = [], outside_cells: Int = 0, undecided: List<Piece> = [] }
+type Blocks {
+  inside: List<Block> = [],
+  outside: ProofOnly<List<Block>> = proof_only([]),
+  outside_cells: Int = 0,
+  undecided: List<Piece> = [],
+}
 
 pub type Survey {
-  solid: Solid,
+  pub readonly solid: Solid,
   pub readonly grid: Block,
   blocks: Blocks,
 
@@ -30,6 +40,9 @@ pub type Survey {
 }
   // No cell is ever lost or counted twice.
   claim @blocks.cells() == @grid.cells()
+  claim every cell: Cube { @blocks.count_having(cell) == Int(@grid.has(cell)) }
+
+  claim @blocks.are_cuts_of(@solid)
 
 spec fn Blocks.cells(self) -> Int {
   @inside.sum(block => block.cells())
@@ -37,13 +50,38 @@ spec fn Blocks.cells(self) -> Int {
     + @undecided.sum(piece => piece.block.cells())
 }
 
+spec fn Blocks.count_having(self, cell: Cube) -> Int {
+  @inside.count(block => block.has(cell))
+    + @outside.count(block => block.has(cell))
+    + @undecided.count(piece => piece.block.has(cell))
+}
+
+// True if each block is filed under what the geometry said of it.
+spec fn Blocks.are_cuts_of(self, solid: Solid) -> Bool {
+  @outside_cells == @outside.sum(block => block.cells())
+    and (every block in @inside { Cut.inside.is_found(solid, block) })
+    and (every block in @outside { Cut.outside.is_found(solid, block) })
+    and every piece in @undecided { Cut.undecided(piece.slab).is_found(solid, piece.block) }
+}
+
 fn Blocks.classify(edit self, solid: Solid, block: Block) {
+  proved require @are_cuts_of(solid), @cells() + block.cells() <= max_cells
+
+  claim @are_cuts_of(solid)
   claim @cells() == (old self).cells() + block.cells()
+  claim every cell: Cube {
+    @count_having(cell) == (old self).count_having(cell) + Int(block.has(cell))
+  }
 
   field = solid.field(cut.region_of(block))
-  match Cut.of(field, block) {
+  found = Cut.of(field, block)
+  prove found.is_found(solid, block)
+  match found {
     :inside => @inside.push(block)
-    :outside => @outside_cells += block.cells()
+    :outside => {
+      @outside = proof_only(@outside + [block])
+      @outside_cells += block.cells()
+    }
     :undecided(slab) => {
       volume = volume_in(slab, block)
       split = cut.axis_to_split(field, block)
@@ -54,12 +92,20 @@ fn Blocks.classify(edit self, solid: Solid, block: Block) {
 
 // Replaces an undecided block with its halves.
 fn Blocks.split(edit self, solid: Solid, at: Size) {
+  proved require @are_cuts_of(solid), @cells() <= max_cells
+  proved require at < @undecided.size, @undecided[at].doubt > 1
+
+  claim @are_cuts_of(solid)
   claim @cells() == (old self).cells()
+  claim every cell: Cube { @count_having(cell) == (old self).count_having(cell) }
 
   piece = @undecided.swap_remove(at)
 
   // The count is now short by just the cells that the halves put back.
   prove @cells() + piece.block.cells() == (old self).cells()
+  prove every cell: Cube {
+    @count_having(cell) + Int(piece.block.has(cell)) == (old self).count_having(cell)
+  }
 
   (first, second) = piece.block.halves(piece.split)
   @classify(solid, first)
@@ -67,6 +113,14 @@ fn Blocks.split(edit self, solid: Solid, at: Size) {
 }
 
 fn volume_in(slab: Slab, block: Block) -> Bounds {
+  claim never panics
+  claim result.low == slab.surely_inside().least_volume(block)
+  claim result.high == slab.maybe_inside().most_volume(block)
+  claim 0 <= result.low and result.high <= block.cells()
+
+  proof half_space.volume_is_within_block(slab.surely_inside(), block)
+  proof half_space.volume_is_within_block(slab.maybe_inside(), block)
+  proof half_space.volume_grows(slab.surely_inside(), block, slab.maybe_inside(), block)
   Bounds {
     low: slab.surely_inside().volume(block, :floor),
     high: slab.maybe_inside().volume(block, :ceiling),
@@ -75,6 +129,7 @@ fn volume_in(slab: Slab, block: Block) -> Bounds {
 
 pub fn Survey.new(take solid: Solid, grid: Block) -> Survey {
   claim result.grid == grid and result.work == 0
+  claim identical(result.solid, old solid)
 
   var blocks = Blocks {}
   blocks.classify(solid, grid)
@@ -84,8 +139,13 @@ pub fn Survey.new(take solid: Solid, grid: Block) -> Survey {
 // Splits blocks until its work in all would pass `max_work`, or no doubt is left to remove.
 pub fn Survey.refine(edit self, max_work: Size) {
   claim @grid == old @grid and @work <= max(old @work, max_work)
+  claim identical(@solid, old @solid)
+  claim never panics except [cut.field_is_broken, "deep recursion"]
+  claim terminates
 
   while @work + 2 <= max_work and @threshold > 0 {
+    decreases (max_work - @work, @threshold, max(@blocks.undecided.size - @cursor, 0))
+
     if @cursor >= @blocks.undecided.size {
       (@cursor, @threshold) = (0, @threshold / 2)
     } else if @blocks.undecided[@cursor].doubt <= @threshold {
@@ -101,20 +161,36 @@ pub fn Survey.refine(edit self, max_work: Size) {
 pub fn Survey.cells(self) -> Cells {
   claim result.inside + result.outside + result.undecided == result.whole_grid
   claim result.whole_grid == @grid.cells()
+  claim result.inside >= 0 and result.outside >= 0 and result.undecided >= 0
+  claim never panics
 
   Cells {
-    inside: @blocks.inside.sum(block => block.cells()),
+    inside: total(@blocks.inside, block => block.cells()),
     outside: @blocks.outside_cells,
-    undecided: @blocks.undecided.sum(piece => piece.block.cells()),
+    undecided: total(@blocks.undecided, piece => piece.block.cells()),
     whole_grid: @grid.cells(),
   }
 }
 
 // Bounds the volume of the solid that's below a height in microns, in cells.
 pub fn Survey.volume_below(self, height: Int) -> Bounds {
-  inside = @blocks.inside.sum(block => block.below(height)?.cells() else 0)
+  claim result.low == @least_below(height) and result.high == @most_below(height)
+  claim 0 <= result.low and result.high <= @grid.cells()
+  claim never panics
+
+  proof sums_fit(self, height)
+  inside = total(@blocks.inside, block => cells_below(block, height))
   var low = inside, high = inside
-  for piece in @blocks.undecided {
+  for at, piece in @blocks.undecided {
+    invariant low == inside + @blocks.undecided[..at].sum(each => each.least_below(height))
+    invariant high == inside + @blocks.undecided[..at].sum(each => each.most_below(height))
+    invariant inside
+      <= low
+      <= high
+      <= inside + @blocks.undecided[..at].sum(each => each.block.cells())
+
+    prove @blocks.undecided[..at].sum(each => each.block.cells()) + piece.block.cells()
+      <= @blocks.undecided.sum(each => each.block.cells())
     part = piece.block.below(height) else continue
     volume = volume_in(piece.slab, part)
     low += volume.low
@@ -122,4 +198,81 @@ pub fn Survey.volume_below(self, height: Int) -> Bounds {
   }
 
   Bounds { low, high }
+}
+
+// This is `items.sum(cells)`, in a form that's proved not to overflow.
+fn total<T>(items: [T], cells: pure fn(T) -> Int) -> Int {
+  proved require every item in items { cells(item) >= 0 }, items.sum(cells) <= max_cells
+
+  claim result == items.sum(cells)
+
+  var sum = 0
+  for at, item in items {
+    invariant sum == items[..at].sum(cells)
+
+    prove items[..at + 1].sum(cells) <= items.sum(cells)
+    sum += cells(item)
+  }
+
+  sum
+}
+
+fn cells_below(block: Block, height: Int) -> Int {
+  claim 0 <= result <= block.cells()
+
+  block.below(height)?.cells() else 0
+}
+
+spec fn Piece.least_below(self, height: Int) -> Int {
+  part = @block.below(height) else return 0
+  @slab.surely_inside().least_volume(part)
+}
+
+spec fn Piece.most_below(self, height: Int) -> Int {
+  part = @block.below(height) else return 0
+  @slab.maybe_inside().most_volume(part)
+}
+
+pub spec fn Survey.least_below(self, height: Int) -> Int {
+  opaque
+
+  @blocks.inside.sum(block => cells_below(block, height))
+    + @blocks.undecided.sum(piece => piece.least_below(height))
+}
+
+pub spec fn Survey.most_below(self, height: Int) -> Int {
+  opaque
+
+  @blocks.inside.sum(block => cells_below(block, height))
+    + @blocks.undecided.sum(piece => piece.most_below(height))
+}
+
+// If each block's cut is right, then the true volume below any height is within the sums.
+pub proof fn sums_enclose_the_truth(survey: Survey, figure: Figure, height: Int) {
+  require cut.is_figure_of(figure, survey.solid, survey.grid)
+
+  claim figure.has_at_least(survey.least_below(height), height)
+  claim figure.has_at_most(survey.most_below(height), height)
+
+  least_is_touched(survey, figure, height)
+  most_is_enough(survey, figure, height)
+}
+
+// The low sum at one height never passes the high sum at a greater one, even if a cut is wrong.
+pub proof fn sums_are_ordered(survey: Survey, lower: Int, upper: Int) {
+  require lower <= upper
+
+  claim survey.least_below(lower) <= survey.most_below(upper)
+
+  prove every block in survey.blocks.inside {
+    cells_below(block, lower) <= cells_below(block, upper)
+  } by {
+    block_is_ordered(block, lower, upper)
+  }
+
+  prove every piece in survey.blocks.undecided {
+    piece.least_below(lower) <= piece.most_below(upper)
+  } by {
+    piece_is_ordered(piece, lower, upper)
+  }
 }

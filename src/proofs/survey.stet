@@ -1,0 +1,210 @@
+part of survey
+
+proof fn sums_fit(survey: Survey, height: Int) {
+  spec inside = survey.blocks.inside.sum(block => cells_below(block, height))
+
+  claim 0 <= inside
+  claim inside + survey.blocks.undecided.sum(piece => piece.block.cells()) <= survey.grid.cells()
+
+  sum_le(survey.blocks.inside, block => cells_below(block, height), block => block.cells())
+}
+
+proof fn piece_is_ordered(piece: Piece, lower: Int, upper: Int) {
+  require lower <= upper
+
+  claim piece.least_below(lower) <= piece.most_below(upper)
+
+  (inner, outer) = (piece.slab.surely_inside(), piece.slab.maybe_inside())
+  if piece.block.below(upper) is some(tall) {
+    half_space.volume_is_within_block(outer, tall)
+    if piece.block.below(lower) is some(short) {
+      half_space.volume_grows(inner, short, outer, tall)
+    }
+  }
+}
+
+// Counts the specks that are in a block and below a height.
+spec fn share(specks: [Cube], figure: Figure, block: Block, height: Int) -> Int {
+  specks.count(speck => block.has(figure.cell_of(speck)) and figure.cell_of(speck).z < height)
+}
+
+// Each speck is in one block, so the blocks' shares add up to the grid's.
+proof fn shares_add_up(survey: Survey, specks: [Cube], figure: Figure, height: Int) {
+  decreases specks.size
+
+  claim share(specks, figure, survey.grid, height)
+    == survey.blocks.inside.sum(block => share(specks, figure, block, height))
+      + survey.blocks.outside.sum(block => share(specks, figure, block, height))
+      + survey.blocks.undecided.sum(piece => share(specks, figure, piece.block, height))
+
+  if specks.last() is some(last) {
+    rest = specks[..specks.size - 1]
+    shares_add_up(survey, rest, figure, height)
+    prove survey.blocks.count_having(figure.cell_of(last))
+      == Int(survey.grid.has(figure.cell_of(last)))
+    one_more_speck(survey.blocks.inside, block => block, specks, figure, height)
+    one_more_speck(survey.blocks.outside, block => block, specks, figure, height)
+    one_more_speck(survey.blocks.undecided, piece => piece.block, specks, figure, height)
+  }
+}
+
+proof fn one_more_speck<T: Exact>(
+  items: [T],
+  block_of: fn(T) -> Block,
+  specks: [Cube],
+  figure: Figure,
+  height: Int,
+) {
+  require specks.size > 0
+
+  spec cell = figure.cell_of(specks[specks.size - 1])
+
+  claim items.sum(item => share(specks, figure, block_of(item), height))
+    == items.sum(item => share(specks[..specks.size - 1], figure, block_of(item), height))
+      + if cell.z < height { items.count(item => block_of(item).has(cell)) } else { 0 }
+
+  if items.size > 0 {
+    one_more_speck(items[..items.size - 1], block_of, specks, figure, height)
+  }
+}
+
+proof fn share_of_part(figure: Figure, block: Block, height: Int) {
+  claim share(figure.touched, figure, block, height)
+    == if block.below(height) is some(part) { figure.touched_in(part) } else { 0 }
+  claim share(figure.filled, figure, block, height)
+    == if block.below(height) is some(part) { figure.filled_in(part) } else { 0 }
+}
+
+proof fn inside_is_right(figure: Figure, block: Block, height: Int) {
+  require figure.is_well_formed(), Cut.inside.is_true_of(figure, block)
+
+  spec specks = figure.specks_per_cell() * cells_below(block, height)
+
+  claim share(figure.filled, figure, block, height)
+    <= specks
+    <= share(figure.touched, figure, block, height)
+
+  share_of_part(figure, block, height)
+  if block.below(height) is some(part) {
+    prove figure.fills(part)
+    half_space.whole_block(part, figure)
+  }
+}
+
+proof fn piece_is_right(figure: Figure, piece: Piece, height: Int) {
+  require figure.is_well_formed(), Cut.undecided(piece.slab).is_true_of(figure, piece.block)
+
+  claim figure.specks_per_cell() * piece.least_below(height)
+    <= share(figure.touched, figure, piece.block, height)
+  claim share(figure.filled, figure, piece.block, height)
+    <= figure.specks_per_cell() * piece.most_below(height)
+
+  share_of_part(figure, piece.block, height)
+  if piece.block.below(height) is some(part) {
+    half_space.rounded_down_is_touched(piece.slab.surely_inside(), part, figure)
+    half_space.rounded_up_is_enough(piece.slab.maybe_inside(), part, figure)
+  }
+}
+
+proof fn scaled_sum_is_less<T: Exact>(items: [T], factor: Int, f: fn(T) -> Int, g: fn(T) -> Int) {
+  require every item in items { factor * f(item) <= g(item) }
+
+  claim factor * items.sum(f) <= items.sum(g)
+
+  sum_scaled(items, factor, f, item => factor * f(item))
+  sum_le(items, item => factor * f(item), g)
+}
+
+proof fn scaled_sum_is_more<T: Exact>(items: [T], factor: Int, f: fn(T) -> Int, g: fn(T) -> Int) {
+  require every item in items { g(item) <= factor * f(item) }
+
+  claim items.sum(g) <= factor * items.sum(f)
+
+  sum_scaled(items, factor, f, item => factor * f(item))
+  sum_le(items, g, item => factor * f(item))
+}
+
+proof fn least_is_touched(survey: Survey, figure: Figure, height: Int) {
+  require cut.is_figure_of(figure, survey.solid, survey.grid)
+
+  claim figure.has_at_least(survey.least_below(height), height)
+
+  (blocks, per_cell, specks) = (survey.blocks, figure.specks_per_cell(), figure.touched)
+  prove every block in blocks.inside {
+    per_cell * cells_below(block, height) <= share(specks, figure, block, height)
+  } by {
+    inside_is_right(figure, block, height)
+  }
+
+  prove every piece in blocks.undecided {
+    per_cell * piece.least_below(height) <= share(specks, figure, piece.block, height)
+  } by {
+    piece_is_right(figure, piece, height)
+  }
+
+  scaled_sum_is_less(
+    blocks.inside,
+    per_cell,
+    block => cells_below(block, height),
+    block => share(specks, figure, block, height),
+  )
+  scaled_sum_is_less(
+    blocks.undecided,
+    per_cell,
+    piece => piece.least_below(height),
+    piece => share(specks, figure, piece.block, height),
+  )
+  prove blocks.outside.sum(block => share(specks, figure, block, height)) >= 0
+  shares_add_up(survey, specks, figure, height)
+  prove share(specks, figure, survey.grid, height) <= figure.touched_below(height)
+}
+
+proof fn most_is_enough(survey: Survey, figure: Figure, height: Int) {
+  require cut.is_figure_of(figure, survey.solid, survey.grid)
+
+  claim figure.has_at_most(survey.most_below(height), height)
+
+  (blocks, per_cell, specks) = (survey.blocks, figure.specks_per_cell(), figure.filled)
+  prove every block in blocks.inside {
+    share(specks, figure, block, height) <= per_cell * cells_below(block, height)
+  } by {
+    inside_is_right(figure, block, height)
+  }
+
+  prove every piece in blocks.undecided {
+    share(specks, figure, piece.block, height) <= per_cell * piece.most_below(height)
+  } by {
+    piece_is_right(figure, piece, height)
+  }
+
+  prove every block in blocks.outside { share(specks, figure, block, height) == 0 } by {
+    prove Cut.outside.is_true_of(figure, block)
+    prove figure.filled_in(block) == 0
+  }
+
+  scaled_sum_is_more(
+    blocks.inside,
+    per_cell,
+    block => cells_below(block, height),
+    block => share(specks, figure, block, height),
+  )
+  scaled_sum_is_more(
+    blocks.undecided,
+    per_cell,
+    piece => piece.most_below(height),
+    piece => share(specks, figure, piece.block, height),
+  )
+  prove blocks.outside.sum(block => share(specks, figure, block, height)) == 0
+  shares_add_up(survey, specks, figure, height)
+  prove share(specks, figure, survey.grid, height) == figure.filled_below(height)
+}
+
+proof fn block_is_ordered(block: Block, lower: Int, upper: Int) {
+  require lower <= upper
+
+  claim cells_below(block, lower) <= cells_below(block, upper)
+
+  if block.below(lower) is some(short) and block.below(upper) is some(tall) {
+    mul_monotonic(short.z.length(), tall.z.length(), block.x.length() * block.y.length())
+  }
+}
