@@ -3,7 +3,7 @@
 part proofs/half_space
 
 import ./figure { Figure }
-import ./grid { Block, Cube, Span, max_microns }
+import ./grid { Block, Cube, Microns, Span, max_microns }
 
 // With this limit, the cubes that `scaled_volume` adds up fit in an i128 for any block.
 pub const max_slope = 1 << 18
@@ -145,7 +145,7 @@ spec fn HalfSpace.deepest_at(self, block: Block, height: Int) -> Point {
 }
 
 // Returns the height of the lowest point that it shares with the block, if there is one.
-pub fn HalfSpace.lowest(self, block: Block, rounding: Round) -> Int? {
+pub fn HalfSpace.lowest(self, block: Block, rounding: Round) -> Microns? {
   claim never panics
   claim if result is some(height) { block.z.low <= height <= block.z.high }
 
