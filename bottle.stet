@@ -6,7 +6,7 @@ import ./src/compiler
 import ./src/numbers { Dimension, Setting }
 import ./src/problem { Problem }
 import ./src/program { Program }
-import ./src/study { Rounds, Study }
+import ./src/study { Rounds, Shape, Study, Truth }
 import ./src/survey { Cells }
 
 // The largest work budget. It limits the memory that one call takes.
@@ -84,6 +84,13 @@ export fn Design.measure(self, settings: [Setting], contents: Contents, budget: 
     result.capacity_ul.low >= contents.perfume_ul > 0 and result.fill_height_um is not none
   }
 
+  // If the geometry is right about each single block, the true values are within the bounds.
+  claim if succeeds and @program.shape(settings) returns made {
+    every truth: Truth {
+      if truth.is_of(made) { result.encloses(truth, contents) }
+    }
+  }
+
   if contents.perfume_ul <= 0 { fail bad_request("the perfume's volume must be positive") }
   if contents.air_ul < 0 { fail bad_request("the air space can't be negative") }
   if not 1 <= budget <= max_budget {
@@ -91,7 +98,7 @@ export fn Design.measure(self, settings: [Setting], contents: Contents, budget: 
   }
 
   shape = @program.shape(settings)
-  report(Study.after(shape, contents.perfume_ul, rounds_within(budget)), contents)
+  report(Study.after(shape, contents.perfume_ul, rounds_within(budget)), shape, contents)
 }
 
 pub proof fn a_larger_budget_never_widens(
@@ -113,6 +120,25 @@ pub proof fn a_larger_budget_never_widens(
       and rounds_within(larger) returns more {
     study.more_rounds_only_narrow(shape, contents.perfume_ul, fewer, more)
   }
+}
+
+spec fn Report.encloses(self, truth: Truth, contents: Contents) -> Bool {
+  needed = contents.perfume_ul + contents.air_ul
+  has_fill_height = if @fill_height_um is some(height) {
+    truth.falls_short_below(height.low, contents.perfume_ul)
+      and truth.holds_below(height.high, contents.perfume_ul)
+  } else {
+    true
+  }
+
+  truth.has_capacity(@capacity_ul)
+    and truth.has_glass(@glass_ul)
+    and truth.has_brim(@brim_um)
+    and has_fill_height
+    // An approved bottle really holds the perfume and its air below its lowest opening.
+    and (@verdict is not :large_enough or truth.holds_below(truth.opening.z, needed))
+    // A rejected one really doesn't.
+    and (@verdict is not :too_small or truth.falls_short_below(truth.brim_ceiling, needed))
 }
 
 // No bound is wider, and neither a fill height nor a verdict is taken back.
@@ -146,7 +172,20 @@ fn rounds_within(budget: Int) -> Rounds {
   rounds
 }
 
-fn report(finished: Study, contents: Contents) -> Report {
+fn report(finished: Study, _shape: Shape, contents: Contents) -> Report {
+  proved require finished.is_sound(_shape, contents.perfume_ul), contents.perfume_ul > 0
+
+  claim every truth: Truth {
+    if truth.is_of(_shape) { result.encloses(truth, contents) }
+  } by {
+    study.level_is_true_if_it_fits(finished.findings, truth, _shape, contents.perfume_ul)
+    study.capacity_settles_a_need(
+      truth,
+      finished.findings.capacity,
+      contents.perfume_ul + contents.air_ul,
+    )
+  }
+
   Study { searches, findings } = finished
   Report {
     verdict: verdict(findings.capacity, contents),

@@ -7,7 +7,11 @@ pub spec fn Bounds.is_within(self, wider: Bounds) -> Bool {
   wider.low <= @low and @high <= wider.high
 }
 
-// Combines two bounds on one value. If they have nothing in common, one is wrong, and this panics.
+pub fn Bounds.overlaps(self, other: Bounds) -> Bool { @low <= other.high and other.low <= @high }
+
+// Combines two bounds on one value.
 pub fn Bounds.narrowed(self, other: Bounds) -> Bounds {
+  require @overlaps(other)
+
   Bounds { low: max(@low, other.low), high: min(@high, other.high) }
 }

@@ -1,14 +1,74 @@
 // Measures a bottle in rounds, each of which doubles the work. A round never depends on how many
 // will follow, and keeps the best bounds so far, so more rounds can only narrow them.
 
+part proofs/study
+
 import ./bounds { Bounds }
 import ./brim { BrimSearch }
-import ./grid { Block, cells_per_microliter }
+import ./cut
+import ./figure { Figure }
+import ./grid { Block, Cube, Microns, Span, cells_per_microliter, max_microns }
 import ./solid { Solid }
 import ./survey { Survey }
 
 // The glass is the body without the cavity. Each grid covers its solid.
 pub data Shape { body: Solid, body_grid: Block, cavity: Solid, cavity_grid: Block }
+
+fn Shape.glass(self) -> Solid { :combined(:difference, @body, @cavity) }
+
+// A bottle as it really is. Its brim is in the cell `opening`, or else at the top of the cavity's
+// grid, so `opening.z` is the brim's height rounded down. `brim_ceiling` is that height rounded up.
+pub spec data Truth { cavity: Figure, glass: Figure, opening: Cube, brim_ceiling: Microns }
+
+// True if the floating-point geometry is right about this bottle in each single block. It's tested
+// that it is, and all that's proved about true values starts from here.
+pub spec fn Truth.is_of(self, shape: Shape) -> Bool {
+  around = shape.cavity_grid
+  is_open = around.has(@opening) and brim.is_never_sealed(@opening, shape.body, shape.cavity)
+  cut.is_figure_of(@cavity, shape.cavity, around)
+    and cut.is_figure_of(@glass, shape.glass(), shape.body_grid)
+    and (is_open or @opening.z == around.z.high)
+    and @opening.z <= @brim_ceiling <= around.z.high
+    and brim.is_never_open_below(@brim_ceiling, shape.body, shape.cavity)
+}
+
+// The capacity is the volume below the brim, so the low end counts nothing above the lowest
+// opening.
+pub spec fn Truth.has_capacity(self, microliters: Bounds) -> Bool {
+  @cavity.has_at_least(microliters.low * 1_000_000_000, @opening.z)
+    and @cavity.has_at_most(microliters.high * 1_000_000_000, @brim_ceiling)
+}
+
+pub spec fn Truth.has_glass(self, microliters: Bounds) -> Bool {
+  @glass.has_at_least(microliters.low * 1_000_000_000, max_microns)
+    and @glass.has_at_most(microliters.high * 1_000_000_000, max_microns)
+}
+
+pub spec fn Truth.has_brim(self, microns: Bounds) -> Bool {
+  microns.low <= @opening.z and @brim_ceiling <= microns.high
+}
+
+pub spec fn Truth.holds_below(self, height: Int, microliters: Int) -> Bool {
+  @cavity.has_at_least(microliters * 1_000_000_000, height)
+}
+
+pub spec fn Truth.falls_short_below(self, height: Int, microliters: Int) -> Bool {
+  @cavity.has_at_most(microliters * 1_000_000_000 - 1, height)
+}
+
+// An end that's still at the end of the grid says nothing.
+pub spec fn Truth.has_level(self, level: Bounds, heights: Span, perfume: Int) -> Bool {
+  (level.low == heights.low or @falls_short_below(level.low, perfume))
+    and (level.high == heights.high or @holds_below(level.high, perfume))
+}
+
+// True if the specks are small enough to tell each volume to within a microliter.
+spec fn Truth.is_sharp(self) -> Bool {
+  @cavity.touched_below(@opening.z) - @cavity.filled_below(@brim_ceiling)
+      < 1_000_000_000 * @cavity.specks_per_cell()
+    and @glass.touched_below(max_microns) - @glass.filled_below(max_microns)
+      < 1_000_000_000 * @glass.specks_per_cell()
+}
 
 pub const max_rounds = 24
 
@@ -25,16 +85,46 @@ pub spec fn Findings.is_within(self, wider: Findings) -> Bool {
     and @level.is_within(wider.level)
 }
 
+pub spec fn Findings.enclose(self, truth: Truth, heights: Span, perfume: Int) -> Bool {
+  truth.has_capacity(@capacity)
+    and truth.has_glass(@glass)
+    and truth.has_brim(@brim)
+    and truth.has_level(@level, heights, perfume)
+}
+
 pub data Searches { cavity: Survey, glass: Survey, brim: BrimSearch }
 pub data Study { searches: Searches, findings: Findings }
+
+spec fn Searches.are_of(self, shape: Shape) -> Bool {
+  identical(@cavity.solid, shape.cavity)
+    and identical(@glass.solid, shape.glass())
+    and identical(@brim.body, shape.body)
+    and identical(@brim.cavity, shape.cavity)
+    and @cavity.grid == shape.cavity_grid
+    and @glass.grid == shape.body_grid
+    and @brim.grid == shape.cavity_grid
+}
+
+pub spec fn Study.is_sound(self, shape: Shape, perfume: Int) -> Bool {
+  heights = shape.cavity_grid.z
+  @searches.are_of(shape)
+    and heights.low <= @findings.level.low
+    and @findings.level.high <= heights.high
+    and every truth: Truth {
+      if truth.is_of(shape) { @findings.enclose(truth, heights, perfume) }
+    }
+}
 
 pub fn Study.after(shape: Shape, perfume: Int, rounds: Rounds) -> Study {
   claim result.searches.work() <= 1 << rounds
   claim result.searches.cavity.grid == shape.cavity_grid
   claim result.searches.glass.grid == shape.body_grid
+  claim result.is_sound(shape, perfume)
+  claim never panics except [cut.field_is_broken, geometry_contradicts_itself, "deep recursion"]
+  claim terminates
 
   if rounds == 0 { return Study.new(shape, perfume) }
-  Study.after(shape, perfume, rounds - 1).refined(perfume, 1 << rounds)
+  Study.after(shape, perfume, rounds - 1).refined(shape, perfume, 1 << rounds)
 }
 
 pub proof fn more_rounds_only_narrow(shape: Shape, perfume: Int, fewer: Rounds, more: Rounds) {
@@ -50,25 +140,55 @@ pub proof fn more_rounds_only_narrow(shape: Shape, perfume: Int, fewer: Rounds, 
 }
 
 fn Study.new(shape: Shape, perfume: Int) -> Study {
+  claim result.is_sound(shape, perfume) and result.searches.work() == 0
+
   searches = Searches {
     cavity: Survey(shape.cavity, shape.cavity_grid),
-    glass: Survey(:combined(:difference, shape.body, shape.cavity), shape.body_grid),
+    glass: Survey(shape.glass(), shape.body_grid),
     brim: BrimSearch(shape.body, shape.cavity, shape.cavity_grid),
   }
 
   any_level = Bounds { low: shape.cavity_grid.z.low, high: shape.cavity_grid.z.high }
-  Study { findings: searches.findings(perfume, any_level), searches }
+  Study { findings: searches.findings(shape, perfume, any_level), searches }
 }
 
-fn Study.refined(take self, perfume: Int, max_work: Size) -> Study {
+fn Study.refined(take self, shape: Shape, perfume: Int, max_work: Size) -> Study {
+  proved require @is_sound(shape, perfume), @searches.work() <= max_work
+
   claim result.findings.is_within((old self).findings)
+  claim result.is_sound(shape, perfume) and result.searches.work() <= max_work
 
   @searches.refine(max_work)
-  @findings = @findings.narrowed(@searches.findings(perfume, @findings.level))
+  latest = @searches.findings(shape, perfume, @findings.level)
+  prove every truth: Truth {
+    if truth.is_of(shape) and truth.is_sharp() { @findings.overlap(latest) }
+  } by {
+    true_findings_overlap(@findings, latest, truth, shape, perfume)
+  }
+
+  if not @findings.overlap(latest) { geometry_contradicts_itself(shape) }
+  @findings = @findings.narrowed(latest)
   self
 }
 
+// Every call checks that its rounds agree.
+pub fn geometry_contradicts_itself(_shape: Shape) -> never {
+  // They always do, unless the geometry is wrong about some block.
+  proved require every truth: Truth { not (truth.is_of(_shape) and truth.is_sharp()) }
+
+  panic("two bounds on one measure have nothing in common")
+}
+
+fn Findings.overlap(self, other: Findings) -> Bool {
+  @capacity.overlaps(other.capacity)
+    and @glass.overlaps(other.glass)
+    and @brim.overlaps(other.brim)
+    and @level.overlaps(other.level)
+}
+
 fn Findings.narrowed(self, other: Findings) -> Findings {
+  proved require @overlap(other)
+
   Findings {
     capacity: @capacity.narrowed(other.capacity),
     glass: @glass.narrowed(other.glass),
@@ -85,6 +205,9 @@ fn Searches.refine(edit self, max_work: Size) {
 
   claim @work() <= max_work
   claim @cavity.grid == old @cavity.grid and @glass.grid == old @glass.grid
+  claim every shape: Shape {
+    if (old self).are_of(shape) { @are_of(shape) }
+  }
 
   @brim.refine(@brim.work + (max_work - @work()) / 3)
   @glass.refine(@glass.work + (max_work - @work()) / 2)
@@ -92,30 +215,92 @@ fn Searches.refine(edit self, max_work: Size) {
 }
 
 // `level` is what's already known of the perfume's level.
-fn Searches.findings(self, perfume: Int, level: Bounds) -> Findings {
-  brim = @brim.height()
-  capacity = Bounds {
-    low: @cavity.volume_below(brim.low).low,
-    high: @cavity.volume_below(brim.high).high,
+fn Searches.findings(self, _shape: Shape, perfume: Int, level: Bounds) -> Findings {
+  spec heights = _shape.cavity_grid.z
+
+  proved require @are_of(_shape), heights.low <= level.low, level.high <= heights.high
+  proved require every truth: Truth {
+    if truth.is_of(_shape) { truth.has_level(level, heights, perfume) }
   }
 
-  // The perfume rises past any height that can't hold it, and not past one that surely does.
-  may_hold = first_height(level, height => covers(@cavity.volume_below(height).high, perfume))
-  holds = first_height(level, height => covers(@cavity.volume_below(height).low, perfume))
-  Findings {
-    capacity: in_microliters(capacity),
-    glass: in_microliters(@glass.volume_below(@glass.grid.z.high)),
-    brim,
-    level: Bounds { low: max(may_hold - 1, level.low), high: holds },
+  claim result.level.is_within(level)
+  claim every truth: Truth {
+    if truth.is_of(_shape) { result.enclose(truth, heights, perfume) }
   }
+
+  brim = @brim.height()
+  prove every truth: Truth {
+    if truth.is_of(_shape) { truth.has_brim(brim) }
+  }
+
+  capacity = in_microliters(volume_below_brim(@cavity, brim))
+  prove every truth: Truth {
+    if truth.is_of(_shape) { truth.has_capacity(capacity) }
+  } by {
+    capacity_is_true(@cavity, truth, brim, capacity)
+  }
+
+  glass = in_microliters(@glass.volume_below(max_microns))
+  prove every truth: Truth {
+    if truth.is_of(_shape) { truth.has_glass(glass) }
+  } by {
+    bounds_are_true(
+      @glass,
+      truth.glass,
+      max_microns,
+      glass.low * 1_000_000_000,
+      glass.high * 1_000_000_000,
+    )
+  }
+
+  closer = level_within(@cavity, perfume, level)
+  prove every truth: Truth {
+    if truth.is_of(_shape) { truth.has_level(closer, heights, perfume) }
+  } by {
+    level_is_true(@cavity, truth, perfume, closer)
+  }
+
+  Findings { capacity, glass, brim, level: closer }
+}
+
+fn volume_below_brim(cavity: Survey, brim: Bounds) -> Bounds {
+  claim result.low == cavity.least_below(brim.low) and result.high == cavity.most_below(brim.high)
+
+  proof survey.sums_are_ordered(cavity, brim.low, brim.high)
+  Bounds { low: cavity.volume_below(brim.low).low, high: cavity.volume_below(brim.high).high }
+}
+
+// The perfume rises past any height that can't hold it, and not past one that surely does.
+fn level_within(cavity: Survey, perfume: Int, known: Bounds) -> Bounds {
+  proved require -max_microns <= known.low, known.high <= max_microns
+
+  claim result.is_within(known)
+  claim result.low == known.low or cavity.most_below(result.low) < perfume * 1_000_000_000
+  claim result.high == known.high or cavity.least_below(result.high) >= perfume * 1_000_000_000
+
+  holds =
+    first_height(known.low, known.high, height => covers(cavity.volume_below(height).low, perfume))
+  may_hold =
+    first_height(known.low, holds, height => covers(cavity.volume_below(height).high, perfume))
+  Bounds { low: max(may_hold - 1, known.low), high: holds }
 }
 
 fn covers(cells: Int, microliters: Int) -> Bool { cells / cells_per_microliter >= microliters }
 
-// Returns the first height in the range that's enough, or the end of the range if none is.
-fn first_height(range: Bounds, is_enough: fn(Int) -> Bool) -> Int {
-  var low = range.low, high = range.high
+// Returns the first height from `from` to `to` that's enough, or `to` if none is.
+fn first_height(from: Microns, to: Microns, is_enough: fn(Int) -> Bool) -> Microns {
+  require from <= to
+
+  claim from <= result <= to
+  claim result == to or is_enough(result)
+  claim result == from or not is_enough(result - 1)
+
+  var low = from, high = to
   while low < high {
+    invariant from <= low <= high <= to
+    invariant high == to or is_enough(high)
+    invariant low == from or not is_enough(low - 1)
+
     middle = low + (high - low) / 2
     if is_enough(middle) { high = middle } else { low = middle + 1 }
   }

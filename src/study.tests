@@ -1,6 +1,5 @@
 import math { pi }
 import vectors { vec3 }
-import ./cut
 import ./primitive { Cylinder }
 
 fn drum(radius: F64, height: F64) -> Solid {
