@@ -3,6 +3,7 @@
 
 import ./src/bounds { Bounds }
 import ./src/compiler
+import ./src/cut
 import ./src/numbers { Dimension, Setting }
 import ./src/problem { Problem }
 import ./src/program { Program }
@@ -90,6 +91,14 @@ export fn Design.measure(self, settings: [Setting], contents: Contents, budget: 
       if truth.is_of(made) { result.encloses(truth, contents) }
     }
   }
+
+  // Every call ends, and only the geometry's own checks or a full stack can stop one.
+  claim terminates
+  claim never panics except [
+    cut.field_is_broken,
+    study.geometry_contradicts_itself,
+    "deep recursion",
+  ]
 
   if contents.perfume_ul <= 0 { fail bad_request("the perfume's volume must be positive") }
   if contents.air_ul < 0 { fail bad_request("the air space can't be negative") }

@@ -18,7 +18,7 @@ const max_parts = 10_000
 type Value = number(Slot) | solid(Assembly)
 
 // A part, with the size and the height of its tree once every name in it is expanded.
-data Assembly { id: PartId, parts: Int, layers: Int }
+data Assembly { id: PartId, parts: Size, layers: Size }
 
 table Sign  | symbol: Str | on_numbers: Operator? | on_solids: Combination? {
   plus      | "+"         | :add                  | :union
@@ -30,12 +30,27 @@ table Sign  | symbol: Str | on_numbers: Operator? | on_solids: Combination? {
 
 type Compiler {
   tokens: Tokens,
-  numbers: Numbers = Numbers {},
+  numbers: Numbers = Numbers(),
   parts: List<Part> = [],
   names: Map<Text, Value> = Map(),
 }
+  claim program.are_complete(@parts, @numbers.formulas.size)
+  claim every _, value in @names { @knows(value) }
+
+spec fn Compiler.knows(self, value: Value) -> Bool {
+  match value {
+    :number(slot) => slot < @numbers.formulas.size
+    :solid(assembly) => assembly.id < @parts.size
+  }
+}
+
+spec fn Compiler.extends(self, earlier: Compiler) -> Bool {
+  @parts.size >= earlier.parts.size and @numbers.formulas.size >= earlier.numbers.formulas.size
+}
 
 pub fn compile(source: Str) -> Program fails Problem {
+  claim never panics except ["deep recursion"]
+
   var compiler = Compiler { tokens: Tokens(source) }
   while not compiler.tokens.is_at_end() {
     compiler.statement() catch TooDeep(_) {
@@ -44,7 +59,7 @@ pub fn compile(source: Str) -> Program fails Problem {
   }
 
   (body, cavity) = (compiler.output("body"), compiler.output("cavity"))
-  Program { numbers: compiler.numbers, parts: compiler.parts, body, cavity }
+  Program(compiler.numbers, compiler.parts, body, cavity)
 }
 
 fn Compiler.output(self, name: Str) -> PartId {
@@ -79,8 +94,8 @@ fn Compiler.dimension(edit self) {
   high = @signed_number()
   if not low <= initial <= high { fail mistake(position, "`{name}` starts outside its range") }
 
-  @names[name] = :number(@numbers.add(:dimension(@numbers.dimensions.size)))
-  @numbers.dimensions.push(Dimension { name, initial, min: low, max: high })
+  slot = @numbers.add_dimension(Dimension { name, initial, min: low, max: high })
+  @names[name] = :number(slot)
 }
 
 fn Compiler.signed_number(edit self) -> F64 {
@@ -90,6 +105,8 @@ fn Compiler.signed_number(edit self) -> F64 {
 }
 
 fn Compiler.sum(edit self) -> Value {
+  claim if succeeds { @extends(old self) and @knows(result) }
+
   var value = @product()
   loop {
     position = @tokens.position()
@@ -100,6 +117,8 @@ fn Compiler.sum(edit self) -> Value {
 }
 
 fn Compiler.product(edit self) -> Value {
+  claim if succeeds { @extends(old self) and @knows(result) }
+
   var value = @factor()
   loop {
     position = @tokens.position()
@@ -118,6 +137,10 @@ fn Compiler.eat_sign(edit self, choices: [Sign]) -> Sign? {
 }
 
 fn Compiler.combine(edit self, sign: Sign, left: Value, right: Value, position: Position) -> Value {
+  proved require @knows(left), @knows(right)
+
+  claim if succeeds { @extends(old self) and @knows(result) }
+
   match (left, right) {
     (:number(a), :number(b)) => {
       operator = sign.on_numbers else fail mistake(position, "`{sign.symbol}` is only for solids")
@@ -132,6 +155,10 @@ fn Compiler.combine(edit self, sign: Sign, left: Value, right: Value, position: 
 }
 
 fn Compiler.add_part(edit self, take part: Part, inputs: [Assembly], position: Position) -> Value {
+  proved require part.is_complete(@parts.size, @numbers.formulas.size), inputs.size <= 2
+
+  claim if succeeds { @extends(old self) and @knows(result) }
+
   parts = 1 + inputs.sum(input => input.parts)
   layers = 1 + (inputs.map(input => input.layers).max() else 0)
   if parts > max_parts {
@@ -149,6 +176,8 @@ fn Compiler.add_part(edit self, take part: Part, inputs: [Assembly], position: P
 fn Compiler.factor(edit self) -> Value {
   max_depth max_nesting
 
+  claim if succeeds { @extends(old self) and @knows(result) }
+
   position = @tokens.position()
   if @tokens.eat("-") {
     zero = @numbers.add(:literal(0.0))
@@ -162,6 +191,10 @@ fn Compiler.factor(edit self) -> Value {
 }
 
 fn Compiler.motion(edit self, value: Value) -> Value {
+  proved require @knows(value)
+
+  claim if succeeds { @extends(old self) and @knows(result) }
+
   position = @tokens.position()
   name = @tokens.name() else fail mistake(position, "expected a name")
   motion = Motion.from_name(name) else fail mistake(position, one_of(Motion.all.map(m => m.name)))
@@ -173,6 +206,8 @@ fn Compiler.motion(edit self, value: Value) -> Value {
 }
 
 fn Compiler.atom(edit self) -> Value {
+  claim if succeeds { @extends(old self) and @knows(result) }
+
   if @tokens.eat("(") {
     value = @sum()
     @tokens.demand(")")
@@ -194,6 +229,12 @@ fn Compiler.atom(edit self) -> Value {
 
 // Reads labeled arguments, up to the closing parenthesis of the call that starts at `call`.
 fn Compiler.operands(edit self, labels: [Label], call: Position) -> List<Operand> {
+  claim if succeeds {
+    @extends(old self) and program.are_below(result, @numbers.formulas.size)
+  }
+
+  claim if succeeds { program.has_each(result, labels) }
+
   var operands = List<Operand>()
   while not @tokens.eat(")") {
     operand = @operand(labels)
@@ -216,6 +257,8 @@ fn Compiler.operands(edit self, labels: [Label], call: Position) -> List<Operand
 }
 
 fn Compiler.operand(edit self, labels: [Label]) -> Operand {
+  claim if succeeds { @extends(old self) and result.slot < @numbers.formulas.size }
+
   position = @tokens.position()
   name = @tokens.name()
   label = labels.first_where(choice => name == choice.name)

@@ -58,7 +58,9 @@ pub fn grid_around(extent: Extent) -> Block? {
 
 // The spare cell at each end covers the rounding of the products.
 fn span_around(low: F64, high: F64) -> Span? {
-  Span { low: try microns(low, -1.0), high: try microns(high, 1.0) }
+  (first, last) = (try microns(low, -1.0), try microns(high, 1.0))
+  if first >= last { field_is_broken() }
+  Span { low: first, high: last }
 }
 
 fn microns(mm: F64, spare: F64) -> Microns? {

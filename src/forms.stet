@@ -29,8 +29,11 @@ pub data Argument { label: Label, value: F64, position: Position }
 const min_size = 0.001
 const max_size = 1e6
 
-// The arguments include each of the form's labels that isn't optional.
 pub fn Form.primitive(self, arguments: [Argument]) -> Primitive {
+  proved require every label in labels_of(self) {
+    label.is_optional() or any argument in arguments { argument.label == label }
+  }
+
   match self {
     :sphere => :sphere(Sphere { radius: size(arguments, :diameter) / 2.0 })
     :box => {

@@ -14,18 +14,45 @@ pub type Operator = add | subtract | multiply | divide
 // The position of a formula in its Numbers, and of its value in what `evaluate` returns.
 pub type Slot = Size
 
-// A formula only refers to those before it.
 pub type Formula = literal(F64) | dimension(Size) | arithmetic(Operator, Slot, Slot, Position)
 
-pub data Numbers { dimensions: List<Dimension> = [], formulas: List<Formula> = [] }
+pub type Numbers {
+  pub readonly dimensions: List<Dimension> = [],
+  pub readonly formulas: List<Formula> = [],
+}
+  // A formula only refers to those before it.
+  claim every slot, formula in @formulas { formula.refers_below(slot, @dimensions.size) }
+
+spec fn Formula.refers_below(self, slots: Int, dimensions: Int) -> Bool {
+  match self {
+    :literal(_) => true
+    :dimension(at) => at < dimensions
+    :arithmetic(_, a, b, _) => a < slots and b < slots
+  }
+}
+
+pub fn Numbers.new() -> Numbers { Numbers {} }
 
 pub fn Numbers.add(edit self, formula: Formula) -> Slot {
+  proved require formula.refers_below(@formulas.size, @dimensions.size)
+
+  claim result == old @formulas.size and @formulas.size == result + 1
+
   @formulas.push(formula)
   @formulas.size - 1
 }
 
+pub fn Numbers.add_dimension(edit self, take dimension: Dimension) -> Slot {
+  claim result == old @formulas.size and @formulas.size == result + 1
+
+  @dimensions.push(dimension)
+  @add(:dimension(@dimensions.size - 1))
+}
+
 // Returns each formula's value. A dimension that has no setting keeps its initial value.
 pub fn Numbers.evaluate(self, settings: [Setting]) -> List<F64> {
+  claim if succeeds { result.size == @formulas.size }
+
   chosen = @chosen_values(settings)
   var values = List<F64>()
   for formula in @formulas {
@@ -40,6 +67,8 @@ pub fn Numbers.evaluate(self, settings: [Setting]) -> List<F64> {
 }
 
 fn Numbers.chosen_values(self, settings: [Setting]) -> List<F64?> {
+  claim if succeeds { result.size == @dimensions.size }
+
   var chosen = List<F64?>.filled(@dimensions.size, none)
   for setting in settings {
     name = unicode.nfc(setting.name)

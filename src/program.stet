@@ -12,7 +12,7 @@ import ./study { Shape }
 // The position of a part in its program.
 pub type PartId = Size
 
-// A solid whose sizes are still formulas. It only refers to the parts before it.
+// A solid whose sizes are still formulas.
 pub type Part =
   | form(Form, List<Operand>)
   | placed(PartId, Motion, List<Operand>)
@@ -20,15 +20,59 @@ pub type Part =
 
 pub data Operand { label: Label, slot: Slot, position: Position }
 
-pub data Program { numbers: Numbers, parts: List<Part>, body: PartId, cavity: PartId }
+// True if a part only refers to the first `parts` parts and `slots` formulas, and lacks no size.
+pub spec fn Part.is_complete(self, parts: Int, slots: Int) -> Bool {
+  match self {
+    :form(form, operands) =>
+      are_below(operands, slots) and has_each(operands, forms.labels_of(form))
+    :placed(inner, _, operands) => inner < parts and are_below(operands, slots)
+    :combined(_, a, b) => a < parts and b < parts
+  }
+}
+
+pub spec fn are_below(operands: [Operand], slots: Int) -> Bool {
+  every operand in operands { operand.slot < slots }
+}
+
+pub spec fn has_each(operands: [Operand], labels: [Label]) -> Bool {
+  every label in labels {
+    label.is_optional() or any operand in operands { operand.label == label }
+  }
+}
+
+pub spec fn are_complete(parts: [Part], slots: Int) -> Bool {
+  every id, part in parts { part.is_complete(id, slots) }
+}
+
+pub type Program { pub readonly numbers: Numbers, parts: List<Part>, body: PartId, cavity: PartId }
+  claim are_complete(@parts, @numbers.formulas.size), @body < @parts.size, @cavity < @parts.size
+
+pub fn Program.new(
+  take numbers: Numbers,
+  take parts: List<Part>,
+  body: PartId,
+  cavity: PartId,
+) -> Program {
+  proved require are_complete(parts, numbers.formulas.size), body < parts.size, cavity < parts.size
+
+  Program { numbers, parts, body, cavity }
+}
 
 pub fn Program.shape(self, settings: [Setting]) -> Shape {
+  claim never panics except [cut.field_is_broken, "deep recursion"]
+  claim terminates
+
   values = @numbers.evaluate(settings)
   (body, cavity) = (@solid(@body, values), @solid(@cavity, values))
   Shape { body_grid: grid_for(body, "body"), cavity_grid: grid_for(cavity, "cavity"), body, cavity }
 }
 
 fn Program.solid(self, id: PartId, values: [F64]) -> Solid {
+  proved require id < @parts.size, values.size == @numbers.formulas.size
+  decreases id
+
+  claim terminates
+
   match @parts[id] {
     :form(form, operands) => :primitive(form.primitive(arguments(operands, values)))
     :placed(inner, motion, operands) => {
@@ -44,6 +88,12 @@ fn Program.solid(self, id: PartId, values: [F64]) -> Solid {
 }
 
 fn arguments(operands: [Operand], values: [F64]) -> List<Argument> {
+  proved require are_below(operands, values.size)
+
+  claim every operand in operands {
+    any argument in result { argument.label == operand.label }
+  }
+
   operands.map(operand => Argument {
     label: operand.label,
     value: values[operand.slot],

@@ -9,6 +9,8 @@ pub type Tokens {
   counted_bytes: Size = 0,
   counted: Position = Position { line: 1, column: 1 },
 }
+  claim @counted_bytes <= @scanner.offset()
+  claim @counted.line <= @counted_bytes + 1 and @counted.column <= @counted_bytes + 1
 
 pub fn Tokens.new(source: Str) -> Tokens {
   text = source.trim_prefix("\u{feff}")  // Some editors begin a file with a byte order mark.
@@ -26,17 +28,25 @@ fn Tokens.skip_blanks(edit self) {
 // Returns where the next token starts. It counts on from its last answer, so it's cheap to ask.
 pub fn Tokens.position(edit self) -> Position {
   @skip_blanks()
-  for c in @scanner.text_since(@counted_bytes).chars {
-    Position { line, column } = @counted
-    @counted = if c == '\n' {
-      Position { line: line + 1, column: 1 }
-    } else {
-      Position { line, column: column + 1 }
-    }
-  }
-
+  @counted = position_after(@counted, @scanner.text_since(@counted_bytes))
   @counted_bytes = @scanner.offset()
   @counted
+}
+
+fn position_after(start: Position, text: Str) -> Position {
+  proved require start.line <= 1 << 57, start.column <= 1 << 57
+
+  claim result.line <= start.line + text.size and result.column <= max(start.column, 1) + text.size
+
+  var line = start.line, column = start.column
+  for c in text.chars {
+    invariant line + _rest.size <= start.line + text.size
+    invariant column + _rest.size <= max(start.column, 1) + text.size
+
+    (line, column) = if c == '\n' { (line + 1, 1) } else { (line, column + 1) }
+  }
+
+  Position { line, column }
 }
 
 pub fn Tokens.is_at_end(edit self) -> Bool {
