@@ -1,6 +1,8 @@
 // Compiles a bottle that's described as combined solids, and gives guaranteed bounds on its
 // capacity, glass volume and fill height for each set of dimensions.
 
+must only panic explicitly
+
 import ./src/bounds { Bounds }
 import ./src/compiler
 import ./src/cut
@@ -52,6 +54,10 @@ pub data Report {
 pub type Design { program: Program }
 
 export fn Design.compile(description: Str) -> Design fails Problem {
+  // Whatever the text, the call ends, and only a full stack can stop it.
+  claim terminates
+  claim never panics except ["deep recursion"]
+
   Design { program: compiler.compile(description) }
 }
 

@@ -45,14 +45,19 @@ spec fn Compiler.knows(self, value: Value) -> Bool {
 }
 
 spec fn Compiler.extends(self, earlier: Compiler) -> Bool {
-  @parts.size >= earlier.parts.size and @numbers.formulas.size >= earlier.numbers.formulas.size
+  @tokens.remaining() <= earlier.tokens.remaining()
+    and @parts.size >= earlier.parts.size
+    and @numbers.formulas.size >= earlier.numbers.formulas.size
 }
 
 pub fn compile(source: Str) -> Program fails Problem {
   claim never panics except ["deep recursion"]
+  claim terminates
 
   var compiler = Compiler { tokens: Tokens(source) }
   while not compiler.tokens.is_at_end() {
+    decreases compiler.tokens.remaining()
+
     compiler.statement() catch TooDeep(_) {
       fail mistake(compiler.tokens.position(), "this is nested more than {max_nesting} deep")
     }
@@ -68,6 +73,8 @@ fn Compiler.output(self, name: Str) -> PartId {
 }
 
 fn Compiler.statement(edit self) {
+  claim if succeeds { @tokens.remaining() < (old self).tokens.remaining() }
+
   name = @new_name()
   if name == "dimension" { return @dimension() }
 
@@ -109,6 +116,8 @@ fn Compiler.sum(edit self) -> Value {
 
   var value = @product()
   loop {
+    decreases @tokens.remaining()
+
     position = @tokens.position()
     sign = @eat_sign([:plus, :minus]) else return value
     other = @product()
@@ -121,6 +130,8 @@ fn Compiler.product(edit self) -> Value {
 
   var value = @factor()
   loop {
+    decreases @tokens.remaining()
+
     position = @tokens.position()
     sign = @eat_sign([:star, :slash, :ampersand]) else return value
     other = @factor()
@@ -129,6 +140,9 @@ fn Compiler.product(edit self) -> Value {
 }
 
 fn Compiler.eat_sign(edit self, choices: [Sign]) -> Sign? {
+  claim @extends(old self)
+  claim if result is not none { @tokens.remaining() < (old self).tokens.remaining() }
+
   for sign in choices {
     if @tokens.eat(sign.symbol) { return sign }
   }
@@ -186,7 +200,12 @@ fn Compiler.factor(edit self) -> Value {
   }
 
   var value = @atom()
-  while @tokens.eat(".") { value = @motion(value) }
+  while @tokens.eat(".") {
+    decreases @tokens.remaining()
+
+    value = @motion(value)
+  }
+
   value
 }
 
@@ -237,6 +256,8 @@ fn Compiler.operands(edit self, labels: [Label], call: Position) -> List<Operand
 
   var operands = List<Operand>()
   while not @tokens.eat(")") {
+    decreases @tokens.remaining()
+
     operand = @operand(labels)
     if operands.any(earlier => earlier.label == operand.label) {
       fail mistake(operand.position, "`{operand.label.name}` is given twice")

@@ -11,6 +11,10 @@ pub type Tokens {
 }
   claim @counted_bytes <= @scanner.offset()
   claim @counted.line <= @counted_bytes + 1 and @counted.column <= @counted_bytes + 1
+  claim every method { @remaining() <= (old self).remaining() }
+
+// How many bytes are left to read.
+pub spec fn Tokens.remaining(self) -> Int { @scanner.remaining() }
 
 pub fn Tokens.new(source: Str) -> Tokens {
   text = source.trim_prefix("\u{feff}")  // Some editors begin a file with a byte order mark.
@@ -20,6 +24,8 @@ pub fn Tokens.new(source: Str) -> Tokens {
 // French text has no-break spaces, so those are skipped too.
 fn Tokens.skip_blanks(edit self) {
   loop {
+    decreases @scanner.remaining()
+
     _ = @scanner.skip_to_token()
     if @scanner.eat_chars_while(c => unicode.category(c) is :space_separator).is_empty() { return }
   }
@@ -55,11 +61,15 @@ pub fn Tokens.is_at_end(edit self) -> Bool {
 }
 
 pub fn Tokens.eat(edit self, punctuation: Str) -> Bool {
+  claim if result { @remaining() <= (old self).remaining() - punctuation.size }
+
   @skip_blanks()
   @scanner.eat(punctuation)
 }
 
 pub fn Tokens.demand(edit self, punctuation: Str) {
+  claim if succeeds { @remaining() <= (old self).remaining() - punctuation.size }
+
   if not @eat(punctuation) { fail mistake(@position(), "expected `{punctuation}`") }
 }
 
