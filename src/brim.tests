@@ -3,7 +3,7 @@ import vectors { vec3 }
 import ./linear { Triple }
 import ./points { any_solid, any_triple, has }
 import ./primitive { Cylinder, Sphere }
-import ./region { Turn }
+import ./region { Placement, Turn }
 import ./solid { Combination }
 
 fn drum(radius: F64, bottom: F64, top: F64) -> Solid {
@@ -40,6 +40,14 @@ test "a cavity that reaches the base leaks there" {
 
 test "a wall of no thickness is never taken to be sealed" {
   _ = final_doubt(drum(20.0, 0.0, 50.0), drum(20.0, 5.0, 60.0), 5.0)
+}
+
+test "a base thinner than an atom leaks, and one of a nanometer doesn't, however it's stretched" {
+  (base, brim) = each((2e-8, 0.0), (1e-6, 50.0))
+  by = each(1.0, 1000.0, 0.001)
+  stretch = Placement.stretch(vec3(by, by, by))
+  (body, cavity) = (drum(20.0 / by, 0.0, 50.0 / by), drum(15.0 / by, base / by, 60.0 / by))
+  _ = final_doubt(:placed(body, stretch), :placed(cavity, stretch), brim)
 }
 
 test "a pinhole is found" {

@@ -103,3 +103,10 @@ test "a solid that would exhaust the memory or the stack is refused" {
   expect body_complaint("a" + " + a".repeat(249)) == "accepted"
   expect body_complaint("a" + " + a".repeat(250)).contains("chains more than 250 solids")
 }
+
+test "nested stretches may multiply to a trillion, and no more" {
+  there_and_back = "a.stretch(x: 1000000).stretch(x: 0.000002)"
+  expect body_complaint("{there_and_back}.stretch(y: 1.9)") == "accepted"
+  expect body_complaint("{there_and_back}.stretch(y: 2.1)")
+    == "`body` is stretched too far to be measured"
+}

@@ -51,3 +51,11 @@ test "a block's cut agrees with the model, down to single cells on the surface" 
     block = if Cut.of(solid.field(region_of(one)), one) is :undecided(_) { one } else { other }
   }
 }
+
+test "a slab's planes are rounded away from the surface" {
+  side = Span { low: 0, high: 2 }
+
+  // The surface is x + y + z = 2.5, and each slope is scaled to 262,143.
+  found = Cut.of(linear.sloping(0.5, vec3(1.0, 1.0, 1.0)), Block { x: side, y: side, z: side })
+  expect found is :undecided(slab) and (slab.inner_limit, slab.outer_limit) == (655_357, 655_358)
+}

@@ -43,6 +43,10 @@ test "a cut that ends flush with a face leaves no film, but a film of a nanomete
   expect Solid.combined(:difference, slab(0.0, 10.300001), slab(0.1, 10.2)).field(joint).low() < 0.0
 }
 
+test "a crack that's just over a tenth of a nanometer is one" {
+  expect Solid.combined(:union, slab(0.1, 10.2), slab(10.30000011, 9.0)).field(joint).high() > 0.0
+}
+
 test "a crack or a film that's stretched to 20 microns isn't ignored" {
   thickened = Placement.stretch(vec3(1.0, 1.0, 1000.0))
   cracked = Solid.combined(:union, slab(0.0, 0.01), slab(0.01000002, 0.01))
