@@ -50,6 +50,14 @@ test "a base thinner than an atom leaks, and one of a nanometer doesn't, however
   _ = final_doubt(:placed(body, stretch), :placed(cavity, stretch), brim)
 }
 
+// The proof that no leak is missed takes this for granted.
+test "no block that touches an opening is called sealed" {
+  (body, cavity) = (drum(20.0, 0.0, 50.0), drum(15.0, 0.0, 60.0))
+  side = Span { low: 0, high: each(1, 1000, 20_000) }
+  z = each(side, Span { low: -side.high, high: 0 }, Span { low: -1, high: side.high })
+  expect look_at(body, cavity, Block { x: side, y: side, z }) is some(seen) and seen.lowest <= 0
+}
+
 test "a pinhole is found" {
   pin = Solid.placed(
     :placed(drum(0.01, 0.0, 30.0), :turn(Turn(1, 90.0))),
