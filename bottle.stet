@@ -194,11 +194,6 @@ fn report(finished: Study, _shape: Shape, contents: Contents) -> Report {
     if truth.is_of(_shape) { result.encloses(truth, contents) }
   } by {
     study.level_is_true_if_it_fits(finished.findings, truth, _shape, contents.perfume_ul)
-    study.capacity_settles_a_need(
-      truth,
-      finished.findings.capacity,
-      contents.perfume_ul + contents.air_ul,
-    )
   }
 
   Study { searches, findings } = finished

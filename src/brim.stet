@@ -98,7 +98,6 @@ pub fn BrimSearch.height(self) -> Bounds {
     }
   }
 
-  proof lowest_comes_first(@leads.suspects.items())
   highest = @leads.highest
   Bounds { low: min(@leads.suspects.peek()?.lowest else highest, highest), high: highest }
 }
@@ -127,17 +126,6 @@ fn comes_first(a: Suspect, b: Suspect) -> Bool {
   a.lowest < b.lowest or (a.lowest == b.lowest and a.block.cells() > b.block.cells())
 }
 
-proof fn is_an_order(suspects: [Suspect]) { claim is_strict_weak_order(suspects, comes_first) }
-
-proof fn lowest_comes_first(suspects: [Suspect]) {
-  require is_heap(suspects, comes_first)
-
-  claim every suspect in suspects { suspects[0].lowest <= suspect.lowest }
-
-  is_an_order(suspects)
-  heap_root_is_minimum(suspects, comes_first)
-}
-
 fn Leads.split_lowest(edit self, body: Solid, cavity: Solid, grid: Block) {
   proved require @are_sound(body, cavity, grid)
   proved require @suspects.size > 0, @suspects.items()[0].block.cells() > 1
@@ -147,12 +135,7 @@ fn Leads.split_lowest(edit self, body: Solid, cavity: Solid, grid: Block) {
     if (old self).account_for(cell) and is_never_sealed(cell, body, cavity) { @account_for(cell) }
   }
 
-  spec before = self
-  proof is_an_order(@suspects.items())
   Suspect { block, lowest } = @suspects.pop(comes_first) else panic("there's a suspect")
-  prove every cell: Cube {
-    if before.account_for(cell) { @account_for(cell) or (block.has(cell) and lowest <= cell.z) }
-  }
 
   (first, second) = block.halves(block.longest_axis())
   @examine(body, cavity, grid, Suspect { block: first, lowest })
@@ -179,7 +162,6 @@ fn Leads.examine(edit self, body: Solid, cavity: Solid, _grid: Block, suspect: S
 
   seen = look_at(body, cavity, suspect.block) else return
   closer = Suspect { ..suspect, lowest: max(suspect.lowest, seen.lowest) }
-  proof is_an_order(@suspects.items() + [closer])
   if closer.lowest < @highest { @suspects.push(closer, comes_first) }
   if seen.certain is some(height) { @highest = min(@highest, height) }
 }

@@ -55,10 +55,3 @@ pub spec fn Figure.has_at_least(self, cells: Int, height: Int) -> Bool {
 pub spec fn Figure.has_at_most(self, cells: Int, height: Int) -> Bool {
   @filled_below(height) <= cells * @specks_per_cell()
 }
-
-pub proof fn more_is_below_a_greater_height(figure: Figure, lower: Int, upper: Int) {
-  require lower <= upper
-
-  claim figure.touched_below(lower) <= figure.touched_below(upper)
-  claim figure.filled_below(lower) <= figure.filled_below(upper)
-}

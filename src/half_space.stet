@@ -80,7 +80,6 @@ pub fn HalfSpace.volume(self, block: Block, rounding: Round) -> Int {
   claim if rounding is :ceiling { result == @most_volume(block) }
 
   scale = 6 * @normal.x.abs() * @normal.y.abs() * @normal.z.abs()
-  prove scale == @normal.scale()
   proof volume_is_within_block(self, block)
   rounded = @scaled_volume(block).div_round(scale, rounding) else panic("no slope is 0")
   proof rounding_is_unique(self, block, rounded)
@@ -97,10 +96,8 @@ fn HalfSpace.scaled_volume(self, block: Block) -> i128 {
 
   // Once the plane has passed the whole block, going further adds nothing.
   d = min(depth, x + y + z)
-  prove @exact_volume(block) == corner_sum(depth, x, y, z)
   prove cubed(d - x - y - z) == 0
   proof corner_sum_at_ends(depth, x, y, z)
-  proof corner_sum_at_ends(d, x, y, z)
   added = cube(d) + cube(d - x - y) + cube(d - x - z) + cube(d - y - z)
   added - cube(d - x) - cube(d - y) - cube(d - z)
 }

@@ -229,9 +229,6 @@ fn Searches.findings(self, _shape: Shape, perfume: Int, level: Bounds) -> Findin
   }
 
   brim = @brim.height()
-  prove every truth: Truth {
-    if truth.is_of(_shape) { truth.has_brim(brim) }
-  }
 
   capacity = in_microliters(volume_below_brim(@cavity, brim))
   prove every truth: Truth {
@@ -298,6 +295,8 @@ fn first_height(from: Microns, to: Microns, is_enough: fn(Int) -> Bool) -> Micro
   var low = from, high = to
   while low < high {
     invariant from <= low <= high <= to
+
+    // Each end was tried as it moved, so the claims don't need `is_enough` to be monotonic.
     invariant high == to or is_enough(high)
     invariant low == from or not is_enough(low - 1)
 

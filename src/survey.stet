@@ -118,7 +118,6 @@ fn volume_in(slab: Slab, block: Block) -> Bounds {
   claim result.high == slab.maybe_inside().most_volume(block)
   claim 0 <= result.low and result.high <= block.cells()
 
-  proof half_space.volume_is_within_block(slab.surely_inside(), block)
   proof half_space.volume_is_within_block(slab.maybe_inside(), block)
   proof half_space.volume_grows(slab.surely_inside(), block, slab.maybe_inside(), block)
   Bounds {
@@ -210,7 +209,6 @@ fn total<T>(items: [T], cells: pure fn(T) -> Int) -> Int {
   for at, item in items {
     invariant sum == items[..at].sum(cells)
 
-    prove items[..at + 1].sum(cells) <= items.sum(cells)
     sum += cells(item)
   }
 

@@ -41,7 +41,6 @@ proof fn corner_sum_grows(d: Int, e: Int, x: Int, y: Int, z: Int) {
   } else {
     corner_sum_at_ends(d, 1, 1, 1)
     corner_sum_at_ends(e, 1, 1, 1)
-    prove corner_sum(1, 1, 1, 1) == 1 and corner_sum(2, 1, 1, 1) == 5
   }
 }
 
@@ -50,7 +49,6 @@ proof fn corner_sum_is_within_box(d: Int, x: Int, y: Int, z: Int) {
 
   claim 0 <= corner_sum(d, x, y, z) <= 6 * x * y * z
 
-  corner_sum_at_ends(min(d, 0), x, y, z)
   corner_sum_grows(min(d, 0), d, x, y, z)
   corner_sum_at_ends(max(d, x + y + z), x, y, z)
   corner_sum_grows(d, max(d, x + y + z), x, y, z)
@@ -70,7 +68,7 @@ proof fn corner_sum_scales(n: Int, d: Int, x: Int, y: Int, z: Int) {
   cubed_scales(n, d)
   cubed_scales(n, d - x)
   cubed_scales(n, d - y)
-  cubed_scales(n, d - z)
+  cubed_scales(n, d - z)  // There's one of these for each of the box's corners.
   cubed_scales(n, d - x - y)
   cubed_scales(n, d - x - z)
   cubed_scales(n, d - y - z)
@@ -267,8 +265,6 @@ proof fn scaled_below(cells: Int, exact: Int, scale: Int, per_cell: Int, specks:
   require scale >= 1, per_cell >= 1, cells * scale <= exact, per_cell * exact <= scale * specks
 
   claim cells * per_cell <= specks
-
-  mul_monotonic(cells * scale, exact, per_cell)
 }
 
 pub proof fn rounded_down_is_touched(side: HalfSpace, block: Block, figure: Figure) {
@@ -280,8 +276,6 @@ pub proof fn rounded_down_is_touched(side: HalfSpace, block: Block, figure: Figu
   specks_of_cells(block, figure)
   finer_specks_scale(block, side, figure.fineness)
   at_most_reached(box, side, figure.fineness, figure.touched)
-  prove figure.touched.count(speck => box.has(speck)) == figure.touched_in(block)
-  rounding_is_outward(side, block)
   scaled_below(
     side.least_volume(block),
     side.exact_volume(block),
@@ -301,7 +295,6 @@ pub proof fn rounded_up_is_enough(side: HalfSpace, block: Block, figure: Figure)
   finer_specks_scale(block, side, figure.fineness)
   at_least_covered(box, side, figure.fineness, figure.filled)
   prove figure.filled.count(speck => box.has(speck)) == figure.filled_in(block)
-  rounding_is_outward(side, block)
   scaled_below(
     -side.most_volume(block),
     -side.exact_volume(block),
@@ -325,9 +318,6 @@ pub proof fn volume_is_within_block(side: HalfSpace, block: Block) {
   corner_sum_is_within_box(specks_of(block, 1).depth(side.normal, side.limit), a, b, c)
   prove 6 * a * b * c == block.cells() * side.normal.scale()
   rounding_is_outward(side, block)
-  rounding_is_unique(side, block, 0)
-  rounding_is_unique(side, block, block.cells())
-  rounding_is_unique(side, block, side.most_volume(block))
 }
 
 // A higher plane, in a taller block, has no less under it.
@@ -350,7 +340,6 @@ pub proof fn volume_grows(inner: HalfSpace, short: Block, outer: HalfSpace, tall
     b,
     rise_over(z, short.z.low, short.z.high),
   )
-  prove inner.exact_volume(short) <= outer.exact_volume(short)
   if short.z.high < tall.z.high {
     rest = Box {
       low: Cube { ..box.low, z: short.z.high },
@@ -367,8 +356,6 @@ pub proof fn volume_grows(inner: HalfSpace, short: Block, outer: HalfSpace, tall
       == outer.exact_volume(short) + rest.under(outer.normal, outer.limit)
   }
 
-  prove inner.exact_volume(short) <= outer.exact_volume(tall)
-  rounding_is_outward(outer, tall)
   rounding_is_unique(inner, short, outer.most_volume(tall))
 }
 
@@ -397,8 +384,6 @@ proof fn fall_is_enough(slope: Int, depth: Int, fall: Int, n: Int, drop: Int) {
   require slope >= 1, n >= 1, fall * slope <= -depth, slope * drop <= n * depth
 
   claim fall * n <= -drop
-
-  scaled_below(fall, -depth, slope, n, -drop)
 }
 
 // A plane far above a block has all of the block under it.
@@ -420,12 +405,6 @@ pub proof fn whole_block(block: Block, figure: Figure) {
   prove all.exact_volume(block) == block.cells() * all.normal.scale()
   rounding_is_unique(all, block, block.cells())
   specks_of_cells(block, figure)
-  prove every speck in figure.filled {
-    if block.has(figure.cell_of(speck)) { all.covers(speck, figure.fineness) }
-  } by {
-    prove specks_of(block, figure.fineness).has(speck)
-    mul_monotonic(block.x.high + block.y.high + block.z.high, all.limit, figure.fineness)
-  }
 
   rounded_up_is_enough(all, block, figure)
   if figure.fills(block) { rounded_down_is_touched(all, block, figure) }

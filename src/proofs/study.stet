@@ -7,13 +7,6 @@ proof fn bounds_are_true(found: Survey, solid: Figure, height: Int, low: Int, hi
   claim if high >= found.most_below(height) { solid.has_at_most(high, height) }
 
   survey.sums_enclose_the_truth(found, solid, height)
-  if low <= found.least_below(height) {
-    mul_monotonic(low, found.least_below(height), solid.specks_per_cell())
-  }
-
-  if high >= found.most_below(height) {
-    mul_monotonic(found.most_below(height), high, solid.specks_per_cell())
-  }
 }
 
 proof fn capacity_is_true(cavity: Survey, truth: Truth, brim: Bounds, capacity: Bounds) {
@@ -27,8 +20,6 @@ proof fn capacity_is_true(cavity: Survey, truth: Truth, brim: Bounds, capacity: 
 
   bounds_are_true(cavity, truth.cavity, brim.low, low, high)
   bounds_are_true(cavity, truth.cavity, brim.high, low, high)
-  figure.more_is_below_a_greater_height(truth.cavity, brim.low, truth.opening.z)
-  figure.more_is_below_a_greater_height(truth.cavity, truth.brim_ceiling, brim.high)
 }
 
 proof fn level_is_true(cavity: Survey, truth: Truth, perfume: Int, level: Bounds) {
@@ -40,7 +31,6 @@ proof fn level_is_true(cavity: Survey, truth: Truth, perfume: Int, level: Bounds
   claim if cavity.least_below(level.high) >= cells { truth.holds_below(level.high, perfume) }
 
   bounds_are_true(cavity, truth.cavity, level.low, cells, cells - 1)
-  bounds_are_true(cavity, truth.cavity, level.high, cells, cells - 1)
 }
 
 proof fn true_findings_overlap(
@@ -55,31 +45,13 @@ proof fn true_findings_overlap(
     later.enclose(truth, shape.cavity_grid.z, perfume)
 
   claim earlier.overlap(later)
-
-  factor_cancels(earlier.capacity.low, later.capacity.high + 1, truth.cavity.specks_per_cell())
-  factor_cancels(later.capacity.low, earlier.capacity.high + 1, truth.cavity.specks_per_cell())
-  factor_cancels(earlier.glass.low, later.glass.high + 1, truth.glass.specks_per_cell())
-  factor_cancels(later.glass.low, earlier.glass.high + 1, truth.glass.specks_per_cell())
 }
 
-proof fn factor_cancels(a: Int, b: Int, factor: Int) {
-  require factor >= 1
-
-  claim (a < b) == (a * factor < b * factor)
-}
-
-pub proof fn capacity_settles_a_need(truth: Truth, capacity: Bounds, needed: Int) {
+proof fn capacity_settles_a_need(truth: Truth, capacity: Bounds, needed: Int) {
   require truth.cavity.fineness >= 1, truth.has_capacity(capacity)
 
   claim if capacity.low >= needed { truth.holds_below(truth.opening.z, needed) }
   claim if capacity.high < needed { truth.falls_short_below(truth.brim_ceiling, needed) }
-
-  factor_cancels(capacity.low, needed, truth.cavity.specks_per_cell())
-  factor_cancels(
-    needed * 1_000_000_000 - 1,
-    capacity.high * 1_000_000_000,
-    truth.cavity.specks_per_cell(),
-  )
 }
 
 // Nothing is below the grid, and a perfume that fits is below its top.
@@ -89,8 +61,5 @@ pub proof fn level_is_true_if_it_fits(found: Findings, truth: Truth, shape: Shap
   claim truth.falls_short_below(found.level.low, perfume)
   claim if found.capacity.low >= perfume { truth.holds_below(found.level.high, perfume) }
 
-  prove truth.cavity.filled_below(shape.cavity_grid.z.low) == 0
-
   capacity_settles_a_need(truth, found.capacity, perfume)
-  figure.more_is_below_a_greater_height(truth.cavity, truth.opening.z, shape.cavity_grid.z.high)
 }

@@ -16,7 +16,6 @@ proof fn piece_is_ordered(piece: Piece, lower: Int, upper: Int) {
 
   (inner, outer) = (piece.slab.surely_inside(), piece.slab.maybe_inside())
   if piece.block.below(upper) is some(tall) {
-    half_space.volume_is_within_block(outer, tall)
     if piece.block.below(lower) is some(short) {
       half_space.volume_grows(inner, short, outer, tall)
     }
@@ -40,8 +39,6 @@ proof fn shares_add_up(survey: Survey, specks: [Cube], figure: Figure, height: I
   if specks.last() is some(last) {
     rest = specks[..specks.size - 1]
     shares_add_up(survey, rest, figure, height)
-    prove survey.blocks.count_having(figure.cell_of(last))
-      == Int(survey.grid.has(figure.cell_of(last)))
     one_more_speck(survey.blocks.inside, block => block, specks, figure, height)
     one_more_speck(survey.blocks.outside, block => block, specks, figure, height)
     one_more_speck(survey.blocks.undecided, piece => piece.block, specks, figure, height)
@@ -68,13 +65,6 @@ proof fn one_more_speck<T: Exact>(
   }
 }
 
-proof fn share_of_part(figure: Figure, block: Block, height: Int) {
-  claim share(figure.touched, figure, block, height)
-    == if block.below(height) is some(part) { figure.touched_in(part) } else { 0 }
-  claim share(figure.filled, figure, block, height)
-    == if block.below(height) is some(part) { figure.filled_in(part) } else { 0 }
-}
-
 proof fn inside_is_right(figure: Figure, block: Block, height: Int) {
   require figure.is_well_formed(), Cut.inside.is_true_of(figure, block)
 
@@ -84,11 +74,7 @@ proof fn inside_is_right(figure: Figure, block: Block, height: Int) {
     <= specks
     <= share(figure.touched, figure, block, height)
 
-  share_of_part(figure, block, height)
-  if block.below(height) is some(part) {
-    prove figure.fills(part)
-    half_space.whole_block(part, figure)
-  }
+  if block.below(height) is some(part) { half_space.whole_block(part, figure) }
 }
 
 proof fn piece_is_right(figure: Figure, piece: Piece, height: Int) {
@@ -99,7 +85,6 @@ proof fn piece_is_right(figure: Figure, piece: Piece, height: Int) {
   claim share(figure.filled, figure, piece.block, height)
     <= figure.specks_per_cell() * piece.most_below(height)
 
-  share_of_part(figure, piece.block, height)
   if piece.block.below(height) is some(part) {
     half_space.rounded_down_is_touched(piece.slab.surely_inside(), part, figure)
     half_space.rounded_up_is_enough(piece.slab.maybe_inside(), part, figure)
@@ -110,18 +95,12 @@ proof fn scaled_sum_is_less<T: Exact>(items: [T], factor: Int, f: fn(T) -> Int, 
   require every item in items { factor * f(item) <= g(item) }
 
   claim factor * items.sum(f) <= items.sum(g)
-
-  sum_scaled(items, factor, f, item => factor * f(item))
-  sum_le(items, item => factor * f(item), g)
 }
 
 proof fn scaled_sum_is_more<T: Exact>(items: [T], factor: Int, f: fn(T) -> Int, g: fn(T) -> Int) {
   require every item in items { g(item) <= factor * f(item) }
 
   claim items.sum(g) <= factor * items.sum(f)
-
-  sum_scaled(items, factor, f, item => factor * f(item))
-  sum_le(items, g, item => factor * f(item))
 }
 
 proof fn least_is_touched(survey: Survey, figure: Figure, height: Int) {
@@ -156,7 +135,6 @@ proof fn least_is_touched(survey: Survey, figure: Figure, height: Int) {
   )
   prove blocks.outside.sum(block => share(specks, figure, block, height)) >= 0
   shares_add_up(survey, specks, figure, height)
-  prove share(specks, figure, survey.grid, height) <= figure.touched_below(height)
 }
 
 proof fn most_is_enough(survey: Survey, figure: Figure, height: Int) {
@@ -179,7 +157,6 @@ proof fn most_is_enough(survey: Survey, figure: Figure, height: Int) {
 
   prove every block in blocks.outside { share(specks, figure, block, height) == 0 } by {
     prove Cut.outside.is_true_of(figure, block)
-    prove figure.filled_in(block) == 0
   }
 
   scaled_sum_is_more(
@@ -196,7 +173,6 @@ proof fn most_is_enough(survey: Survey, figure: Figure, height: Int) {
   )
   prove blocks.outside.sum(block => share(specks, figure, block, height)) == 0
   shares_add_up(survey, specks, figure, height)
-  prove share(specks, figure, survey.grid, height) == figure.filled_below(height)
 }
 
 proof fn block_is_ordered(block: Block, lower: Int, upper: Int) {
