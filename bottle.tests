@@ -44,6 +44,12 @@ test "the air space has to fit too" {
   expect measured.fill_height_um is some(height) and has(height, 25_000.0)
 }
 
+test "a line after a comment counts, even if a carriage return alone ends the comment" {
+  halved = tank + "  # Half is solid.\r  - box(width: 25, depth: 40, height: 30).move(x: 12.5)"
+  contents = Contents { perfume_ul: 40_000, air_ul: 0 }
+  expect Design.compile(halved).measure([], contents, 4096).verdict == :too_small
+}
+
 test "a bad request is refused" {
   (perfume_ul, air_ul, budget) = each((0, 0, 1), (1, -1, 1), (1, 0, 0), (1, 0, max_budget + 1))
   expect Design.compile(tank).measure([], Contents { perfume_ul, air_ul }, budget) fails Problem {
