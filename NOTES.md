@@ -26,6 +26,7 @@
 - A wall of no thickness is a leak. A crack or a film under 0.1 nm is taken not to exist.
 - Parts of a body that only touch, along a curve or an edge that passes through the cavity, can't be
   shown to be sealed. That bottle stays undecided.
+- A comment ends at any of Unicode's line ends, such as a carriage return by itself.
 - A description's arithmetic is done in doubles, and the bounds are for the sizes that it gives.
 - A size is from a micron to a kilometer, though a cone's end or a rounding may be 0. A rounding is
   at most half of the shortest side. A stretch is positive, and nested ones multiply to at most 10^12.

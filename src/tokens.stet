@@ -18,18 +18,22 @@ pub spec fn Tokens.remaining(self) -> Int { @scanner.remaining() }
 
 pub fn Tokens.new(source: Str) -> Tokens {
   text = source.trim_prefix("\u{feff}")  // Some editors begin a file with a byte order mark.
-  Tokens { scanner: scan.new(text, scan.Comments { line: "#" }) }
+  Tokens { scanner: scan.new(text) }
 }
 
-// French text has no-break spaces, so those are skipped too.
+// Skips comments and Unicode's spaces, such as the no-break ones of French text.
 fn Tokens.skip_blanks(edit self) {
   loop {
     decreases @scanner.remaining()
 
-    _ = @scanner.skip_to_token()
-    if @scanner.eat_chars_while(c => unicode.category(c) is :space_separator).is_empty() { return }
+    _ = @scanner.eat_chars_while(c => c.is_space())
+    if not @scanner.eat("#") { return }
+    _ = @scanner.eat_chars_while(c => not ends_line(c))
   }
 }
+
+// A comment has to end wherever an editor starts a new line, or it would hide the lines below it.
+fn ends_line(c: Char) -> Bool { c is '\n'..='\r' | '\u{85}' | '\u{2028}' | '\u{2029}' }
 
 // Returns where the next token starts. It counts on from its last answer, so it's cheap to ask.
 pub fn Tokens.position(edit self) -> Position {
@@ -44,12 +48,18 @@ fn position_after(start: Position, text: Str) -> Position {
 
   claim result.line <= start.line + text.size and result.column <= max(start.column, 1) + text.size
 
-  var line = start.line, column = start.column
+  var line = start.line, column = start.column, previous = ' '
   for c in text.chars {
     invariant line + _rest.size <= start.line + text.size
     invariant column + _rest.size <= max(start.column, 1) + text.size
 
-    (line, column) = if c == '\n' { (line + 1, 1) } else { (line, column + 1) }
+    if not ends_line(c) {
+      column += 1
+    } else if (previous, c) != ('\r', '\n') {
+      (line, column) = (line + 1, 1)
+    }
+
+    previous = c
   }
 
   Position { line, column }
