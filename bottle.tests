@@ -50,6 +50,16 @@ test "a line after a comment counts, even if a carriage return alone ends the co
   expect Design.compile(halved).measure([], contents, 4096).verdict == :too_small
 }
 
+test "a slider can take a rounding all the way down to nothing" {
+  design = Design.compile("""
+    dimension wall = 2 from 1 to 2.1
+    body = box(width: 60, depth: 50, height: 30, rounding: 2.4)
+    cavity = box(width: 50, depth: 44, height: 30, rounding: 2.4 - wall - 0.3).move(z: 5)
+    """)
+
+  expect design.measure([set("wall", 2.1)], fifty_ml, 16_384).verdict == :large_enough
+}
+
 test "a bad request is refused" {
   (perfume_ul, air_ul, budget) = each((0, 0, 1), (1, -1, 1), (1, 0, 0), (1, 0, max_budget + 1))
   expect Design.compile(tank).measure([], Contents { perfume_ul, air_ul }, budget) fails Problem {
