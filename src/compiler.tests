@@ -88,6 +88,22 @@ test "a mistake in a solid says where it is" {
   expect body_complaint(formula) == "line 2, column {column}: {message}"
 }
 
+test "a size may work out to either end of its range, and no further" (a: u8, b: u8) {
+  (form, limit, beyond) = each(
+    ("sphere(diameter: ?)", "0.001", "-"),
+    ("box(width: 3, depth: 4, height: 5, rounding: ?)", "0", "-"),
+    ("cylinder(diameter: 3, height: 5, rounding: ?)", "1.5", "+"),
+    ("cone(bottom: 3, top: ?, height: 5)", "0", "-"),
+    ("torus(diameter: 3, thickness: ?)", "3", "+"),
+    ("a.stretch(x: ?)", "0.000001", "-"),
+    ("a.turn(x: ?)", "1000000", "+"),
+  )
+
+  size = "{limit} + {a} / 10 + {b} / 10 - {Int(a) + b} / 10"
+  expect body_complaint(form.replace("?", size)) == "accepted"
+  expect body_complaint(form.replace("?", "{size} {beyond} 0.000000002")).contains("but must be")
+}
+
 test "a bottle needs a body and a cavity that can be measured" {
   expect complaint("") == "there's no solid named `body`"
   expect complaint("body = sphere(diameter: 1) cavity = 2") == "there's no solid named `cavity`"
