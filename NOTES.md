@@ -30,6 +30,7 @@
 - A description's arithmetic is done in doubles, and the bounds are for the sizes that it gives.
 - A size is from a micron to a kilometer, though a cone's end or a rounding may be 0. A rounding is
   at most half of the shortest side. A stretch is positive, and nested ones multiply to at most 10^12.
+  Any argument may be up to 10^-9 beyond its range, since arithmetic rounds.
 - Only the solids that the body or the cavity uses have their sizes checked.
 - The boxes around the body and the cavity stay within a meter of the origin, so that their cells
   can be counted in 64 bits.

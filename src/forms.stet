@@ -80,15 +80,18 @@ fn size(arguments: [Argument], label: Label, low: F64 = min_size, high: F64 = ma
   in_range(arguments, label, low, high) else panic("the compiler demands each size")
 }
 
-// A rounding that's meant to be half of a side may come out a hair larger, so that's allowed.
 fn rounding(arguments: [Argument], shortest_side: F64) -> F64 {
-  in_range(arguments, :rounding, 0.0, shortest_side / 2.0 + 1e-10) else 0.0
+  in_range(arguments, :rounding, 0.0, shortest_side / 2.0) else 0.0
 }
+
+// A formula that's meant to reach the end of a range may come out a hair beyond it. This is the
+// last place that a message shows, so a value that's refused never looks as if it's in range.
+const hair = 1e-9
 
 // Returns an argument's value, or none if it was left out.
 fn in_range(arguments: [Argument], label: Label, low: F64, high: F64) -> F64? {
   Argument { value, position, .. } = try arguments.first_where(argument => argument.label == label)
-  if low <= value <= high { return value }
+  if low - hair <= value <= high + hair { return value }
 
   message = "`{label.name}` is {value.round_to(9)}, but must be from {low} to {high.round_to(9)}"
   fail Problem { kind: :bad_shape, message, position }
