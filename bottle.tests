@@ -68,6 +68,19 @@ test "a bad request is refused" {
   }
 }
 
+test "a twisted bottle, whose every layer is the last one turned, is measured" {
+  var text = "layer0 = box(width: 44, depth: 44, height: 2.5)", body = "layer0"
+  for at in 1..30 {
+    text.add("\nlayer{at} = layer{at - 1}.turn(z: 12).move(z: 2.5)")
+    body.add(" + layer{at}")
+  }
+
+  text.add("\nbody = {body}\ncavity = cylinder(diameter: 34, height: 80).move(z: 5)")
+  measured = Design.compile(text).measure([], fifty_ml, 4096)
+  expect has(measured.capacity_ul, pi * 17.0 * 17.0 * 70.0)
+  expect has(measured.glass_ul, 44.0 * 44.0 * 75.0 - pi * 17.0 * 17.0 * 70.0)
+}
+
 // Its solids are stacked exactly, and all of its measures have formulas.
 const carafe = """
   dimension radius = 20 from 5 to 50
