@@ -1,7 +1,9 @@
 import random
 import vectors { vec3 }
+import ./linear { Triple }
 import ./points { any_solid, any_triple, has }
 import ./primitive { Cuboid }
+import ./region { Turn }
 
 test "a field's bounds and an extent agree with the model at every point" (seed: u32) {
   var rng = random.new(seed)
@@ -24,6 +26,24 @@ test "a field's bounds and an extent agree with the model at every point" (seed:
       }
     }
   }
+}
+
+fn farthest(extent: Extent) -> Triple { extent.high.max(-extent.low) }
+
+test "however often copies of a solid are turned, their extent stays as near the origin" (
+  seed: u32,
+) {
+  var rng = random.new(seed)
+  var copies = any_solid(edit rng, rng.below(3))
+  radius = farthest(copies.extent() else return).length()
+  (first, how) = (copies, each(Combination.union, :difference))
+  for _ in 0..rng.below(30) {
+    copies = :placed(copies, :turn(Turn(rng.below(3), rng.float() * 360.0)))
+    if rng.below(2) == 0 { copies = :combined(how, copies, first) }
+  }
+
+  reach = farthest(copies.extent() else panic("it has a copy"))
+  expect max(reach.x, max(reach.y, reach.z)) <= radius + 1e-6
 }
 
 fn slab(bottom: F64, height: F64) -> Solid {
