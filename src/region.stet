@@ -19,6 +19,15 @@ pub fn Turn.new(axis: Axis, degrees: F64) -> Turn {
   Turn { axis, cosine: angle.cos(), sine: angle.sin() }
 }
 
+pub fn Extent.joined(self, other: Extent) -> Extent {
+  Extent { low: @low.min(other.low), high: @high.max(other.high) }
+}
+
+pub fn Extent.shared_with(self, other: Extent) -> Extent? {
+  (low, high) = (@low.max(other.low), @high.min(other.high))
+  if low.x < high.x and low.y < high.y and low.z < high.z { Extent { low, high } } else { none }
+}
+
 pub fn Extent.region(self) -> Region {
   (middle, half) = ((@low + @high) / 2.0, (@high - @low) / 2.0)
   Region {

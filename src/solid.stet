@@ -57,19 +57,31 @@ pub fn overlap(a: Linear, thinnest: F64, second: fn() -> Linear) -> Linear {
 
 // Returns a box around the solid, or none if it's plainly empty.
 pub fn Solid.extent(self) -> Extent? {
+  var whole: Extent? = none
+  for region in @cover() {
+    part = region.extent()
+    whole = whole?.joined(part) else part
+  }
+
+  whole
+}
+
+// Returns boxes that have all of the solid between them. They turn with it, since an upright box
+// that was drawn again after each turn would grow every time.
+fn Solid.cover(self) -> List<Region> {
   match self {
-    :primitive(primitive) => primitive.extent()
-    :placed(solid, placement) => (try solid.extent()).region().placed(placement).extent()
-    :combined(:union, a, b) => {
-      first = a.extent() else return b.extent()
-      second = b.extent() else return first
-      Extent { low: first.low.min(second.low), high: first.high.max(second.high) }
-    }
-    :combined(:difference, a, _) => a.extent()
+    :primitive(primitive) => [primitive.extent().region()]
+    :placed(solid, placement) => solid.cover().map(region => region.placed(placement))
+    :combined(:union, a, b) => a.cover() + b.cover()
+    :combined(:difference, a, _) => a.cover()
     :combined(:intersection, a, b) => {
-      (first, second) = (try a.extent(), try b.extent())
-      (low, high) = (first.low.max(second.low), first.high.min(second.high))
-      if low.x < high.x and low.y < high.y and low.z < high.z { Extent { low, high } } else { none }
+      if a.extent() is some(first)
+          and b.extent() is some(second)
+          and first.shared_with(second) is some(both) {
+        [both.region()]
+      } else {
+        []
+      }
     }
   }
 }
