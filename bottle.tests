@@ -81,6 +81,18 @@ test "a twisted bottle, whose every layer is the last one turned, is measured" {
   expect has(measured.glass_ul, 44.0 * 44.0 * 75.0 - pi * 17.0 * 17.0 * 70.0)
 }
 
+test "solids that are stacked on flat faces are sealed, in whichever order they're joined" {
+  design = Design.compile("""
+    lower = cylinder(diameter: 40, height: 30)
+    upper = cylinder(diameter: 40, height: 40).move(z: 30)
+    neck = cylinder(diameter: 15, height: 60).move(z: 20)
+    body = {each("lower + upper + neck", "lower + neck + upper")}
+    cavity = cylinder(diameter: 34, height: 70).move(z: 6)
+    """)
+
+  expect design.measure([], fifty_ml, 16_384).verdict == :large_enough
+}
+
 // Its solids are stacked exactly, and all of its measures have formulas.
 const carafe = """
   dimension radius = 20 from 5 to 50
