@@ -136,6 +136,27 @@ test "a bottle of boxes has its true measures within the bounds" (seed: u32, wor
   check_drawn_bottle(seed, 1 << (work % 13))
 }
 
+// Returns the same solid, put together from pieces that meet on faces, edges and corners.
+fn Model.reassembled(self, edit rng: random.Rng) -> Model {
+  var whole = self
+  for _ in 0..rng.below(3) {
+    (_, piece) = any_room(edit rng)
+    whole = whole.minus(piece).plus(@overlap(piece))
+  }
+
+  whole
+}
+
+test "no leak is suspected below a bottle's lowest opening, however its boxes meet" (seed: u32) {
+  var rng = random.new(seed)
+  (body, cavity) = any_bottle(edit rng, rng.below(3))
+  if body.cubes.is_empty() or cavity.cubes.is_empty() { return }
+
+  report = measured(body.reassembled(edit rng), cavity.reassembled(edit rng), 5000, 1, 8192)
+  top = 1 + (cavity.cubes.keys().map(cube => cube[2]).max() else panic("it has a cube"))
+  expect report.brim_um.low > (lowest_opening(body, cavity) else top) * 5000 - 2500
+}
+
 test "drawn bottles whose leaks were once missed" {
   check_drawn_bottle(each(106, 173, 269, 361, 385, 1674), 4096)
 }
