@@ -24,8 +24,9 @@
 - The perfume is at least a microliter, and the air space isn't negative.
 - A cavity with no opening has its brim at the top of its grid.
 - A wall of no thickness is a leak. A crack or a film under 0.1 nm is taken not to exist.
-- Parts of a body that only touch, along a curve or an edge that passes through the cavity, can't be
-  shown to be sealed. That bottle stays undecided.
+- Parts of a body may meet on flat faces, in any order, with up to six different surfaces through
+  one point. If more meet within the cavity, or parts only touch there along a curved face, the
+  bottle can't be shown to be sealed, and stays undecided.
 - A comment ends at any of Unicode's line ends, such as a carriage return by itself.
 - A description's arithmetic is done in doubles, and the bounds are for the sizes that it gives.
 - A size is from a micron to a kilometer, though a cone's end or a rounding may be 0. A rounding is

@@ -4,6 +4,7 @@ import vectors { Axis, vec3 }
 import ./figure { Figure }
 import ./grid { Block, Microns, Span, max_microns, microns_per_mm }
 import ./half_space { HalfSpace, Limit, Normal, Slope, max_limit, max_slope }
+import ./joints
 import ./linear { Linear, Triple }
 import ./region { Extent, Region }
 import ./solid { Solid }
@@ -81,7 +82,7 @@ const margin = 0.01
 pub fn field_with_faces(solid: Solid, block: Block) -> Linear {
   half = half_of(block)
   wider = half.map(side => side + margin)
-  solid.field(region_around(middle_of(block), wider)).over_middle(half / wider)
+  joints.field(solid, region_around(middle_of(block), wider)).over_middle(half / wider)
 }
 
 fn middle_of(block: Block) -> Triple {

@@ -30,12 +30,7 @@ pub fn Primitive.field(self, at: Region) -> Linear {
       side = length(at.x, at.y).plus(rounding - radius)
       past_corner(side, past_ends(at, height).plus(rounding)).plus(-rounding)
     }
-    :cone(Cone { bottom_radius, top_radius, height }) => {
-      taper = bottom_radius - top_radius
-      slant = (taper * taper + height * height).sqrt()
-      side = mix(length(at.x, at.y).plus(-bottom_radius), height / slant, at.z, taper / slant)
-      larger(side, past_ends(at, height))
-    }
+    :cone(cone) => larger(past_slope(at, cone), past_ends(at, cone.height))
     :torus(Torus { ring_radius, tube_radius }) => {
       length(length(at.x, at.y).plus(-ring_radius), at.z.plus(-tube_radius)).plus(-tube_radius)
     }
@@ -45,6 +40,33 @@ pub fn Primitive.field(self, at: Region) -> Linear {
 // Returns the distance below 0 or above `height`, which is negative between them.
 fn past_ends(at: Region, height: F64) -> Linear {
   at.z.plus(-height / 2.0).abs().plus(-height / 2.0)
+}
+
+fn past_slope(at: Region, cone: Cone) -> Linear {
+  Cone { bottom_radius, top_radius, height } = cone
+  taper = bottom_radius - top_radius
+  slant = (taper * taper + height * height).sqrt()
+  mix(length(at.x, at.y).plus(-bottom_radius), height / slant, at.z, taper / slant)
+}
+
+// Returns a field for each smooth part of the surface. The solid is where all of them are negative.
+pub fn Primitive.faces(self, at: Region) -> List<Linear> {
+  match self {
+    :box(Cuboid { size, rounding }) if rounding <= 0.0 => {
+      (x, y) = (at.x.plus(size.x / 2.0), at.y.plus(size.y / 2.0))
+      ends(x, size.x) + ends(y, size.y) + ends(at.z, size.z)
+    }
+    :cylinder(Cylinder { radius, height, rounding }) if rounding <= 0.0 => {
+      ends(at.z, height) + [length(at.x, at.y).plus(-radius)]
+    }
+    :cone(cone) => ends(at.z, cone.height) + [past_slope(at, cone)]
+    else => [@field(at)]
+  }
+}
+
+// Returns the two planes where a coordinate is 0 and `size`.
+fn ends(coordinate: Linear, size: F64) -> List<Linear> {
+  [coordinate.negated(), coordinate.plus(-size)]
 }
 
 pub fn Primitive.extent(self) -> Extent {

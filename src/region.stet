@@ -64,3 +64,8 @@ pub fn Placement.inverse(self) -> Placement {
     :turn(turn) => :turn(Turn { ..turn, sine: -turn.sine })
   }
 }
+
+// Returns the most that it multiplies any distance by.
+pub fn Placement.most_stretch(self) -> F64 {
+  if self is :stretch(by) { max(by.x, max(by.y, by.z)) } else { 1.0 }
+}

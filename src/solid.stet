@@ -23,10 +23,10 @@ pub fn Solid.field(self, at: Region, thinnest: F64 = contact) -> Linear {
     :primitive(primitive) => primitive.field(at)
     :placed(solid, placement) => {
       inner = at.placed(placement.inverse())
-      :stretch(by) = placement else return solid.field(inner, thinnest)
+      if placement is not :stretch(_) { return solid.field(inner, thinnest) }
 
       // A stretch widens the cracks within the solid, and the distances that are measured from it.
-      most = max(by.x, max(by.y, by.z))
+      most = placement.most_stretch()
       solid.field(inner, thinnest / most).times(most)
     }
     :combined(:union, a, b) => {
@@ -48,11 +48,14 @@ pub fn overlap(a: Linear, thinnest: F64, second: fn() -> Linear) -> Linear {
   b = second()
   if a.high() < 0.0 or b.low() > 0.0 { return b }
   if b.high() < 0.0 { return a }
+  if only_touch(a, b, thinnest) { linear.constant(1.0) } else { larger(a, b) }
+}
 
+// True if the space where both fields are negative is sure to be thinner than `thinnest`.
+pub fn only_touch(a: Linear, b: Linear, thinnest: F64) -> Bool {
   // With these weights, the slopes of opposite faces cancel, and leave the distance between them.
   weight = b.reach() / (a.reach() + b.reach())
-  only_touch = mix(a, weight, b, 1.0 - weight).low() > -thinnest / 2.0
-  if only_touch { linear.constant(1.0) } else { larger(a, b) }
+  mix(a, weight, b, 1.0 - weight).low() > -thinnest / 2.0
 }
 
 // Returns a box around the solid, or none if it's plainly empty.

@@ -1,0 +1,94 @@
+// Sees through the joints where several parts of a solid meet on flat faces.
+//
+// A solid's own field only finds a joint between the two sides of one combination. This lists the
+// different surfaces that cross a region, and works out for each choice of their sides whether the
+// solid is there. If it always is, or never is, the order of its parts doesn't matter.
+
+import ./linear { Linear }
+import ./region { Region }
+import ./solid { Solid, contact, only_touch }
+
+// A truth table, with a bit for each choice of sides.
+type Choices = u64
+
+const always: Choices = 0xFFFF_FFFF_FFFF_FFFF
+
+// For each surface, the choices that are on its negative side. There are bits for six surfaces.
+const behind: List<Choices> = [
+  0xAAAA_AAAA_AAAA_AAAA,
+  0xCCCC_CCCC_CCCC_CCCC,
+  0xF0F0_F0F0_F0F0_F0F0,
+  0xFF00_FF00_FF00_FF00,
+  0xFFFF_0000_FFFF_0000,
+  0xFFFF_FFFF_0000_0000,
+]
+
+// Returns the solid's field, or a constant if nothing but joints crosses the region.
+pub fn field(solid: Solid, at: Region) -> Linear {
+  plain = solid.field(at)
+  if plain.high() < 0.0 or plain.low() > 0.0 { return plain }
+
+  var surfaces = List<Linear>()
+  inside = choices_in(solid, at, 1.0, edit surfaces) else return plain
+  if inside == always {
+    linear.constant(-1.0)
+  } else if inside == 0 {
+    linear.constant(1.0)
+  } else {
+    plain
+  }
+}
+
+// Returns none if too many surfaces cross the region. `scale` is the most that the stretches around
+// the solid lengthen a distance.
+fn choices_in(solid: Solid, at: Region, scale: F64, edit surfaces: List<Linear>) -> Choices? {
+  match solid {
+    :primitive(primitive) => {
+      faces = primitive.faces(at)
+      if faces.any(face => face.low() > 0.0) { return 0 }
+
+      var inside = always
+      for face in faces {
+        if face.high() >= 0.0 {
+          inside &= try choices_behind(face.times(scale), edit surfaces)
+        }
+      }
+
+      inside
+    }
+    :placed(inner, placement) => {
+      choices_in(
+        inner,
+        at.placed(placement.inverse()),
+        scale * placement.most_stretch(),
+        edit surfaces,
+      )
+    }
+    :combined(how, a, b) => {
+      first = try choices_in(a, at, scale, edit surfaces)
+      second = try choices_in(b, at, scale, edit surfaces)
+      match how {
+        :union => first | second
+        :difference => first & ~second
+        :intersection => first & second
+      }
+    }
+  }
+}
+
+// Finds a face among the surfaces, or adds it to them.
+fn choices_behind(face: Linear, edit surfaces: List<Linear>) -> Choices? {
+  for at, surface in surfaces {
+    if coincide(face, surface) { return behind.get(at) }
+    if coincide(face.negated(), surface) { return ~(try behind.get(at)) }
+  }
+
+  surfaces.push(face)
+  behind.get(surfaces.size - 1)
+}
+
+// Two faces may be on either side of the surface that stands for both, so each gets half of the
+// gap.
+fn coincide(a: Linear, b: Linear) -> Bool {
+  only_touch(a, b.negated(), contact / 2.0) and only_touch(a.negated(), b, contact / 2.0)
+}
