@@ -27,6 +27,16 @@ test "a dimple that breaks through the base leaves no capacity" {
   expect leaking.capacity_ul.low == 0 and leaking.capacity_ul.high < 10
 }
 
+test "an oval bottle whose base is slid down to nothing is too small" {
+  design = Design.compile("""
+    dimension base = 5 from 0 to 10
+    body = cylinder(diameter: 40, height: 70).stretch(x: 1.5)
+    cavity = cylinder(diameter: 34, height: 80).move(z: base)
+    """)
+
+  expect design.measure([set("base", 0.0)], fifty_ml, 16_384).verdict == :too_small
+}
+
 const tank = """
   body = box(width: 60, depth: 50, height: 30)
   cavity = box(width: 50, depth: 40, height: 25).move(z: 5)
