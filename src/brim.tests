@@ -38,6 +38,22 @@ test "a cavity that reaches the base leaks there" {
   expect final_doubt(drum(20.0, 0.0, 50.0), drum(15.0, bottom, 60.0), bottom) <= 2
 }
 
+test "a block on an open base or mouth is seen to be open, however each solid is stretched" (
+  tenths: [u8; 4],
+) {
+  by = [0, 1, 2, 3].map(at => F64(1 + Int(tenths[at])) / 10.0)
+  (bottom, top, brim) = each((0.0, 60.0, 0), (5.0, 50.0, 50_000))
+  body = Solid.placed(drum(20.0 / by[0], 0.0, 50.0 / by[1]), :stretch(vec3(by[0], by[0], by[1])))
+  cavity = Solid.placed(
+    drum(15.0 / by[2], bottom / by[3], top / by[3]),
+    :stretch(vec3(by[2], by[2], by[3])),
+  )
+
+  side = Span { low: -5, high: 5 }
+  block = Block { x: side, y: side, z: Span { low: brim - 3, high: brim + 7 } }
+  expect look_at(body, cavity, block)?.certain is some(height) and brim <= height <= brim + 1
+}
+
 test "a wall of no thickness is never taken to be sealed" {
   _ = final_doubt(drum(20.0, 0.0, 50.0), drum(20.0, 5.0, 60.0), 5.0)
 }
