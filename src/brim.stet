@@ -204,13 +204,19 @@ fn look_at(body: Solid, cavity: Solid, block: Block) -> Sighting? {
   nearly_exposed = exposed.plus(-solid.contact)
   exposed_from = try lowest_possible(nearly_exposed, block)
 
-  // Where both are negative, so is their sum. The two faces of a wall cancel in it, so it can show
-  // that a block is sealed even if the block is thicker than the wall.
-  both_from = try lowest_possible(linear.mix(hollow, 1.0, nearly_exposed, 1.0), block)
+  // This can show that a block is sealed even if the block is thicker than the wall.
+  both_from = try lowest_possible(wall_between(hollow, nearly_exposed), block)
   Sighting {
     lowest: max(both_from, max(hollow_from, exposed_from)),
     certain: certain_opening(hollow, exposed, block),
   }
+}
+
+// Returns a sum that's negative where both fields are, and equals `exposed` on the cavity's
+// surface. A stretch makes a field steeper, so they're matched first, and a wall's two faces then
+// cancel.
+fn wall_between(hollow: Linear, exposed: Linear) -> Linear {
+  linear.mix(hollow.times(exposed.reach() / hollow.reach()), 1.0, exposed, 1.0)
 }
 
 fn opening_in(body: Solid, cavity: Solid, column: Block) -> Microns? {
@@ -228,7 +234,7 @@ spec fn is_level_with(height: Microns?, block: Block) -> Bool {
 fn certain_opening(hollow: Linear, exposed: Linear, block: Block) -> Microns? {
   claim is_level_with(result, block)
 
-  has_no_wall = linear.mix(hollow, 1.0, exposed, 1.0).high() < solid.contact / 2.0
+  has_no_wall = wall_between(hollow, exposed).high() < solid.contact / 2.0
   if has_no_wall and lowest_certain(hollow.negated(), block) is some(beyond) {
     // The cavity's surface is open here, and passes between a point inside it and one beyond it.
     return max(beyond, try lowest_certain(hollow, block))
