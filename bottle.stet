@@ -78,6 +78,10 @@ export fn Design.measure(self, settings: [Setting], contents: Contents, budget: 
     (result.verdict is :too_small) == (result.capacity_ul.high < needed)
   }
 
+  claim if succeeds {
+    (result.fill_height_um is not none) == (result.capacity_ul.low >= contents.perfume_ul)
+  }
+
   claim if succeeds { adds_up(result.cavity_cells) and adds_up(result.glass_cells) }
   claim if succeeds { result.work <= budget }
 
@@ -142,6 +146,8 @@ spec fn Report.encloses(self, truth: Truth, contents: Contents) -> Bool {
   has_fill_height = if @fill_height_um is some(height) {
     truth.falls_short_below(height.low, contents.perfume_ul)
       and truth.holds_below(height.high, contents.perfume_ul)
+      // No fill line is shown for perfume that would leak out before it got there.
+      and truth.holds_below(truth.opening.z, contents.perfume_ul)
   } else {
     true
   }
