@@ -6,6 +6,7 @@ must only panic explicitly
 import ./src/bounds { Bounds }
 import ./src/compiler
 import ./src/cut
+import ./src/grid { Block }
 import ./src/numbers { Dimension, Setting }
 import ./src/problem { Problem }
 import ./src/program { Program }
@@ -82,7 +83,10 @@ export fn Design.measure(self, settings: [Setting], contents: Contents, budget: 
     (result.fill_height_um is not none) == (result.capacity_ul.low >= contents.perfume_ul)
   }
 
-  claim if succeeds { adds_up(result.cavity_cells) and adds_up(result.glass_cells) }
+  claim if succeeds and @program.shape(settings) returns made {
+    adds_up(result.cavity_cells, made.cavity_grid) and adds_up(result.glass_cells, made.body_grid)
+  }
+
   claim if succeeds { result.work <= budget }
 
   // A sound request is never refused.
@@ -155,6 +159,8 @@ spec fn Report.encloses(self, truth: Truth, contents: Contents) -> Bool {
   truth.has_capacity(@capacity_ul)
     and truth.has_glass(@glass_ul)
     and truth.has_brim(@brim_um)
+    and @cavity_cells.are_true_of(truth.cavity)
+    and @glass_cells.are_true_of(truth.glass)
     and has_fill_height
     // An approved bottle really holds the perfume and its air below its lowest opening.
     and (@verdict is not :large_enough or truth.holds_below(truth.opening.z, needed))
@@ -177,8 +183,12 @@ spec fn Report.refines(self, rough: Report) -> Bool {
     and (rough.verdict is :undecided or @verdict == rough.verdict)
 }
 
-spec fn adds_up(cells: Cells) -> Bool {
-  cells.inside + cells.outside + cells.undecided == cells.whole_grid
+spec fn adds_up(cells: Cells, grid: Block) -> Bool {
+  Cells { inside, outside, undecided, whole_grid } = cells
+  inside >= 0
+    and outside >= 0
+    and undecided >= 0
+    and inside + outside + undecided == whole_grid == grid.cells()
 }
 
 fn bad_request(message: Str) -> Problem { Problem { kind: :bad_request, message } }

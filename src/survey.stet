@@ -6,12 +6,19 @@ import vectors { Axis }
 import ./bounds { Bounds }
 import ./cut { Cut, Slab }
 import ./figure { Figure }
-import ./grid { Block, Cube, max_cells }
+import ./grid { Block, Cube, max_cells, max_microns }
 import ./half_space
 import ./solid { Solid }
 
 // Counts of cells, each a cubic micron. The undecided ones are in blocks that a surface may cross.
 pub data Cells { inside: Int, outside: Int, undecided: Int, whole_grid: Int }
+
+// True if the solid's volume is at least its inside cells, and at most those and the undecided
+// ones.
+pub spec fn Cells.are_true_of(self, figure: Figure) -> Bool {
+  figure.has_at_least(@inside, max_microns)
+    and figure.has_at_most(@inside + @undecided, max_microns)
+}
 
 // An undecided block. `doubt` is how much of its volume is between the slab's planes.
 type Piece { block: Block, slab: Slab, doubt: Int, split: Axis }
@@ -161,6 +168,12 @@ pub fn Survey.cells(self) -> Cells {
   claim result.inside + result.outside + result.undecided == result.whole_grid
   claim result.whole_grid == @grid.cells()
   claim result.inside >= 0 and result.outside >= 0 and result.undecided >= 0
+  claim every figure: Figure {
+    if cut.is_figure_of(figure, @solid, @grid) { result.are_true_of(figure) }
+  } by {
+    counts_are_true(self, figure)
+  }
+
   claim never panics
 
   Cells {

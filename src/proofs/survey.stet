@@ -184,3 +184,33 @@ proof fn block_is_ordered(block: Block, lower: Int, upper: Int) {
     mul_monotonic(short.z.length(), tall.z.length(), block.x.length() * block.y.length())
   }
 }
+
+proof fn counts_are_true(survey: Survey, figure: Figure) {
+  spec inside = survey.blocks.inside.sum(block => block.cells())
+  spec undecided = survey.blocks.undecided.sum(piece => piece.block.cells())
+
+  claim if cut.is_figure_of(figure, survey.solid, survey.grid) {
+    figure.has_at_least(inside, max_microns) and figure.has_at_most(inside + undecided, max_microns)
+  }
+
+  if cut.is_figure_of(figure, survey.solid, survey.grid) {
+    sums_are_within_counts(survey)
+    sums_enclose_the_truth(survey, figure, max_microns)
+  }
+}
+
+proof fn sums_are_within_counts(survey: Survey) {
+  spec inside = survey.blocks.inside.sum(block => block.cells())
+  spec undecided = survey.blocks.undecided.sum(piece => piece.block.cells())
+
+  claim inside <= survey.least_below(max_microns)
+  claim survey.most_below(max_microns) <= inside + undecided
+
+  prove every block in survey.blocks.inside { cells_below(block, max_microns) == block.cells() }
+  prove every piece in survey.blocks.undecided {
+    0 <= piece.least_below(max_microns) and piece.most_below(max_microns) <= piece.block.cells()
+  } by {
+    half_space.volume_is_within_block(piece.slab.surely_inside(), piece.block)
+    half_space.volume_is_within_block(piece.slab.maybe_inside(), piece.block)
+  }
+}
