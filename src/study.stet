@@ -26,7 +26,7 @@ pub spec fn Truth.is_of(self, shape: Shape) -> Bool {
   around = shape.cavity_grid
   is_open = around.has(@opening) and brim.is_never_sealed(@opening, shape.body, shape.cavity)
   cut.is_figure_of(@cavity, shape.cavity, around)
-    and cut.is_figure_of(@glass, shape.glass(), shape.body_grid)
+    and cut.is_figure_of(@glass, :combined(:difference, shape.body, shape.cavity), shape.body_grid)
     and (is_open or @opening.z == around.z.high)
     and @opening.z <= @brim_ceiling <= around.z.high
     and brim.is_never_open_below(@brim_ceiling, shape.body, shape.cavity)
