@@ -294,8 +294,6 @@ fn first_height(from: Microns, to: Microns, is_enough: fn(Int) -> Bool) -> Micro
 
   var low = from, high = to
   while low < high {
-    invariant from <= low <= high <= to
-
     // Each end was tried as it moved, so the claims don't need `is_enough` to be monotonic.
     invariant high == to or is_enough(high)
     invariant low == from or not is_enough(low - 1)

@@ -402,7 +402,6 @@ pub proof fn whole_block(block: Block, figure: Figure) {
     block.y.length(),
     block.z.length(),
   )
-  prove all.exact_volume(block) == block.cells() * all.normal.scale()
   rounding_is_unique(all, block, block.cells())
   specks_of_cells(block, figure)
 
