@@ -106,6 +106,10 @@ void *measure_the_deepest_description(void *) {
   for (int i = 0; i < 249; i++) text += ".turn(x: 0.01, y: 0.01, z: 0.01)";
   const bottle::Design design(text + " cavity = sphere(diameter: 1).move(z: 4)");
   CHECK(has(design.measure({}, fifty_ml, 1000).glass_ul, M_PI / 6 * (9 * 9 * 9 - 1)));
+
+  // The search for leaks only goes through all of the body where the cavity comes near its surface.
+  const bottle::Design bare(text + " cavity = body");
+  CHECK(bare.measure({}, fifty_ml, 1000).verdict == bottle_Verdict_too_small);
   return nullptr;
 }
 
