@@ -4,7 +4,9 @@
 // different surfaces that cross a region, and works out for each choice of their sides whether the
 // solid is there. If it always is, or never is, the order of its parts doesn't matter.
 
+import hint
 import ./linear { Linear }
+import ./primitive { Primitive }
 import ./region { Region }
 import ./solid { Solid, contact, only_touch }
 
@@ -43,19 +45,7 @@ pub fn field(solid: Solid, at: Region) -> Linear {
 // the solid lengthen a distance.
 fn choices_in(solid: Solid, at: Region, scale: F64, edit surfaces: List<Linear>) -> Choices? {
   match solid {
-    :primitive(primitive) => {
-      faces = primitive.faces(at)
-      if faces.any(face => face.low() > 0.0) { return 0 }
-
-      var inside = always
-      for face in faces {
-        if face.high() >= 0.0 {
-          inside &= try choices_behind(face.times(scale), edit surfaces)
-        }
-      }
-
-      inside
-    }
+    :primitive(primitive) => choices_within(primitive, at, scale, edit surfaces)
     :placed(inner, placement) => {
       choices_in(
         inner,
@@ -74,6 +64,27 @@ fn choices_in(solid: Solid, at: Region, scale: F64, edit surfaces: List<Linear>)
       }
     }
   }
+}
+
+fn choices_within(
+  primitive: Primitive,
+  at: Region,
+  scale: F64,
+  edit surfaces: List<Linear>,
+) -> Choices? {
+  hint.no_inline()  // Each level of the recursion would otherwise keep room for these locals.
+
+  faces = primitive.faces(at)
+  if faces.any(face => face.low() > 0.0) { return 0 }
+
+  var inside = always
+  for face in faces {
+    if face.high() >= 0.0 {
+      inside &= try choices_behind(face.times(scale), edit surfaces)
+    }
+  }
+
+  inside
 }
 
 // Finds a face among the surfaces, or adds it to them.
