@@ -4,9 +4,7 @@
 // different surfaces that cross a region, and works out for each choice of their sides whether the
 // solid is there. If it always is, or never is, the order of its parts doesn't matter.
 
-import hint
 import ./linear { Linear }
-import ./primitive { Primitive }
 import ./region { Region }
 import ./solid { Solid, contact, only_touch }
 
@@ -44,37 +42,47 @@ pub fn field(solid: Solid, at: Region) -> Linear {
 // Returns none if too many surfaces cross the region. `scale` is the most that the stretches around
 // the solid lengthen a distance.
 fn choices_in(solid: Solid, at: Region, scale: F64, edit surfaces: List<Linear>) -> Choices? {
-  match solid {
-    :primitive(primitive) => choices_within(primitive, at, scale, edit surfaces)
-    :placed(inner, placement) => {
-      choices_in(
-        inner,
-        at.placed(placement.inverse()),
-        scale * placement.most_stretch(),
-        edit surfaces,
-      )
-    }
-    :combined(how, a, b) => {
-      first = try choices_in(a, at, scale, edit surfaces)
-      second = try choices_in(b, at, scale, edit surfaces)
-      match how {
-        :union => first | second
-        :difference => first & ~second
-        :intersection => first & second
+  decreases layers(solid)
+
+  // Motions are undone in a loop, since a long chain of them would take too much stack.
+  var inner: read Solid = solid
+  var region = at, inner_scale = scale
+  loop {
+    invariant layers(inner) <= layers(solid)
+    decreases layers(inner)
+
+    match inner {
+      :primitive(primitive) =>
+        return choices_within(primitive.faces(region), inner_scale, edit surfaces)
+      :placed(next, placement) => {
+        region = region.placed(placement.inverse())
+        inner_scale *= placement.most_stretch()
+        inner = next
+      }
+      :combined(how, a, b) => {
+        first = try choices_in(a, region, inner_scale, edit surfaces)
+        second = try choices_in(b, region, inner_scale, edit surfaces)
+        return match how {
+          :union => first | second
+          :difference => first & ~second
+          :intersection => first & second
+        }
       }
     }
   }
 }
 
-fn choices_within(
-  primitive: Primitive,
-  at: Region,
-  scale: F64,
-  edit surfaces: List<Linear>,
-) -> Choices? {
-  hint.no_inline()  // Each level of the recursion would otherwise keep room for these locals.
+spec fn layers(solid: Solid) -> Int {
+  claim result >= 0
 
-  faces = primitive.faces(at)
+  match solid {
+    :primitive(_) => 0
+    :placed(inner, _) => 1 + layers(inner)
+    :combined(_, a, b) => 1 + max(layers(a), layers(b))
+  }
+}
+
+fn choices_within(faces: [Linear], scale: F64, edit surfaces: List<Linear>) -> Choices? {
   if faces.any(face => face.low() > 0.0) { return 0 }
 
   var inside = always
