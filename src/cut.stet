@@ -2,7 +2,7 @@
 
 import vectors { Axis, vec3 }
 import ./figure { Figure }
-import ./grid { Block, Microns, Span, max_microns, microns_per_mm }
+import ./grid { Block, Cube, Microns, Span, max_microns, microns_per_mm }
 import ./half_space { HalfSpace, Limit, Normal, Slope, max_limit, max_slope }
 import ./joints
 import ./linear { Linear, Triple }
@@ -36,6 +36,13 @@ pub spec fn Cut.is_found(self, solid: Solid, block: Block) -> Bool {
 
   Cut.of(solid.field(region_of(block)), block) returns _
     and if Cut.of(solid.field(region_of(block)), block) returns found { found == self }
+}
+
+// True if the geometry calls none of the blocks that have the cell outside.
+pub spec fn is_never_outside(cell: Cube, solid: Solid) -> Bool {
+  opaque
+
+  every block: Block { not (block.has(cell) and Cut.outside.is_found(solid, block)) }
 }
 
 // True if the figure is the solid, as far as the floating-point geometry can tell: it's within the

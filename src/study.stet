@@ -10,6 +10,7 @@ import ./figure { Figure }
 import ./grid { Block, Cube, Microns, Span, cells_per_microliter, max_microns }
 import ./solid { Solid }
 import ./survey { Survey }
+import ./tiling { Tiling }
 
 // The glass is the body without the cavity. Each grid covers its solid.
 pub data Shape { body: Solid, body_grid: Block, cavity: Solid, cavity_grid: Block }
@@ -228,52 +229,71 @@ fn Searches.findings(self, _shape: Shape, perfume: Int, level: Bounds) -> Findin
     if truth.is_of(_shape) { result.enclose(truth, heights, perfume) }
   }
 
+  glass = volume_of(@glass)
   brim = @brim.height()
 
-  capacity = in_microliters(volume_below_brim(@cavity, brim))
+  cavity = @cavity.tiling()
+  prove every truth: Truth {
+    if truth.is_of(_shape) { tiling.are_true_of(cavity.tiles, truth.cavity) }
+  } by {
+    survey.tiles_are_true(cavity.tiles, @cavity.solid, @cavity.grid, truth.cavity)
+  }
+
+  capacity = in_microliters(volume_below_brim(cavity, brim))
   prove every truth: Truth {
     if truth.is_of(_shape) { truth.has_capacity(capacity) }
   } by {
-    capacity_is_true(@cavity, truth, brim, capacity)
+    capacity_is_true(cavity, truth, brim, capacity)
   }
 
-  glass = in_microliters(@glass.volume_below(max_microns))
-  prove every truth: Truth {
-    if truth.is_of(_shape) { truth.has_glass(glass) }
-  } by {
-    bounds_are_true(
-      @glass,
-      truth.glass,
-      max_microns,
-      glass.low * 1_000_000_000,
-      glass.high * 1_000_000_000,
-    )
-  }
-
-  closer = level_within(@cavity, perfume, level)
+  closer = level_within(cavity, perfume, level)
   prove every truth: Truth {
     if truth.is_of(_shape) { truth.has_level(closer, heights, perfume) }
   } by {
-    level_is_true(@cavity, truth, perfume, closer)
+    level_is_true(cavity, truth, perfume, closer)
   }
 
   Findings { capacity, glass, brim, level: closer }
 }
 
-fn volume_below_brim(cavity: Survey, brim: Bounds) -> Bounds {
-  claim result.low == cavity.least_below(brim.low) and result.high == cavity.most_below(brim.high)
+// In microliters.
+fn volume_of(whole: Survey) -> Bounds {
+  claim every figure: Figure {
+    if cut.is_figure_of(figure, whole.solid, whole.grid) {
+      figure.has_at_least(result.low * 1_000_000_000, max_microns)
+        and figure.has_at_most(result.high * 1_000_000_000, max_microns)
+    }
+  } by {
+    survey.tiles_are_true(whole.tiling().tiles, whole.solid, whole.grid, figure)
+    tiling.bounds_are_true(
+      whole.tiling().tiles,
+      figure,
+      max_microns,
+      result.low * 1_000_000_000,
+      result.high * 1_000_000_000,
+    )
+  }
 
-  proof survey.sums_are_ordered(cavity, brim.low, brim.high)
+  in_microliters(whole.tiling().volume_below(max_microns))
+}
+
+fn volume_below_brim(cavity: Tiling, brim: Bounds) -> Bounds {
+  claim result.low == tiling.least_below(cavity.tiles, brim.low)
+    and result.high == tiling.most_below(cavity.tiles, brim.high)
+
+  proof tiling.sums_are_ordered(cavity.tiles, brim.low, brim.high)
   Bounds { low: cavity.volume_below(brim.low).low, high: cavity.volume_below(brim.high).high }
 }
 
 // The perfume rises past any height that can't hold it, and not past one that surely does.
-fn level_within(cavity: Survey, perfume: Int, known: Bounds) -> Bounds {
+fn level_within(cavity: Tiling, perfume: Int, known: Bounds) -> Bounds {
   proved require -max_microns <= known.low, known.high <= max_microns
 
   claim result.is_within(known)
-  claim result.low == known.low or cavity.most_below(result.low) < perfume * 1_000_000_000
-  claim result.high == known.high or cavity.least_below(result.high) >= perfume * 1_000_000_000
+  claim result.low == known.low
+    or tiling.most_below(cavity.tiles, result.low) < perfume * 1_000_000_000
+  claim result.high == known.high
+    or tiling.least_below(cavity.tiles, result.high) >= perfume * 1_000_000_000
 
   holds =
     first_height(known.low, known.high, height => covers(cavity.volume_below(height).low, perfume))

@@ -3,12 +3,12 @@
 part proofs/survey
 
 import vectors { Axis }
-import ./bounds { Bounds }
 import ./cut { Cut, Slab }
 import ./figure { Figure }
 import ./grid { Block, Cube, max_cells, max_microns }
 import ./half_space
 import ./solid { Solid }
+import ./tiling { Tile, Tiling }
 
 // Counts of cells, each a cubic micron. The undecided ones are in blocks that a surface may cross.
 pub data Cells { inside: Int, outside: Int, undecided: Int, whole_grid: Int }
@@ -90,7 +90,7 @@ fn Blocks.classify(edit self, solid: Solid, block: Block) {
       @outside_cells += block.cells()
     }
     :undecided(slab) => {
-      volume = volume_in(slab, block)
+      volume = tiling.volume_in(slab, block)
       split = cut.axis_to_split(field, block)
       @undecided.push(Piece { block, slab, doubt: volume.high - volume.low, split })
     }
@@ -117,20 +117,6 @@ fn Blocks.split(edit self, solid: Solid, at: Size) {
   (first, second) = piece.block.halves(piece.split)
   @classify(solid, first)
   @classify(solid, second)
-}
-
-fn volume_in(slab: Slab, block: Block) -> Bounds {
-  claim never panics
-  claim result.low == slab.surely_inside().least_volume(block)
-  claim result.high == slab.maybe_inside().most_volume(block)
-  claim 0 <= result.low and result.high <= block.cells()
-
-  proof half_space.volume_is_within_block(slab.maybe_inside(), block)
-  proof half_space.volume_grows(slab.surely_inside(), block, slab.maybe_inside(), block)
-  Bounds {
-    low: slab.surely_inside().volume(block, :floor),
-    high: slab.maybe_inside().volume(block, :ceiling),
-  }
 }
 
 pub fn Survey.new(take solid: Solid, grid: Block) -> Survey {
@@ -184,32 +170,52 @@ pub fn Survey.cells(self) -> Cells {
   }
 }
 
-// Bounds the volume of the solid that's below a height in microns, in cells.
-pub fn Survey.volume_below(self, height: Int) -> Bounds {
-  claim result.low == @least_below(height) and result.high == @most_below(height)
-  claim 0 <= result.low and result.high <= @grid.cells()
-  claim never panics
+// Returns the blocks that aren't outside the solid.
+pub fn Survey.tiling(self) -> Tiling {
+  claim are_survey_of(result.tiles, @solid, @grid)
 
-  proof sums_fit(self, height)
-  inside = total(@blocks.inside, block => cells_below(block, height))
-  var low = inside, high = inside
-  for at, piece in @blocks.undecided {
-    invariant low == inside + @blocks.undecided[..at].sum(each => each.least_below(height))
-    invariant high == inside + @blocks.undecided[..at].sum(each => each.most_below(height))
-    invariant inside
-      <= low
-      <= high
-      <= inside + @blocks.undecided[..at].sum(each => each.block.cells())
+  proof tiles_are_sound(self)
+  var tiles = List<Tile>()
+  tiles.reserve(@blocks.inside.size + @blocks.undecided.size)
+  for at, block in @blocks.inside {
+    invariant tiles == @blocks.inside[..at].map(whole_tile)
 
-    prove @blocks.undecided[..at].sum(each => each.block.cells()) + piece.block.cells()
-      <= @blocks.undecided.sum(each => each.block.cells())
-    part = piece.block.below(height) else continue
-    volume = volume_in(piece.slab, part)
-    low += volume.low
-    high += volume.high
+    tiles.push(whole_tile(block))
   }
 
-  Bounds { low, high }
+  for at, piece in @blocks.undecided {
+    invariant tiles == @blocks.inside.map(whole_tile) + @blocks.undecided[..at].map(Piece.tile)
+
+    tiles.push(piece.tile())
+  }
+
+  prove tiles == @blocks.tiles()
+  Tiling(tiles)
+}
+
+fn whole_tile(block: Block) -> Tile { Tile { block, cut: :inside } }
+fn Piece.tile(self) -> Tile { Tile { block: @block, cut: :undecided(@slab) } }
+
+spec fn Blocks.tiles(self) -> [Tile] { @inside.map(whole_tile) + @undecided.map(Piece.tile) }
+
+// True if each tile is what the geometry said of its block, and the rest of the grid is in blocks
+// that it called outside.
+pub spec fn are_survey_of(tiles: [Tile], solid: Solid, grid: Block) -> Bool {
+  tiling.are_apart(tiles)
+    and (every tile in tiles { tile.cut.is_found(solid, tile.block) })
+    and every cell: Cube {
+      if grid.has(cell) and cut.is_never_outside(cell, solid) { tiling.covers(tiles, cell) }
+    }
+}
+
+pub proof fn tiles_are_true(tiles: [Tile], solid: Solid, grid: Block, figure: Figure) {
+  require are_survey_of(tiles, solid, grid), cut.is_figure_of(figure, solid, grid)
+
+  claim tiling.are_true_of(tiles, figure)
+
+  prove every speck in figure.filled { cut.is_never_outside(figure.cell_of(speck), solid) } by {
+    speck_is_never_outside(figure, solid, grid, speck)
+  }
 }
 
 // This is `items.sum(cells)`, in a form that's proved not to overflow.
@@ -226,64 +232,4 @@ fn total<T>(items: [T], cells: pure fn(T) -> Int) -> Int {
   }
 
   sum
-}
-
-fn cells_below(block: Block, height: Int) -> Int {
-  claim 0 <= result <= block.cells()
-
-  block.below(height)?.cells() else 0
-}
-
-spec fn Piece.least_below(self, height: Int) -> Int {
-  part = @block.below(height) else return 0
-  @slab.surely_inside().least_volume(part)
-}
-
-spec fn Piece.most_below(self, height: Int) -> Int {
-  part = @block.below(height) else return 0
-  @slab.maybe_inside().most_volume(part)
-}
-
-pub spec fn Survey.least_below(self, height: Int) -> Int {
-  opaque
-
-  @blocks.inside.sum(block => cells_below(block, height))
-    + @blocks.undecided.sum(piece => piece.least_below(height))
-}
-
-pub spec fn Survey.most_below(self, height: Int) -> Int {
-  opaque
-
-  @blocks.inside.sum(block => cells_below(block, height))
-    + @blocks.undecided.sum(piece => piece.most_below(height))
-}
-
-// If each block's cut is right, then the true volume below any height is within the sums.
-pub proof fn sums_enclose_the_truth(survey: Survey, figure: Figure, height: Int) {
-  require cut.is_figure_of(figure, survey.solid, survey.grid)
-
-  claim figure.has_at_least(survey.least_below(height), height)
-  claim figure.has_at_most(survey.most_below(height), height)
-
-  least_is_touched(survey, figure, height)
-  most_is_enough(survey, figure, height)
-}
-
-// The low sum at one height never passes the high sum at a greater one, even if a cut is wrong.
-pub proof fn sums_are_ordered(survey: Survey, lower: Int, upper: Int) {
-  require lower <= upper
-
-  claim survey.least_below(lower) <= survey.most_below(upper)
-
-  prove every block in survey.blocks.inside {
-    cells_below(block, lower) <= cells_below(block, upper)
-  } by {
-    block_is_ordered(block, lower, upper)
-  }
-
-  prove every piece in survey.blocks.undecided {
-    piece.least_below(lower) <= piece.most_below(upper)
-  } by {
-    piece_is_ordered(piece, lower, upper)
-  }
 }

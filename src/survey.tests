@@ -13,7 +13,7 @@ fn surveyed(solid: Solid, work: Size) -> Survey {
 // Expects bounds that have the true volume, and are no further apart than a share of it.
 fn expect_volume(solid: Solid, cubic_mm: F64, work: Size, share: F64) {
   survey = surveyed(solid, work)
-  (volume, cells) = (survey.volume_below(grid.max_microns), survey.cells())
+  (volume, cells) = (survey.tiling().volume_below(grid.max_microns), survey.cells())
   expect F64(volume.low) <= cubic_mm * 1e9 <= F64(volume.high)
   expect F64(volume.high - volume.low) <= share * cubic_mm * 1e9
   expect cells.inside + cells.outside + cells.undecided == cells.whole_grid
@@ -70,7 +70,7 @@ test "a solid that's placed at random keeps its volume" (
 }
 
 test "half of a ball is below its center" {
-  half = surveyed(ball(10.0), 10_000).volume_below(10_000)
+  half = surveyed(ball(10.0), 10_000).tiling().volume_below(10_000)
   expect half.low <= 2_094_395_102_393 < half.high and half.high - half.low < half.low / 50
 }
 

@@ -1,36 +1,33 @@
 part of study
 
-proof fn bounds_are_true(found: Survey, solid: Figure, height: Int, low: Int, high: Int) {
-  require cut.is_figure_of(solid, found.solid, found.grid)
-
-  claim if low <= found.least_below(height) { solid.has_at_least(low, height) }
-  claim if high >= found.most_below(height) { solid.has_at_most(high, height) }
-
-  survey.sums_enclose_the_truth(found, solid, height)
-}
-
-proof fn capacity_is_true(cavity: Survey, truth: Truth, brim: Bounds, capacity: Bounds) {
+proof fn capacity_is_true(cavity: Tiling, truth: Truth, brim: Bounds, capacity: Bounds) {
   spec low = capacity.low * 1_000_000_000
   spec high = capacity.high * 1_000_000_000
 
-  require cut.is_figure_of(truth.cavity, cavity.solid, cavity.grid), truth.has_brim(brim)
-  require low <= cavity.least_below(brim.low), high >= cavity.most_below(brim.high)
+  require tiling.are_true_of(cavity.tiles, truth.cavity), truth.has_brim(brim)
+  require low <= tiling.least_below(cavity.tiles, brim.low),
+    high >= tiling.most_below(cavity.tiles, brim.high)
 
   claim truth.has_capacity(capacity)
 
-  bounds_are_true(cavity, truth.cavity, brim.low, low, high)
-  bounds_are_true(cavity, truth.cavity, brim.high, low, high)
+  tiling.bounds_are_true(cavity.tiles, truth.cavity, brim.low, low, high)
+  tiling.bounds_are_true(cavity.tiles, truth.cavity, brim.high, low, high)
 }
 
-proof fn level_is_true(cavity: Survey, truth: Truth, perfume: Int, level: Bounds) {
+proof fn level_is_true(cavity: Tiling, truth: Truth, perfume: Int, level: Bounds) {
   spec cells = perfume * 1_000_000_000
 
-  require cut.is_figure_of(truth.cavity, cavity.solid, cavity.grid)
+  require tiling.are_true_of(cavity.tiles, truth.cavity)
 
-  claim if cavity.most_below(level.low) < cells { truth.falls_short_below(level.low, perfume) }
-  claim if cavity.least_below(level.high) >= cells { truth.holds_below(level.high, perfume) }
+  claim if tiling.most_below(cavity.tiles, level.low) < cells {
+    truth.falls_short_below(level.low, perfume)
+  }
 
-  bounds_are_true(cavity, truth.cavity, level.low, cells, cells - 1)
+  claim if tiling.least_below(cavity.tiles, level.high) >= cells {
+    truth.holds_below(level.high, perfume)
+  }
+
+  tiling.bounds_are_true(cavity.tiles, truth.cavity, level.low, cells, cells - 1)
 }
 
 proof fn true_findings_overlap(
