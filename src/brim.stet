@@ -189,10 +189,7 @@ fn Leads.probe(edit self, body: Solid, cavity: Solid, _grid: Block, suspect: Sus
   if opening_in(body, cavity, column) is some(height) { @highest = height }
 }
 
-fn middle_cell(span: Span) -> Span {
-  low = span.low + span.length() / 2
-  Span { low, high: low + 1 }
-}
+fn middle_cell(span: Span) -> Span { Span { low: span.middle(), high: span.middle() + 1 } }
 
 // Returns none if the block is sealed.
 fn look_at(body: Solid, cavity: Solid, block: Block) -> Sighting? {

@@ -18,6 +18,11 @@ pub data Span { low: Microns, high: Microns } where low < high
 pub data Block { x: Span, y: Span, z: Span }
 
 pub fn Span.length(self) -> Int { @high - @low }
+pub fn Span.middle(self) -> Microns { @low + @length() / 2 }
+pub fn Span.crosses(self, plane: Int) -> Bool { @low < plane < @high }
+
+// It's 0 if the spans only meet at their ends, and negative if there's a gap.
+fn Span.overlap(self, other: Span) -> Int { min(@high, other.high) - max(@low, other.low) }
 
 pub const max_cells = 8 * max_microns * max_microns * max_microns
 
@@ -45,6 +50,21 @@ pub spec fn Block.has(self, cell: Cube) -> Bool {
   @x.low <= cell.x < @x.high and @y.low <= cell.y < @y.high and @z.low <= cell.z < @z.high
 }
 
+// True if the cells are the same, or share a face.
+pub spec fn Cube.borders(self, other: Cube) -> Bool {
+  (@x - other.x).abs() + (@y - other.y).abs() + (@z - other.z).abs() <= 1
+}
+
+// True if the blocks overlap, or share some area of a face.
+pub fn Block.borders(self, other: Block) -> Bool {
+  claim every cell: Cube, next: Cube {
+    if @has(cell) and other.has(next) and cell.borders(next) { result }
+  }
+
+  (x, y, z) = (@x.overlap(other.x), @y.overlap(other.y), @z.overlap(other.z))
+  min(x, min(y, z)) >= 0 and Int(x == 0) + Int(y == 0) + Int(z == 0) <= 1
+}
+
 pub fn Block.halves(self, axis: Axis) -> (Block, Block) {
   require @span(axis).length() > 1
 
@@ -56,7 +76,7 @@ pub fn Block.halves(self, axis: Axis) -> (Block, Block) {
   }
 
   span = @span(axis)
-  middle = span.low + span.length() / 2
+  middle = span.middle()
   (first, second) = (Span { low: span.low, high: middle }, Span { low: middle, high: span.high })
   match axis {
     0 => (Block { ..self, x: first }, Block { ..self, x: second })

@@ -19,3 +19,10 @@ test "the largest grid can be counted" {
   all = Span { low: -max_microns, high: max_microns }
   expect Block { x: all, y: all, z: all }.cells() == 8_000_000_000_000_000_000
 }
+
+test "blocks border each other across a face, and not along an edge or across a gap" {
+  (beside, above) = (Span { low: 0, high: 1 }, Span { low: 15, high: 16 })
+  expect block.borders(block) and block.borders(Block { ..block, x: beside })
+  expect not block.borders(Block { ..block, x: beside, z: above })
+  expect not block.borders(Block { ..block, x: Span { low: 1, high: 2 } })
+}

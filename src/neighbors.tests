@@ -1,0 +1,46 @@
+import random
+import ./grid { Span }
+
+fn any_span(edit rng: random.Rng) -> Span {
+  low = rng.below(30) - 10
+  Span { low, high: low + 1 + rng.below(20) }
+}
+
+fn any_block(edit rng: random.Rng) -> Block {
+  Block { x: any_span(edit rng), y: any_span(edit rng), z: any_span(edit rng) }
+}
+
+// Halves the grid again and again, as a survey does, and leaves out some of the blocks.
+fn any_tiles(edit rng: random.Rng, whole: Block) -> List<Tile> {
+  var blocks: List<Block> = [whole]
+  for _ in 0..300 {
+    (at, axis) = (rng.below(blocks.size), rng.below(3))
+    if blocks[at].span(axis).length() > 1 {
+      (first, second) = blocks[at].halves(axis)
+      blocks[at] = first
+      blocks.push(second)
+    }
+  }
+
+  blocks.first_items(250).map(block => Tile { block, cut: :inside })
+}
+
+fn largest_leaf(node: Node) -> Int {
+  match node {
+    :few(entries) => entries.size
+    :fork(_, _, first, second) => max(largest_leaf(first), largest_leaf(second))
+  }
+}
+
+test "the index finds the same tiles as trying them all does" (seed: u32) {
+  var rng = random.new(seed)
+  whole = any_block(edit rng)
+  tiles = any_tiles(edit rng, whole)
+  index = Index(tiles, whole)
+  expect largest_leaf(index.root) <= few
+  for block in [any_block(edit rng), tiles[rng.below(tiles.size)].block] {
+    positions = List.filled_by(tiles.size, at => at)
+    expect index.bordering(tiles, block).sorted()
+      == positions.filter(at => block.borders(tiles[at].block))
+  }
+}
