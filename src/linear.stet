@@ -11,8 +11,8 @@ pub type Triple = Vec3<F64>
 
 // At a position t, whose coordinates go from -1 to 1 across the block, the quantity is within
 // `slack` of `center + slope.dot(t)`.
-// `blame` estimates how much of the slack comes from the block's length along each axis. It only
-// guides where to split, and no bound depends on it.
+// `blame` estimates how much of the slack comes from the block's length along each axis. It
+// guides where to split and tells a flat face from a curved one, but no bound here depends on it.
 pub data Linear { center: F64, slope: Triple, slack: F64, blame: Triple }
 
 // This is 90 times the relative error of one rounding, and no operation here rounds nearly so
@@ -30,8 +30,15 @@ pub fn sloping(center: F64, slope: Triple) -> Linear {
   exact.with_rounding(exact.magnitude())
 }
 
+// Returns how far its slope alone takes the quantity from its center.
+pub fn Linear.rise(self) -> F64 { @slope.x.abs() + @slope.y.abs() + @slope.z.abs() }
+
 // Returns how far the quantity may be from its center.
-pub fn Linear.reach(self) -> F64 { @slope.x.abs() + @slope.y.abs() + @slope.z.abs() + @slack }
+pub fn Linear.reach(self) -> F64 { @rise() + @slack }
+
+// True if its slack only comes from rounding. A curve with a radius of five meters has more blame
+// than this, even across a single cell.
+pub fn Linear.is_flat(self) -> Bool { @blame.x + @blame.y + @blame.z < 1e-11 }
 
 pub fn Linear.low(self) -> F64 { @center - @reach() }
 pub fn Linear.high(self) -> F64 { @center + @reach() }

@@ -46,9 +46,25 @@ pub fn Solid.field(self, at: Region, thinnest: F64 = contact) -> Linear {
 pub fn overlap(a: Linear, thinnest: F64, second: fn() -> Linear) -> Linear {
   if a.low() > 0.0 { return a }
   b = second()
-  if a.high() < 0.0 or b.low() > 0.0 { return b }
+  if b.low() > 0.0 { return b }
+
+  // Only flat faces make a joint. Curved ones that touch at a point or along a line also come
+  // closer than `thinnest`, for a cell or two. A joint may lie just beyond the region's own face.
+  are_flat = a.is_flat() and b.is_flat()
+  if are_flat and min(a.high(), b.high()) > -thinnest and only_touch(a, b, thinnest) {
+    return linear.constant(1.0)
+  }
+
+  if a.high() < 0.0 { return b }
   if b.high() < 0.0 { return a }
-  if only_touch(a, b, thinnest) { linear.constant(1.0) } else { larger(a, b) }
+  larger(a, if are_flat { matched_if_parallel(b, a, thinnest) } else { b })
+}
+
+// A stretch makes a field steeper. Unless that's undone, the larger of two fields for one plane is
+// bent there, and a joint on that plane would never be seen.
+fn matched_if_parallel(face: Linear, other: Linear, thinnest: F64) -> Linear {
+  matched = face.times(other.rise() / face.rise())
+  if matched.minus(other).reach() < thinnest { matched } else { face }
 }
 
 // True if the space where both fields are negative is sure to be thinner than `thinnest`.

@@ -2,7 +2,7 @@ import random
 import vectors { vec3 }
 import ./linear { Triple }
 import ./points { any_solid, any_triple, has }
-import ./primitive { Cuboid }
+import ./primitive { Cuboid, Cylinder }
 import ./region { Turn }
 
 test "a field's bounds and an extent agree with the model at every point" (seed: u32) {
@@ -78,4 +78,27 @@ test "a crack or a film that's stretched to 20 microns isn't ignored" {
 test "stacked solids that are then stretched still have no crack" {
   stacked = Solid.combined(:union, slab(0.001, 0.102), slab(0.103, 0.09))
   expect Solid.placed(stacked, :stretch(vec3(1.0, 1.0, 100.0))).field(joint).high() < 0.0
+}
+
+test "a joint is seen from both sides, even if the region ends within its film" {
+  stacked = Solid.combined(:union, slab(0.0, 9.99999997), slab(10.00000003, 9.0))
+  (bottom, top) = each((9.0, 10.0), (10.0, 11.0))
+  side = Extent { low: vec3(-1.0, -1.0, bottom), high: vec3(1.0, 1.0, top) }
+  expect stacked.field(side.region()).high() < 0.0
+}
+
+test "a joint is seen when two solids end on it, and one of them is stretched" {
+  stretched = Solid.placed(slab(0.0, 10.3), :stretch(vec3(7.0, 1.0, 1.0)))
+  both = Solid.combined(:union, slab(0.1, 10.2), stretched)
+  expect Solid.combined(:union, both, slab(10.3, 9.0)).field(joint).high() < 0.0
+  expect Solid.combined(:union, both, slab(10.3000002, 9.0)).field(joint).high() > 0.0
+}
+
+test "solids that only touch along a line have no joint, even in a single cell" {
+  radius = each(18.0, 500.0)
+  drum = Solid.primitive(:cylinder(Cylinder { radius, height: 9.0, rounding: 0.0 }))
+  pair = Solid.combined(:union, drum, :placed(drum, :move(vec3(2.0 * radius, 0.0, 0.0))))
+  cell = Extent { low: vec3(radius - 5e-4, -5e-4, 1.0), high: vec3(radius + 5e-4, 5e-4, 1.001) }
+  field = pair.field(cell.region())
+  expect field.low() < 0.0 < field.high()
 }
