@@ -18,6 +18,16 @@ pub type Slab { normal: Normal, inner_limit: Limit, outer_limit: Limit }
 pub fn Slab.surely_inside(self) -> HalfSpace { HalfSpace { normal: @normal, limit: @inner_limit } }
 pub fn Slab.maybe_inside(self) -> HalfSpace { HalfSpace { normal: @normal, limit: @outer_limit } }
 
+// Returns a slab that says the same. For a decided block, its planes are far beyond any grid.
+pub fn Cut.slab(self) -> Slab {
+  normal = Normal { x: 1, y: 1, z: 1 }
+  match self {
+    :inside => Slab { normal, inner_limit: max_limit, outer_limit: max_limit }
+    :outside => Slab { normal, inner_limit: -max_limit, outer_limit: -max_limit }
+    :undecided(slab) => slab
+  }
+}
+
 pub spec fn Cut.is_true_of(self, figure: Figure, block: Block) -> Bool {
   opaque
 
