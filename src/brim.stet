@@ -180,16 +180,9 @@ fn Leads.probe(edit self, body: Solid, cavity: Solid, _grid: Block, suspect: Sus
   top = min(block.z.high + resolution, @highest)
   if top <= lowest { return }
 
-  column = Block {
-    x: middle_cell(block.x),
-    y: middle_cell(block.y),
-    z: Span { low: lowest, high: top },
-  }
-
+  column = Block { ..block.middle_cell(), z: Span { low: lowest, high: top } }
   if opening_in(body, cavity, column) is some(height) { @highest = height }
 }
-
-fn middle_cell(span: Span) -> Span { Span { low: span.middle(), high: span.middle() + 1 } }
 
 // Returns none if the block is sealed.
 fn look_at(body: Solid, cavity: Solid, block: Block) -> Sighting? {
@@ -216,6 +209,11 @@ fn wall_between(hollow: Linear, exposed: Linear) -> Linear {
   linear.mix(hollow.times(exposed.reach() / hollow.reach()), 1.0, exposed, 1.0)
 }
 
+// True if all of the cavity's surface in the region is open.
+pub fn has_no_wall(hollow: Linear, exposed: Linear) -> Bool {
+  wall_between(hollow, exposed).high() < solid.contact / 2.0
+}
+
 fn opening_in(body: Solid, cavity: Solid, column: Block) -> Microns? {
   claim is_level_with(result, column)
 
@@ -231,8 +229,7 @@ spec fn is_level_with(height: Microns?, block: Block) -> Bool {
 fn certain_opening(hollow: Linear, exposed: Linear, block: Block) -> Microns? {
   claim is_level_with(result, block)
 
-  has_no_wall = wall_between(hollow, exposed).high() < solid.contact / 2.0
-  if has_no_wall and lowest_certain(hollow.negated(), block) is some(beyond) {
+  if has_no_wall(hollow, exposed) and lowest_certain(hollow.negated(), block) is some(beyond) {
     // The cavity's surface is open here, and passes between a point inside it and one beyond it.
     return max(beyond, try lowest_certain(hollow, block))
   }

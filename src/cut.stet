@@ -92,22 +92,27 @@ fn region_around(middle: Triple, half: Triple) -> Region {
 }
 
 // In microns. It's well over `solid.contact`, and well under a cell.
-const margin = 0.01
+pub const margin = 0.01
+
+// Returns a box that reaches past another by the margin. Both arguments are in microns.
+pub fn region_just_beyond(middle: Triple, half: Triple) -> Region {
+  region_around(middle, half + margin)
+}
 
 // Returns a solid's field over a block, such that it also holds on the block's faces. A plain field
 // can call all of a block inside when the surface lies on a face, so this looks a little beyond.
 pub fn field_with_faces(solid: Solid, block: Block) -> Linear {
   half = half_of(block)
-  wider = half.map(side => side + margin)
-  joints.field(solid, region_around(middle_of(block), wider)).over_middle(half / wider)
+  joints.field(solid, region_just_beyond(middle_of(block), half))
+    .over_middle(half / (half + margin))
 }
 
-fn middle_of(block: Block) -> Triple {
+pub fn middle_of(block: Block) -> Triple {
   Block { x, y, z } = block
   vec3(F64(x.low + x.high), F64(y.low + y.high), F64(z.low + z.high)) / 2.0
 }
 
-fn half_of(block: Block) -> Triple {
+pub fn half_of(block: Block) -> Triple {
   vec3(F64(block.x.length()), F64(block.y.length()), F64(block.z.length())) / 2.0
 }
 

@@ -36,6 +36,20 @@ pub fn Block.span(self, axis: Axis) -> Span {
   if axis == 0 { @x } else if axis == 1 { @y } else { @z }
 }
 
+pub fn Block.with_span(self, axis: Axis, span: Span) -> Block {
+  match axis {
+    0 => Block { ..self, x: span }
+    1 => Block { ..self, y: span }
+    else => Block { ..self, z: span }
+  }
+}
+
+pub fn Block.middle_cell(self) -> Block {
+  Block { x: @x.middle_cell(), y: @y.middle_cell(), z: @z.middle_cell() }
+}
+
+fn Span.middle_cell(self) -> Span { Span { low: @middle(), high: @middle() + 1 } }
+
 pub fn Block.longest_axis(self) -> Axis {
   claim @cells() == 1 or @span(result).length() > 1
 
@@ -78,11 +92,7 @@ pub fn Block.halves(self, axis: Axis) -> (Block, Block) {
   span = @span(axis)
   middle = span.middle()
   (first, second) = (Span { low: span.low, high: middle }, Span { low: middle, high: span.high })
-  match axis {
-    0 => (Block { ..self, x: first }, Block { ..self, x: second })
-    1 => (Block { ..self, y: first }, Block { ..self, y: second })
-    else => (Block { ..self, z: first }, Block { ..self, z: second })
-  }
+  (@with_span(axis, first), @with_span(axis, second))
 }
 
 // Returns the part of the block that's below `height`, if there is any.
