@@ -184,6 +184,14 @@ fn Leads.probe(edit self, body: Solid, cavity: Solid, _grid: Block, suspect: Sus
   if opening_in(body, cavity, column) is some(height) { @highest = height }
 }
 
+pub fn is_sealed(body: Solid, cavity: Solid, block: Block) -> Bool {
+  claim every cell: Cube {
+    if result and block.has(cell) { not is_never_sealed(cell, body, cavity) }
+  }
+
+  look_at(body, cavity, block) is none
+}
+
 // Returns none if the block is sealed.
 fn look_at(body: Solid, cavity: Solid, block: Block) -> Sighting? {
   claim is_level_with(result?.certain, block)

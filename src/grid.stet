@@ -106,3 +106,13 @@ pub fn Block.below(self, height: Int) -> Block? {
   if height <= @z.low { return none }
   Block { ..self, z: Span { low: @z.low, high: min(height, @z.high) } }
 }
+
+// Returns the part of the block that isn't below `height`, if there is any.
+pub fn Block.above(self, height: Int) -> Block? {
+  claim every cell: Cube {
+    (result is some(part) and part.has(cell)) == (@has(cell) and cell.z >= height)
+  }
+
+  if height >= @z.high { return none }
+  Block { ..self, z: Span { low: max(height, @z.low), high: @z.high } }
+}
