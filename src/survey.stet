@@ -178,13 +178,13 @@ pub fn Survey.tiling(self) -> Tiling {
   var tiles = List<Tile>()
   tiles.reserve(@blocks.inside.size + @blocks.undecided.size)
   for at, block in @blocks.inside {
-    invariant tiles == @blocks.inside[..at].map(whole_tile)
+    invariant tiles == @blocks.inside[..at].map(tiling.whole)
 
-    tiles.push(whole_tile(block))
+    tiles.push(tiling.whole(block))
   }
 
   for at, piece in @blocks.undecided {
-    invariant tiles == @blocks.inside.map(whole_tile) + @blocks.undecided[..at].map(Piece.tile)
+    invariant tiles == @blocks.inside.map(tiling.whole) + @blocks.undecided[..at].map(Piece.tile)
 
     tiles.push(piece.tile())
   }
@@ -193,10 +193,9 @@ pub fn Survey.tiling(self) -> Tiling {
   Tiling(tiles)
 }
 
-fn whole_tile(block: Block) -> Tile { Tile { block, cut: :inside } }
 fn Piece.tile(self) -> Tile { Tile { block: @block, cut: :undecided(@slab) } }
 
-spec fn Blocks.tiles(self) -> [Tile] { @inside.map(whole_tile) + @undecided.map(Piece.tile) }
+spec fn Blocks.tiles(self) -> [Tile] { @inside.map(tiling.whole) + @undecided.map(Piece.tile) }
 
 // True if each tile is what the geometry said of its block, and the rest of the grid is in blocks
 // that it called outside.

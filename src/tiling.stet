@@ -11,6 +11,8 @@ import ./half_space
 // A block, and how a solid meets it.
 pub data Tile { block: Block, cut: Cut }
 
+pub fn whole(block: Block) -> Tile { Tile { block, cut: :inside } }
+
 pub type Tiling { pub readonly tiles: List<Tile> }
   claim are_apart(@tiles)
 

@@ -52,8 +52,8 @@ proof fn sums_are_within_counts(blocks: Blocks) {
   claim tiling.most_below(blocks.tiles(), max_microns) <= inside + undecided
 
   prove every block in blocks.inside {
-    whole_tile(block).least_below(max_microns) == block.cells()
-      and whole_tile(block).most_below(max_microns) == block.cells()
+    tiling.whole(block).least_below(max_microns) == block.cells()
+      and tiling.whole(block).most_below(max_microns) == block.cells()
   }
 
   prove every piece in blocks.undecided {

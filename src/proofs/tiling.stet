@@ -27,10 +27,10 @@ proof fn shares_add_up(tiles: [Tile], specks: [Cube], figure: Figure, height: In
   decreases specks.size
 
   spec shares = tiles.sum(tile => share(specks, figure, tile.block, height))
-  spec whole = specks.count(speck => figure.cell_of(speck).z < height)
+  spec all = specks.count(speck => figure.cell_of(speck).z < height)
 
-  claim shares <= whole
-  claim if every speck in specks { covers(tiles, figure.cell_of(speck)) } { shares == whole }
+  claim shares <= all
+  claim if every speck in specks { covers(tiles, figure.cell_of(speck)) } { shares == all }
 
   if specks.last() is some(last) {
     shares_add_up(tiles, specks[..specks.size - 1], figure, height)
