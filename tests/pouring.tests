@@ -1,0 +1,115 @@
+// Bottles with room that perfume can't be poured into, or only just can. The true values come from
+// school geometry, and are in microliters and microns.
+
+import ../bottle { Contents, Design, Report }
+import ../src/bounds { Bounds }
+
+fn has(bounds: Bounds?, value: F64) -> Bool {
+  bounds is some(Bounds { low, high }) and F64(low) <= value <= F64(high)
+}
+
+fn measured(
+  description: Str,
+  perfume_ul: Int,
+  air_ul: Int = 3000,
+  budget: Int = 262_144,
+) -> Report {
+  Design.compile(description).measure([], Contents { perfume_ul, air_ul }, budget)
+}
+
+fn vial(gap: F64, cavity: Str = "chamber + bore") -> Text {
+  """
+    dimension gap = {gap} from -1 to 2
+    body = cylinder(diameter: 44, height: 75)
+    chamber = cylinder(diameter: 36, height: 55).move(z: 5)
+    bore = cylinder(diameter: 10, height: 30).move(z: 60 + gap)
+    cavity = {cavity}
+    """
+}
+
+test "a chamber that's cut off from the neck doesn't count" {
+  report = measured(vial(1.0), 50_000)
+  expect report.verdict == :too_small and report.fill_height_um is none
+  expect has(report.capacity_ul, 1099.56)
+  expect has(report.brim_um, 75_000.0) and has(report.glass_ul, 56_957.07)
+}
+
+test "a chamber that's cut off from the neck doesn't lower the fill line" {
+  report = measured(vial(1.0), 500, 100)
+  expect report.verdict == :large_enough and has(report.fill_height_um, 67_366.20)
+}
+
+test "a neck that meets or overlaps the chamber is joined to it" {
+  report = measured(vial(each(0.0, -1.0)), 50_000)
+  expect report.verdict == :large_enough
+  expect has(report.capacity_ul, 57_161.28) and has(report.fill_height_um, 54_121.90)
+}
+
+test "a film of a micron under the neck is never poured through" {
+  report = measured(vial(0.001), 50_000, budget: each(1, 64, 4096, 262_144))
+  expect report.verdict != :large_enough and has(report.capacity_ul, 1178.02)
+}
+
+test "a stray piece of cavity lowers the brim, and the chamber still counts below it" {
+  stray = "chamber + bore + box(width: 2, depth: 2, height: 2).move(x: 40, z: 20)"
+  (perfume_ul, verdict) = each((50_000, bottle.Verdict.too_small), (10_000, :large_enough))
+  report = measured(vial(-1.0, stray), perfume_ul)
+  expect report.verdict == verdict
+  expect has(report.brim_um, 20_000.0) and has(report.capacity_ul, 15_268.14)
+}
+
+test "a bottle with no mouth holds nothing" {
+  report = measured(vial(1.0, "chamber"), 50_000)
+  expect report.verdict == :too_small and report.fill_height_um is none
+  expect report.capacity_ul == Bounds { low: 0, high: 0 }
+}
+
+const bubble = """
+  body = cylinder(diameter: 44, height: 90)
+  cavity = sphere(diameter: 30).move(z: 4) + cylinder(diameter: 36, height: 60).move(z: 45)
+  """
+
+test "a bubble in the base is neither capacity nor glass, and its cells are the cavity's" {
+  report = measured(bubble, 50_000)
+  expect report.verdict == :too_small
+  expect has(report.capacity_ul, 45_804.42) and has(report.glass_ul, 76_906.19)
+  expect report.cavity_cells.inside + report.cavity_cells.undecided >= 75_209 * 1_000_000_000
+}
+
+test "a bubble in the base doesn't lower the fill line" {
+  report = measured(bubble, 30_000)
+  expect report.verdict == :large_enough and has(report.fill_height_um, 74_473.14)
+}
+
+fn block_with(cavity: Str) -> Text {
+  """
+    body = box(width: 60, depth: 60, height: 50)
+    well = box(width: 20, depth: 20, height: 60).move(z: 5)
+    room = box(width: 20, depth: 20, height: 40).move(z: 5)
+    cavity = {cavity}
+    """
+}
+
+test "two chambers that each have a mouth both count" {
+  report = measured(block_with("well.move(x: -14) + well.move(x: 14)"), 30_000)
+  expect report.verdict == :large_enough
+  expect has(report.capacity_ul, 36_000.0) and has(report.fill_height_um, 42_500.0)
+}
+
+test "a sealed room beside a well doesn't count" {
+  report = measured(block_with("well.move(x: -14) + room.move(x: 14)"), 30_000)
+  expect report.verdict == :too_small and has(report.capacity_ul, 18_000.0)
+}
+
+test "a room counts if a channel leads to it" {
+  channel = "box(width: 10, depth: 2, height: 2).move(z: 43)"
+  report = measured(block_with("well.move(x: -14) + room.move(x: 14) + {channel}"), 30_000)
+  expect report.verdict == :large_enough
+  expect has(report.capacity_ul, 34_032.0) and has(report.fill_height_um, 42_500.0)
+}
+
+test "a room that only touches a well along an edge is never poured into" {
+  description = block_with("well.move(x: -10, y: -10) + room.move(x: 10, y: 10)")
+  report = measured(description, 30_000, budget: each(1, 64, 4096, 262_144))
+  expect report.verdict != :large_enough and has(report.capacity_ul, 18_000.0)
+}
