@@ -76,12 +76,22 @@ fn any_bottle(edit rng: random.Rng, depth: Int) -> (Model, Model) {
   }
 }
 
+// Cubes share a face if they differ along one axis, an edge if along two, and a corner if along
+// all.
+type Contact = face | corner
+
+fn touching(cube: Cube, contact: Contact) -> List<Cube> {
+  List
+    .filled_by(27, step => [step % 3 - 1, step / 3 % 3 - 1, step / 9 - 1])
+    .filter(by => contact is :corner or by.count(step => step != 0) <= 1)
+    .map(by => [cube[0] + by[0], cube[1] + by[1], cube[2] + by[2]])
+}
+
 // Returns the lowest level at which a cube of the cavity touches one that isn't in the body.
 fn lowest_opening(body: Model, cavity: Model) -> Int? {
   var levels = List<Int>()
   for cube in cavity.cubes {
-    for step in 0..27 {
-      near = [cube[0] + step % 3 - 1, cube[1] + step / 3 % 3 - 1, cube[2] + step / 9 - 1]
+    for near in touching(cube, :corner) {
       if not body.cubes.has(near) { levels.push(max(cube[2], near[2])) }
     }
   }
@@ -89,7 +99,18 @@ fn lowest_opening(body: Model, cavity: Model) -> Int? {
   levels.min()
 }
 
-fn Model.cubes_below(self, level: Int) -> Int { @cubes.count(cube => cube[2] < level) }
+// Returns the cubes of the cavity that can be reached from outside, given the least contact that
+// makes an opening and the least that makes a passage.
+fn poured_into(body: Model, cavity: Model, opening: Contact, passage: Contact) -> Model {
+  var pending = cavity.cubes.keys()
+    .filter(cube => touching(cube, opening).any(near => not body.cubes.has(near)))
+  var cubes = Set<Cube>()
+  while pending.pop() is some(cube) {
+    if cavity.cubes.has(cube) and cubes.add(cube) { pending.append(touching(cube, passage)) }
+  }
+
+  Model { text: "", cubes }
+}
 
 // Returns the volume below a height, in cubic microns.
 fn Model.volume_below(self, microns: Int, pitch: Int) -> Int {
@@ -108,15 +129,16 @@ fn measured(body: Model, cavity: Model, pitch: Int, perfume_ul: Int, budget: Int
     expect report.brim_um.low <= level * pitch <= report.brim_um.high
   }
 
-  capacity = cavity.volume_below((opening else 99) * pitch, pitch)
+  room = poured_into(body, cavity, :corner, :face)
+  capacity = room.volume_below((opening else 99) * pitch, pitch)
   expect report.capacity_ul.low * microliter <= capacity <= report.capacity_ul.high * microliter
 
   glass = body.minus(cavity).volume_below(99 * pitch, pitch)
   expect report.glass_ul.low * microliter <= glass <= report.glass_ul.high * microliter
 
   if report.fill_height_um is some(height) {
-    expect cavity.volume_below(height.low, pitch) < perfume_ul * microliter
-    expect cavity.volume_below(height.high, pitch) >= perfume_ul * microliter
+    expect room.volume_below(height.low, pitch) < perfume_ul * microliter
+    expect room.volume_below(height.high, pitch) >= perfume_ul * microliter
   }
 
   report
@@ -155,6 +177,37 @@ test "no leak is suspected below a bottle's lowest opening, however its boxes me
   report = measured(body.reassembled(edit rng), cavity.reassembled(edit rng), 5000, 1, 8192)
   top = 1 + (cavity.cubes.keys().map(cube => cube[2]).max() else panic("it has a cube"))
   expect report.brim_um.low > (lowest_opening(body, cavity) else top) * 5000 - 2500
+}
+
+// Returns a block of glass, with chambers and rods of cavity that may meet and may reach its top.
+fn any_warren(edit rng: random.Rng) -> (Model, Model) {
+  rooms = List.filled_by(2 + rng.below(6), _ => {
+    low = [rng.below(5), rng.below(2), rng.below(5)]
+    var sides = [1 + rng.below(2), 1, 1]
+    sides[rng.below(3)] += rng.below(3)
+    high = [min(low[0] + sides[0], 5), min(low[1] + sides[1], 2), low[2] + sides[2]]
+    box_between(low, high, rng.below(4) == 0)
+  })
+
+  var cavity = rooms[0]
+  for room in rooms[1..] { cavity = cavity.plus(room) }
+
+  // A notch in the top gives some mouths a lower brim than others.
+  body = box_between([-1, -1, -1], [6, 3, 5])
+  (body.minus(box_between([3 + rng.below(4), -1, 3], [7, 3, 5])), cavity)
+}
+
+test "just the room that's joined to an opening is counted, in a warren of boxes" (seed: u32) {
+  var rng = random.new(seed)
+  (body, cavity) = any_warren(edit rng)
+  report = measured(body, cavity, 5000, 1 + rng.below(300), 8192)
+
+  // Room that only touches along an edge or at a corner may stay in doubt, and no other may.
+  least = poured_into(body, cavity, :face, :face).volume_below(report.brim_um.low, 5000)
+  most = poured_into(body, cavity, :corner, :corner).volume_below(report.brim_um.high, 5000)
+  half_cube = 5000 * 5000 * 2500
+  expect report.capacity_ul.low * microliter > least - half_cube
+  expect report.capacity_ul.high * microliter < most + half_cube
 }
 
 test "drawn bottles whose leaks were once missed" {
