@@ -28,6 +28,9 @@ pub fn Cut.slab(self) -> Slab {
   }
 }
 
+// Returns a cut that's sure of nothing inside, and so is right for any part of the solid.
+pub fn Cut.doubted(self) -> Cut { :undecided(Slab { ..@slab(), inner_limit: -max_limit }) }
+
 pub spec fn Cut.is_true_of(self, figure: Figure, block: Block) -> Bool {
   opaque
 

@@ -12,6 +12,9 @@ pub type Reach =
   // All that's sure to be cavity in it is joined to one.
   | joined
 
+// The tiles of which all that's sure to be cavity really is joined to an opening.
+pub spec data Poured { tiles: List<Tile> }
+
 // The flood has yet to spread from the pending tiles.
 type Flood {
   reach: List<Reach>,
@@ -23,22 +26,29 @@ type Flood {
 pub fn reach_of(tiles: [Tile], grid: Block, doors: [Block], suspects: [Block]) -> List<Reach> {
   index = Index(tiles, grid)
   var flood = Flood { reach: List.filled(tiles.size, Reach.cut_off) }
-  for door in doors { flood.spread(tiles, index, tiling.whole(door), true) }
-  for suspect in suspects { flood.spread(tiles, index, tiling.whole(suspect), false) }
+  for door in doors {
+    flood.spread(tiles, index.bordering(tiles, door), tiling.whole(door), true)
+  }
+
+  for suspect in suspects {
+    flood.spread(tiles, index.bordering(tiles, suspect), tiling.whole(suspect), false)
+  }
 
   // The joined tiles go first, so that it spreads from each tile only once.
   loop {
     if flood.pending_joined.pop() is some(at) {
-      flood.spread(tiles, index, tiles[at], true)
+      flood.spread(tiles, index.neighbors[at], tiles[at], true)
     } else {
       at = flood.pending_unsettled.pop() else return flood.reach
-      if flood.reach[at] is :unsettled { flood.spread(tiles, index, tiles[at], false) }
+      if flood.reach[at] is :unsettled {
+        flood.spread(tiles, index.neighbors[at], tiles[at], false)
+      }
     }
   }
 }
 
-fn Flood.spread(edit self, tiles: [Tile], index: Index, from: Tile, is_joined: Bool) {
-  for at in index.bordering(tiles, from.block) {
+fn Flood.spread(edit self, tiles: [Tile], near: [Size], from: Tile, is_joined: Bool) {
+  for at in near {
     if is_joined and @reach[at] is not :joined and passage.are_joined(from, tiles[at]) {
       @reach[at] = :joined
       @pending_joined.push(at)

@@ -44,6 +44,21 @@ pub fn Block.with_span(self, axis: Axis, span: Span) -> Block {
   }
 }
 
+pub spec fn Block.is_within(self, other: Block) -> Bool {
+  @x.is_within(other.x) and @y.is_within(other.y) and @z.is_within(other.z)
+}
+
+spec fn Span.is_within(self, other: Span) -> Bool { other.low <= @low and @high <= other.high }
+
+// Returns the smallest block that has both.
+pub fn Block.joined(self, other: Block) -> Block {
+  Block { x: @x.joined(other.x), y: @y.joined(other.y), z: @z.joined(other.z) }
+}
+
+fn Span.joined(self, other: Span) -> Span {
+  Span { low: min(@low, other.low), high: max(@high, other.high) }
+}
+
 pub fn Block.middle_cell(self) -> Block {
   Block { x: @x.middle_cell(), y: @y.middle_cell(), z: @z.middle_cell() }
 }
@@ -76,7 +91,7 @@ pub fn Block.borders(self, other: Block) -> Bool {
   }
 
   (x, y, z) = (@x.overlap(other.x), @y.overlap(other.y), @z.overlap(other.z))
-  min(x, min(y, z)) >= 0 and Int(x == 0) + Int(y == 0) + Int(z == 0) <= 1
+  (min(x, min(y, z)) >= 0) & (Int(x == 0) + Int(y == 0) + Int(z == 0) <= 1)
 }
 
 pub fn Block.halves(self, axis: Axis) -> (Block, Block) {

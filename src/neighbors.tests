@@ -26,9 +26,9 @@ fn any_tiles(edit rng: random.Rng, whole: Block) -> List<Tile> {
 }
 
 fn largest_leaf(node: Node) -> Int {
-  match node {
+  match node.contents {
     :few(entries) => entries.size
-    :fork(_, _, first, second) => max(largest_leaf(first), largest_leaf(second))
+    :fork(first, second) => max(largest_leaf(first), largest_leaf(second))
   }
 }
 
@@ -38,9 +38,12 @@ test "the index finds the same tiles as trying them all does" (seed: u32) {
   tiles = any_tiles(edit rng, whole)
   index = Index(tiles, whole)
   expect largest_leaf(index.root) <= few
-  for block in [any_block(edit rng), tiles[rng.below(tiles.size)].block] {
-    positions = List.filled_by(tiles.size, at => at)
-    expect index.bordering(tiles, block).sorted()
-      == positions.filter(at => block.borders(tiles[at].block))
-  }
+
+  (at, block) = (rng.below(tiles.size), any_block(edit rng))
+  expect index.bordering(tiles, block).sorted() == bordering(tiles, block)
+  expect (index.neighbors[at] + [at]).sorted() == bordering(tiles, tiles[at].block)
+}
+
+fn bordering(tiles: [Tile], block: Block) -> List<Size> {
+  List<Size>.filled_by(tiles.size, at => at).filter(at => block.borders(tiles[at].block))
 }

@@ -8,6 +8,8 @@ import ./brim { BrimSearch }
 import ./cut
 import ./figure { Figure }
 import ./grid { Block, Cube, Microns, Span, cells_per_microliter, max_microns }
+import ./openings { OpeningSearch }
+import ./room { Room }
 import ./solid { Solid }
 import ./survey { Survey }
 import ./tiling { Tiling }
@@ -19,25 +21,33 @@ fn Shape.glass(self) -> Solid { :combined(:difference, @body, @cavity) }
 
 // A bottle as it really is. Its brim is in the cell `opening`, or else at the top of the cavity's
 // grid, so `opening.z` is the brim's height rounded down. `brim_ceiling` is that height rounded up.
-pub spec data Truth { cavity: Figure, glass: Figure, opening: Cube, brim_ceiling: Microns }
+pub spec data Truth {
+  cavity: Figure,
+  room: Room,
+  glass: Figure,
+  opening: Cube,
+  brim_ceiling: Microns,
+}
 
-// True if the floating-point geometry is right about this bottle in each single block. It's tested
-// that it is, and all that's proved about true values starts from here.
+// True if the floating-point geometry is right about this bottle in each single block, and
+// about which neighbors are joined. It's tested that it is, and all that's proved about true values
+// starts from here.
 pub spec fn Truth.is_of(self, shape: Shape) -> Bool {
   around = shape.cavity_grid
   is_open = around.has(@opening) and brim.is_never_sealed(@opening, shape.body, shape.cavity)
   cut.is_figure_of(@cavity, shape.cavity, around)
+    and @room.is_of(@cavity, shape.body, shape.cavity, around)
     and cut.is_figure_of(@glass, :combined(:difference, shape.body, shape.cavity), shape.body_grid)
     and (is_open or @opening.z == around.z.high)
     and @opening.z <= @brim_ceiling <= around.z.high
     and brim.is_never_open_below(@brim_ceiling, shape.body, shape.cavity)
 }
 
-// The capacity is the volume below the brim, so the low end counts nothing above the lowest
+// The capacity is the room's volume below the brim, so the low end counts nothing above the lowest
 // opening.
 pub spec fn Truth.has_capacity(self, microliters: Bounds) -> Bool {
-  @cavity.has_at_least(microliters.low * 1_000_000_000, @opening.z)
-    and @cavity.has_at_most(microliters.high * 1_000_000_000, @brim_ceiling)
+  @room.figure.has_at_least(microliters.low * 1_000_000_000, @opening.z)
+    and @room.figure.has_at_most(microliters.high * 1_000_000_000, @brim_ceiling)
 }
 
 pub spec fn Truth.has_glass(self, microliters: Bounds) -> Bool {
@@ -50,11 +60,11 @@ pub spec fn Truth.has_brim(self, microns: Bounds) -> Bool {
 }
 
 pub spec fn Truth.holds_below(self, height: Int, microliters: Int) -> Bool {
-  @cavity.has_at_least(microliters * 1_000_000_000, height)
+  @room.figure.has_at_least(microliters * 1_000_000_000, height)
 }
 
 pub spec fn Truth.falls_short_below(self, height: Int, microliters: Int) -> Bool {
-  @cavity.has_at_most(microliters * 1_000_000_000 - 1, height)
+  @room.figure.has_at_most(microliters * 1_000_000_000 - 1, height)
 }
 
 // An end that's still at the end of the grid says nothing.
@@ -65,8 +75,8 @@ pub spec fn Truth.has_level(self, level: Bounds, heights: Span, perfume: Int) ->
 
 // True if the specks are small enough to tell each volume to within a microliter.
 spec fn Truth.is_sharp(self) -> Bool {
-  @cavity.touched_below(@opening.z) - @cavity.filled_below(@brim_ceiling)
-      < 1_000_000_000 * @cavity.specks_per_cell()
+  @room.figure.touched_below(@opening.z) - @room.figure.filled_below(@brim_ceiling)
+      < 1_000_000_000 * @room.figure.specks_per_cell()
     and @glass.touched_below(max_microns) - @glass.filled_below(max_microns)
       < 1_000_000_000 * @glass.specks_per_cell()
 }
@@ -93,7 +103,7 @@ pub spec fn Findings.enclose(self, truth: Truth, heights: Span, perfume: Int) ->
     and truth.has_level(@level, heights, perfume)
 }
 
-pub data Searches { cavity: Survey, glass: Survey, brim: BrimSearch }
+pub data Searches { cavity: Survey, glass: Survey, brim: BrimSearch, openings: OpeningSearch }
 pub data Study { searches: Searches, findings: Findings }
 
 spec fn Searches.are_of(self, shape: Shape) -> Bool {
@@ -101,9 +111,12 @@ spec fn Searches.are_of(self, shape: Shape) -> Bool {
     and identical(@glass.solid, shape.glass())
     and identical(@brim.body, shape.body)
     and identical(@brim.cavity, shape.cavity)
+    and identical(@openings.body, shape.body)
+    and identical(@openings.cavity, shape.cavity)
     and @cavity.grid == shape.cavity_grid
     and @glass.grid == shape.body_grid
     and @brim.grid == shape.cavity_grid
+    and @openings.grid == shape.cavity_grid
 }
 
 pub spec fn Study.is_sound(self, shape: Shape, perfume: Int) -> Bool {
@@ -147,6 +160,7 @@ fn Study.new(shape: Shape, perfume: Int) -> Study {
     cavity: Survey(shape.cavity, shape.cavity_grid),
     glass: Survey(shape.glass(), shape.body_grid),
     brim: BrimSearch(shape.body, shape.cavity, shape.cavity_grid),
+    openings: OpeningSearch(shape.body, shape.cavity, shape.cavity_grid),
   }
 
   any_level = Bounds { low: shape.cavity_grid.z.low, high: shape.cavity_grid.z.high }
@@ -159,7 +173,7 @@ fn Study.refined(take self, shape: Shape, perfume: Int, max_work: Size) -> Study
   claim result.findings.is_within((old self).findings)
   claim result.is_sound(shape, perfume) and result.searches.work() <= max_work
 
-  @searches.refine(max_work)
+  @searches.refine(shape, max_work)
   latest = @searches.findings(shape, perfume, @findings.level)
   prove every truth: Truth {
     if truth.is_of(shape) and truth.is_sharp() { @findings.overlap(latest) }
@@ -198,20 +212,17 @@ fn Findings.narrowed(self, other: Findings) -> Findings {
   }
 }
 
-pub fn Searches.work(self) -> Int { @cavity.work + @glass.work + @brim.work }
+pub fn Searches.work(self) -> Int { @cavity.work + @glass.work + @brim.work + @openings.work }
 
 // Shares out the work that's left. The brim is often found early, and the others then get its part.
-fn Searches.refine(edit self, max_work: Size) {
-  require @work() <= max_work
+fn Searches.refine(edit self, _shape: Shape, max_work: Size) {
+  proved require @are_of(_shape), @work() <= max_work
 
-  claim @work() <= max_work
-  claim @cavity.grid == old @cavity.grid and @glass.grid == old @glass.grid
-  claim every shape: Shape {
-    if (old self).are_of(shape) { @are_of(shape) }
-  }
+  claim @are_of(_shape) and @work() <= max_work
 
   @brim.refine(@brim.work + (max_work - @work()) / 3)
   @glass.refine(@glass.work + (max_work - @work()) / 2)
+  @openings.refine(@openings.work + (max_work - @work()) / 8, @brim.height().low)
   @cavity.refine(@cavity.work + (max_work - @work()))
 }
 
@@ -232,25 +243,19 @@ fn Searches.findings(self, _shape: Shape, perfume: Int, level: Bounds) -> Findin
   glass = volume_of(@glass)
   brim = @brim.height()
 
-  cavity = @cavity.tiling()
-  prove every truth: Truth {
-    if truth.is_of(_shape) { tiling.are_true_of(cavity.tiles, truth.cavity) }
-  } by {
-    survey.tiles_are_true(cavity.tiles, @cavity.solid, @cavity.grid, truth.cavity)
-  }
-
-  capacity = in_microliters(volume_below_brim(cavity, brim))
+  tiled = room.tiling_of(@cavity.tiling(), @openings, brim.low)
+  capacity = in_microliters(volume_below_brim(tiled, brim))
   prove every truth: Truth {
     if truth.is_of(_shape) { truth.has_capacity(capacity) }
   } by {
-    capacity_is_true(cavity, truth, brim, capacity)
+    capacity_is_true(tiled, truth, brim, capacity)
   }
 
-  closer = level_within(cavity, perfume, level)
+  closer = level_within(tiled, perfume, level)
   prove every truth: Truth {
     if truth.is_of(_shape) { truth.has_level(closer, heights, perfume) }
   } by {
-    level_is_true(cavity, truth, perfume, closer)
+    level_is_true(tiled, truth, perfume, closer)
   }
 
   Findings { capacity, glass, brim, level: closer }
@@ -277,28 +282,28 @@ fn volume_of(whole: Survey) -> Bounds {
   in_microliters(whole.tiling().volume_below(max_microns))
 }
 
-fn volume_below_brim(cavity: Tiling, brim: Bounds) -> Bounds {
-  claim result.low == tiling.least_below(cavity.tiles, brim.low)
-    and result.high == tiling.most_below(cavity.tiles, brim.high)
+fn volume_below_brim(tiled: Tiling, brim: Bounds) -> Bounds {
+  claim result.low == tiling.least_below(tiled.tiles, brim.low)
+    and result.high == tiling.most_below(tiled.tiles, brim.high)
 
-  proof tiling.sums_are_ordered(cavity.tiles, brim.low, brim.high)
-  Bounds { low: cavity.volume_below(brim.low).low, high: cavity.volume_below(brim.high).high }
+  proof tiling.sums_are_ordered(tiled.tiles, brim.low, brim.high)
+  Bounds { low: tiled.volume_below(brim.low).low, high: tiled.volume_below(brim.high).high }
 }
 
 // The perfume rises past any height that can't hold it, and not past one that surely does.
-fn level_within(cavity: Tiling, perfume: Int, known: Bounds) -> Bounds {
+fn level_within(tiled: Tiling, perfume: Int, known: Bounds) -> Bounds {
   proved require -max_microns <= known.low, known.high <= max_microns
 
   claim result.is_within(known)
   claim result.low == known.low
-    or tiling.most_below(cavity.tiles, result.low) < perfume * 1_000_000_000
+    or tiling.most_below(tiled.tiles, result.low) < perfume * 1_000_000_000
   claim result.high == known.high
-    or tiling.least_below(cavity.tiles, result.high) >= perfume * 1_000_000_000
+    or tiling.least_below(tiled.tiles, result.high) >= perfume * 1_000_000_000
 
   holds =
-    first_height(known.low, known.high, height => covers(cavity.volume_below(height).low, perfume))
+    first_height(known.low, known.high, height => covers(tiled.volume_below(height).low, perfume))
   may_hold =
-    first_height(known.low, holds, height => covers(cavity.volume_below(height).high, perfume))
+    first_height(known.low, holds, height => covers(tiled.volume_below(height).high, perfume))
   Bounds { low: max(may_hold - 1, known.low), high: holds }
 }
 

@@ -1,33 +1,33 @@
 part of study
 
-proof fn capacity_is_true(cavity: Tiling, truth: Truth, brim: Bounds, capacity: Bounds) {
+proof fn capacity_is_true(tiled: Tiling, truth: Truth, brim: Bounds, capacity: Bounds) {
   spec low = capacity.low * 1_000_000_000
   spec high = capacity.high * 1_000_000_000
 
-  require tiling.are_true_of(cavity.tiles, truth.cavity), truth.has_brim(brim)
-  require low <= tiling.least_below(cavity.tiles, brim.low),
-    high >= tiling.most_below(cavity.tiles, brim.high)
+  require tiling.are_true_of(tiled.tiles, truth.room.figure), truth.has_brim(brim)
+  require low <= tiling.least_below(tiled.tiles, brim.low),
+    high >= tiling.most_below(tiled.tiles, brim.high)
 
   claim truth.has_capacity(capacity)
 
-  tiling.bounds_are_true(cavity.tiles, truth.cavity, brim.low, low, high)
-  tiling.bounds_are_true(cavity.tiles, truth.cavity, brim.high, low, high)
+  tiling.bounds_are_true(tiled.tiles, truth.room.figure, brim.low, low, high)
+  tiling.bounds_are_true(tiled.tiles, truth.room.figure, brim.high, low, high)
 }
 
-proof fn level_is_true(cavity: Tiling, truth: Truth, perfume: Int, level: Bounds) {
+proof fn level_is_true(tiled: Tiling, truth: Truth, perfume: Int, level: Bounds) {
   spec cells = perfume * 1_000_000_000
 
-  require tiling.are_true_of(cavity.tiles, truth.cavity)
+  require tiling.are_true_of(tiled.tiles, truth.room.figure)
 
-  claim if tiling.most_below(cavity.tiles, level.low) < cells {
+  claim if tiling.most_below(tiled.tiles, level.low) < cells {
     truth.falls_short_below(level.low, perfume)
   }
 
-  claim if tiling.least_below(cavity.tiles, level.high) >= cells {
+  claim if tiling.least_below(tiled.tiles, level.high) >= cells {
     truth.holds_below(level.high, perfume)
   }
 
-  tiling.bounds_are_true(cavity.tiles, truth.cavity, level.low, cells, cells - 1)
+  tiling.bounds_are_true(tiled.tiles, truth.room.figure, level.low, cells, cells - 1)
 }
 
 proof fn true_findings_overlap(
@@ -45,7 +45,7 @@ proof fn true_findings_overlap(
 }
 
 proof fn capacity_settles_a_need(truth: Truth, capacity: Bounds, needed: Int) {
-  require truth.cavity.fineness >= 1, truth.has_capacity(capacity)
+  require truth.room.figure.fineness >= 1, truth.has_capacity(capacity)
 
   claim if capacity.low >= needed { truth.holds_below(truth.opening.z, needed) }
   claim if capacity.high < needed { truth.falls_short_below(truth.brim_ceiling, needed) }

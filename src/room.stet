@@ -1,0 +1,105 @@
+// A bottle's room is the part of its cavity that's joined to an opening. Only that holds perfume.
+
+part proofs/room
+
+import ./brim
+import ./cut { Cut }
+import ./doors
+import ./figure { Figure }
+import ./flood { Poured, Reach }
+import ./grid { Block, Cube }
+import ./openings { OpeningSearch }
+import ./passage
+import ./solid { Solid }
+import ./survey
+import ./tiling { Tile, Tiling }
+
+// The room as it really is. `cells` are those that have any of it, in an order in which perfume
+// could get to them from the openings.
+pub spec data Room { figure: Figure, cells: List<Cube>, poured: Poured }
+
+// True if the geometry is right about this room, in each single block and each two neighbors.
+pub spec fn Room.is_of(self, whole: Figure, body: Solid, cavity: Solid, grid: Block) -> Bool {
+  @is_part_of(whole)
+    and @has_only_what_may_be_joined(body, cavity, grid)
+    and @has_all_that_is_joined(body, cavity)
+}
+
+pub spec fn Room.is_part_of(self, whole: Figure) -> Bool {
+  @figure.is_well_formed()
+    and @figure.fineness == whole.fineness
+    and (every speck in @figure.filled {
+      whole.filled.has(speck) and @cells.has(@figure.cell_of(speck))
+    })
+    and every speck in @figure.touched { @cells.has(@figure.cell_of(speck)) }
+}
+
+// Each cell has an opening, or a passage from an earlier cell, and the geometry never denies it.
+spec fn Room.has_only_what_may_be_joined(self, body: Solid, cavity: Solid, grid: Block) -> Bool {
+  every at, cell in @cells {
+    grid.has(cell)
+      and cut.is_never_outside(cell, cavity)
+      and ((brim.is_never_sealed(cell, body, cavity) and is_never_parted(cell, cell, cavity))
+        or any earlier in 0..at { is_never_parted(@cells[earlier], cell, cavity) })
+  }
+}
+
+// True if the cells are neighbors, and so are any two blocks that have them, as far as the planes
+// of their cuts can tell.
+spec fn is_never_parted(cell: Cube, next: Cube, cavity: Solid) -> Bool {
+  opaque
+
+  cell.borders(next) and every from: Tile, to: Tile {
+    if from.block.has(cell)
+        and to.block.has(next)
+        and from.block.borders(to.block)
+        and (from.cut is :inside or from.cut.is_found(cavity, from.block))
+        and to.cut.is_found(cavity, to.block) {
+      passage.may_be_joined(from, to)
+    }
+  }
+}
+
+// A tile that the geometry joins to a door, or to a tile of the room, is the room's too.
+spec fn Room.has_all_that_is_joined(self, body: Solid, cavity: Solid) -> Bool {
+  (every tile in @poured.tiles { tile.cut.is_true_of(@figure, tile.block) })
+    and (every door: Block, to: Tile {
+      if doors.is_found(door, body, cavity)
+          and to.cut.is_found(cavity, to.block)
+          and passage.are_joined(tiling.whole(door), to) {
+        @poured.tiles.has(to)
+      }
+    })
+    and every from: Tile, to: Tile {
+      if @poured.tiles.has(from)
+          and to.cut.is_found(cavity, to.block)
+          and passage.are_joined(from, to) {
+        @poured.tiles.has(to)
+      }
+    }
+}
+
+// Turns the cavity's tiles into those of its room. There's known to be no opening below `floor`.
+pub fn tiling_of(cavity: Tiling, search: OpeningSearch, floor: Int) -> Tiling {
+  proved require survey.are_survey_of(cavity.tiles, search.cavity, search.grid)
+  proved require search.is_sealed_below(floor)
+
+  claim every whole: Figure, room: Room {
+    if cut.is_figure_of(whole, search.cavity, search.grid)
+        and room.is_of(whole, search.body, search.cavity, search.grid) {
+      tiling.are_true_of(result.tiles, room.figure)
+    }
+  }
+
+  tiles = cavity.tiles
+  reach = flood.reach_of(tiles, search.grid, search.sure(), search.possible(floor))
+  Tiling(List.filled_by(tiles.size, at => room_in(tiles[at], reach[at])))
+}
+
+fn room_in(tile: Tile, reach: Reach) -> Tile {
+  match reach {
+    :joined => tile
+    :unsettled => Tile { ..tile, cut: tile.cut.doubted() }
+    :cut_off => Tile { ..tile, cut: :outside }
+  }
+}
