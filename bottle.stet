@@ -212,7 +212,7 @@ fn report(finished: Study, _shape: Shape, contents: Contents) -> Report {
     study.level_is_true_if_it_fits(finished.findings, truth, _shape, contents.perfume_ul)
   }
 
-  Study { searches, findings } = finished
+  Study { searches, findings, .. } = finished
   Report {
     verdict: verdict(findings.capacity, contents),
     capacity_ul: findings.capacity,

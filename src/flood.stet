@@ -23,8 +23,7 @@ type Flood {
 }
 
 // Returns each tile's reach. The doors are sure to be open, and the suspects have every opening.
-pub fn reach_of(tiles: [Tile], grid: Block, doors: [Block], suspects: [Block]) -> List<Reach> {
-  index = Index(tiles, grid)
+pub fn reach_of(tiles: [Tile], index: Index, doors: [Block], suspects: [Block]) -> List<Reach> {
   var flood = Flood { reach: List.filled(tiles.size, Reach.cut_off) }
   for door in doors {
     flood.spread(tiles, index.bordering(tiles, door), tiling.whole(door), true)

@@ -20,7 +20,8 @@ fn flooded(picture: [Str]) -> List<Text> {
     }
   }
 
-  reach = reach_of(tiles, Block { x: span(0, 48), y: span(0, 3), z: span(0, 48) }, doors, suspects)
+  index = Index(tiles, Block { x: span(0, 48), y: span(0, 3), z: span(0, 48) })
+  reach = reach_of(tiles, index, doors, suspects)
   var rows = picture.map(row => List.filled(row.size, u8(' ')))
   for at, tile in tiles {
     rows[tile.block.z.low / 3][tile.block.x.low / 3] = "x?o".bytes[Int(reach[at])]

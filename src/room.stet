@@ -2,16 +2,18 @@
 
 part proofs/room
 
+import ./bottlenecks
 import ./brim
 import ./cut { Cut }
 import ./doors
 import ./figure { Figure }
 import ./flood { Poured, Reach }
 import ./grid { Block, Cube }
+import ./neighbors { Index }
 import ./openings { OpeningSearch }
 import ./passage
 import ./solid { Solid }
-import ./survey
+import ./survey { Survey }
 import ./tiling { Tile, Tiling }
 
 // The room as it really is. `cells` are those that have any of it, in an order in which perfume
@@ -79,21 +81,27 @@ spec fn Room.has_all_that_is_joined(self, body: Solid, cavity: Solid) -> Bool {
     }
 }
 
+// `bottlenecks` is none unless some large part of the cavity is unsettled.
+pub data Found { tiling: Tiling, bottlenecks: List<Bool>? }
+
 // Turns the cavity's tiles into those of its room. There's known to be no opening below `floor`.
-pub fn tiling_of(cavity: Tiling, search: OpeningSearch, floor: Int) -> Tiling {
-  proved require survey.are_survey_of(cavity.tiles, search.cavity, search.grid)
+pub fn find(cavity: Survey, search: OpeningSearch, floor: Int) -> Found {
+  proved require identical(cavity.solid, search.cavity), cavity.grid == search.grid
   proved require search.is_sealed_below(floor)
 
   claim every whole: Figure, room: Room {
     if cut.is_figure_of(whole, search.cavity, search.grid)
         and room.is_of(whole, search.body, search.cavity, search.grid) {
-      tiling.are_true_of(result.tiles, room.figure)
+      tiling.are_true_of(result.tiling.tiles, room.figure)
     }
   }
 
-  tiles = cavity.tiles
-  reach = flood.reach_of(tiles, search.grid, search.sure(), search.possible(floor))
-  Tiling(List.filled_by(tiles.size, at => room_in(tiles[at], reach[at])))
+  var tiles = cavity.tiles()
+  index = Index(tiles, search.grid)
+  reach = flood.reach_of(tiles, index, search.sure(), search.possible(floor))
+  narrow = bottlenecks.find(tiles, index, reach, cavity.threshold)
+  for at in 0..tiles.size { tiles[at] = room_in(tiles[at], reach[at]) }
+  Found { tiling: Tiling(tiles), bottlenecks: narrow }
 }
 
 fn room_in(tile: Tile, reach: Reach) -> Tile {

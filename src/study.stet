@@ -9,7 +9,7 @@ import ./cut
 import ./figure { Figure }
 import ./grid { Block, Cube, Microns, Span, cells_per_microliter, max_microns }
 import ./openings { OpeningSearch }
-import ./room { Room }
+import ./room { Found, Room }
 import ./solid { Solid }
 import ./survey { Survey }
 import ./tiling { Tiling }
@@ -104,7 +104,9 @@ pub spec fn Findings.enclose(self, truth: Truth, heights: Span, perfume: Int) ->
 }
 
 pub data Searches { cavity: Survey, glass: Survey, brim: BrimSearch, openings: OpeningSearch }
-pub data Study { searches: Searches, findings: Findings }
+
+// `bottlenecks` are what the last round left for the next to look into.
+pub data Study { searches: Searches, findings: Findings, bottlenecks: List<Bool>? }
 
 spec fn Searches.are_of(self, shape: Shape) -> Bool {
   identical(@cavity.solid, shape.cavity)
@@ -164,7 +166,8 @@ fn Study.new(shape: Shape, perfume: Int) -> Study {
   }
 
   any_level = Bounds { low: shape.cavity_grid.z.low, high: shape.cavity_grid.z.high }
-  Study { findings: searches.findings(shape, perfume, any_level), searches }
+  Found { tiling: tiled, bottlenecks } = searches.room(shape)
+  Study { findings: searches.findings(shape, tiled, perfume, any_level), searches, bottlenecks }
 }
 
 fn Study.refined(take self, shape: Shape, perfume: Int, max_work: Size) -> Study {
@@ -173,8 +176,10 @@ fn Study.refined(take self, shape: Shape, perfume: Int, max_work: Size) -> Study
   claim result.findings.is_within((old self).findings)
   claim result.is_sound(shape, perfume) and result.searches.work() <= max_work
 
-  @searches.refine(shape, max_work)
-  latest = @searches.findings(shape, perfume, @findings.level)
+  @searches.refine(shape, @bottlenecks, max_work)
+  Found { tiling: tiled, bottlenecks } = @searches.room(shape)
+  @bottlenecks = bottlenecks
+  latest = @searches.findings(shape, tiled, perfume, @findings.level)
   prove every truth: Truth {
     if truth.is_of(shape) and truth.is_sharp() { @findings.overlap(latest) }
   } by {
@@ -215,24 +220,43 @@ fn Findings.narrowed(self, other: Findings) -> Findings {
 pub fn Searches.work(self) -> Int { @cavity.work + @glass.work + @brim.work + @openings.work }
 
 // Shares out the work that's left. The brim is often found early, and the others then get its part.
-fn Searches.refine(edit self, _shape: Shape, max_work: Size) {
+fn Searches.refine(edit self, _shape: Shape, bottlenecks: List<Bool>?, max_work: Size) {
   proved require @are_of(_shape), @work() <= max_work
 
   claim @are_of(_shape) and @work() <= max_work
 
   @brim.refine(@brim.work + (max_work - @work()) / 3)
   @glass.refine(@glass.work + (max_work - @work()) / 2)
-  @openings.refine(@openings.work + (max_work - @work()) / 8, @brim.height().low)
+
+  // Where a large part of the cavity is unsettled, either an opening or a passage is in doubt.
+  if bottlenecks is some(is_wanted) {
+    @openings.refine(@openings.work + (max_work - @work()) / 3, @brim.height().low)
+    @cavity.refine_where(is_wanted, @cavity.work + (max_work - @work()) / 2)
+  }
+
   @cavity.refine(@cavity.work + (max_work - @work()))
 }
 
-// `level` is what's already known of the perfume's level.
-fn Searches.findings(self, _shape: Shape, perfume: Int, level: Bounds) -> Findings {
+fn Searches.room(self, _shape: Shape) -> Found {
+  proved require @are_of(_shape)
+
+  claim every truth: Truth {
+    if truth.is_of(_shape) { tiling.are_true_of(result.tiling.tiles, truth.room.figure) }
+  }
+
+  room.find(@cavity, @openings, @brim.height().low)
+}
+
+// `tiled` is the room, and `level` is what's already known of the perfume's level.
+fn Searches.findings(self, _shape: Shape, tiled: Tiling, perfume: Int, level: Bounds) -> Findings {
   spec heights = _shape.cavity_grid.z
 
   proved require @are_of(_shape), heights.low <= level.low, level.high <= heights.high
   proved require every truth: Truth {
-    if truth.is_of(_shape) { truth.has_level(level, heights, perfume) }
+    if truth.is_of(_shape) {
+      tiling.are_true_of(tiled.tiles, truth.room.figure)
+        and truth.has_level(level, heights, perfume)
+    }
   }
 
   claim result.level.is_within(level)
@@ -243,7 +267,6 @@ fn Searches.findings(self, _shape: Shape, perfume: Int, level: Bounds) -> Findin
   glass = volume_of(@glass)
   brim = @brim.height()
 
-  tiled = room.tiling_of(@cavity.tiling(), @openings, brim.low)
   capacity = in_microliters(volume_below_brim(tiled, brim))
   prove every truth: Truth {
     if truth.is_of(_shape) { truth.has_capacity(capacity) }
@@ -269,9 +292,9 @@ fn volume_of(whole: Survey) -> Bounds {
         and figure.has_at_most(result.high * 1_000_000_000, max_microns)
     }
   } by {
-    survey.tiles_are_true(whole.tiling().tiles, whole.solid, whole.grid, figure)
+    survey.tiles_are_true(whole.tiles(), whole.solid, whole.grid, figure)
     tiling.bounds_are_true(
-      whole.tiling().tiles,
+      whole.tiles(),
       figure,
       max_microns,
       result.low * 1_000_000_000,
@@ -279,7 +302,7 @@ fn volume_of(whole: Survey) -> Bounds {
     )
   }
 
-  in_microliters(whole.tiling().volume_below(max_microns))
+  in_microliters(Tiling(whole.tiles()).volume_below(max_microns))
 }
 
 fn volume_below_brim(tiled: Tiling, brim: Bounds) -> Bounds {

@@ -8,7 +8,7 @@ import ./figure { Figure }
 import ./grid { Block, Cube, max_cells, max_microns }
 import ./half_space
 import ./solid { Solid }
-import ./tiling { Tile, Tiling }
+import ./tiling { Tile }
 
 // Counts of cells, each a cubic micron. The undecided ones are in blocks that a surface may cross.
 pub data Cells { inside: Int, outside: Int, undecided: Int, whole_grid: Int }
@@ -42,7 +42,7 @@ pub type Survey {
 
   // It sweeps the undecided blocks, splits those with more doubt than the threshold, and then
   // lowers that for the next sweep.
-  threshold: Int,
+  pub readonly threshold: Int,
   cursor: Size = 0,
 }
   // No cell is ever lost or counted twice.
@@ -98,9 +98,9 @@ fn Blocks.classify(edit self, solid: Solid, block: Block) {
 }
 
 // Replaces an undecided block with its halves.
-fn Blocks.split(edit self, solid: Solid, at: Size) {
+fn Blocks.split(edit self, solid: Solid, at: Size, axis: Axis) {
   proved require @are_cuts_of(solid), @cells() <= max_cells
-  proved require at < @undecided.size, @undecided[at].doubt > 1
+  proved require at < @undecided.size, @undecided[at].block.span(axis).length() > 1
 
   claim @are_cuts_of(solid)
   claim @cells() == (old self).cells()
@@ -114,7 +114,7 @@ fn Blocks.split(edit self, solid: Solid, at: Size) {
     @count_having(cell) + Int(piece.block.has(cell)) == (old self).count_having(cell)
   }
 
-  (first, second) = piece.block.halves(piece.split)
+  (first, second) = piece.block.halves(axis)
   @classify(solid, first)
   @classify(solid, second)
 }
@@ -144,10 +144,64 @@ pub fn Survey.refine(edit self, max_work: Size) {
       @cursor += 1
     } else {
       // Its doubt is over one cell, so it has a side that can be split.
-      @blocks.split(@solid, @cursor)
+      @blocks.split(@solid, @cursor, @blocks.undecided[@cursor].split)
       @work += 2
     }
   }
+}
+
+// Splits the wanted blocks into ever shorter ones, as long as they're murky, until its work in all
+// would pass `max_work`. `is_wanted` is in the order of its tiles.
+pub fn Survey.refine_where(edit self, is_wanted: [Bool], max_work: Size) {
+  claim @grid == old @grid and @work <= max(old @work, max_work)
+  claim identical(@solid, old @solid)
+  claim never panics except [cut.field_is_broken, "deep recursion"]
+  claim terminates
+
+  // They're moved to the end of the list, which is also where their halves go.
+  var start = @blocks.undecided.size
+  for at in reverse 0..@blocks.undecided.size {
+    if is_wanted.get(@blocks.inside.size + at) == true {
+      start -= 1
+      @blocks.undecided.swap(at, start)
+    }
+  }
+
+  var next = start, longest = max_microns
+  while @work + 2 <= max_work and longest > 0 {
+    decreases (max_work - @work, longest, max(@blocks.undecided.size - next, 0))
+
+    if next >= @blocks.undecided.size {
+      (next, longest) = (start, longest / 2)
+      continue
+    }
+
+    if @blocks.undecided[next].axis_to_shorten(longest) is some(axis) {
+      @blocks.split(@solid, next, axis)
+      @work += 2
+    } else {
+      next += 1
+    }
+  }
+}
+
+// Returns none if the block is short enough, or isn't murky.
+fn Piece.axis_to_shorten(self, longest: Int) -> Axis? {
+  require longest > 0
+
+  claim if result is some(axis) { @block.span(axis).length() > 1 }
+
+  axis = @block.longest_axis()
+  if @block.span(axis).length() <= longest or not @is_murky() { return none }
+
+  // Its own choice suits a film or a long neck, but left to itself would only make thinner slivers.
+  if @block.span(@split).length() > max(longest / 16, 1) { @split } else { axis }
+}
+
+// True unless its slab is thin, with plenty of the block on each side.
+fn Piece.is_murky(self) -> Bool {
+  volume = tiling.volume_in(@slab, @block)
+  @doubt >= min(volume.low, @block.cells() - volume.high)
 }
 
 pub fn Survey.cells(self) -> Cells {
@@ -171,8 +225,8 @@ pub fn Survey.cells(self) -> Cells {
 }
 
 // Returns the blocks that aren't outside the solid.
-pub fn Survey.tiling(self) -> Tiling {
-  claim are_survey_of(result.tiles, @solid, @grid)
+pub fn Survey.tiles(self) -> List<Tile> {
+  claim are_survey_of(result, @solid, @grid)
 
   proof tiles_are_sound(self)
   var tiles = List<Tile>()
@@ -190,7 +244,7 @@ pub fn Survey.tiling(self) -> Tiling {
   }
 
   prove tiles == @blocks.tiles()
-  Tiling(tiles)
+  tiles
 }
 
 fn Piece.tile(self) -> Tile { Tile { block: @block, cut: :undecided(@slab) } }

@@ -2,6 +2,7 @@ import math { pi }
 import vectors { vec3 }
 import ./primitive { Cone, Cuboid, Cylinder, Sphere, Torus }
 import ./region { Turn }
+import ./tiling { Tiling }
 
 fn surveyed(solid: Solid, work: Size) -> Survey {
   extent = solid.extent() else panic("the solid isn't empty")
@@ -13,7 +14,7 @@ fn surveyed(solid: Solid, work: Size) -> Survey {
 // Expects bounds that have the true volume, and are no further apart than a share of it.
 fn expect_volume(solid: Solid, cubic_mm: F64, work: Size, share: F64) {
   survey = surveyed(solid, work)
-  (volume, cells) = (survey.tiling().volume_below(grid.max_microns), survey.cells())
+  (volume, cells) = (Tiling(survey.tiles()).volume_below(grid.max_microns), survey.cells())
   expect F64(volume.low) <= cubic_mm * 1e9 <= F64(volume.high)
   expect F64(volume.high - volume.low) <= share * cubic_mm * 1e9
   expect cells.inside + cells.outside + cells.undecided == cells.whole_grid
@@ -70,7 +71,7 @@ test "a solid that's placed at random keeps its volume" (
 }
 
 test "half of a ball is below its center" {
-  half = surveyed(ball(10.0), 10_000).tiling().volume_below(10_000)
+  half = Tiling(surveyed(ball(10.0), 10_000).tiles()).volume_below(10_000)
   expect half.low <= 2_094_395_102_393 < half.high and half.high - half.low < half.low / 50
 }
 
@@ -83,4 +84,14 @@ test "straight edges and upright walls take little work" {
   )
   tube = Cylinder { radius: 1.0, height: 500.0, rounding: 0.0 }
   expect_volume(:primitive(:cylinder(tube)), 500.0 * pi, 20_000, 1e-3)
+}
+
+test "only the wanted blocks are split, and no cell is lost" {
+  var survey = surveyed(ball(10.0), 200)
+  before = survey.tiles()
+  survey.refine_where(before.map(tile => tile.block.z.high <= 5000), 1200)
+  (after, cells) = (survey.tiles(), survey.cells())
+  expect survey.work <= 1200 and after.size > before.size + 100
+  expect before.all(tile => tile.block.z.high <= 5000 or after.has(tile))
+  expect cells.inside + cells.outside + cells.undecided == cells.whole_grid
 }

@@ -62,7 +62,7 @@ pub fn Tiling.volume_below(self, height: Int) -> Bounds {
   Bounds { low, high }
 }
 
-fn Tile.volume_below(self, height: Int) -> Bounds {
+pub fn Tile.volume_below(self, height: Int) -> Bounds {
   claim result.low == @least_below(height) and result.high == @most_below(height)
   claim 0 <= result.low and result.high <= @block.cells()
 

@@ -113,3 +113,21 @@ test "a room that only touches a well along an edge is never poured into" {
   report = measured(description, 30_000, budget: each(1, 64, 4096, 262_144))
   expect report.verdict != :large_enough and has(report.capacity_ul, 18_000.0)
 }
+
+// In each of these, the doubt that holds up the chamber has next to no volume.
+test "a small budget is enough for a joint on a block's face, and for a wall between boxes" {
+  stacked = vial(0.0, "chamber + cylinder(diameter: 10, height: 55).move(z: 60)")
+  expect measured(stacked, 50_000, budget: 16_384).verdict == :large_enough
+  walled = block_with("well.move(x: -14) + room.move(x: 14)")
+  expect measured(walled, 30_000, budget: 16_384).verdict == :too_small
+}
+
+test "a neck of a twentieth of a millimeter is never taken for a wall, and is found in the end" {
+  narrow = vial(0.0, "chamber + cylinder(diameter: 0.05, height: 30).move(x: 3, z: 59)")
+  expect measured(narrow, 50_000, budget: 4096).verdict == :undecided
+  expect measured(narrow, 50_000).verdict == :large_enough
+}
+
+test "a film of a tenth of a millimeter is found" {
+  expect measured(vial(0.1), 50_000).verdict == :too_small
+}

@@ -1,0 +1,87 @@
+// Finds the tiles that keep a large part of the cavity unsettled. A survey wouldn't split them by
+// itself, since a sliver that may cross a wall, or a skin that may hide a joint, has little volume.
+// This only guides the work, and no bound depends on it.
+
+import ./flood { Reach }
+import ./grid { max_microns }
+import ./neighbors { Index }
+import ./passage
+import ./tiling { Tile }
+
+type Side = joined | stranded
+
+// Says which tiles lie between the joined ones and the stranded ones, or none if none is stranded.
+// An unsettled tile is stranded if it has over `volume` cells of cavity, or is joined to one that
+// has.
+pub fn find(tiles: [Tile], index: Index, reach: [Reach], volume: Int) -> List<Bool>? {
+  proved require index.is_of(tiles), reach.size == tiles.size
+
+  var sides = reach.map(each => if each is :joined { Side.joined } else { none })
+  var pending = List<Size>()
+  for at, tile in tiles {
+    if reach[at] is :unsettled and tile.volume_below(max_microns).low > volume {
+      sides[at] = :stranded
+      pending.push(at)
+    }
+  }
+
+  if pending.is_empty() { return none }
+  while pending.pop() is some(at) {
+    invariant every each in pending { each < tiles.size }
+    decreases pending.size + sides.count(side => side is none)
+
+    for next in index.neighbors[at] {
+      if sides[next] is none and passage.are_joined(tiles[at], tiles[next]) {
+        sides[next] = :stranded
+        pending.push(next)
+      }
+    }
+  }
+
+  ways_between(tiles, index, sides)
+}
+
+// Both sides spread through the other tiles at the same pace, and their ways are marked if they
+// meet.
+fn ways_between(tiles: [Tile], index: Index, take sides: List<Side?>) -> List<Bool> {
+  proved require index.is_of(tiles), sides.size == tiles.size
+
+  var pending = Deque<Size>(), came_from = List<Size>.filled_by(tiles.size, at => at)
+  for at, side in sides {
+    if side is not none { pending.push_back(at) }
+  }
+
+  var is_marked = List.filled(tiles.size, false)
+  while pending.pop_front() is some(at) {
+    invariant every each in pending { each < tiles.size }
+    decreases pending.size + sides.count(side => side is none)
+
+    side = sides[at] else panic("a pending tile has a side")
+    for next in index.neighbors[at] {
+      if sides[next] == side or not passage.may_be_joined(tiles[at], tiles[next]) { continue }
+      if sides[next] is none {
+        sides[next] = side
+        came_from[next] = at
+        pending.push_back(next)
+      } else {
+        mark_way(at, came_from, edit is_marked)
+        mark_way(next, came_from, edit is_marked)
+      }
+    }
+  }
+
+  is_marked
+}
+
+fn mark_way(end: Size, came_from: [Size], edit is_marked: [Bool]) {
+  proved require end < came_from.size == is_marked.size,
+    every at in came_from { at < came_from.size }
+
+  var at = end
+  while not is_marked[at] {
+    decreases is_marked.count(each => not each)
+
+    is_marked[at] = true
+    at = came_from[at]
+  }
+}
