@@ -3,17 +3,17 @@
 // This only guides the work, and no bound depends on it.
 
 import ./flood { Reach }
-import ./grid { max_microns }
+import ./grid { Block, max_microns }
 import ./neighbors { Index }
 import ./passage
 import ./tiling { Tile }
 
 type Side = joined | stranded
 
-// Says which tiles lie between the joined ones and the stranded ones, or none if none is stranded.
-// An unsettled tile is stranded if it has over `volume` cells of cavity, or is joined to one that
-// has.
-pub fn find(tiles: [Tile], index: Index, reach: [Reach], volume: Int) -> List<Bool>? {
+// Returns the blocks that lie between the joined ones and the stranded ones, or none if none is
+// stranded. An unsettled tile is stranded if it has over `volume` cells of cavity, or is joined to
+// one that has.
+pub fn find(tiles: [Tile], index: Index, reach: [Reach], volume: Int) -> Set<Block>? {
   proved require index.is_of(tiles), reach.size == tiles.size
 
   var sides = reach.map(each => if each is :joined { Side.joined } else { none })
@@ -43,7 +43,7 @@ pub fn find(tiles: [Tile], index: Index, reach: [Reach], volume: Int) -> List<Bo
 
 // Both sides spread through the other tiles at the same pace, and their ways are marked if they
 // meet.
-fn ways_between(tiles: [Tile], index: Index, take sides: List<Side?>) -> List<Bool> {
+fn ways_between(tiles: [Tile], index: Index, take sides: List<Side?>) -> Set<Block> {
   proved require index.is_of(tiles), sides.size == tiles.size
 
   var pending = Deque<Size>(), came_from = List<Size>.filled_by(tiles.size, at => at)
@@ -70,7 +70,12 @@ fn ways_between(tiles: [Tile], index: Index, take sides: List<Side?>) -> List<Bo
     }
   }
 
-  is_marked
+  var marked = Set<Block>()
+  for at, tile in tiles {
+    if is_marked[at] { marked.add(tile.block) }
+  }
+
+  marked
 }
 
 fn mark_way(end: Size, came_from: [Size], edit is_marked: [Bool]) {

@@ -20,7 +20,7 @@ fn flooded(picture: [Str]) -> List<Text> {
     }
   }
 
-  index = Index(tiles, Block { x: span(0, 48), y: span(0, 3), z: span(0, 48) })
+  index = Index(edit tiles, Block { x: span(0, 48), y: span(0, 3), z: span(0, 48) })
   reach = reach_of(tiles, index, doors, suspects)
   var rows = picture.map(row => List.filled(row.size, u8(' ')))
   for at, tile in tiles {

@@ -4,12 +4,9 @@ import vectors { Axis }
 import ./grid { Block }
 import ./tiling { Tile }
 
-// A tile's block, and its position in the list of tiles.
-data Entry { at: Size, block: Block }
-
-// All of a node's entries are within `around`.
-type Node { around: Block, contents: Contents }
-type Contents = few(List<Entry>) | fork(Node, Node)
+// A run of `size` tiles in the list, which are all within `around`.
+type Node { size: Size, around: Block, contents: Contents }
+type Contents = few | fork(Node, Node)
 
 // For each tile, the positions of the others that border it.
 type Links = List<List<Size>>
@@ -17,8 +14,7 @@ type Links = List<List<Size>>
 pub type Index { root: Node, pub readonly neighbors: Links }
 
 pub spec fn Index.is_of(self, tiles: [Tile]) -> Bool {
-  @root.is_sound(tiles.size)
-    and (every at, tile in tiles { @root.has(Entry { at, block: tile.block }) })
+  @root.is_of(tiles)
     and @neighbors.size == tiles.size
     and are_in_range(@neighbors)
     and every at, tile in tiles {
@@ -28,27 +24,16 @@ pub spec fn Index.is_of(self, tiles: [Tile]) -> Bool {
     }
 }
 
-spec fn Node.has(self, entry: Entry) -> Bool {
-  match @contents {
-    :few(entries) => entries.has(entry)
-    :fork(first, second) => first.has(entry) or second.has(entry)
-  }
+spec fn Node.is_of(self, tiles: [Tile]) -> Bool {
+  @size == tiles.size
+    and (every tile in tiles { tile.block.is_within(@around) })
+    and if @contents is :fork(first, second) {
+      first.size <= @size and first.is_of(tiles[..first.size]) and second.is_of(tiles[first.size..])
+    }
 }
 
-spec fn Node.is_sound(self, size: Int) -> Bool {
-  claim every entry: Entry {
-    if result and @has(entry) { entry.block.is_within(@around) }
-  }
-
-  match @contents {
-    :few(entries) => every entry in entries { entry.at < size and entry.block.is_within(@around) }
-    :fork(first, second) => {
-      first.is_sound(size)
-        and second.is_sound(size)
-        and first.around.is_within(@around)
-        and second.around.is_within(@around)
-    }
-  }
+spec fn Node.is_at(self, tiles: [Tile], start: Int) -> Bool {
+  0 <= start and start + @size <= tiles.size and @is_of(tiles[start..start + @size])
 }
 
 spec fn Node.depth(self) -> Int {
@@ -74,69 +59,71 @@ spec fn extends(links: [List<Size>], earlier: [List<Size>]) -> Bool {
   }
 }
 
-// True if the entries are linked both ways, or needn't be.
-spec fn accounts_for(links: [List<Size>], a: Entry, b: Entry) -> Bool {
-  if a.at != b.at and a.block.borders(b.block) {
-    is_linked(links, a.at, b.at) and is_linked(links, b.at, a.at)
+// True if the tiles at two positions are linked both ways, or needn't be.
+spec fn accounts_for(links: [List<Size>], tiles: [Tile], a: Int, b: Int) -> Bool {
+  if 0 <= a < tiles.size
+      and 0 <= b < tiles.size
+      and a != b
+      and tiles[a].block.borders(tiles[b].block) {
+    is_linked(links, a, b) and is_linked(links, b, a)
   }
 }
 
+// Puts tiles that are near in space near in the list, which makes all that follows much faster.
 // It's right for any tiles, and fast for those that were made by halving the grid.
-pub fn Index.new(tiles: [Tile], grid: Block) -> Index {
-  claim result.is_of(tiles)
+pub fn Index.new(edit tiles: [Tile], grid: Block) -> Index {
+  claim result.is_of(tiles) and is_permutation(tiles, old tiles)
 
-  root = arranged(List.filled_by(tiles.size, at => Entry { at, block: tiles[at].block }), grid)
+  root = arranged(edit tiles, grid)
   var neighbors = List.filled(tiles.size, List<Size>())
-  link_within(root, edit neighbors)
+  link_within(tiles, root, 0, edit neighbors)
   Index { root, neighbors }
 }
 
-// This many entries are quicker to try one by one.
-const few = 4
+// This many tiles are quicker to try one by one.
+const few = 6
 
-fn arranged(take entries: List<Entry>, region: Block) -> Node {
+fn arranged(edit tiles: [Tile], region: Block) -> Node {
   decreases region.x.length() + region.y.length() + region.z.length()
 
-  claim every entry in old entries { result.has(entry) }
-  claim every size: Size {
-    if every entry in old entries { entry.at < size } { result.is_sound(size) }
-  }
+  claim result.is_of(tiles) and is_permutation(tiles, old tiles)
 
-  if entries.size <= few { return leaf(entries, region) }
-  axis = clear_axis(entries, region) else return leaf(entries, region)
+  if tiles.size <= few { return leaf(tiles, region) }
+  axis = clear_axis(tiles, region) else return leaf(tiles, region)
   (lower, upper) = region.halves(axis)
-  middle = upper.span(axis).low
-  above = entries.filter(entry => entry.block.span(axis).low >= middle)
-  if above.is_empty() { return arranged(entries, lower) }
-  if above.size == entries.size { return arranged(entries, upper) }
+  count = partition(edit tiles, axis, upper.span(axis).low)
+  if count == 0 { return arranged(edit tiles, upper) }
+  if count == tiles.size { return arranged(edit tiles, lower) }
 
-  below = entries.filter(entry => entry.block.span(axis).low < middle)
-  (first, second) = (arranged(below, lower), arranged(above, upper))
-  Node { around: first.around.joined(second.around), contents: :fork(first, second) }
+  first = arranged(edit tiles[..count], lower)
+  second = arranged(edit tiles[count..], upper)
+  Node {
+    size: tiles.size,
+    around: first.around.joined(second.around),
+    contents: :fork(first, second),
+  }
 }
 
-fn leaf(take entries: List<Entry>, region: Block) -> Node {
-  claim result.contents is :few(kept) and kept == old entries
-  claim every entry in old entries { entry.block.is_within(result.around) }
+fn leaf(tiles: [Tile], region: Block) -> Node {
+  claim result.is_of(tiles)
 
-  var around = entries.first()?.block else region
-  for at, entry in entries {
-    invariant every earlier in entries[..at] { earlier.block.is_within(around) }
+  var around = tiles.first()?.block else region
+  for at, tile in tiles {
+    invariant every earlier in tiles[..at] { earlier.block.is_within(around) }
 
-    around = around.joined(entry.block)
+    around = around.joined(tile.block)
   }
 
-  Node { around, contents: :few(entries) }
+  Node { size: tiles.size, around, contents: :few }
 }
 
-// Returns an axis along which the region can be halved without cutting through an entry.
-fn clear_axis(entries: [Entry], region: Block) -> Axis? {
+// Returns an axis along which the region can be halved without cutting through a tile.
+fn clear_axis(tiles: [Tile], region: Block) -> Axis? {
   claim if result is some(axis) { region.span(axis).length() > 1 }
 
   for axis in 0..3 {
     span = region.span(axis)
-    if span.length() > 1
-        and not entries.any(entry => entry.block.span(axis).crosses(span.middle())) {
+    if span.length() > 1 and not tiles.any(tile => tile.block.span(axis).crosses(span.middle())) {
       return axis
     }
   }
@@ -144,73 +131,106 @@ fn clear_axis(entries: [Entry], region: Block) -> Axis? {
   none
 }
 
-fn link_within(node: Node, edit links: Links) {
-  proved require node.is_sound(links.size), are_in_range(links)
+// Moves the tiles that begin below the plane to the front, and returns how many there are.
+fn partition(edit tiles: [Tile], axis: Axis, plane: Int) -> Size {
+  claim result <= tiles.size and is_permutation(tiles, old tiles)
+
+  var count = 0
+  for at in 0..tiles.size {
+    if tiles[at].block.span(axis).low < plane {
+      tiles.swap(at, count)
+      count += 1
+    }
+  }
+
+  count
+}
+
+// `start` is the position of the node's first tile.
+fn link_within(tiles: [Tile], node: Node, start: Size, edit links: Links) {
+  proved require node.is_at(tiles, start), links.size == tiles.size, are_in_range(links)
   decreases node.depth()
 
   claim extends(links, old links)
-  claim every a: Entry, b: Entry {
-    if node.has(a) and node.has(b) { accounts_for(links, a, b) }
+  claim every a in start..start + node.size {
+    every b in start..start + node.size { accounts_for(links, tiles, a, b) }
   }
 
   match node.contents {
-    :few(entries) => for at, entry in entries {
+    :few => for at in start..start + node.size {
       invariant extends(links, old links)
-      invariant every a in entries[..at] {
-        every b in entries[..at] { accounts_for(links, a, b) }
+      invariant every a in start..at {
+        every b in start..at { accounts_for(links, tiles, a, b) }
       }
 
-      link(entry, entries[..at], edit links)
+      link(tiles, at, start, at, edit links)
     }
     :fork(first, second) => {
-      link_within(first, edit links)
-      link_within(second, edit links)
-      link_across(first, second, edit links)
+      link_within(tiles, first, start, edit links)
+      link_within(tiles, second, start + first.size, edit links)
+      link_across(tiles, first, start, second, start + first.size, edit links)
     }
   }
 }
 
 // The two nodes take turns to be split.
-fn link_across(one: Node, other: Node, edit links: Links) {
-  proved require one.is_sound(links.size), other.is_sound(links.size), are_in_range(links)
-  decreases (one.depth() + other.depth(), Int(one.contents is :few(_)))
+fn link_across(
+  tiles: [Tile],
+  one: Node,
+  start: Size,
+  other: Node,
+  other_start: Size,
+  edit links: Links,
+) {
+  spec other_end = other_start + other.size
+
+  proved require one.is_at(tiles, start), other.is_at(tiles, other_start)
+  proved require links.size == tiles.size, are_in_range(links)
+  decreases (one.depth() + other.depth(), Int(one.contents is :few))
 
   claim extends(links, old links)
-  claim every a: Entry, b: Entry {
-    if one.has(a) and other.has(b) { accounts_for(links, a, b) }
+  claim every a in start..start + one.size {
+    every b in other_start..other_end { accounts_for(links, tiles, a, b) }
   }
 
   match (one.contents, other.contents) {
     (:fork(first, second), _) => {
-      if first.around.borders(other.around) { link_across(other, first, edit links) }
-      if second.around.borders(other.around) { link_across(other, second, edit links) }
-    }
-    (:few(_), :fork(_, _)) => link_across(other, one, edit links)
-    (:few(these), :few(those)) => for at, entry in these {
-      invariant extends(links, old links)
-      invariant every a in these[..at] {
-        every b in those { accounts_for(links, a, b) }
+      if first.around.borders(other.around) {
+        link_across(tiles, other, other_start, first, start, edit links)
       }
 
-      if entry.block.borders(other.around) { link(entry, those, edit links) }
+      if second.around.borders(other.around) {
+        link_across(tiles, other, other_start, second, start + first.size, edit links)
+      }
+    }
+    (:few, :fork(_, _)) => link_across(tiles, other, other_start, one, start, edit links)
+    (:few, :few) => for at in start..start + one.size {
+      invariant extends(links, old links)
+      invariant every a in start..at {
+        every b in other_start..other_end { accounts_for(links, tiles, a, b) }
+      }
+
+      if tiles[at].block.borders(other.around) {
+        link(tiles, at, other_start, other_start + other.size, edit links)
+      }
     }
   }
 }
 
-fn link(entry: Entry, others: [Entry], edit links: Links) {
-  proved require entry.at < links.size, every other in others { other.at < links.size }
-  proved require are_in_range(links)
+// Links a tile with those from `start` up to `end` that border it.
+fn link(tiles: [Tile], at: Size, start: Size, end: Size, edit links: Links) {
+  proved require at < tiles.size, end <= tiles.size, links.size == tiles.size, are_in_range(links)
 
   claim extends(links, old links)
-  claim every other in others { accounts_for(links, entry, other) }
+  claim every next in start..end { accounts_for(links, tiles, at, next) }
 
-  for at, other in others {
+  for next in start..end {
     invariant extends(links, old links)
-    invariant every earlier in others[..at] { accounts_for(links, entry, earlier) }
+    invariant every earlier in start..next { accounts_for(links, tiles, at, earlier) }
 
-    if entry.block.borders(other.block) {
-      add_link(edit links, entry.at, other.at)
-      add_link(edit links, other.at, entry.at)
+    if tiles[at].block.borders(tiles[next].block) {
+      add_link(edit links, at, next)
+      add_link(edit links, next, at)
     }
   }
 }
@@ -224,37 +244,37 @@ fn add_link(edit links: Links, at: Size, next: Size) {
 }
 
 // Returns the positions of the tiles that overlap the block, or share some of a face with it.
-pub fn Index.bordering(self, _tiles: [Tile], block: Block) -> List<Size> {
-  proved require @is_of(_tiles)
+pub fn Index.bordering(self, tiles: [Tile], block: Block) -> List<Size> {
+  proved require @is_of(tiles)
 
-  claim every at in result { at < _tiles.size }
-  claim every at, tile in _tiles {
+  claim every at in result { at < tiles.size }
+  claim every at, tile in tiles {
     if block.borders(tile.block) { result.has(at) }
   }
 
   var found = List<Size>()
-  @root.collect(@neighbors.size, block, edit found)
+  @root.collect(tiles, 0, block, edit found)
   found
 }
 
-fn Node.collect(self, size: Size, block: Block, edit found: List<Size>) {
-  proved require @is_sound(size), every at in found { at < size }
+fn Node.collect(self, tiles: [Tile], start: Size, block: Block, edit found: List<Size>) {
+  proved require @is_at(tiles, start), every at in found { at < tiles.size }
   decreases @depth()
 
-  claim every at in found { at < size }
+  claim every at in found { at < tiles.size }
   claim every at in old found { found.has(at) }
-  claim every entry: Entry {
-    if @has(entry) and block.borders(entry.block) { found.has(entry.at) }
+  claim every at in start..start + @size {
+    if block.borders(tiles[at].block) { found.has(at) }
   }
 
   if not block.borders(@around) { return }
   match @contents {
-    :few(entries) => for entry in entries {
-      if block.borders(entry.block) { found.push(entry.at) }
+    :few => for at in start..start + @size {
+      if block.borders(tiles[at].block) { found.push(at) }
     }
     :fork(first, second) => {
-      first.collect(size, block, edit found)
-      second.collect(size, block, edit found)
+      first.collect(tiles, start, block, edit found)
+      second.collect(tiles, start + first.size, block, edit found)
     }
   }
 }

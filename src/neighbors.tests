@@ -27,7 +27,7 @@ fn any_tiles(edit rng: random.Rng, whole: Block) -> List<Tile> {
 
 fn largest_leaf(node: Node) -> Int {
   match node.contents {
-    :few(entries) => entries.size
+    :few => node.size
     :fork(first, second) => max(largest_leaf(first), largest_leaf(second))
   }
 }
@@ -35,8 +35,8 @@ fn largest_leaf(node: Node) -> Int {
 test "the index finds the same tiles as trying them all does" (seed: u32) {
   var rng = random.new(seed)
   whole = any_block(edit rng)
-  tiles = any_tiles(edit rng, whole)
-  index = Index(tiles, whole)
+  var tiles = any_tiles(edit rng, whole)
+  index = Index(edit tiles, whole)
   expect largest_leaf(index.root) <= few
 
   (at, block) = (rng.below(tiles.size), any_block(edit rng))

@@ -82,7 +82,7 @@ spec fn Room.has_all_that_is_joined(self, body: Solid, cavity: Solid) -> Bool {
 }
 
 // `bottlenecks` is none unless some large part of the cavity is unsettled.
-pub data Found { tiling: Tiling, bottlenecks: List<Bool>? }
+pub data Found { tiling: Tiling, bottlenecks: Set<Block>? }
 
 // Turns the cavity's tiles into those of its room. There's known to be no opening below `floor`.
 pub fn find(cavity: Survey, search: OpeningSearch, floor: Int) -> Found {
@@ -97,7 +97,7 @@ pub fn find(cavity: Survey, search: OpeningSearch, floor: Int) -> Found {
   }
 
   var tiles = cavity.tiles()
-  index = Index(tiles, search.grid)
+  index = Index(edit tiles, search.grid)
   reach = flood.reach_of(tiles, index, search.sure(), search.possible(floor))
   narrow = bottlenecks.find(tiles, index, reach, cavity.threshold)
   for at in 0..tiles.size { tiles[at] = room_in(tiles[at], reach[at]) }

@@ -106,7 +106,7 @@ pub spec fn Findings.enclose(self, truth: Truth, heights: Span, perfume: Int) ->
 pub data Searches { cavity: Survey, glass: Survey, brim: BrimSearch, openings: OpeningSearch }
 
 // `bottlenecks` are what the last round left for the next to look into.
-pub data Study { searches: Searches, findings: Findings, bottlenecks: List<Bool>? }
+pub data Study { searches: Searches, findings: Findings, bottlenecks: Set<Block>? }
 
 spec fn Searches.are_of(self, shape: Shape) -> Bool {
   identical(@cavity.solid, shape.cavity)
@@ -220,7 +220,7 @@ fn Findings.narrowed(self, other: Findings) -> Findings {
 pub fn Searches.work(self) -> Int { @cavity.work + @glass.work + @brim.work + @openings.work }
 
 // Shares out the work that's left. The brim is often found early, and the others then get its part.
-fn Searches.refine(edit self, _shape: Shape, bottlenecks: List<Bool>?, max_work: Size) {
+fn Searches.refine(edit self, _shape: Shape, bottlenecks: Set<Block>?, max_work: Size) {
   proved require @are_of(_shape), @work() <= max_work
 
   claim @are_of(_shape) and @work() <= max_work
@@ -229,9 +229,9 @@ fn Searches.refine(edit self, _shape: Shape, bottlenecks: List<Bool>?, max_work:
   @glass.refine(@glass.work + (max_work - @work()) / 2)
 
   // Where a large part of the cavity is unsettled, either an opening or a passage is in doubt.
-  if bottlenecks is some(is_wanted) {
+  if bottlenecks is some(wanted) {
     @openings.refine(@openings.work + (max_work - @work()) / 3, @brim.height().low)
-    @cavity.refine_where(is_wanted, @cavity.work + (max_work - @work()) / 2)
+    @cavity.refine_where(wanted, @cavity.work + (max_work - @work()) / 2)
   }
 
   @cavity.refine(@cavity.work + (max_work - @work()))

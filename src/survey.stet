@@ -151,8 +151,8 @@ pub fn Survey.refine(edit self, max_work: Size) {
 }
 
 // Splits the wanted blocks into ever shorter ones, as long as they're murky, until its work in all
-// would pass `max_work`. `is_wanted` is in the order of its tiles.
-pub fn Survey.refine_where(edit self, is_wanted: [Bool], max_work: Size) {
+// would pass `max_work`.
+pub fn Survey.refine_where(edit self, wanted: Set<Block>, max_work: Size) {
   claim @grid == old @grid and @work <= max(old @work, max_work)
   claim identical(@solid, old @solid)
   claim never panics except [cut.field_is_broken, "deep recursion"]
@@ -161,7 +161,7 @@ pub fn Survey.refine_where(edit self, is_wanted: [Bool], max_work: Size) {
   // They're moved to the end of the list, which is also where their halves go.
   var start = @blocks.undecided.size
   for at in reverse 0..@blocks.undecided.size {
-    if is_wanted.get(@blocks.inside.size + at) == true {
+    if wanted.has(@blocks.undecided[at].block) {
       start -= 1
       @blocks.undecided.swap(at, start)
     }

@@ -89,7 +89,10 @@ test "straight edges and upright walls take little work" {
 test "only the wanted blocks are split, and no cell is lost" {
   var survey = surveyed(ball(10.0), 200)
   before = survey.tiles()
-  survey.refine_where(before.map(tile => tile.block.z.high <= 5000), 1200)
+  survey.refine_where(
+    Set.of(before.map(tile => tile.block).filter(block => block.z.high <= 5000)),
+    1200,
+  )
   (after, cells) = (survey.tiles(), survey.cells())
   expect survey.work <= 1200 and after.size > before.size + 100
   expect before.all(tile => tile.block.z.high <= 5000 or after.has(tile))
