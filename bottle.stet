@@ -31,7 +31,7 @@ pub type Verdict =
 pub data Report {
   verdict: Verdict,
 
-  // The volume of the cavity below the brim.
+  // The volume below the brim of the cavity that's joined to an opening.
   capacity_ul: Bounds,
 
   // The volume of the body without the cavity.
@@ -99,7 +99,8 @@ export fn Design.measure(self, settings: [Setting], contents: Contents, budget: 
     result.capacity_ul.low >= contents.perfume_ul > 0 and result.fill_height_um is not none
   }
 
-  // If the geometry is right about each single block, the true values are within the bounds.
+  // If the geometry is right about each single block and each two neighbors, the true values are
+  // within the bounds.
   claim if succeeds and @program.shape(settings) returns made {
     every truth: Truth {
       if truth.is_of(made) { result.encloses(truth, contents) }
@@ -162,6 +163,8 @@ spec fn Report.encloses(self, truth: Truth, contents: Contents) -> Bool {
     and @cavity_cells.are_true_of(truth.cavity)
     and @glass_cells.are_true_of(truth.glass)
     and has_fill_height
+    // Nothing is promised of a cavity that no opening leads into.
+    and (truth.room.cells.size > 0 or (@capacity_ul.low <= 0 and @fill_height_um is none))
     // An approved bottle really holds the perfume and its air below its lowest opening.
     and (@verdict is not :large_enough or truth.holds_below(truth.opening.z, needed))
     // A rejected one really doesn't.
@@ -210,6 +213,7 @@ fn report(finished: Study, _shape: Shape, contents: Contents) -> Report {
     if truth.is_of(_shape) { result.encloses(truth, contents) }
   } by {
     study.level_is_true_if_it_fits(finished.findings, truth, _shape, contents.perfume_ul)
+    study.no_room_holds_nothing(truth, _shape, finished.findings.capacity)
   }
 
   Study { searches, findings, .. } = finished

@@ -8,7 +8,7 @@ import ./neighbors { Index }
 import ./passage
 import ./tiling { Tile }
 
-type Side = joined | stranded
+type Side = joined | stranded | neither
 
 // Returns the blocks that lie between the joined ones and the stranded ones, or none if none is
 // stranded. An unsettled tile is stranded if it has over `volume` cells of cavity, or is joined to
@@ -16,7 +16,10 @@ type Side = joined | stranded
 pub fn find(tiles: [Tile], index: Index, reach: [Reach], volume: Int) -> Set<Block>? {
   proved require index.is_of(tiles), reach.size == tiles.size
 
-  var sides = reach.map(each => if each is :joined { Side.joined } else { none })
+  claim terminates
+  claim never panics
+
+  var sides = reach.map(each => if each is :joined { Side.joined } else { :neither })
   var pending = List<Size>()
   for at, tile in tiles {
     if reach[at] is :unsettled and tile.volume_below(max_microns).low > volume {
@@ -28,10 +31,13 @@ pub fn find(tiles: [Tile], index: Index, reach: [Reach], volume: Int) -> Set<Blo
   if pending.is_empty() { return none }
   while pending.pop() is some(at) {
     invariant every each in pending { each < tiles.size }
-    decreases pending.size + sides.count(side => side is none)
+    decreases pending.size + sides.count(side => side is :neither)
 
+    spec left = pending.size + sides.count(side => side is :neither)
     for next in index.neighbors[at] {
-      if sides[next] is none and passage.are_joined(tiles[at], tiles[next]) {
+      invariant pending.size + sides.count(side => side is :neither) == left
+
+      if sides[next] is :neither and passage.are_joined(tiles[at], tiles[next]) {
         sides[next] = :stranded
         pending.push(next)
       }
@@ -43,23 +49,26 @@ pub fn find(tiles: [Tile], index: Index, reach: [Reach], volume: Int) -> Set<Blo
 
 // Both sides spread through the other tiles at the same pace, and their ways are marked if they
 // meet.
-fn ways_between(tiles: [Tile], index: Index, take sides: List<Side?>) -> Set<Block> {
+fn ways_between(tiles: [Tile], index: Index, take sides: List<Side>) -> Set<Block> {
   proved require index.is_of(tiles), sides.size == tiles.size
 
   var pending = Deque<Size>(), came_from = List<Size>.filled_by(tiles.size, at => at)
   for at, side in sides {
-    if side is not none { pending.push_back(at) }
+    if side is not :neither { pending.push_back(at) }
   }
 
   var is_marked = List.filled(tiles.size, false)
   while pending.pop_front() is some(at) {
     invariant every each in pending { each < tiles.size }
-    decreases pending.size + sides.count(side => side is none)
+    decreases pending.size + sides.count(side => side is :neither)
 
-    side = sides[at] else panic("a pending tile has a side")
+    spec left = pending.size + sides.count(each => each is :neither)
+    side = sides[at]
     for next in index.neighbors[at] {
+      invariant pending.size + sides.count(each => each is :neither) == left
+
       if sides[next] == side or not passage.may_be_joined(tiles[at], tiles[next]) { continue }
-      if sides[next] is none {
+      if sides[next] is :neither {
         sides[next] = side
         came_from[next] = at
         pending.push_back(next)

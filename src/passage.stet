@@ -8,11 +8,16 @@ import ./tiling { Tile }
 // True if the parts of the tiles that are sure to be inside overlap, or share some area of a face.
 // Each of those parts is convex, so the two are then one piece.
 pub fn are_joined(a: Tile, b: Tile) -> Bool {
+  claim never panics
+
   meet(a.block, a.cut.slab().surely_inside(), b.block, b.cut.slab().surely_inside(), clearance)
 }
 
 // False if the solid is sure not to pass straight from one tile into the other.
 pub fn may_be_joined(a: Tile, b: Tile) -> Bool {
+  claim never panics
+  claim if result { a.block.borders(b.block) }
+
   meet(a.block, a.cut.slab().maybe_inside(), b.block, b.cut.slab().maybe_inside(), -clearance)
 }
 

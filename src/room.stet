@@ -8,7 +8,8 @@ import ./cut { Cut }
 import ./doors
 import ./figure { Figure }
 import ./flood { Poured, Reach }
-import ./grid { Block, Cube }
+import ./grid { Block, Cube, max_microns }
+import ./half_space { HalfSpace, Normal, Slope, max_limit, max_slope }
 import ./neighbors { Index }
 import ./openings { OpeningSearch }
 import ./passage
@@ -97,11 +98,44 @@ pub fn find(cavity: Survey, search: OpeningSearch, floor: Int) -> Found {
   }
 
   var tiles = cavity.tiles()
+  spec unsorted = tiles
   index = Index(edit tiles, search.grid)
-  reach = flood.reach_of(tiles, index, search.sure(), search.possible(floor))
+  proof order_is_ignored(unsorted, tiles, search.cavity, search.grid)
+
+  (sure, suspects) = (search.sure(), search.possible(floor))
+  reach = flood.reach_of(tiles, index, sure, suspects)
   narrow = bottlenecks.find(tiles, index, reach, cavity.threshold)
-  for at in 0..tiles.size { tiles[at] = room_in(tiles[at], reach[at]) }
+
+  spec flooded = tiles
+  prove is_flooded(flooded, reach, suspects, search)
+  keep_room(edit tiles, reach)
+  prove every whole: Figure, room: Room {
+    if cut.is_figure_of(whole, search.cavity, search.grid)
+        and room.is_of(whole, search.body, search.cavity, search.grid) {
+      tiling.are_true_of(tiles, room.figure)
+    }
+  } by {
+    poured_is_closed(room, flooded, sure, search)
+    room_is_tiled(room, whole, flooded, reach, suspects, search, tiles)
+  }
+
   Found { tiling: Tiling(tiles), bottlenecks: narrow }
+}
+
+fn keep_room(edit tiles: [Tile], reach: [Reach]) {
+  proved require reach.size == tiles.size, tiling.are_apart(tiles)
+
+  claim tiling.are_apart(tiles)
+  claim every at, tile in tiles { tile == room_in((old tiles)[at], reach[at]) }
+
+  for at in 0..tiles.size {
+    invariant tiling.are_apart(tiles)
+    invariant every each, tile in tiles {
+      tile == if each < at { room_in((old tiles)[each], reach[each]) } else { (old tiles)[each] }
+    }
+
+    tiles[at] = room_in(tiles[at], reach[at])
+  }
 }
 
 fn room_in(tile: Tile, reach: Reach) -> Tile {

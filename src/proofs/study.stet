@@ -60,3 +60,20 @@ pub proof fn level_is_true_if_it_fits(found: Findings, truth: Truth, shape: Shap
 
   capacity_settles_a_need(truth, found.capacity, perfume)
 }
+
+pub proof fn no_room_holds_nothing(truth: Truth, shape: Shape, capacity: Bounds) {
+  require truth.is_of(shape), truth.has_capacity(capacity)
+
+  claim truth.room.cells.size > 0 or capacity.low <= 0
+
+  if truth.room.cells.size == 0 {
+    prove truth.room.figure.touched.size == 0 by {
+      if truth.room.figure.touched.first() is some(speck) {
+        prove truth.room.cells.has(truth.room.figure.cell_of(speck))
+      }
+    }
+
+    prove truth.room.figure.touched_below(truth.opening.z) == 0
+    prove truth.room.figure.specks_per_cell() >= 1
+  }
+}
