@@ -1,6 +1,8 @@
 // Bottles with room that perfume can't be poured into, or only just can. The true values come from
 // school geometry, and are in microliters and microns.
 
+import math { pi }
+import random
 import ../bottle { Contents, Design, Report }
 import ../src/bounds { Bounds }
 
@@ -130,4 +132,68 @@ test "a neck of a twentieth of a millimeter is never taken for a wall, and is fo
 
 test "a film of a tenth of a millimeter is found" {
   expect measured(vial(0.1), 50_000).verdict == :too_small
+}
+
+test "a film under a tenth of a nanometer doesn't exist, even on a block's face" {
+  stacked = vial(0.0, "chamber + cylinder(diameter: 10, height: 55).move(z: 60.00000009)")
+  report = measured(stacked, 50_000, budget: 32_768)
+  expect report.verdict == :large_enough and has(report.capacity_ul, 57_161.28)
+}
+
+test "a room that only touches a well along a line or at a point is never poured into" {
+  room = each("cylinder(diameter: 28, height: 40)", "sphere(diameter: 28)")
+  well = "cylinder(diameter: 28, height: 60).move(x: -14, z: 5)"
+  report = measured(block_with("{well} + {room}.move(x: 14, z: 5)"), 30_000)
+  expect report.verdict != :large_enough and has(report.capacity_ul, pi * 14.0 * 14.0 * 45.0)
+}
+
+// The left half of this body is only 30 mm tall, so that's the brim of a well there.
+fn stepped(cavity: Str) -> Text {
+  notch = "box(width: 60, depth: 70, height: 50).move(x: -30, z: 30)"
+  block_with("well.move(x: -14) + {cavity}").replace("height: 50)\n", "height: 50) - {notch}\n")
+}
+
+test "a room that rises above the brim only counts if it has a mouth or a passage" {
+  // This bends up over the brim from the top of the room, and comes down again to the well.
+  siphon = "box(width: 8, depth: 2, height: 2).move(x: 5, z: 46)"
+    + " + box(width: 1, depth: 2, height: 28).move(x: 1.5, z: 20)"
+    + " + box(width: 2, depth: 2, height: 4).move(x: 8, z: 44)"
+    + " + box(width: 7, depth: 2, height: 2).move(x: -1.5, z: 20)"
+  (cavity, capacity) = each(
+    ("room.move(x: 14)", 10_000.0),
+    ("well.move(x: 14)", 20_000.0),
+    ("room.move(x: 14) + {siphon}", 20_040.0),
+  )
+
+  report = measured(stepped(cavity), 15_000, 0, 65_536)
+  expect has(report.brim_um, 30_000.0) and has(report.capacity_ul, capacity)
+  expect report.verdict == if capacity > 15_000.0 { :large_enough } else { :too_small }
+}
+
+test "a mouth that's flush with a curved body is an opening" {
+  flask = """
+    body = sphere(diameter: 60)
+    cavity = (sphere(diameter: 50).move(z: 5) + cylinder(diameter: 8, height: 50).move(z: 40)) & body
+    """
+
+  expect measured(flask, 60_000, budget: 16_384).verdict == :large_enough
+}
+
+test "a ball counts just if it overlaps the well, however the bottle is turned" (seed: u32) {
+  var rng = random.new(seed)
+  (radius, gap) = (3.0 + F64(rng.below(8)), F64(rng.below(3) - 1) / F64(1 << rng.below(12)))
+  widened = F64(2 + rng.below(4)) / 4.0
+  placed = "stretch(y: {widened}).turn(z: {rng.below(24) * 15})"
+  description = """
+    well = box(width: 10, depth: 30, height: 60).move(x: -5, z: 5)
+    ball = sphere(diameter: {2.0 * radius}).move(x: {radius + gap}, z: 10)
+    body = box(width: 60, depth: 60, height: 50).{placed}
+    cavity = (well + ball).{placed}
+    """
+
+  // The well cuts a cap from a ball that overlaps it.
+  cap = pi * gap * gap * (radius + gap / 3.0)
+  ball = if gap < 0.0 { 4.0 * pi * radius * radius * radius / 3.0 - cap } else { 0.0 }
+  report = measured(description, 1, 0, 16_384 >> rng.below(4))
+  expect has(report.capacity_ul, (13_500.0 + ball) * widened)
 }
