@@ -1,30 +1,22 @@
 # Notes
 
 ## Open questions
-- **Must the cavity be one piece, with a mouth?** That isn't checked, so **a bottle that can't be
-  filled can be approved.** All of the cavity below the brim is taken to fill to one level. If a slider
-  leaves a millimeter of glass between a 2 mL neck and a 53 mL chamber, the capacity is still 55 mL.
-  A cavity with no mouth, and a pocket that would trap air, count too. The alternative is to count
-  only what can be reached from a mouth, which needs a new search and new proofs.
-- **What does a bottle hold if its cavity breaks through the wall?** The spec doesn't say. Capacity
-  is counted up to the brim, the lowest height at which the cavity reaches the outside. So a slider
-  that opens a hole in the base gives a capacity of nothing, and not a larger one. The brim is also
-  lowered by a stray piece of cavity outside the body, or by a spout that bends down, so such a bottle
-  can be called too small though it would hold enough. The same new search would settle that.
-- **Should she describe the glass itself?** The spec says "the glass and cavity", but `body` is the
-  outer form before it's hollowed. A body with the cavity already subtracted is open everywhere, and
-  has no capacity. Adding the cavity back leaves it undecided if the cavity is curved. The alternative
-  is to accept a solid named `glass`, which needs a way to seal a curved joint.
-- **Is the air space a volume or a share of the perfume?** It's a volume, which the caller gives.
+- **Are curved parts joined where they only touch?** Parts that touch along a line or at a point
+  aren't joined, and a film under 0.1 nm doesn't exist. But the film between two touching cylinders
+  is that thin for a few microns. Such a bottle stays undecided, which is safe under either rule. So
+  does one whose parts share a curved face and don't overlap.
 
 ## Rules that must always hold
 1. My bottle is called large enough only when its lower capacity bound covers the perfume and its
    air space.
-2. The true capacity, glass volume and fill height are never outside their bounds.
+2. The true capacity, glass volume and fill height are never outside their bounds, so a bottle
+   that holds enough is never called too small for having a narrow neck.
 3. Inside, outside and undecided cells add up exactly to the whole grid.
 4. A larger work budget never widens a bound, and never takes back a verdict.
 5. Room that perfume would leak out of is never promised as capacity.
 6. A mistake in my description or my dimensions is reported, and never crashes my modeling program.
+7. Room that's sealed off from every opening is never promised as capacity, and never lowers my fill
+   line.
 
 ## Other rules
 - A fill height is given only once the perfume alone is sure to fit. It ignores the meniscus.
@@ -32,6 +24,10 @@
 - A budget is from 1 to 16,777,216, which limits a call's memory. It's rounded down to a power of two.
 - The perfume is at least a microliter, and the air space isn't negative.
 - A cavity with no opening has its brim at the top of its grid.
+- The brim is the lowest opening of any part of the cavity, so a stray piece outside the body lowers it.
+- A cavity that only reaches the outside along an edge or at a point has its brim there. But if that's
+  its only opening, it may stay undecided.
+- A passage or a film that's under a few microns, the size of the grid's cells, may never be decided.
 - A wall of no thickness is a leak. If it's flat and upright, the bottle may stay undecided, and not
   be called too small. A crack or a film under 0.1 nm is taken not to exist.
 - Parts of a body may meet on flat faces, in any order, with up to six different surfaces through

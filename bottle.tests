@@ -21,6 +21,11 @@ test "the verdict follows the dimensions and the budget" {
   expect narrow.verdict == :too_small and narrow.fill_height_um is none
 }
 
+test "the flacon's capacity is bounded to 30 microliters at a budget of 262,144" {
+  capacity = flacon().measure([], fifty_ml, 262_144).capacity_ul
+  expect capacity.high - capacity.low <= 30
+}
+
 test "a dimple that breaks through the base leaves no capacity" {
   leaking = flacon().measure([set("base", 2.0)], fifty_ml, 4096)
   expect leaking.verdict == :too_small and has(leaking.brim_um, 2000.0)
