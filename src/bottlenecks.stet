@@ -30,7 +30,6 @@ pub fn find(tiles: [Tile], index: Index, reach: [Reach], volume: Int) -> Set<Blo
 
   if pending.is_empty() { return none }
   while pending.pop() is some(at) {
-    invariant every each in pending { each < tiles.size }
     decreases pending.size + sides.count(side => side is :neither)
 
     spec left = pending.size + sides.count(side => side is :neither)

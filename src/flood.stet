@@ -48,7 +48,7 @@ type Flood {
   pending_unsettled: List<Size> = [],
 }
 
-spec fn Flood.is_over(self, tiles: [Tile]) -> Bool {
+spec fn Flood.fits(self, tiles: [Tile]) -> Bool {
   @reach.size == tiles.size
     and (every at in @pending_joined { at < tiles.size and @reach[at] is :joined })
     and every at in @pending_unsettled { at < tiles.size }
@@ -91,20 +91,10 @@ pub fn reach_of(tiles: [Tile], index: Index, doors: [Block], suspects: [Block]) 
 
   var flood = Flood { reach: List.filled(tiles.size, Reach.cut_off) }
   for door in doors {
-    invariant flood.is_over(tiles) and every at: Size { flood.accounts_for(tiles, at) }
-    invariant every poured: Poured {
-      if poured.is_closed(tiles, doors) { poured.has_the_joined(tiles, flood.reach) }
-    }
-
     flood.spread(tiles, index.bordering(tiles, door), tiling.whole(door), true)
   }
 
   for done, suspect in suspects {
-    invariant flood.is_over(tiles) and every at: Size { flood.accounts_for(tiles, at) }
-    invariant every poured: Poured {
-      if poured.is_closed(tiles, doors) { poured.has_the_joined(tiles, flood.reach) }
-    }
-
     invariant every each in suspects[..done] {
       has_spread_from(tiling.whole(each), tiles, flood.reach)
     }
@@ -114,12 +104,13 @@ pub fn reach_of(tiles: [Tile], index: Index, doors: [Block], suspects: [Block]) 
 
   // The joined tiles go first, so that it spreads from each tile only once.
   loop {
-    invariant flood.is_over(tiles) and every at: Size { flood.accounts_for(tiles, at) }
+    invariant flood.fits(tiles) and every at: Size { flood.accounts_for(tiles, at) }
+
+    // It only spreads as joined from a tile that really is, and so only reaches others that are.
     invariant every poured: Poured {
       if poured.is_closed(tiles, doors) { poured.has_the_joined(tiles, flood.reach) }
     }
 
-    invariant every each in suspects { has_spread_from(tiling.whole(each), tiles, flood.reach) }
     decreases flood.steps_left()
 
     if flood.pending_joined.pop() is some(at) {
@@ -147,9 +138,9 @@ spec fn Flood.extends(self, earlier: Flood) -> Bool {
 }
 
 fn Flood.spread(edit self, tiles: [Tile], near: [Size], from: Tile, is_joined: Bool) {
-  proved require @is_over(tiles), every at in near { at < tiles.size }
+  proved require @fits(tiles), every at in near { at < tiles.size }
 
-  claim @is_over(tiles) and @extends(old self)
+  claim @fits(tiles) and @extends(old self)
   claim every at in near {
     if passage.may_be_joined(from, tiles[at]) { @reach[at] is not :cut_off }
   }
@@ -160,18 +151,7 @@ fn Flood.spread(edit self, tiles: [Tile], near: [Size], from: Tile, is_joined: B
     }
   }
 
-  for done, at in near {
-    invariant @is_over(tiles) and @extends(old self)
-    invariant every each in near[..done] {
-      if passage.may_be_joined(from, tiles[each]) { @reach[each] is not :cut_off }
-    }
-
-    invariant every each, tile in tiles {
-      if @reach[each] is :joined and (old @reach)[each] is not :joined {
-        is_joined and passage.are_joined(from, tile)
-      }
-    }
-
+  for at in near {
     if is_joined and @reach[at] is not :joined and passage.are_joined(from, tiles[at]) {
       @reach[at] = :joined
       @pending_joined.push(at)

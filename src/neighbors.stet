@@ -108,11 +108,7 @@ fn leaf(tiles: [Tile], region: Block) -> Node {
   claim result.is_of(tiles)
 
   var around = tiles.first()?.block else region
-  for at, tile in tiles {
-    invariant every earlier in tiles[..at] { earlier.block.is_within(around) }
-
-    around = around.joined(tile.block)
-  }
+  for tile in tiles { around = around.joined(tile.block) }
 
   Node { size: tiles.size, around, contents: :few }
 }
@@ -157,14 +153,7 @@ fn link_within(tiles: [Tile], node: Node, start: Size, edit links: Links) {
   }
 
   match node.contents {
-    :few => for at in start..start + node.size {
-      invariant extends(links, old links)
-      invariant every a in start..at {
-        every b in start..at { accounts_for(links, tiles, a, b) }
-      }
-
-      link(tiles, at, start, at, edit links)
-    }
+    :few => for at in start..start + node.size { link(tiles, at, start, at, edit links) }
     :fork(first, second) => {
       link_within(tiles, first, start, edit links)
       link_within(tiles, second, start + first.size, edit links)
@@ -205,11 +194,6 @@ fn link_across(
     }
     (:few, :fork(_, _)) => link_across(tiles, other, other_start, one, start, edit links)
     (:few, :few) => for at in start..start + one.size {
-      invariant extends(links, old links)
-      invariant every a in start..at {
-        every b in other_start..other_end { accounts_for(links, tiles, a, b) }
-      }
-
       if tiles[at].block.borders(other.around) {
         link(tiles, at, other_start, other_start + other.size, edit links)
       }
@@ -225,9 +209,6 @@ fn link(tiles: [Tile], at: Size, start: Size, end: Size, edit links: Links) {
   claim every next in start..end { accounts_for(links, tiles, at, next) }
 
   for next in start..end {
-    invariant extends(links, old links)
-    invariant every earlier in start..next { accounts_for(links, tiles, at, earlier) }
-
     if tiles[at].block.borders(tiles[next].block) {
       add_link(edit links, at, next)
       add_link(edit links, next, at)

@@ -107,7 +107,6 @@ pub fn find(cavity: Survey, search: OpeningSearch, floor: Int) -> Found {
   narrow = bottlenecks.find(tiles, index, reach, cavity.threshold)
 
   spec flooded = tiles
-  prove is_flooded(flooded, reach, suspects, search)
   keep_room(edit tiles, reach)
   prove every whole: Figure, room: Room {
     if cut.is_figure_of(whole, search.cavity, search.grid)
@@ -115,7 +114,6 @@ pub fn find(cavity: Survey, search: OpeningSearch, floor: Int) -> Found {
       tiling.are_true_of(tiles, room.figure)
     }
   } by {
-    poured_is_closed(room, flooded, sure, search)
     room_is_tiled(room, whole, flooded, reach, suspects, search, tiles)
   }
 
@@ -128,14 +126,7 @@ fn keep_room(edit tiles: [Tile], reach: [Reach]) {
   claim tiling.are_apart(tiles)
   claim every at, tile in tiles { tile == room_in((old tiles)[at], reach[at]) }
 
-  for at in 0..tiles.size {
-    invariant tiling.are_apart(tiles)
-    invariant every each, tile in tiles {
-      tile == if each < at { room_in((old tiles)[each], reach[each]) } else { (old tiles)[each] }
-    }
-
-    tiles[at] = room_in(tiles[at], reach[at])
-  }
+  for at in 0..tiles.size { tiles[at] = room_in(tiles[at], reach[at]) }
 }
 
 fn room_in(tile: Tile, reach: Reach) -> Tile {

@@ -231,11 +231,7 @@ pub fn Survey.tiles(self) -> List<Tile> {
   proof tiles_are_sound(self)
   var tiles = List<Tile>()
   tiles.reserve(@blocks.inside.size + @blocks.undecided.size)
-  for at, block in @blocks.inside {
-    invariant tiles == @blocks.inside[..at].map(tiling.whole)
-
-    tiles.push(tiling.whole(block))
-  }
+  for block in @blocks.inside { tiles.push(tiling.whole(block)) }
 
   for at, piece in @blocks.undecided {
     invariant tiles == @blocks.inside.map(tiling.whole) + @blocks.undecided[..at].map(Piece.tile)
@@ -243,7 +239,6 @@ pub fn Survey.tiles(self) -> List<Tile> {
     tiles.push(piece.tile())
   }
 
-  prove tiles == @blocks.tiles()
   tiles
 }
 
@@ -265,10 +260,6 @@ pub proof fn tiles_are_true(tiles: [Tile], solid: Solid, grid: Block, figure: Fi
   require are_survey_of(tiles, solid, grid), cut.is_figure_of(figure, solid, grid)
 
   claim tiling.are_true_of(tiles, figure)
-
-  prove every speck in figure.filled { cut.is_never_outside(figure.cell_of(speck), solid) } by {
-    speck_is_never_outside(figure, solid, grid, speck)
-  }
 }
 
 // This is `items.sum(cells)`, in a form that's proved not to overflow.

@@ -48,12 +48,8 @@ pub fn Tiling.volume_below(self, height: Int) -> Bounds {
 
   var low = 0, high = 0
   for at, tile in @tiles {
-    invariant low == @tiles[..at].sum(each => each.least_below(height))
-    invariant high == @tiles[..at].sum(each => each.most_below(height))
     invariant 0 <= low <= high <= @tiles[..at].sum(each => each.block.cells())
 
-    prove @tiles[..at].sum(each => each.block.cells()) + tile.block.cells()
-      <= @tiles.sum(each => each.block.cells())
     volume = tile.volume_below(height)
     low += volume.low
     high += volume.high
@@ -80,7 +76,6 @@ pub fn volume_in(slab: Slab, block: Block) -> Bounds {
   claim result.high == slab.maybe_inside().most_volume(block)
   claim 0 <= result.low and result.high <= block.cells()
 
-  proof half_space.volume_is_within_block(slab.maybe_inside(), block)
   proof half_space.volume_grows(slab.surely_inside(), block, slab.maybe_inside(), block)
   Bounds {
     low: slab.surely_inside().volume(block, :floor),

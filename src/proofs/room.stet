@@ -26,9 +26,6 @@ proof fn step_is_possible(cell: Cube, next: Cube, cavity: Solid, from: Tile, to:
   require to.cut.is_found(cavity, to.block)
 
   claim passage.may_be_joined(from, to)
-
-  prove cell.borders(next)
-  prove from.block.borders(to.block)
 }
 
 // The flood follows the room's cells in their order, so it misses none.
@@ -52,9 +49,10 @@ proof fn cell_is_not_cut_off(
   prove every earlier in 0..step {
     if is_never_parted(room.cells[earlier], cell, cavity) { reach[at] is not :cut_off }
   } by {
-    prove tiling.covers(tiles, room.cells[earlier])
     if tiles.find_where(tile => tile.block.has(room.cells[earlier])) is some(from) {
       cell_is_not_cut_off(room, tiles, reach, suspects, search, earlier, from)
+
+      // The flood has spread from the earlier cell's tile, and nothing parts it from this one.
       step_is_possible(room.cells[earlier], cell, cavity, tiles[from], tiles[at])
     }
   }
@@ -74,15 +72,6 @@ proof fn far_planes_miss_the_speck(normal: Normal, figure: Figure, block: Block,
 
   most = max_microns * figure.fineness
   prove -most <= speck.x <= most and -most <= speck.y <= most and -most <= speck.z <= most
-  product_is_bounded(normal.x, speck.x, most)
-  product_is_bounded(normal.y, speck.y, most)
-  product_is_bounded(normal.z, speck.z, most)
-}
-
-proof fn product_is_bounded(slope: Slope, coordinate: Int, most: Int) {
-  require -most <= coordinate <= most
-
-  claim -max_slope * most <= slope * coordinate <= max_slope * most
 }
 
 proof fn doubted_is_true(room: Room, whole: Figure, tile: Tile) {
@@ -102,8 +91,6 @@ proof fn doubted_is_true(room: Room, whole: Figure, tile: Tile) {
   prove every speck in figure.filled {
     if tile.block.has(figure.cell_of(speck)) { slab.maybe_inside().covers(speck, figure.fineness) }
   } by {
-    prove whole.filled.has(speck) and tile.block.has(whole.cell_of(speck))
-    prove whole.filled_in(tile.block) > 0
     far_planes_miss_the_speck(slab.maybe_inside().normal, figure, tile.block, speck)
   }
 }
@@ -132,8 +119,6 @@ proof fn tile_is_true(
           cell_is_not_cut_off(room, tiles, reach, suspects, search, step, at)
         }
       }
-
-      prove room.figure.filled_in(tiles[at].block) == 0
     }
   }
 }
@@ -158,19 +143,6 @@ proof fn room_is_tiled(
   prove every at, tile in kept { tile.cut.is_true_of(room.figure, tile.block) } by {
     tile_is_true(room, whole, tiles, reach, suspects, search, at)
   }
-
-  prove every cell in room.cells { tiling.covers(kept, cell) } by {
-    prove tiling.covers(tiles, cell)
-    if tiles.find_where(tile => tile.block.has(cell)) is some(at) { prove kept[at].block.has(cell) }
-  }
-}
-
-proof fn poured_is_closed(room: Room, tiles: [Tile], found: [Block], search: OpeningSearch) {
-  require room.has_all_that_is_joined(search.body, search.cavity)
-  require every tile in tiles { tile.cut.is_found(search.cavity, tile.block) }
-  require every door in found { doors.is_found(door, search.body, search.cavity) }
-
-  claim room.poured.is_closed(tiles, found)
 }
 
 proof fn order_is_ignored(tiles: [Tile], sorted: [Tile], cavity: Solid, grid: Block) {

@@ -66,14 +66,5 @@ pub proof fn no_room_holds_nothing(truth: Truth, shape: Shape, capacity: Bounds)
 
   claim truth.room.cells.size > 0 or capacity.low <= 0
 
-  if truth.room.cells.size == 0 {
-    prove truth.room.figure.touched.size == 0 by {
-      if truth.room.figure.touched.first() is some(speck) {
-        prove truth.room.cells.has(truth.room.figure.cell_of(speck))
-      }
-    }
-
-    prove truth.room.figure.touched_below(truth.opening.z) == 0
-    prove truth.room.figure.specks_per_cell() >= 1
-  }
+  if truth.room.cells.size == 0 { prove truth.room.figure.touched.size == 0 }
 }

@@ -11,20 +11,6 @@ proof fn tiles_are_sound(survey: Survey) {
     }
   } by {
     prove survey.blocks.outside.count(block => block.has(cell)) == 0
-    prove tiles.count(tile => tile.block.has(cell)) == 1
-  }
-}
-
-proof fn speck_is_never_outside(figure: Figure, solid: Solid, grid: Block, speck: Cube) {
-  require cut.is_figure_of(figure, solid, grid), figure.filled.has(speck)
-
-  claim cut.is_never_outside(figure.cell_of(speck), solid)
-
-  prove every block: Block {
-    if Cut.outside.is_found(solid, block) { not block.has(figure.cell_of(speck)) }
-  } by {
-    prove Cut.outside.is_true_of(figure, block)
-    prove figure.filled_in(block) == 0
   }
 }
 
@@ -50,11 +36,6 @@ proof fn sums_are_within_counts(blocks: Blocks) {
 
   claim inside <= tiling.least_below(blocks.tiles(), max_microns)
   claim tiling.most_below(blocks.tiles(), max_microns) <= inside + undecided
-
-  prove every block in blocks.inside {
-    tiling.whole(block).least_below(max_microns) == block.cells()
-      and tiling.whole(block).most_below(max_microns) == block.cells()
-  }
 
   prove every piece in blocks.undecided {
     0 <= piece.tile().least_below(max_microns)

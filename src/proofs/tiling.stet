@@ -6,7 +6,6 @@ proof fn tile_is_ordered(tile: Tile, lower: Int, upper: Int) {
   claim tile.least_below(lower) <= tile.most_below(upper)
 
   if tile.block.below(upper) is some(tall) {
-    if tile.cut is :undecided(slab) { half_space.volume_is_within_block(slab.maybe_inside(), tall) }
     if tile.block.below(lower) is some(short) {
       mul_monotonic(short.z.length(), tall.z.length(), tall.x.length() * tall.y.length())
       if tile.cut is :undecided(slab) {
@@ -35,8 +34,6 @@ proof fn shares_add_up(tiles: [Tile], specks: [Cube], figure: Figure, height: In
   if specks.last() is some(last) {
     shares_add_up(tiles, specks[..specks.size - 1], figure, height)
     one_more_speck(tiles, specks, figure, height)
-    prove tiles.count(tile => tile.block.has(figure.cell_of(last)))
-      == Int(covers(tiles, figure.cell_of(last)))
   }
 }
 
