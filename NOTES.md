@@ -1,10 +1,7 @@
 # Notes
 
 ## Open questions
-- **Are curved parts joined where they only touch?** Parts that touch along a line or at a point
-  aren't joined, and a film under 0.1 nm doesn't exist. But the film between two touching cylinders
-  is that thin for a few microns. Such a bottle stays undecided, which is safe under either rule. So
-  does one whose parts share a curved face and don't overlap.
+None.
 
 ## Rules that must always hold
 1. My bottle is called large enough only when its lower capacity bound covers the perfume and its
@@ -17,6 +14,10 @@
 6. A mistake in my description or my dimensions is reported, and never crashes my modeling program.
 7. Room that's sealed off from every opening is never promised as capacity, and never lowers my fill
    line.
+8. Ranges are approved only if every bottle within them holds the perfume and its air space, however
+   narrow the stretch of values at which one leaks, is sealed or isn't a bottle at all.
+9. No bottle within my ranges has a true value outside their bounds, and one that's named as too small
+   really is.
 
 ## Other rules
 - A fill height is given only once the perfume alone is sure to fit. It ignores the meniscus.
@@ -27,6 +28,8 @@
 - The brim is the lowest opening of any part of the cavity, so a stray piece outside the body lowers it.
 - A cavity that only reaches the outside along an edge or at a point has its brim there. But if that's
   its only opening, it may stay undecided.
+- A bottle may stay undecided if curved parts of its cavity only touch, along a line, at a point or on
+  a face.
 - A passage or a film that's under a few microns, the size of the grid's cells, may never be decided.
 - A wall of no thickness is a leak. If it's flat and upright, the bottle may stay undecided, and not
   be called too small. A crack or a film under 0.1 nm is taken not to exist.
@@ -45,3 +48,6 @@
   loosen, and then the box passes that meter. Turning each copy from the original avoids it.
 - To protect the caller's memory and stack, a solid has at most 10,000 parts in 250 layers, and a
   formula nests at most 100 deep.
+- A dimension has at most one setting or range.
+- Ranges that have both a mistake and a bottle that's too small get whichever is found first. A larger
+  budget never turns that verdict into a refusal.
