@@ -2,12 +2,16 @@
 
 import scan { Position }
 import unicode
+import ./interval { Interval }
 import ./problem { Problem }
 
 // A number that a slider can set, from `min` to `max`.
 pub data Dimension { name: Text, initial: F64, min: F64, max: F64 }
 
 pub data Setting { name: Text, value: F64 }
+
+// Every value of a dimension from `low` to `high`, including both.
+pub data Range { name: Text, low: F64, high: F64 }
 
 pub type Operator = add | subtract | multiply | divide
 
@@ -53,12 +57,12 @@ pub fn Numbers.add_dimension(edit self, take dimension: Dimension) -> Slot {
 pub fn Numbers.evaluate(self, settings: [Setting]) -> List<F64> {
   claim if succeeds { result.size == @formulas.size }
 
-  chosen = @chosen_values(settings)
+  chosen = @intervals(settings, [])
   var values = List<F64>()
   for formula in @formulas {
     values.push(match formula {
       :literal(value) => value
-      :dimension(at) => chosen[at] else @dimensions[at].initial
+      :dimension(at) => chosen[at].low
       :arithmetic(operator, a, b, position) => calculate(operator, values[a], values[b], position)
     })
   }
@@ -66,25 +70,45 @@ pub fn Numbers.evaluate(self, settings: [Setting]) -> List<F64> {
   values
 }
 
-fn Numbers.chosen_values(self, settings: [Setting]) -> List<F64?> {
+// Returns the values that each dimension may have, in the order they were declared.
+pub fn Numbers.intervals(self, settings: [Setting], ranges: [Range]) -> List<Interval> {
   claim if succeeds { result.size == @dimensions.size }
 
-  var chosen = List<F64?>.filled(@dimensions.size, none)
+  var chosen = List<Interval?>.filled(@dimensions.size, none)
   for setting in settings {
-    name = unicode.nfc(setting.name)
-    at = @dimensions.find_where(dimension => dimension.name == name)
-      else fail bad_setting("there's no dimension named `{name}`")
-
-    range = @dimensions[at]
-    if chosen[at] is not none { fail bad_setting("`{name}` is set twice") }
-    if not range.min <= setting.value <= range.max {
-      fail bad_setting("`{name}` is {setting.value}, but must be from {range.min} to {range.max}")
+    at = @find_unset(setting.name, chosen)
+    Dimension { name, min: least, max: most, .. } = @dimensions[at]
+    if not least <= setting.value <= most {
+      fail bad_setting("`{name}` is {setting.value}, but must be from {least} to {most}")
     }
 
-    chosen[at] = setting.value
+    chosen[at] = interval.only(setting.value)
   }
 
-  chosen
+  for range in ranges {
+    at = @find_unset(range.name, chosen)
+    chosen[at] = @dimensions[at].part(range.low, range.high)
+  }
+
+  List.filled_by(chosen.size, at => chosen[at] else interval.only(@dimensions[at].initial))
+}
+
+fn Numbers.find_unset(self, spelling: Str, chosen: [Interval?]) -> Size {
+  proved require chosen.size == @dimensions.size
+
+  name = unicode.nfc(spelling)
+  at = @dimensions.find_where(dimension => dimension.name == name)
+    else fail bad_setting("there's no dimension named `{name}`")
+
+  if chosen[at] is not none { fail bad_setting("`{name}` is set twice") }
+  at
+}
+
+fn Dimension.part(self, low: F64, high: F64) -> Interval {
+  if @min <= low <= high <= @max { return Interval { low, high } }
+
+  fault = if low > high { "which is reversed" } else { "but must be from {@min} to {@max}" }
+  fail bad_setting("`{@name}` is from {low} to {high}, {fault}")
 }
 
 fn bad_setting(message: Str) -> Problem { Problem { kind: :bad_setting, message } }

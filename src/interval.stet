@@ -1,0 +1,24 @@
+// The values that a dimension, or a number that's worked out from it, may have.
+
+// It includes both ends.
+pub data Interval { low: F64, high: F64 }
+
+pub fn only(value: F64) -> Interval { Interval { low: value, high: value } }
+
+pub fn Interval.has(self, value: F64) -> Bool { @low <= value <= @high }
+pub fn Interval.is_single(self) -> Bool { @low == @high }
+
+// Returns the value that's a share of the way from the low end to the high one.
+pub fn Interval.at(self, share: F64) -> F64 {
+  // Rounding could take it a hair beyond an end.
+  value = @low * (1.0 - share) + @high * share
+  if @has(value) { value } else if value > @high { @high } else { @low }
+}
+
+pub fn Interval.middle(self) -> F64 { @at(0.5) }
+pub fn Interval.radius(self) -> F64 { @high / 2.0 - @low / 2.0 }
+
+pub fn Interval.halves(self) -> (Interval, Interval) {
+  middle = @middle()
+  (Interval { low: @low, high: middle }, Interval { low: middle, high: @high })
+}
