@@ -2,6 +2,7 @@
 
 import scan { Position }
 import unicode
+import ./amount { Amount, Doubt }
 import ./interval { Interval }
 import ./problem { Problem }
 
@@ -70,6 +71,41 @@ pub fn Numbers.evaluate(self, settings: [Setting]) -> List<F64> {
   values
 }
 
+// Only this many formulas get a cause of their own, or a long chain of products would take memory
+// by the square of its length.
+const max_causes = 256
+
+// Bounds each formula's value, given an interval for each dimension.
+pub fn Numbers.evaluate_over(self, ranges: [Interval]) -> List<Amount> fails Doubt {
+  proved require ranges.size == @dimensions.size
+
+  claim if succeeds { result.size == @formulas.size }
+
+  var amounts = List<Amount>(), causes = 0
+  for formula in @formulas {
+    match formula {
+      :literal(value) => amounts.push(amount.fixed(value))
+      :dimension(at) => amounts.push(amount.of_dimension(at, ranges[at]))
+      :arithmetic(operator, a, b, _) => {
+        var bounds = operator.bound(amounts[a], amounts[b])
+        culprit = amounts[b].main_dimension() else amounts[a].main_dimension()
+        if not bounds.is_finite() { fail Doubt { dimension: culprit } }
+
+        if operator.is_curved(amounts[a], amounts[b])
+            and causes < max_causes
+            and culprit is some(dimension) {
+          bounds = bounds.with_cause(ranges.size + causes, dimension)
+          causes += 1
+        }
+
+        amounts.push(bounds)
+      }
+    }
+  }
+
+  amounts
+}
+
 // Returns the values that each dimension may have, in the order they were declared.
 pub fn Numbers.intervals(self, settings: [Setting], ranges: [Range]) -> List<Interval> {
   claim if succeeds { result.size == @dimensions.size }
@@ -114,14 +150,33 @@ fn Dimension.part(self, low: F64, high: F64) -> Interval {
 fn bad_setting(message: Str) -> Problem { Problem { kind: :bad_setting, message } }
 
 fn calculate(operator: Operator, a: F64, b: F64, position: Position) -> F64 {
-  value = match operator {
+  value = operator.apply(a, b)
+  if value.is_finite() { return value }
+  message = if b == 0.0 { "this divides by zero" } else { "this number is too large" }
+  fail Problem { kind: :bad_shape, message, position }
+}
+
+fn Operator.apply(self, a: F64, b: F64) -> F64 {
+  match self {
     :add => a + b
     :subtract => a - b
     :multiply => a * b
     :divide => a / b
   }
+}
 
-  if value.is_finite() { return value }
-  message = if b == 0.0 { "this divides by zero" } else { "this number is too large" }
-  fail Problem { kind: :bad_shape, message, position }
+fn Operator.bound(self, a: Amount, b: Amount) -> Amount {
+  if a.is_fixed() and b.is_fixed() { return amount.fixed(@apply(a.values.low, b.values.low)) }
+
+  match self {
+    :add => a.plus(b)
+    :subtract => a.minus(b)
+    :multiply => a.times(b)
+    :divide => a.over(b)
+  }
+}
+
+// True if the result isn't a linear function of the operands that range.
+fn Operator.is_curved(self, a: Amount, b: Amount) -> Bool {
+  not b.is_fixed() and (self is :divide or (self is :multiply and not a.is_fixed()))
 }
