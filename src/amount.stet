@@ -106,6 +106,16 @@ pub fn Amount.times(self, other: Amount) -> Amount {
 
 pub fn Amount.half(self) -> Amount { @times(fixed(0.5)) }
 
+pub fn larger(a: Amount, b: Amount) -> Amount {
+  values = Interval {
+    low: max(a.values.low, b.values.low),
+    high: max(a.values.high, b.values.high),
+  }
+
+  loose = Amount { values, center: values.middle(), terms: [], slack: values.radius() }
+  loose.with_rounding(loose.magnitude())
+}
+
 // It isn't finite if the divisor may be zero.
 pub fn Amount.over(self, divisor: Amount) -> Amount { @times(divisor.reciprocal()) }
 

@@ -19,6 +19,7 @@ test "each operation encloses what doubles give" (samples: [Sample; 2]) {
   (x, y) = (samples[0].value(), samples[1].value())
   expect a.plus(b).encloses(x + y, samples)
   expect a.minus(b).half().encloses((x - y) / 2.0, samples)
+  expect larger(a, b).encloses(max(x, y), samples)
   expect a.times(b).encloses(x * y, samples)
   expect b.times(a).minus(b).times(a.times(a)).encloses((y * x - y) * (x * x), samples)
 

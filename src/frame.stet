@@ -12,6 +12,16 @@ pub fn Vector.of(point: Triple) -> Vector {
 
 pub fn Vector.map(self, f: fn(Amount) -> F64) -> Triple { vec3(f(@x), f(@y), f(@z)) }
 
+// Returns just its part along one axis.
+pub fn Vector.along(self, axis: Axis) -> Vector {
+  zero = Vector.of(Triple.zero())
+  match axis {
+    0 => Vector { ..zero, x: @x }
+    1 => Vector { ..zero, y: @y }
+    else => Vector { ..zero, z: @z }
+  }
+}
+
 pub fn Vector.plus(self, other: Vector) -> Vector {
   Vector { x: @x.plus(other.x), y: @y.plus(other.y), z: @z.plus(other.z) }
 }
@@ -50,7 +60,14 @@ fn mix(a: Vector, a_weight: Amount, b: Vector, b_weight: Amount) -> Vector {
 
 // A point's own coordinates are the weights of the axes that lead to it from the origin. Each is
 // also the product of that way with a normal.
-pub type Frame { origin: Vector, axes: Basis, normals: Basis }
+pub type Frame {
+  origin: Vector,
+  axes: Basis,
+  normals: Basis,
+
+  // The most that it multiplies any distance by.
+  pub readonly most_stretch: F64 = 1.0,
+}
 
 pub fn Frame.new() -> Frame {
   axes = Basis {
@@ -69,7 +86,8 @@ pub fn Frame.inside(self, step: Step) -> Frame {
     :stretch(by) => {
       one = fixed(1.0)
       inverse = Vector { x: one.over(by.x), y: one.over(by.y), z: one.over(by.z) }
-      Frame { ..self, axes: @axes.scaled(by), normals: @normals.scaled(inverse) }
+      most_stretch = @most_stretch * by.map(factor => factor.values.high).max_abs_component()
+      Frame { ..self, axes: @axes.scaled(by), normals: @normals.scaled(inverse), most_stretch }
     }
     :turn(axis, degrees) => Frame {
       ..self,

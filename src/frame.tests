@@ -1,18 +1,7 @@
 import random
 import ./interval { Interval }
-import ./points { any_triple }
-import ./region { Extent, Placement, Turn }
-
-// Returns a step whose arguments all follow one dimension, and its placement at one value of that.
-fn any_step(edit rng: random.Rng, t: Amount, value: F64) -> (Step, Placement) {
-  by = any_triple(edit rng, 0.5, 2.0)
-  axis: Axis = rng.below(3)
-  match rng.below(3) {
-    0 => (:move(Vector.of(by).times(t)), :move(by * value))
-    1 => (:stretch(Vector.of(by).times(t)), :stretch(by * value))
-    else => (:turn(axis, t.times(fixed(by.x * 90.0))), :turn(Turn(axis, value * by.x * 90.0)))
-  }
-}
+import ./points { any_step, any_triple }
+import ./region { Extent }
 
 test "a frame takes a point to where its placements do, and back again" (seed: u32) {
   var rng = random.new(seed)

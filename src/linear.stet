@@ -43,6 +43,8 @@ pub fn Linear.is_flat(self) -> Bool { @blame.x + @blame.y + @blame.z < 1e-11 }
 pub fn Linear.low(self) -> F64 { @center - @reach() }
 pub fn Linear.high(self) -> F64 { @center + @reach() }
 
+pub fn Linear.may_be_zero(self) -> Bool { @low() <= 0.0 <= @high() }
+
 fn Linear.magnitude(self) -> F64 { @center.abs() + @reach() }
 
 // Allows for the rounding in a calculation on numbers up to `magnitude`.
@@ -93,6 +95,34 @@ pub fn mix(a: Linear, a_weight: F64, b: Linear, b_weight: F64) -> Linear {
   }
 
   sum.with_rounding(a.magnitude() + b.magnitude())
+}
+
+// Returns a sum whose weights may be of any size, and may have been rounded.
+pub fn weighted_sum(x: Linear, y: Linear, z: Linear, weights: Triple) -> Linear {
+  sizes = weights.abs()
+  sum = Linear {
+    center: x.center * weights.x + y.center * weights.y + z.center * weights.z,
+    slope: x.slope * weights.x + y.slope * weights.y + z.slope * weights.z,
+    slack: x.slack * sizes.x + y.slack * sizes.y + z.slack * sizes.z,
+    blame: x.blame * sizes.x + y.blame * sizes.y + z.blame * sizes.z,
+  }
+
+  sum.with_rounding(x.magnitude() * sizes.x + y.magnitude() * sizes.y + z.magnitude() * sizes.z)
+}
+
+// Encloses everything from one quantity's lower bound to another's upper bound, with the slope of
+// a third.
+pub fn spanning(lower: Linear, upper: Linear, guide: Linear) -> Linear {
+  (below, above) = (lower.slope - guide.slope, upper.slope - guide.slope)
+  (low, high) = (Linear { ..lower, slope: below }.low(), Linear { ..upper, slope: above }.high())
+  span = Linear {
+    center: (low + high) / 2.0,
+    slope: guide.slope,
+    slack: (high - low).abs() / 2.0,
+    blame: (below.abs() + lower.blame + above.abs() + upper.blame) / 2.0,
+  }
+
+  span.with_rounding(lower.magnitude() + upper.magnitude() + guide.magnitude())
 }
 
 pub fn Linear.abs(self) -> Linear {

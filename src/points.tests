@@ -1,10 +1,12 @@
 // A plain model of which points a solid has, with no distances or bounds, and solids to try it on.
 
 import random
-import vectors { vec3 }
+import vectors { Axis, vec3 }
+import ./amount { Amount, fixed }
+import ./frame { Step, Vector }
 import ./linear { Triple }
 import ./primitive { Cone, Cuboid, Cylinder, Primitive, Sphere, Torus }
-import ./region { Turn }
+import ./region { Placement, Turn }
 import ./solid { Combination, Solid }
 
 pub fn has(solid: Solid, p: Triple) -> Bool {
@@ -67,5 +69,16 @@ pub fn any_solid(edit rng: random.Rng, depth: Int) -> Solid {
     1 => :placed(inner, :stretch(any_triple(edit rng, 0.3, 2.0)))
     2 => :placed(inner, :turn(Turn(rng.below(3), rng.float() * 1000.0 - 500.0)))
     else => :combined(Combination.all[rng.below(3)], inner, any_solid(edit rng, depth - 1))
+  }
+}
+
+// Returns a step whose arguments all follow one dimension, and its placement at one value of that.
+pub fn any_step(edit rng: random.Rng, t: Amount, value: F64) -> (Step, Placement) {
+  by = any_triple(edit rng, 0.5, 2.0)
+  axis: Axis = rng.below(3)
+  match rng.below(3) {
+    0 => (:move(Vector.of(by).times(t)), :move(by * value))
+    1 => (:stretch(Vector.of(by).times(t)), :stretch(by * value))
+    else => (:turn(axis, t.times(fixed(by.x * 90.0))), :turn(Turn(axis, value * by.x * 90.0)))
   }
 }

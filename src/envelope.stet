@@ -1,0 +1,148 @@
+// A simple solid whose sizes or motions range. Its surface is always between those of an inner and
+// an outer version, so one field can hold for every value of the ranges.
+
+import vectors { Axis }
+import ./amount { Amount, fixed }
+import ./frame { Frame, Vector }
+import ./linear { Linear, larger, mix, past_corner }
+import ./region { Region }
+import ./ruler { Ruler, Side }
+
+// These are the solids of primitive.stet, with sizes that range.
+pub type Profile = sphere(Amount) | box(Cuboid) | cylinder(Cylinder) | cone(Cone) | torus(Torus)
+
+pub data Cuboid { size: Vector, rounding: Amount }
+pub data Cylinder { radius: Amount, height: Amount, rounding: Amount }
+pub data Cone { bottom_radius: Amount, top_radius: Amount, height: Amount }
+pub data Torus { ring_radius: Amount, tube_radius: Amount }
+
+// Returns half of each side of the box that it stands in.
+pub fn Profile.half_size(self) -> Vector {
+  match self {
+    :sphere(radius) => round(radius, radius)
+    :box(Cuboid { size, .. }) => size.times(fixed(0.5))
+    :cylinder(Cylinder { radius, height, .. }) => round(radius, height.half())
+    :cone(Cone { bottom_radius, top_radius, height }) =>
+      round(amount.larger(bottom_radius, top_radius), height.half())
+    :torus(Torus { ring_radius, tube_radius }) => round(ring_radius.plus(tube_radius), tube_radius)
+  }
+}
+
+fn round(radius: Amount, half_height: Amount) -> Vector {
+  Vector { x: radius, y: radius, z: half_height }
+}
+
+// The planes across one of a solid's own axes: its box's two faces, and the one between them.
+data Planes { first: Ruler, middle: Ruler, last: Ruler }
+
+fn Planes.new(frame: Frame, axis: Axis, half: Vector) -> Planes {
+  (middle, reach) = (half.along(2), half.along(axis))
+  Planes {
+    first: Ruler(frame, axis, middle.plus(reach.times(fixed(-1.0)))).reversed(),
+    middle: Ruler(frame, axis, middle),
+    last: Ruler(frame, axis, middle.plus(reach)),
+  }
+}
+
+fn Planes.is_tame(self) -> Bool { @first.is_tame() and @middle.is_tame() and @last.is_tame() }
+
+fn Planes.past_ends(self, at: Region, side: Side) -> Linear {
+  larger(@first.past(at, side), @last.past(at, side))
+}
+
+// `steepness` is the most that its frame lengthens a distance.
+pub type Envelope { profile: Profile, x: Planes, y: Planes, z: Planes, steepness: F64 }
+
+// Returns none if the frame's bounds are too loose to work with.
+pub fn Envelope.of(take profile: Profile, frame: Frame) -> Envelope? {
+  half = profile.half_size()
+  (x, y, z) = (Planes(frame, 0, half), Planes(frame, 1, half), Planes(frame, 2, half))
+  if not (x.is_tame() and y.is_tame() and z.is_tame()) { return none }
+  Envelope { profile, x, y, z, steepness: frame.most_stretch }
+}
+
+// For every value of the ranges, bounds a function that's negative inside the solid and positive
+// outside it.
+pub fn Envelope.field(self, at: Region) -> Linear { @blended(side => @field_of(at, side)) }
+
+// Returns one version's field. A point is the further out the larger each reading and the rounding
+// are, and the smaller each radius is, so a version takes one end of each.
+fn Envelope.field_of(self, at: Region, side: Side) -> Linear {
+  match @profile {
+    :sphere(radius) => {
+      past_corner(@from_axis(at, side), @z.middle.distance(at, side))
+        .plus(-side.pick(radius.values))
+    }
+    :box(Cuboid { rounding, .. }) => {
+      edge = side.opposite().pick(rounding.values)
+      upright = past_corner(@x.past_ends(at, side).plus(edge), @y.past_ends(at, side).plus(edge))
+      past_corner(upright, @z.past_ends(at, side).plus(edge)).plus(-edge)
+    }
+    :cylinder(Cylinder { radius, rounding, .. }) => {
+      edge = side.opposite().pick(rounding.values)
+      past_corner(@past_wall(at, side, radius).plus(edge), @z.past_ends(at, side).plus(edge))
+        .plus(-edge)
+    }
+    :cone(cone) => larger(@past_slope(at, side, cone), @z.past_ends(at, side))
+    :torus(Torus { ring_radius, tube_radius }) => {
+      within = @past_wall(at, side.opposite(), ring_radius).negated()
+      from_ring = larger(@past_wall(at, side, ring_radius), within)
+      past_corner(from_ring, @z.middle.distance(at, side)).plus(-side.pick(tube_radius.values))
+    }
+  }
+}
+
+fn Envelope.from_axis(self, at: Region, side: Side) -> Linear {
+  past_corner(@x.middle.distance(at, side), @y.middle.distance(at, side))
+}
+
+fn Envelope.past_wall(self, at: Region, side: Side, radius: Amount) -> Linear {
+  @from_axis(at, side).plus(-side.pick(radius.values))
+}
+
+fn Envelope.past_slope(self, at: Region, side: Side, cone: Cone) -> Linear {
+  flare = side.pick(cone.top_radius.values) - side.pick(cone.bottom_radius.values)
+
+  // If it widens upward, it's narrowest at a point when it's tall and its foot is near.
+  foot = if flare > 0.0 { side } else { side.opposite() }
+  height = foot.opposite().pick(cone.height.values)
+  slant = (flare * flare + height * height).sqrt()
+  wall = @past_wall(at, side, cone.bottom_radius)
+  mix(wall, height / slant, @z.first.past(at, foot), flare / slant)
+}
+
+// Returns a field for each smooth part of the surface, as `Primitive.faces` does.
+pub fn Envelope.faces(self, at: Region) -> List<Linear> {
+  match @profile {
+    :box(Cuboid { rounding, .. }) if rounding.values.high <= 0.0 =>
+      @ends(@x, at) + @ends(@y, at) + @ends(@z, at)
+    :cylinder(Cylinder { radius, rounding, .. }) if rounding.values.high <= 0.0 =>
+      @ends(@z, at) + [@blended(side => @past_wall(at, side, radius))]
+    :cone(cone) => @ends(@z, at) + [@blended(side => @past_slope(at, side, cone))]
+    else => [@field(at)]
+  }
+}
+
+fn Envelope.ends(self, planes: Planes, at: Region) -> List<Linear> {
+  [@blended(side => planes.first.past(at, side)), @blended(side => planes.last.past(at, side))]
+}
+
+fn Envelope.blended(self, version: fn(Side) -> Linear) -> Linear {
+  between(version(:inner), version(:outer)).times(@steepness)
+}
+
+// Returns a field that's only sure to be negative where the inner one is, and only sure to be
+// positive where the outer one is. It slopes like whichever of their surfaces cross the region.
+fn between(inner: Linear, outer: Linear) -> Linear {
+  match (inner.may_be_zero(), outer.may_be_zero()) {
+    (false, false) => linear.spanning(outer, inner, linear.constant(0.0))
+    (true, false) => linear.spanning(outer, inner, inner)
+    (false, true) => linear.spanning(outer, inner, outer)
+    (true, true) => {
+      // Two fields for one plane have to be as steep as each other, or their slack would hide it.
+      most = max(inner.reach(), outer.reach())
+      (low, high) = (outer.times(most / outer.reach()), inner.times(most / inner.reach()))
+      linear.spanning(low, high, mix(low, 0.5, high, 0.5))
+    }
+  }
+}
