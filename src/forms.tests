@@ -1,3 +1,5 @@
+import ./interval { Interval }
+
 fn given(values: [(Label, F64)]) -> List<Argument> {
   values.map(((label, value)) => Argument {
     label,
@@ -41,4 +43,39 @@ test "a motion leaves alone the axes that it doesn't name" {
 
 test "a stretch can't flatten or mirror" {
   expect Motion.stretch.placements(given([(:x, each(0.0, -1.0))])) fails Problem { .. }
+}
+
+type Small = Int where -1 <= it <= 6
+
+// Each argument goes steadily between two values, so if both ends are allowed, all between them
+// are.
+test "arguments that range are accepted exactly when both of their ends are" (
+  ends: [(Small, Small); 4],
+) {
+  t = amount.of_dimension(0, Interval { low: 0.0, high: 1.0 })
+  amounts = ends.map(((from, to)) => t.times(fixed(F64(to - from))).plus(fixed(F64(from))))
+  values = [ends.map(end => F64(end.0)), ends.map(end => F64(end.1))]
+  for form in Form.all {
+    labels = labels_of(form)
+    expect is_accepted(() => form.profile(ranged(labels, amounts)))
+      == values.all(end => is_accepted(() => form.primitive(labeled(labels, end))))
+  }
+
+  for motion in Motion.all {
+    expect is_accepted(() => motion.steps(ranged(motion_labels, amounts)))
+      == values.all(end => is_accepted(() => motion.placements(labeled(motion_labels, end))))
+  }
+}
+
+fn ranged(labels: [Label], amounts: [Amount]) -> List<Ranged> {
+  List.filled_by(labels.size, at => Ranged { label: labels[at], amount: amounts[at] })
+}
+
+fn labeled(labels: [Label], values: [F64]) -> List<Argument> {
+  given(List.filled_by(labels.size, at => (labels[at], values[at])))
+}
+
+fn is_accepted<T, E>(make: fn() -> T fails E) -> Bool {
+  _ = make() catch _ { return false }
+  true
 }
