@@ -4,9 +4,10 @@
 import vectors { Axis }
 import ./amount { Amount, fixed }
 import ./frame { Frame, Vector }
+import ./interval { Side }
 import ./linear { Linear, larger, mix, past_corner }
-import ./region { Region }
-import ./ruler { Ruler, Side }
+import ./region { Extent, Region }
+import ./ruler { Ruler }
 
 // These are the solids of primitive.stet, with sizes that range.
 pub type Profile = sphere(Amount) | box(Cuboid) | cylinder(Cylinder) | cone(Cone) | torus(Torus)
@@ -17,7 +18,7 @@ pub data Cone { bottom_radius: Amount, top_radius: Amount, height: Amount }
 pub data Torus { ring_radius: Amount, tube_radius: Amount }
 
 // Returns half of each side of the box that it stands in.
-pub fn Profile.half_size(self) -> Vector {
+fn Profile.half_size(self) -> Vector {
   match self {
     :sphere(radius) => round(radius, radius)
     :box(Cuboid { size, .. }) => size.times(fixed(0.5))
@@ -30,6 +31,41 @@ pub fn Profile.half_size(self) -> Vector {
 
 fn round(radius: Amount, half_height: Amount) -> Vector {
   Vector { x: radius, y: radius, z: half_height }
+}
+
+pub fn Profile.extent(self, frame: Frame, side: Side) -> Extent {
+  half = @half_size()
+  frame.extent(half.along(2), half, side)
+}
+
+// Returns some lengths that vary about as much as its surface moves.
+pub fn Profile.landmarks(self, frame: Frame) -> List<Amount> {
+  radii: List<Amount> = match self {
+    :box(Cuboid { rounding, .. }) | :cylinder(Cylinder { rounding, .. }) => [rounding]
+    :cone(Cone { bottom_radius, top_radius, .. }) => [bottom_radius, top_radius]
+    :sphere(_) | :torus(_) => []
+  }
+
+  half = @half_size()
+  var lengths = radii.map(radius => radius.times(fixed(frame.most_stretch)))
+
+  // No motion of its box leaves all four of these corners in place.
+  for (across, back, up) in [
+    (1.0, 1.0, 0.0),
+    (-1.0, -1.0, 0.0),
+    (1.0, -1.0, 2.0),
+    (-1.0, 1.0, 2.0),
+  ] {
+    Vector { x, y, z } = frame.point(Vector {
+      x: half.x.times(fixed(across)),
+      y: half.y.times(fixed(back)),
+      z: half.z.times(fixed(up)),
+    })
+
+    lengths += [x, y, z]
+  }
+
+  lengths
 }
 
 // The planes across one of a solid's own axes: its box's two faces, and the one between them.
@@ -50,15 +86,33 @@ fn Planes.past_ends(self, at: Region, side: Side) -> Linear {
   larger(@first.past(at, side), @last.past(at, side))
 }
 
-// `steepness` is the most that its frame lengthens a distance.
-pub type Envelope { profile: Profile, x: Planes, y: Planes, z: Planes, steepness: F64 }
+pub type Envelope {
+  profile: Profile,
+  x: Planes,
+  y: Planes,
+  z: Planes,
+  pub readonly extent: Extent,
+
+  // These are its frame's.
+  most_stretch: F64,
+  pub readonly distortion: F64,
+}
 
 // Returns none if the frame's bounds are too loose to work with.
 pub fn Envelope.of(take profile: Profile, frame: Frame) -> Envelope? {
   half = profile.half_size()
   (x, y, z) = (Planes(frame, 0, half), Planes(frame, 1, half), Planes(frame, 2, half))
   if not (x.is_tame() and y.is_tame() and z.is_tame()) { return none }
-  Envelope { profile, x, y, z, steepness: frame.most_stretch }
+  extent = profile.extent(frame, :outer)
+  Envelope {
+    profile,
+    x,
+    y,
+    z,
+    extent,
+    most_stretch: frame.most_stretch,
+    distortion: frame.distortion,
+  }
 }
 
 // For every value of the ranges, bounds a function that's negative inside the solid and positive
@@ -128,7 +182,7 @@ fn Envelope.ends(self, planes: Planes, at: Region) -> List<Linear> {
 }
 
 fn Envelope.blended(self, version: fn(Side) -> Linear) -> Linear {
-  between(version(:inner), version(:outer)).times(@steepness)
+  between(version(:inner), version(:outer)).times(@most_stretch)
 }
 
 // Returns a field that's only sure to be negative where the inner one is, and only sure to be

@@ -41,7 +41,7 @@ test "an envelope's fields agree with the model of a solid within it" (seed: u32
   steps = List.filled_by(rng.below(3), _ => any_step(edit rng, t, value))
 
   var frame = Frame(), solid = Solid.primitive(plain)
-  for (step, _) in steps { frame = frame.inside(step) }
+  for (step, _) in steps { frame.enter(step) }
   for (_, placement) in reverse steps { solid = :placed(solid, placement) }
 
   envelope = Envelope.of(profile, frame) else panic("its chain is short")
@@ -66,10 +66,10 @@ test "a face that no range moves is sharp, and one that's moved spans just its t
   t = amount.of_dimension(0, Interval { low: 1.0, high: 2.0 })
   rounding = fixed(each(0.0, 0.01))
   drum = Profile.cylinder(Cylinder { radius: fixed(20.0), height: fixed(1.0), rounding })
-  frame = Frame()
-    .inside(:move(Vector { x: t, y: t, z: t }))
-    .inside(:turn(2, t))
-    .inside(:stretch(Vector { x: t, y: t, z: fixed(10.0).minus(t) }))
+  var frame = Frame()
+  frame.enter(:move(Vector { x: t, y: t, z: t }))
+  frame.enter(:turn(2, t))
+  frame.enter(:stretch(Vector { x: t, y: t, z: fixed(10.0).minus(t) }))
   envelope = Envelope.of(drum, frame) else panic("its chain is short")
 
   top = envelope.field(Extent { low: vec3(0.0, 0.0, 9.0), high: vec3(1.0, 1.0, 12.0) }.region())

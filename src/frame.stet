@@ -2,7 +2,9 @@
 
 import vectors { Axis, vec3 }
 import ./amount { Amount, fixed }
+import ./interval { Side }
 import ./linear { Triple }
+import ./region { Extent }
 
 pub data Vector { x: Amount, y: Amount, z: Amount }
 
@@ -11,6 +13,8 @@ pub fn Vector.of(point: Triple) -> Vector {
 }
 
 pub fn Vector.map(self, f: fn(Amount) -> F64) -> Triple { vec3(f(@x), f(@y), f(@z)) }
+
+fn Vector.largest(self) -> F64 { max(@x.values.high, max(@y.values.high, @z.values.high)) }
 
 // Returns just its part along one axis.
 pub fn Vector.along(self, axis: Axis) -> Vector {
@@ -44,18 +48,17 @@ fn Basis.scaled(self, by: Vector) -> Basis {
   Basis { x: @x.times(by.x), y: @y.times(by.y), z: @z.times(by.z) }
 }
 
-fn Basis.turned(self, axis: Axis, degrees: Amount) -> Basis {
-  (cosine, sine) = degrees.cosine_and_sine()
-  back = sine.negated()
+fn Basis.turn(edit self, axis: Axis, degrees: Amount) {
   match axis {
-    0 => Basis { ..self, y: mix(@y, cosine, @z, sine), z: mix(@y, back, @z, cosine) }
-    1 => Basis { ..self, z: mix(@z, cosine, @x, sine), x: mix(@z, back, @x, cosine) }
-    else => Basis { ..self, x: mix(@x, cosine, @y, sine), y: mix(@x, back, @y, cosine) }
+    0 => (@y, @z) = turned(@y, @z, degrees)
+    1 => (@z, @x) = turned(@z, @x, degrees)
+    else => (@x, @y) = turned(@x, @y, degrees)
   }
 }
 
-fn mix(a: Vector, a_weight: Amount, b: Vector, b_weight: Amount) -> Vector {
-  a.times(a_weight).plus(b.times(b_weight))
+fn turned(a: Vector, b: Vector, degrees: Amount) -> (Vector, Vector) {
+  (cosine, sine) = degrees.cosine_and_sine()
+  (a.times(cosine).plus(b.times(sine)), a.times(sine.negated()).plus(b.times(cosine)))
 }
 
 // A point's own coordinates are the weights of the axes that lead to it from the origin. Each is
@@ -67,6 +70,9 @@ pub type Frame {
 
   // The most that it multiplies any distance by.
   pub readonly most_stretch: F64 = 1.0,
+
+  // At least what `Solid.distortion` gives, though that multiplies in the other order.
+  pub readonly distortion: F64 = 1.0 + 1e-12,
 }
 
 pub fn Frame.new() -> Frame {
@@ -79,20 +85,20 @@ pub fn Frame.new() -> Frame {
   Frame { origin: Vector.of(Triple.zero()), normals: axes, axes }
 }
 
-// Returns the frame of a part that's placed by the step, within this one.
-pub fn Frame.inside(self, step: Step) -> Frame {
+// Becomes the frame of a part that's placed by the step. So the outermost step is entered first.
+pub fn Frame.enter(edit self, step: Step) {
   match step {
-    :move(offset) => Frame { ..self, origin: @point(offset) }
+    :move(offset) => @origin = @point(offset)
     :stretch(by) => {
       one = fixed(1.0)
       inverse = Vector { x: one.over(by.x), y: one.over(by.y), z: one.over(by.z) }
-      most_stretch = @most_stretch * by.map(factor => factor.values.high).max_abs_component()
-      Frame { ..self, axes: @axes.scaled(by), normals: @normals.scaled(inverse), most_stretch }
+      (@axes, @normals) = (@axes.scaled(by), @normals.scaled(inverse))
+      @most_stretch *= by.largest()
+      @distortion *= max(by.largest(), inverse.largest())
     }
-    :turn(axis, degrees) => Frame {
-      ..self,
-      axes: @axes.turned(axis, degrees),
-      normals: @normals.turned(axis, degrees),
+    :turn(axis, degrees) => {
+      @axes.turn(axis, degrees)
+      @normals.turn(axis, degrees)
     }
   }
 }
@@ -106,3 +112,16 @@ pub fn Frame.point(self, own: Vector) -> Vector {
 pub fn Frame.normal(self, axis: Axis) -> read Vector {
   if axis == 0 { @normals.x } else if axis == 1 { @normals.y } else { @normals.z }
 }
+
+// Returns an extent that's within a box's own wherever it's placed, or one that's around it. The
+// inner one's ends cross if the box moves by more than its size.
+pub fn Frame.extent(self, middle: Vector, half: Vector, side: Side) -> Extent {
+  (center, edges) = (@point(middle), @axes.scaled(half))
+  reach = edges.x.lengths(side) + edges.y.lengths(side) + edges.z.lengths(side)
+  Extent {
+    low: center.map(each => side.opposite().pick(each.values)) - reach,
+    high: center.map(each => side.pick(each.values)) + reach,
+  }
+}
+
+fn Vector.lengths(self, side: Side) -> Triple { @map(each => side.pick(each.values.abs())) }

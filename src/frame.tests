@@ -11,7 +11,7 @@ test "a frame takes a point to where its placements do, and back again" (seed: u
 
   own = any_triple(edit rng, -9.0, 9.0)
   var frame = Frame(), placed = Extent { low: own, high: own }.region()
-  for (step, _) in steps { frame = frame.inside(step) }
+  for (step, _) in steps { frame.enter(step) }
   for (_, placement) in reverse steps { placed = placed.placed(placement) }
 
   (found, point) =

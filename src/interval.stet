@@ -18,7 +18,23 @@ pub fn Interval.at(self, share: F64) -> F64 {
 pub fn Interval.middle(self) -> F64 { @at(0.5) }
 pub fn Interval.radius(self) -> F64 { @high / 2.0 - @low / 2.0 }
 
+pub fn Interval.abs(self) -> Interval {
+  Interval { low: max(max(@low, -@high), 0.0), high: max(-@low, @high) }
+}
+
 pub fn Interval.halves(self) -> (Interval, Interval) {
   middle = @middle()
   (Interval { low: @low, high: middle }, Interval { low: middle, high: @high })
+}
+
+// A part's inner version is within the part whatever the values, and its outer one is around it.
+pub type Side = inner | outer
+
+pub fn Side.opposite(self) -> Side {
+  if self is :inner { :outer } else { :inner }
+}
+
+// Returns the value that a size has in this version.
+pub fn Side.pick(self, size: Interval) -> F64 {
+  if self is :inner { size.low } else { size.high }
 }

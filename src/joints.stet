@@ -54,6 +54,8 @@ fn choices_in(solid: Solid, at: Region, scale: F64, edit surfaces: List<Linear>)
     match inner {
       :primitive(primitive) =>
         return choices_within(primitive.faces(region), inner_scale, edit surfaces)
+      :enveloped(around) =>
+        return choices_within(around.value.faces(region), inner_scale, edit surfaces)
       :placed(next, placement) => {
         region = region.placed(placement.inverse())
         inner_scale *= placement.most_stretch()
@@ -76,7 +78,7 @@ spec fn layers(solid: Solid) -> Int {
   claim result >= 0
 
   match solid {
-    :primitive(_) => 0
+    :primitive(_) | :enveloped(_) => 0
     :placed(inner, _) => 1 + layers(inner)
     :combined(_, a, b) => 1 + max(layers(a), layers(b))
   }

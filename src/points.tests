@@ -12,6 +12,7 @@ import ./solid { Combination, Solid }
 pub fn has(solid: Solid, p: Triple) -> Bool {
   match solid {
     :primitive(primitive) => primitive_has(primitive, p)
+    :enveloped(_) => panic("the model is of one solid")
     :placed(inner, :move(offset)) => has(inner, p - offset)
     :placed(inner, :stretch(factor)) => has(inner, p / factor)
     :placed(inner, :turn(Turn { axis, cosine, sine })) => {

@@ -44,7 +44,12 @@ pub spec fn are_complete(parts: [Part], slots: Int) -> Bool {
   every id, part in parts { part.is_complete(id, slots) }
 }
 
-pub type Program { pub readonly numbers: Numbers, parts: List<Part>, body: PartId, cavity: PartId }
+pub type Program {
+  pub readonly numbers: Numbers,
+  pub readonly parts: List<Part>,
+  pub readonly body: PartId,
+  pub readonly cavity: PartId,
+}
   claim are_complete(@parts, @numbers.formulas.size), @body < @parts.size, @cavity < @parts.size
 
 pub fn Program.new(
@@ -87,7 +92,7 @@ fn Program.solid(self, id: PartId, values: [F64]) -> Solid {
   }
 }
 
-fn arguments(operands: [Operand], values: [F64]) -> List<Argument> {
+pub fn arguments(operands: [Operand], values: [F64]) -> List<Argument> {
   proved require are_below(operands, values.size)
 
   claim every operand in operands {
@@ -102,7 +107,7 @@ fn arguments(operands: [Operand], values: [F64]) -> List<Argument> {
 }
 
 // Without a limit, stretches of stretches could make a field overflow.
-const max_distortion = 1e12
+pub const max_distortion = 1e12
 
 fn grid_for(whole: Solid, name: Str) -> Block {
   if whole.distortion() > max_distortion {

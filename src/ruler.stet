@@ -3,21 +3,9 @@
 import vectors { Axis, vec3 }
 import ./amount { Amount }
 import ./frame { Frame, Vector }
-import ./interval { Interval }
+import ./interval { Interval, Side }
 import ./linear { Linear, Triple, mix }
 import ./region { Region }
-
-// A part's inner version is within the part whatever the values, and its outer one is around it.
-pub type Side = inner | outer
-
-pub fn Side.opposite(self) -> Side {
-  if self is :inner { :outer } else { :inner }
-}
-
-// Returns the value that a size has in this version.
-pub fn Side.pick(self, size: Interval) -> F64 {
-  if self is :inner { size.low } else { size.high }
-}
 
 // In the part's own units, a point p is `scale * (normal.dot(p) - offset)` past the plane. The
 // bracket is only right to within `tilt.dot((p - pivot).abs())`.

@@ -1,11 +1,14 @@
 // Solids that are built from others.
 
+import ./envelope { Envelope }
 import ./linear { Linear, larger, mix }
 import ./primitive { Primitive }
 import ./region { Extent, Placement, Region }
 
 pub type Solid =
   | primitive(Primitive)
+  // Any of a range of primitives. What a field says of the solid holds whichever one it is.
+  | enveloped(Box<Envelope>)
   | placed(Solid, Placement)
   | combined(Combination, Solid, Solid)
 
@@ -21,6 +24,7 @@ pub const contact = 1e-7
 pub fn Solid.field(self, at: Region, thinnest: F64 = contact) -> Linear {
   match self {
     :primitive(primitive) => primitive.field(at)
+    :enveloped(around) => around.value.field(at)
     :placed(solid, placement) => {
       inner = at.placed(placement.inverse())
       if placement is not :stretch(_) { return solid.field(inner, thinnest) }
@@ -90,6 +94,7 @@ pub fn Solid.extent(self) -> Extent? {
 fn Solid.cover(self) -> List<Region> {
   match self {
     :primitive(primitive) => [primitive.extent().region()]
+    :enveloped(around) => [around.extent.region()]
     :placed(solid, placement) => solid.cover().map(region => region.placed(placement))
     :combined(:union, a, b) => a.cover() + b.cover()
     :combined(:difference, a, _) => a.cover()
@@ -109,6 +114,7 @@ fn Solid.cover(self) -> List<Region> {
 pub fn Solid.distortion(self) -> F64 {
   match self {
     :primitive(_) => 1.0
+    :enveloped(around) => around.distortion
     :placed(solid, :stretch(by)) => {
       most = by.map(factor => max(factor, 1.0 / factor))
       solid.distortion() * max(most.x, max(most.y, most.z))

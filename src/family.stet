@@ -1,0 +1,156 @@
+// All the bottles whose dimensions are within some intervals, as one shape. Each of its fields
+// holds for every one of them, so whatever a study finds out about that shape does too.
+
+import ./amount { Amount, Doubt, fixed }
+import ./cut
+import ./envelope { Envelope, Profile }
+import ./forms { Motion, Ranged }
+import ./frame { Frame, Vector }
+import ./grid { Block, Microns, max_microns, microns_per_mm }
+import ./interval { Interval, Side }
+import ./program { Operand, PartId, Program }
+import ./region { Extent }
+import ./solid { Solid }
+import ./study { Shape }
+
+pub data Family {
+  // Its grids cover each bottle's own.
+  shape: Shape,
+
+  // No bottle's own grid for its cavity ends below this.
+  lowest_top: Microns,
+
+  // The dimension whose range moves some surface the furthest. This only guides the work.
+  main_dimension: Size?,
+}
+
+// Fails unless it's sure that `Program.shape` accepts all of the values.
+pub fn Family.of(source: Program, ranges: [Interval]) -> Family fails Doubt {
+  proved require ranges.size == source.numbers.dimensions.size
+
+  claim never panics except [cut.field_is_broken, "deep recursion"]
+  claim terminates
+
+  amounts = source.numbers.evaluate_over(ranges)
+  parts = Parts { source, values: amounts.map(each => each.values.low), amounts }
+  var sways = List.filled(ranges.size, 0.0)
+  body = parts.solid(source.body, none, 1.0, edit sways)
+  cavity = parts.solid(source.cavity, none, 1.0, edit sways)
+  if max(body.distortion(), cavity.distortion()) > program.max_distortion { fail Doubt {} }
+
+  (body_grid, _) = parts.grid_and_lowest_top(source.body) else fail Doubt {}
+  (cavity_grid, lowest_top) = parts.grid_and_lowest_top(source.cavity) else fail Doubt {}
+  Family {
+    shape: Shape { body, body_grid, cavity, cavity_grid },
+    lowest_top,
+    main_dimension: if sways.any(sway => sway > 0.0) {
+      sways.find_max_by(sway => sway)
+    } else {
+      none
+    },
+  }
+}
+
+// A program's parts, with bounds on its formulas. `values` are those of the ones that are fixed.
+type Parts { source: read Program, amounts: List<Amount>, values: List<F64> }
+  claim @amounts.size == @values.size == @source.numbers.formulas.size
+
+// A part that no range reaches is built as it is for one bottle, so its joints are still seen.
+// `within` has the motions around the part, from the outermost one that ranges, and `lever` is the
+// most that those beyond it lengthen a distance.
+fn Parts.solid(self, id: PartId, within: Box<Frame>?, lever: F64, edit sways: [F64]) -> Solid
+    fails Doubt {
+  proved require id < @source.parts.size
+  decreases id
+
+  claim terminates
+
+  match @source.parts[id] {
+    :form(form, operands) if within is none and @are_fixed(operands) =>
+      :primitive(form.primitive(program.arguments(operands, @values)) catch _ { fail Doubt {} })
+    :form(form, operands) => enveloped(form.profile(@ranged(operands)), within, lever, edit sways)
+    :placed(inner, motion, operands) if within is none and @are_fixed(operands) => {
+      placements = motion.placements(program.arguments(operands, @values)) catch _ { fail Doubt {} }
+      longer = lever * (placements.first()?.most_stretch() else 1.0)
+      var placed = @solid(inner, none, longer, edit sways)
+      for placement in placements { placed = :placed(placed, placement) }
+      placed
+    }
+    :placed(inner, motion, operands) =>
+      @solid(inner, moved(within, motion, @ranged(operands)), lever, edit sways)
+    :combined(how, a, b) =>
+      :combined(how, @solid(a, within, lever, edit sways), @solid(b, within, lever, edit sways))
+  }
+}
+
+fn Parts.are_fixed(self, operands: [Operand]) -> Bool {
+  proved require program.are_below(operands, @amounts.size)
+
+  operands.all(operand => @amounts[operand.slot].is_fixed())
+}
+
+fn Parts.ranged(self, operands: [Operand]) -> List<Ranged> {
+  proved require program.are_below(operands, @amounts.size)
+
+  claim every operand in operands {
+    any argument in result { argument.label == operand.label }
+  }
+
+  operands.map(operand => Ranged { label: operand.label, amount: @amounts[operand.slot] })
+}
+
+// A frame is boxed to keep it off the stack of the recursion.
+fn moved(within: Box<Frame>?, motion: Motion, arguments: [Ranged]) -> Box<Frame> {
+  var inner = unboxed(within)
+  steps = motion.steps(arguments)
+  for step in reverse steps { inner.enter(step) }
+  Box.of(inner)
+}
+
+fn unboxed(within: Box<Frame>?) -> Frame { within?.value else Frame() }
+
+fn enveloped(take profile: Profile, within: Box<Frame>?, lever: F64, edit sways: [F64]) -> Solid {
+  placed = unboxed(within)
+  for landmark in profile.landmarks(placed) {
+    for at in 0..sways.size { sways[at] = max(sways[at], lever * landmark.sway(at)) }
+  }
+
+  :enveloped(Box.of(Envelope.of(profile, placed) else fail Doubt {}))
+}
+
+// In millimeters. It's well over the rounding in one bottle's own extent, and well under a cell.
+const margin = 1e-4
+
+// Returns none if some bottle's extent may be empty, or too far from the origin.
+fn Parts.grid_and_lowest_top(self, id: PartId) -> (Block, Microns)? {
+  proved require id < @source.parts.size
+
+  (inner, outer) = (try @extent(id, none, :inner), try @extent(id, none, :outer))
+  around = try cut.grid_around(Extent { low: outer.low - margin, high: outer.high + margin })
+  (around, try (inner.high.z * microns_per_mm).floor().to_int(-max_microns, max_microns))
+}
+
+// Returns a box that's within what `Solid.extent` gives for each bottle, or one that's around it.
+fn Parts.extent(self, id: PartId, within: Box<Frame>?, side: Side) -> Extent? fails Doubt {
+  proved require id < @source.parts.size
+  decreases id
+
+  claim terminates
+
+  match @source.parts[id] {
+    :form(form, operands) => form.profile(@ranged(operands)).extent(unboxed(within), side)
+    :placed(inner, motion, operands) =>
+      @extent(inner, moved(within, motion, @ranged(operands)), side)
+    :combined(:union, a, b) => {
+      first = @extent(a, within, side)
+      second = @extent(b, within, side) else return first
+      first?.joined(second) else second
+    }
+    :combined(:difference, a, _) => @extent(a, within, side)
+    :combined(:intersection, a, b) => {
+      Extent { low, high } =
+        try (try @extent(a, none, side)).shared_with(try @extent(b, none, side))
+      unboxed(within).extent(Vector.of((low + high) / 2.0), Vector.of((high - low) / 2.0), side)
+    }
+  }
+}

@@ -1,0 +1,116 @@
+import random
+import ./compiler
+import ./joints
+import ./numbers { Setting }
+import ./points { any_triple, has }
+
+// Returns a formula that's within `swing` of `middle`, since `s` and `t` are from -1 to 1.
+fn any_formula(edit rng: random.Rng, middle: F64, swing: F64) -> Text {
+  causes = ["0.3", "0.3", "s", "t", "-s", "s * t", "t * t", "s / (2 + t)"]
+  "{middle} + {swing * rng.float()} * {causes[rng.below(causes.size)]}"
+}
+
+fn any_solid(edit rng: random.Rng, depth: Int) -> Text {
+  if depth == 0 {
+    [a, b, c] = List.filled_by(3, _ => any_formula(edit rng, 14.0, 15.0)) else panic("it has three")
+    small = if rng.below(2) == 0 { "0" } else { any_formula(edit rng, 2.0, 2.2) }
+    return match rng.below(5) {
+      0 => "sphere(diameter: {a})"
+      1 => "box(width: {a}, depth: {b}, height: {c}, rounding: {small})"
+      2 => "cylinder(diameter: {a}, height: {b}, rounding: {small})"
+      3 => "cone(bottom: {a}, top: {b}, height: {c})"
+      else => "torus(diameter: {a}, thickness: 3 + {small})"
+    }
+  }
+
+  inner = any_solid(edit rng, depth - 1)
+  if rng.below(2) == 0 {
+    return "({inner} {["+", "-", "&"][rng.below(3)]} {any_solid(edit rng, depth - 1)})"
+  }
+
+  (motion, middle, swing) =
+    [("move", 0.0, 15.0), ("stretch", 1.0, 1.1), ("turn", 0.0, 180.0)][rng.below(3)]
+  by = ["x", "y", "z"]
+    .filter(_ => rng.below(3) > 0)
+    .map(axis => "{axis}: {any_formula(edit rng, middle, swing)}")
+  "{inner}.{motion}({by.join(", ")})"
+}
+
+const sliders = "dimension s = 0 from -1 to 1 dimension t = 0 from -1 to 1"
+
+fn any_range(edit rng: random.Rng) -> Interval {
+  (middle, radius) = (2.0 * rng.float() - 1.0, rng.float().powi(3))
+  Interval { low: max(middle - radius, -1.0), high: min(middle + radius, 1.0) }
+}
+
+fn expect_fields_to_hold(edit rng: random.Rng, all: Solid, one: Solid) {
+  for _ in 0..30 {
+    middle = any_triple(edit rng, -10.0, 15.0)
+    half = any_triple(edit rng, -4.0, 3.0).map(power => power.exp2())
+    field = joints.field(all, Extent { low: middle - half, high: middle + half }.region())
+    for _ in 0..10 {
+      at = any_triple(edit rng, -2.0, 2.0).map(share => share.clamp(-1.0, 1.0))
+      estimate = field.center + field.slope.dot(at)
+      expect if has(one, middle + half * at) {
+        estimate <= field.slack
+      } else {
+        estimate >= -field.slack
+      }
+    }
+  }
+}
+
+test "each bottle of a family is sound, and agrees with the family's grids and fields" (seed: u32) {
+  var rng = random.new(seed)
+  (body, cavity) = (any_solid(edit rng, rng.below(4)), any_solid(edit rng, rng.below(4)))
+  source = compiler.compile("{sliders} body = {body} cavity = {cavity}")
+  ranges = [any_range(edit rng), any_range(edit rng)]
+  Family { shape: all, lowest_top, .. } = Family.of(source, ranges) catch _ { return }
+
+  for _ in 0..6 {
+    one = source.shape([
+      Setting { name: "s", value: ranges[0].at(F64(rng.below(4)) / 3.0) },
+      Setting { name: "t", value: ranges[1].at(F64(rng.below(4)) / 3.0) },
+    ])
+
+    expect all.body_grid.joined(one.body_grid) == all.body_grid
+    expect all.cavity_grid.joined(one.cavity_grid) == all.cavity_grid
+    expect lowest_top <= one.cavity_grid.z.high
+    expect_fields_to_hold(edit rng, all.body, one.body)
+    expect_fields_to_hold(edit rng, all.cavity, one.cavity)
+  }
+}
+
+fn family_of(body: Str, low: F64) -> Family {
+  source = compiler.compile("{sliders} ball = sphere(diameter: 9) cavity = ball body = {body}")
+  Family.of(source, [Interval { low: -1.0, high: 1.0 }, Interval { low, high: 1.0 }])
+}
+
+test "a family is only made once each kind of mistake is ruled out" {
+  body = each(
+    "sphere(diameter: t * t)",
+    "ball - sphere(diameter: t)",
+    "ball unused = 1 / t",
+    "ball & ball.move(x: 9 - 5 * t)",
+    "ball.move(x: 1000 - 10 * t)",
+    "ball - ball.stretch(x: 1000000).stretch(x: 500000).stretch(x: 2 - t)",
+  )
+
+  expect family_of(body, -0.1) fails Doubt { .. }
+  expect family_of(body, 0.5) succeeds
+}
+
+test "a solid that isn't used doesn't have its sizes checked" {
+  expect family_of("ball unused = sphere(diameter: t)", -1.0) succeeds
+}
+
+test "the main dimension is the one that moves a surface furthest" {
+  expect family_of("ball.move(x: s).stretch(y: 1.5 + t / 2)", -1.0).main_dimension == 1
+  expect family_of("ball.move(x: s).stretch(x: 9) + ball.move(x: 5 * t)", -1.0).main_dimension == 0
+  expect family_of("ball", -1.0).main_dimension is none
+}
+
+test "a turn about several axes takes them in order" {
+  grid = family_of("ball.move(z: 20).turn(x: 90 + t, z: 90)", 0.5).shape.body_grid
+  expect grid.x.low > 19_000
+}
