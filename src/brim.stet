@@ -84,6 +84,16 @@ pub fn BrimSearch.new(take body: Solid, take cavity: Solid, grid: Block) -> Brim
   BrimSearch { body, cavity, grid, leads }
 }
 
+// From now on, it only searches the part of its grid that's above the floor.
+pub fn BrimSearch.skip_to(edit self, floor: Int) {
+  claim @work == old @work and @grid.z.high == old @grid.z.high
+  claim identical(@body, old @body) and identical(@cavity, old @cavity)
+
+  if floor <= @height().low { return }
+  rest = @grid.above(floor) else return
+  self = BrimSearch { ..BrimSearch(@body, @cavity, rest), work: @work }
+}
+
 // Bounds the brim's height, in microns.
 pub fn BrimSearch.height(self) -> Bounds {
   claim never panics

@@ -96,6 +96,9 @@ pub type Envelope {
   // These are its frame's.
   most_stretch: F64,
   pub readonly distortion: F64,
+
+  // If this is set, it stands for just that version.
+  only: Side? = none,
 }
 
 // Returns none if the frame's bounds are too loose to work with.
@@ -114,6 +117,8 @@ pub fn Envelope.of(take profile: Profile, frame: Frame) -> Envelope? {
     distortion: frame.distortion,
   }
 }
+
+pub fn Envelope.version(self, side: Side) -> Envelope { Envelope { ..self, only: side } }
 
 // For every value of the ranges, bounds a function that's negative inside the solid and positive
 // outside it.
@@ -181,8 +186,9 @@ fn Envelope.ends(self, planes: Planes, at: Region) -> List<Linear> {
   [@blended(side => planes.first.past(at, side)), @blended(side => planes.last.past(at, side))]
 }
 
-fn Envelope.blended(self, version: fn(Side) -> Linear) -> Linear {
-  between(version(:inner), version(:outer)).times(@most_stretch)
+fn Envelope.blended(self, of_side: fn(Side) -> Linear) -> Linear {
+  own = if @only is some(side) { of_side(side) } else { between(of_side(:inner), of_side(:outer)) }
+  own.times(@most_stretch)
 }
 
 // Returns a field that's only sure to be negative where the inner one is, and only sure to be

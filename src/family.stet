@@ -11,7 +11,7 @@ import ./interval { Interval, Side }
 import ./program { Operand, PartId, Program }
 import ./region { Extent }
 import ./solid { Solid }
-import ./study { Shape }
+import ./study { Shape, Walls }
 
 pub data Family {
   // Its grids cover each bottle's own.
@@ -40,8 +40,9 @@ pub fn Family.of(source: Program, ranges: [Interval]) -> Family fails Doubt {
 
   (body_grid, _) = parts.grid_and_lowest_top(source.body) else fail Doubt {}
   (cavity_grid, lowest_top) = parts.grid_and_lowest_top(source.cavity) else fail Doubt {}
+  thickest = Walls { body: body.version(:outer), cavity: cavity.version(:inner) }
   Family {
-    shape: Shape { body, body_grid, cavity, cavity_grid },
+    shape: Shape { body, body_grid, cavity, cavity_grid, thickest },
     lowest_top,
     main_dimension: if sways.any(sway => sway > 0.0) {
       sways.find_max_by(sway => sway)

@@ -114,3 +114,18 @@ test "a turn about several axes takes them in order" {
   grid = family_of("ball.move(z: 20).turn(x: 90 + t, z: 90)", 0.5).shape.body_grid
   expect grid.x.low > 19_000
 }
+
+test "one study bounds all the cups of a family closely" {
+  source = compiler.compile("""
+    {sliders}
+    body = cylinder(diameter: 40, height: 70 + s)
+    cavity = cylinder(diameter: 34, height: 90).move(z: 6 + t)
+    """)
+
+  all = Family.of(source, List.filled(2, Interval { low: -1.0, high: 1.0 })).shape
+  study.Findings { capacity, brim, .. } = study.Study.after(all, 50_000, 16).findings
+
+  // They hold from 56,291.06 to 59,922.74 microliters.
+  expect 56_000 < capacity.low <= 56_291 and 59_923 <= capacity.high < 60_200
+  expect 68_995 < brim.low <= 69_000 and 71_000 <= brim.high < 71_005
+}

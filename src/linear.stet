@@ -115,11 +115,15 @@ pub fn weighted_sum(x: Linear, y: Linear, z: Linear, weights: Triple) -> Linear 
 pub fn spanning(lower: Linear, upper: Linear, guide: Linear) -> Linear {
   (below, above) = (lower.slope - guide.slope, upper.slope - guide.slope)
   (low, high) = (Linear { ..lower, slope: below }.low(), Linear { ..upper, slope: above }.high())
+
+  // A bound that stays clear of zero says the same however loose it is.
+  lower_blame = if lower.may_be_zero() { below.abs() + lower.blame } else { Triple.zero() }
+  upper_blame = if upper.may_be_zero() { above.abs() + upper.blame } else { Triple.zero() }
   span = Linear {
     center: (low + high) / 2.0,
     slope: guide.slope,
     slack: (high - low).abs() / 2.0,
-    blame: (below.abs() + lower.blame + above.abs() + upper.blame) / 2.0,
+    blame: lower_blame + upper_blame,
   }
 
   span.with_rounding(lower.magnitude() + upper.magnitude() + guide.magnitude())

@@ -1,6 +1,7 @@
 // Solids that are built from others.
 
 import ./envelope { Envelope }
+import ./interval { Side }
 import ./linear { Linear, larger, mix }
 import ./primitive { Primitive }
 import ./region { Extent, Placement, Region }
@@ -76,6 +77,18 @@ pub fn only_touch(a: Linear, b: Linear, thinnest: F64) -> Bool {
   // With these weights, the slopes of opposite faces cancel, and leave the distance between them.
   weight = b.reach() / (a.reach() + b.reach())
   mix(a, weight, b, 1.0 - weight).low() > -thinnest / 2.0
+}
+
+// Returns a solid that's within this one whatever the ranges' values, or one that's around it.
+pub fn Solid.version(self, side: Side) -> Solid {
+  match self {
+    :primitive(_) => self
+    :enveloped(around) => :enveloped(Box.of(around.value.version(side)))
+    :placed(solid, placement) => :placed(solid.version(side), placement)
+    :combined(:difference, a, b) =>
+      :combined(:difference, a.version(side), b.version(side.opposite()))
+    :combined(how, a, b) => :combined(how, a.version(side), b.version(side))
+  }
 }
 
 // Returns a box around the solid, or none if it's plainly empty.

@@ -15,7 +15,19 @@ import ./survey { Survey }
 import ./tiling { Tiling }
 
 // The glass is the body without the cavity. Each grid covers its solid.
-pub data Shape { body: Solid, body_grid: Block, cavity: Solid, cavity_grid: Block }
+pub data Shape {
+  body: Solid,
+  body_grid: Block,
+  cavity: Solid,
+  cavity_grid: Block,
+
+  // It's none for a single bottle.
+  thickest: Walls? = none,
+}
+
+// A body that's around each of a family's, and a cavity that's within each. Wherever these are
+// open, every one of its bottles is.
+pub data Walls { body: Solid, cavity: Solid }
 
 fn Shape.glass(self) -> Solid { :combined(:difference, @body, @cavity) }
 
@@ -41,6 +53,9 @@ pub spec fn Truth.is_of(self, shape: Shape) -> Bool {
     and (is_open or @opening.z == around.z.high)
     and @opening.z <= @brim_ceiling <= around.z.high
     and brim.is_never_open_below(@brim_ceiling, shape.body, shape.cavity)
+    and if shape.thickest is some(walls) {
+      brim.is_never_open_below(@brim_ceiling, walls.body, walls.cavity)
+    }
 }
 
 // The capacity is the room's volume below the brim, so the low end counts nothing above the lowest
@@ -103,7 +118,15 @@ pub spec fn Findings.enclose(self, truth: Truth, heights: Span, perfume: Int) ->
     and truth.has_level(@level, heights, perfume)
 }
 
-pub data Searches { cavity: Survey, glass: Survey, brim: BrimSearch, openings: OpeningSearch }
+pub data Searches {
+  cavity: Survey,
+  glass: Survey,
+  brim: BrimSearch,
+  openings: OpeningSearch,
+
+  // In a family, `brim` never gets past the lowest bottle's brim, so this looks for the highest.
+  highest_brim: BrimSearch?,
+}
 
 // `bottlenecks` are what the last round left for the next to look into.
 pub data Study { searches: Searches, findings: Findings, bottlenecks: Set<Block>? }
@@ -119,6 +142,12 @@ spec fn Searches.are_of(self, shape: Shape) -> Bool {
     and @glass.grid == shape.body_grid
     and @brim.grid == shape.cavity_grid
     and @openings.grid == shape.cavity_grid
+    and if @highest_brim is some(search) {
+      shape.thickest is some(walls)
+        and identical(search.body, walls.body)
+        and identical(search.cavity, walls.cavity)
+        and search.grid.z.high == shape.cavity_grid.z.high
+    }
 }
 
 pub spec fn Study.is_sound(self, shape: Shape, perfume: Int) -> Bool {
@@ -163,6 +192,9 @@ fn Study.new(shape: Shape, perfume: Int) -> Study {
     glass: Survey(shape.glass(), shape.body_grid),
     brim: BrimSearch(shape.body, shape.cavity, shape.cavity_grid),
     openings: OpeningSearch(shape.body, shape.cavity, shape.cavity_grid),
+    highest_brim: shape.thickest.map(
+      walls => BrimSearch(walls.body, walls.cavity, shape.cavity_grid)
+    ),
   }
 
   any_level = Bounds { low: shape.cavity_grid.z.low, high: shape.cavity_grid.z.high }
@@ -217,7 +249,9 @@ fn Findings.narrowed(self, other: Findings) -> Findings {
   }
 }
 
-pub fn Searches.work(self) -> Int { @cavity.work + @glass.work + @brim.work + @openings.work }
+pub fn Searches.work(self) -> Int {
+  @cavity.work + @glass.work + @brim.work + @openings.work + (@highest_brim?.work else 0)
+}
 
 // Shares out the work that's left. The brim is often found early, and the others then get its part.
 fn Searches.refine(edit self, _shape: Shape, bottlenecks: Set<Block>?, max_work: Size) {
@@ -226,6 +260,12 @@ fn Searches.refine(edit self, _shape: Shape, bottlenecks: Set<Block>?, max_work:
   claim @are_of(_shape) and @work() <= max_work
 
   @brim.refine(@brim.work + (max_work - @work()) / 3)
+  left = max_work - @work()
+  if edit @highest_brim is some(search) {
+    search.skip_to(@brim.height().low)
+    search.refine(search.work + left / 8)
+  }
+
   @glass.refine(@glass.work + (max_work - @work()) / 2)
 
   // Where a large part of the cavity is unsettled, either an opening or a passage is in doubt.
@@ -265,7 +305,7 @@ fn Searches.findings(self, _shape: Shape, tiled: Tiling, perfume: Int, level: Bo
   }
 
   glass = volume_of(@glass)
-  brim = @brim.height()
+  brim = @brim_height()
 
   capacity = in_microliters(volume_below_brim(tiled, brim))
   prove every truth: Truth {
@@ -282,6 +322,15 @@ fn Searches.findings(self, _shape: Shape, tiled: Tiling, perfume: Int, level: Bo
   }
 
   Findings { capacity, glass, brim, level: closer }
+}
+
+fn Searches.brim_height(self) -> Bounds {
+  height = @brim.height()
+  if @highest_brim is some(search) and height.low <= search.height().high < height.high {
+    Bounds { ..height, high: search.height().high }
+  } else {
+    height
+  }
 }
 
 // In microliters.
