@@ -10,7 +10,7 @@ import ./src/grid { Block }
 import ./src/numbers { Dimension, Setting }
 import ./src/problem { Problem }
 import ./src/program { Program }
-import ./src/study { Rounds, Shape, Study, Truth }
+import ./src/study { Shape, Study, Truth, rounds_within }
 import ./src/survey { Cells }
 
 // The largest work budget. It limits the memory that one call takes.
@@ -195,16 +195,6 @@ spec fn adds_up(cells: Cells, grid: Block) -> Bool {
 }
 
 fn bad_request(message: Str) -> Problem { Problem { kind: :bad_request, message } }
-
-fn rounds_within(budget: Int) -> Rounds {
-  require 1 <= budget <= max_budget
-
-  claim 1 << result <= budget < 2 << result
-
-  var rounds = 0
-  while 2 << rounds <= budget { rounds += 1 }
-  rounds
-}
 
 fn report(finished: Study, _shape: Shape, contents: Contents) -> Report {
   proved require finished.is_sound(_shape, contents.perfume_ul), contents.perfume_ul > 0

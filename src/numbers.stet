@@ -129,6 +129,16 @@ pub fn Numbers.intervals(self, settings: [Setting], ranges: [Range]) -> List<Int
   List.filled_by(chosen.size, at => chosen[at] else interval.only(@dimensions[at].initial))
 }
 
+// Sets each dimension to the value that's a share of the way along its interval.
+pub fn Numbers.settings_at(self, ranges: [Interval], shares: [F64]) -> List<Setting> {
+  proved require ranges.size == shares.size == @dimensions.size
+
+  List.filled_by(ranges.size, at => Setting {
+    name: @dimensions[at].name,
+    value: ranges[at].at(shares[at]),
+  })
+}
+
 fn Numbers.find_unset(self, spelling: Str, chosen: [Interval?]) -> Size {
   proved require chosen.size == @dimensions.size
 

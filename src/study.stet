@@ -100,6 +100,16 @@ pub const max_rounds = 24
 
 pub type Rounds = Int where 0 <= it <= max_rounds
 
+pub fn rounds_within(budget: Int) -> Rounds {
+  require 1 <= budget <= 1 << max_rounds
+
+  claim 1 << result <= budget < 2 << result
+
+  var rounds = 0
+  while 2 << rounds <= budget { rounds += 1 }
+  rounds
+}
+
 // Volumes are in microliters and heights in microns. `level` is where the perfume would reach if
 // nothing spilled, or the top of the cavity's grid if that's lower.
 pub data Findings { capacity: Bounds, glass: Bounds, brim: Bounds, level: Bounds }

@@ -1,0 +1,79 @@
+// Tries single bottles within the ranges, to find one that's too small or isn't a bottle at all.
+// No approval and no bound rests on a trial.
+
+import ./bounds { Bounds }
+import ./interval { Interval }
+import ./numbers { Setting }
+import ./problem { Problem }
+import ./program { Program }
+import ./study { Rounds, Study }
+
+// Does every bottle within the ranges hold what's needed? Volumes are in microliters.
+pub data Question { source: read Program, ranges: [Interval], perfume: Int, needed: i128 }
+
+// `rounds` are those of the study that showed the bottle to be too small.
+pub type Fault = too_small(Rounds) | mistake(Problem)
+
+pub data Culprit { settings: List<Setting>, fault: Fault }
+
+// `weakest` is the corner of the ranges that has seemed to hold least, as a share of each range.
+pub type Trials { pub readonly culprit: Culprit? = none, weakest: List<F64> }
+
+pub fn Trials.new(question: Question) -> Trials {
+  Trials { weakest: List.filled(question.ranges.size, 0.0) }
+}
+
+// Bounds the capacity of the bottle that's a share of the way along each range, if there is one.
+pub fn Trials.measure(
+  edit self,
+  question: Question,
+  ranges: [Interval],
+  shares: [F64],
+  rounds: Rounds,
+) -> Bounds? {
+  settings = question.source.numbers.settings_at(ranges, shares)
+  shape = question.source.shape(settings) catch problem {
+    @blame(settings, :mistake(problem))
+    return none
+  }
+
+  capacity = Study.after(shape, question.perfume, rounds).findings.capacity
+  if capacity.high < question.needed { @blame(settings, :too_small(rounds)) }
+  capacity
+}
+
+// The first culprit stands, so that more work never takes back a verdict.
+fn Trials.blame(edit self, take settings: List<Setting>, take fault: Fault) {
+  if @culprit is none { @culprit = Culprit { settings, fault } }
+}
+
+// Setting up a study takes about as long as this many rounds of it do.
+pub const min_rounds = 8
+
+// Looks for the corner that holds least, by moving one dimension at a time to its other end. That's
+// where tolerances usually add up, and splitting the ranges would take long to get there. Returns
+// the work that it spent, which is at most half of `1 << rounds`.
+pub fn Trials.try_corners(edit self, question: Question, rounds: Rounds) -> Size {
+  moving =
+    List.filled_by(question.ranges.size, at => at).filter(at => not question.ranges[at].is_single())
+  each = (1 << rounds) / 16 / (moving.size + 1)
+  if each < 1 << min_rounds { return 0 }
+
+  var depth = study.rounds_within(each), work = 1 << depth
+  var least = @measure(question, question.ranges, @weakest, depth) else return work
+  for at in moving {
+    var corner = copy @weakest
+    corner[at] = 1.0 - corner[at]
+    work += 1 << depth
+    capacity = @measure(question, question.ranges, corner, depth) else return work
+    if capacity.high < least.high { (least, @weakest) = (capacity, corner) }
+  }
+
+  while least.low < question.needed <= least.high and depth + 3 < rounds {
+    depth += 1
+    work += 1 << depth
+    least = @measure(question, question.ranges, @weakest, depth) else return work
+  }
+
+  work
+}
