@@ -7,6 +7,8 @@ pub spec fn Bounds.is_within(self, wider: Bounds) -> Bool {
   wider.low <= @low and @high <= wider.high
 }
 
+pub fn Bounds.width(self) -> i128 { i128(@high) - @low }
+
 pub fn Bounds.overlaps(self, other: Bounds) -> Bool { @low <= other.high and other.low <= @high }
 
 // Combines two bounds on one value.

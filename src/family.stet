@@ -2,6 +2,7 @@
 // holds for every one of them, so whatever a study finds out about that shape does too.
 
 import ./amount { Amount, Doubt, fixed }
+import ./bounds { Bounds }
 import ./cut
 import ./envelope { Envelope, Profile }
 import ./forms { Motion, Ranged }
@@ -11,7 +12,7 @@ import ./interval { Interval, Side }
 import ./program { Operand, PartId, Program }
 import ./region { Extent }
 import ./solid { Solid }
-import ./study { Shape, Walls }
+import ./study { Findings, Rounds, Shape, Study, Walls }
 
 pub data Family {
   // Its grids cover each bottle's own.
@@ -48,6 +49,23 @@ pub fn Family.of(source: Program, ranges: [Interval]) -> Family fails Doubt {
       sways.find_max_by(sway => sway)
     } else {
       none
+    },
+  }
+}
+
+// Bounds the measures of each of its bottles. Unless the perfume is sure to fit, its level may be
+// as high as any grid goes.
+pub fn Family.findings(self, perfume: Int, rounds: Rounds) -> Findings {
+  found = Study.after(@shape, perfume, rounds).findings
+  Findings {
+    ..found,
+
+    // A cavity with no opening has its brim at the top of its own grid, and not of the family's.
+    brim: Bounds { ..found.brim, low: min(found.brim.low, @lowest_top) },
+    level: if found.capacity.low >= perfume {
+      found.level
+    } else {
+      Bounds { ..found.level, high: max_microns }
     },
   }
 }

@@ -241,14 +241,14 @@ pub fn geometry_contradicts_itself(_shape: Shape) -> never {
   panic("two bounds on one measure have nothing in common")
 }
 
-fn Findings.overlap(self, other: Findings) -> Bool {
+pub fn Findings.overlap(self, other: Findings) -> Bool {
   @capacity.overlaps(other.capacity)
     and @glass.overlaps(other.glass)
     and @brim.overlaps(other.brim)
     and @level.overlaps(other.level)
 }
 
-fn Findings.narrowed(self, other: Findings) -> Findings {
+pub fn Findings.narrowed(self, other: Findings) -> Findings {
   proved require @overlap(other)
 
   Findings {
