@@ -1,5 +1,5 @@
 // Compiles a bottle that's described as combined solids, and gives guaranteed bounds on its
-// capacity, glass volume and fill height for each set of dimensions.
+// capacity, glass volume and fill height for each set of dimensions, or for whole ranges of them.
 
 must only panic explicitly
 
@@ -7,11 +7,14 @@ import ./src/bounds { Bounds }
 import ./src/compiler
 import ./src/cut
 import ./src/grid { Block }
-import ./src/numbers { Dimension, Setting }
+import ./src/interval { Interval }
+import ./src/numbers { Dimension, Range, Setting }
 import ./src/problem { Problem }
 import ./src/program { Program }
-import ./src/study { Shape, Study, Truth, rounds_within }
+import ./src/study { Findings, Shape, Study, Truth, rounds_within }
 import ./src/survey { Cells }
+import ./src/sweep { Sweep }
+import ./src/trials { Culprit, Question }
 
 // The largest work budget. It limits the memory that one call takes.
 export const max_budget: Int = 1 << study.max_rounds
@@ -46,6 +49,23 @@ pub data Report {
   // The cavity and the glass each have a grid of their own.
   cavity_cells: Cells,
   glass_cells: Cells,
+
+  // How much of the budget was spent.
+  work: Int,
+}
+
+// Each of its bounds means what it does in a Report, and holds for every bottle within the ranges.
+pub data RangeReport {
+  // It's too small if any one of the bottles is shown to be.
+  verdict: Verdict,
+  capacity_ul: Bounds,
+  glass_ul: Bounds,
+  fill_height_um: Bounds?,
+  brim_um: Bounds,
+
+  // If the verdict is too small, that bottle's value for each dimension, in the order they were
+  // declared. Otherwise it's empty.
+  small_bottle: List<Setting>,
 
   // How much of the budget was spent.
   work: Int,
@@ -115,12 +135,7 @@ export fn Design.measure(self, settings: [Setting], contents: Contents, budget: 
     "deep recursion",
   ]
 
-  if contents.perfume_ul <= 0 { fail bad_request("the perfume's volume must be positive") }
-  if contents.air_ul < 0 { fail bad_request("the air space can't be negative") }
-  if not 1 <= budget <= max_budget {
-    fail bad_request("the budget must be from 1 to {max_budget}")
-  }
-
+  check_request(contents, budget)
   shape = @program.shape(settings)
   report(Study.after(shape, contents.perfume_ul, rounds_within(budget)), shape, contents)
 }
@@ -144,6 +159,81 @@ pub proof fn a_larger_budget_never_widens(
       and rounds_within(larger) returns more {
     study.more_rounds_only_narrow(shape, contents.perfume_ul, fewer, more)
   }
+}
+
+// Measures every bottle whose dimensions are within the ranges, in every combination. The other
+// dimensions have their settings or their initial values. `budget` is for the whole call.
+export fn Design.measure_ranges(
+  self,
+  settings: [Setting],
+  ranges: [Range],
+  contents: Contents,
+  budget: Int,
+) -> RangeReport fails Problem {
+  check_request(contents, budget)
+  intervals = @program.numbers.intervals(settings, ranges)
+  if intervals.all(Interval.is_single) {
+    only = @program.numbers.settings_at(intervals, List.filled(intervals.size, 0.0))
+    return @measure_only(only, contents, budget)
+  }
+
+  question = Question {
+    source: @program,
+    ranges: intervals,
+    perfume: contents.perfume_ul,
+    needed: contents.needed(),
+  }
+
+  range_report(Sweep.after(question, rounds_within(budget)), contents)
+}
+
+fn Design.measure_only(
+  self,
+  take settings: List<Setting>,
+  contents: Contents,
+  budget: Int,
+) -> RangeReport {
+  one = @measure(settings, contents, budget) catch mistake { fail made_by(settings, mistake) }
+  RangeReport {
+    verdict: one.verdict,
+    capacity_ul: one.capacity_ul,
+    glass_ul: one.glass_ul,
+    fill_height_um: one.fill_height_um,
+    brim_um: one.brim_um,
+    small_bottle: if one.verdict is :too_small { settings } else { [] },
+    work: one.work,
+  }
+}
+
+fn range_report(finished: Sweep, contents: Contents) -> RangeReport {
+  (findings, culprit) = (finished.findings, finished.tried.culprit)
+  if culprit is some(Culprit { settings, fault: :mistake(mistake) }) {
+    fail made_by(settings, mistake)
+  }
+
+  RangeReport {
+    verdict: if findings.capacity.low >= contents.needed() {
+      :large_enough
+    } else if culprit is none {
+      :undecided
+    } else {
+      :too_small
+    },
+    capacity_ul: findings.capacity,
+    glass_ul: findings.glass,
+    fill_height_um: fill_height(findings, contents),
+    brim_um: findings.brim,
+    small_bottle: culprit?.settings else [],
+    work: finished.work,
+  }
+}
+
+// Adds the values that make a mistake to its message, with all the digits that it takes to repeat
+// it.
+fn made_by(settings: [Setting], take mistake: Problem) -> Problem {
+  if not settings.is_empty() { mistake.message.add(", with") }
+  for Setting { name, value } in settings { mistake.message.add(" {name}={value}") }
+  mistake
 }
 
 spec fn Report.encloses(self, truth: Truth, contents: Contents) -> Bool {
@@ -194,6 +284,14 @@ spec fn adds_up(cells: Cells, grid: Block) -> Bool {
     and inside + outside + undecided == whole_grid == grid.cells()
 }
 
+fn check_request(contents: Contents, budget: Int) {
+  if contents.perfume_ul <= 0 { fail bad_request("the perfume's volume must be positive") }
+  if contents.air_ul < 0 { fail bad_request("the air space can't be negative") }
+  if not 1 <= budget <= max_budget {
+    fail bad_request("the budget must be from 1 to {max_budget}")
+  }
+}
+
 fn bad_request(message: Str) -> Problem { Problem { kind: :bad_request, message } }
 
 fn report(finished: Study, _shape: Shape, contents: Contents) -> Report {
@@ -211,11 +309,7 @@ fn report(finished: Study, _shape: Shape, contents: Contents) -> Report {
     verdict: verdict(findings.capacity, contents),
     capacity_ul: findings.capacity,
     glass_ul: findings.glass,
-    fill_height_um: if findings.capacity.low >= contents.perfume_ul {
-      findings.level
-    } else {
-      none
-    },
+    fill_height_um: fill_height(findings, contents),
     brim_um: findings.brim,
     cavity_cells: searches.cavity.cells(),
     glass_cells: searches.glass.cells(),
@@ -223,8 +317,14 @@ fn report(finished: Study, _shape: Shape, contents: Contents) -> Report {
   }
 }
 
+fn fill_height(findings: Findings, contents: Contents) -> Bounds? {
+  if findings.capacity.low >= contents.perfume_ul { findings.level } else { none }
+}
+
+fn Contents.needed(self) -> i128 { i128(@perfume_ul) + @air_ul }
+
 fn verdict(capacity: Bounds, contents: Contents) -> Verdict {
-  needed = i128(contents.perfume_ul) + contents.air_ul
+  needed = contents.needed()
   if capacity.low >= needed {
     :large_enough
   } else if capacity.high < needed {

@@ -17,3 +17,12 @@ pub fn Bounds.narrowed(self, other: Bounds) -> Bounds {
 
   Bounds { low: max(@low, other.low), high: min(@high, other.high) }
 }
+
+// Returns bounds that hold for either value.
+pub fn Bounds.widened(self, other: Bounds) -> Bounds {
+  Bounds { low: min(@low, other.low), high: max(@high, other.high) }
+}
+
+pub fn Bounds.reaches_an_end_of(self, other: Bounds) -> Bool {
+  @low <= other.low or other.high <= @high
+}

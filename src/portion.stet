@@ -21,6 +21,7 @@ pub type Portion {
   rounds: Rounds = min_rounds,
   spent: Size = 0,
   halvings: Size = 0,
+  was_halved: Bool = false,
   has_stalled: Bool = false,
 }
 
@@ -74,14 +75,24 @@ fn Portion.study(edit self, question: Question) {
     return
   }
 
-  before = @findings.capacity
-  @findings = narrowed(@findings, all.findings(question.perfume, @rounds))
-  @next = :trial(all.main_dimension)
+  before = @findings
+  @findings = narrowed(before, all.findings(question.perfume, @rounds))
+  @has_stalled = @was_halved and has_stalled(before.capacity, @findings.capacity)
+  is_unfinished = not @was_halved and is_climbing(before.brim, @findings.brim)
+  @next = :trial(if is_unfinished { none } else { all.main_dimension })
+  @was_halved = false
+}
 
-  // Bounds that are far apart mean that a wall or a mouth is lost in the ranges. Halving them then
-  // gains nothing, until it gains all.
-  now = @findings.capacity
-  @has_stalled = 3 * now.width() > 2 * before.width() and 4 * now.width() < now.high
+// True if the bounds have hardly closed in. That says nothing if they're far apart, since a wall or
+// a mouth is then lost in the ranges, and halving gains nothing until it gains all.
+fn has_stalled(before: Bounds, now: Bounds) -> Bool {
+  3 * now.width() > 2 * before.width() and 4 * now.width() < now.high
+}
+
+// True if the search for leaks is getting on well, and still has far to go.
+fn is_climbing(before: Bounds, now: Bounds) -> Bool {
+  gain = i128(now.low) - before.low
+  now.width() < 10 * gain < 20 * now.width()
 }
 
 pub fn narrowed(known: Findings, latest: Findings) -> Findings {
@@ -114,6 +125,7 @@ const halvings_per_round = 6
 
 fn Portion.halve(edit self, dimension: Size) -> Portion {
   @halvings += 1
+  @was_halved = true
   if @has_stalled or @halvings % halvings_per_round == 0 { @lengthen() }
 
   var other = copy self

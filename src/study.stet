@@ -259,6 +259,15 @@ pub fn Findings.narrowed(self, other: Findings) -> Findings {
   }
 }
 
+pub fn Findings.widened(self, other: Findings) -> Findings {
+  Findings {
+    capacity: @capacity.widened(other.capacity),
+    glass: @glass.widened(other.glass),
+    brim: @brim.widened(other.brim),
+    level: @level.widened(other.level),
+  }
+}
+
 pub fn Searches.work(self) -> Int {
   @cavity.work + @glass.work + @brim.work + @openings.work + (@highest_brim?.work else 0)
 }

@@ -16,11 +16,14 @@ pub type Fault = too_small(Rounds) | mistake(Problem)
 
 pub data Culprit { settings: List<Setting>, fault: Fault }
 
-// `weakest` is the corner of the ranges that has seemed to hold least, as a share of each range.
-pub type Trials { pub readonly culprit: Culprit? = none, weakest: List<F64> }
+// A bottle at one end of each range, and the most rounds that it's been studied for.
+data Corner { shares: List<F64>, rounds: Rounds = 0, is_decided: Bool = false }
+
+// `weakest` is the corner that has seemed to hold least.
+pub type Trials { pub readonly culprit: Culprit? = none, weakest: Corner }
 
 pub fn Trials.new(question: Question) -> Trials {
-  Trials { weakest: List.filled(question.ranges.size, 0.0) }
+  Trials { weakest: Corner { shares: List.filled(question.ranges.size, 0.0) } }
 }
 
 // Bounds the capacity of the bottle that's a share of the way along each range, if there is one.
@@ -59,21 +62,30 @@ pub fn Trials.try_corners(edit self, question: Question, rounds: Rounds) -> Size
   each = (1 << rounds) / 16 / (moving.size + 1)
   if each < 1 << min_rounds { return 0 }
 
-  var depth = study.rounds_within(each), work = 1 << depth
-  var least = @measure(question, question.ranges, @weakest, depth) else return work
+  depth = study.rounds_within(each)
+  var work = 1 << depth
+  var least = @measure(question, question.ranges, @weakest.shares, depth) else return work
   for at in moving {
-    var corner = copy @weakest
-    corner[at] = 1.0 - corner[at]
+    var shares = copy @weakest.shares
+    shares[at] = 1.0 - shares[at]
     work += 1 << depth
-    capacity = @measure(question, question.ranges, corner, depth) else return work
-    if capacity.high < least.high { (least, @weakest) = (capacity, corner) }
+    capacity = @measure(question, question.ranges, shares, depth) else return work
+    if question.is_weaker(capacity, least) { (least, @weakest) = (capacity, Corner { shares }) }
   }
 
-  while least.low < question.needed <= least.high and depth + 3 < rounds {
-    depth += 1
-    work += 1 << depth
-    least = @measure(question, question.ranges, @weakest, depth) else return work
-  }
+  // A thin film or a near miss can take far more work to decide.
+  @weakest.rounds = max(@weakest.rounds, depth)
+  loop {
+    if not least.low < question.needed <= least.high { @weakest.is_decided = true }
+    if @weakest.is_decided or work + (2 << @weakest.rounds) > (1 << rounds) / 2 { return work }
 
-  work
+    @weakest.rounds += 1
+    work += 1 << @weakest.rounds
+    least = @measure(question, question.ranges, @weakest.shares, @weakest.rounds) else return work
+  }
+}
+
+// An upper bound closes in first, but misses a chamber that may be sealed off.
+fn Question.is_weaker(self, a: Bounds, b: Bounds) -> Bool {
+  (a.low >= @needed, a.high) < (b.low >= @needed, b.high)
 }

@@ -1,0 +1,183 @@
+// Bottles whose dimensions range. The true values come from school geometry, and are in microliters
+// and microns. A verdict that's reached at these budgets stands at any larger one.
+
+import math { pi }
+import ../bottle { Contents, Design, RangeReport }
+import ../src/bounds { Bounds }
+import ../src/numbers { Range, Setting }
+import ../src/problem { Problem }
+
+const fifty_ml = Contents { perfume_ul: 50_000, air_ul: 3000 }
+
+// Whenever a bottle is named, it's expected to be within the ranges, and too small by itself.
+fn measured(description: Str, ends: [(Str, F64, F64)], budget: Int = 65_536) -> RangeReport {
+  design = Design.compile(description)
+  ranges = ends.map(((name, low, high)) => Range { name, low, high })
+  report = design.measure_ranges([], ranges, fifty_ml, budget)
+  if report.verdict is :too_small {
+    expect design.measure(report.small_bottle, fifty_ml, budget).verdict == :too_small
+    expect ranges.all(range => range.low <= named(report, range.name) <= range.high)
+  }
+
+  report
+}
+
+fn named(report: RangeReport, name: Str) -> F64 {
+  report.small_bottle.first_where(setting => setting.name == name)?.value else F64.nan()
+}
+
+fn spans(bounds: Bounds?, least: F64, most: F64) -> Bool {
+  bounds is some(Bounds { low, high }) and F64(low) <= least and most <= F64(high)
+}
+
+fn spans_closely(bounds: Bounds, least: F64, most: F64) -> Bool {
+  spans(bounds, least, most) and 0.97 * least < F64(bounds.low) and F64(bounds.high) < 1.03 * most
+}
+
+const cup = """
+  dimension bore = 34 from 30 to 38
+  dimension base = 6 from 1 to 12
+  dimension height = 70 from 60 to 80
+  body = cylinder(diameter: 40, height: height)
+  cavity = cylinder(diameter: bore, height: 90).move(z: base)
+  """
+
+test "a cup with close tolerances is large enough" {
+  report = measured(cup, [("bore", 33.8, 34.2), ("base", 5.0, 7.0), ("height", 69.5, 70.5)])
+  expect report.verdict == :large_enough and report.small_bottle.is_empty()
+  expect spans_closely(report.capacity_ul, 56_079.39, 60_170.47)
+  expect spans(report.glass_ul, 28_084.44, 31_616.25) and spans(report.brim_um, 69_500.0, 70_500.0)
+  expect spans(report.fill_height_um, 59_428.69, 62_724.57)
+}
+
+test "a cup with loose tolerances is too small, though the one in the middle isn't" {
+  report = measured(cup, [("bore", 33.0, 35.0), ("base", 5.0, 9.0), ("height", 69.0, 71.0)])
+  expect report.verdict == :too_small and spans(report.capacity_ul, 51_317.92, 63_499.44)
+
+  (radius, depth) = (named(report, "bore") / 2.0, named(report, "height") - named(report, "base"))
+  expect pi * radius * radius * depth < 53_000.0
+}
+
+const flacon_file: [u8] = embed "../examples/flacon.bottle"
+const flacon = flacon_file.utf8_lossy()
+
+fn molded_flacon(more: [(Str, F64, F64)], budget: Int) -> RangeReport {
+  var ends = copy more
+  ends += [("width", 55.5, 56.5), ("depth", 31.5, 32.5), ("base", 7.0, 9.0), ("wall", 2.8, 3.2)]
+  measured(flacon, ends, budget)
+}
+
+test "the flacon is too small within its tolerances" {
+  report = molded_flacon([], 65_536)
+  expect report.verdict == :too_small and spans(report.capacity_ul, 51_673.0, 60_244.0)
+}
+
+test "a taller flacon is large enough within its tolerances" {
+  set_time_limit(120s)
+  report = molded_flacon([("height", 56.0, 56.0)], 524_288)
+  expect report.verdict == :large_enough and spans_closely(report.capacity_ul, 56_523.0, 65_628.0)
+}
+
+test "a range of a single value is measured as that value is" {
+  (wall, budget) = (each(3.0, 5.0), each(1, 16_384))
+  report = measured(flacon, [("wall", wall, wall)], budget)
+  one = Design.compile(flacon).measure([Setting { name: "wall", value: wall }], fifty_ml, budget)
+  expect (report.verdict, report.capacity_ul, report.glass_ul)
+    == (one.verdict, one.capacity_ul, one.glass_ul)
+  expect (report.brim_um, report.fill_height_um) == (one.brim_um, one.fill_height_um)
+}
+
+test "a bottle that's too small is named by all of its dimensions" {
+  report = measured(flacon, [("wall", 5.0, 5.0)], 16_384)
+  expect report.small_bottle.map(setting => "{setting.name}={setting.value}").join(" ")
+    == "width=56 depth=32 height=52 shoulder=8 base=8 wall=5"
+}
+
+test "a bad range or request is refused" {
+  range =
+    each(("wall", 3.2, 2.8), ("wall", 0.5, 3.0), ("largeur", 1.0, 2.0), ("wall", 3.0, F64.nan()))
+  expect measured(flacon, [range]) fails Problem { kind: :bad_setting, .. }
+  expect measured(flacon, [("wall", 2.8, 3.2)], each(0, bottle.max_budget + 1)) fails Problem {
+    kind: :bad_request,
+    ..,
+  }
+}
+
+const dimpled = """
+  dimension shift = 12 from -20 to 20
+  dimension rise = 5.5 from 4 to 6
+  dimple = sphere(diameter: 10).move(x: shift, z: rise - 10)
+  body = cylinder(diameter: 60, height: 75) - dimple
+  cavity = sphere(diameter: 50).move(z: 5) + cylinder(diameter: 10, height: 40).move(z: 45)
+  """
+
+test "a dimple that stays clear of the cavity is safe all the way" {
+  report = measured(dimpled, [("shift", 10.0, 20.0)])
+  expect report.verdict == :large_enough and spans(report.capacity_ul, 67_040.41, 67_040.41)
+}
+
+test "a dimple that's safe at both ends pierces the base on the way" {
+  report = measured(dimpled, [("shift", -8.0, 20.0)])
+  expect report.verdict == :too_small and named(report, "shift").abs() < 5.46
+  for shift in [-8.0, 6.0, 20.0] {
+    expect measured(dimpled, [("shift", shift, shift)], 16_384).verdict == :large_enough
+  }
+}
+
+test "a dimple that only just pierces the base is never approved" {
+  ends = [("shift", -8.0, 20.0), ("rise", 5.0001, 5.0001)]
+  report = measured(dimpled, ends, each(1, 4096, 262_144))
+  expect report.verdict is :undecided or named(report, "shift").abs() < 0.078
+  expect report.capacity_ul.low == 0 and report.fill_height_um is none
+}
+
+const vial = """
+  dimension gap = 1 from -1 to 2
+  body = cylinder(diameter: 44, height: 75)
+  chamber = cylinder(diameter: 36, height: 55).move(z: 5)
+  cavity = chamber + cylinder(diameter: 10, height: 30).move(z: 60 + gap)
+  """
+
+test "a neck that always overlaps its chamber is joined to it" {
+  report = measured(vial, [("gap", -1.0, -0.2)])
+  expect report.verdict == :large_enough and spans(report.capacity_ul, 57_161.28, 57_161.28)
+}
+
+test "a range that seals the chamber off is too small" {
+  report = measured(vial, [("gap", -1.0, 0.5)], 262_144)
+  expect report.verdict == :too_small and named(report, "gap") > 0.0
+  expect spans(report.capacity_ul, 1138.83, 57_161.28)
+}
+
+test "a range that only just seals the chamber off is never approved" {
+  report = measured(vial, [("gap", -1.0, 0.001)], each(1, 4096, 262_144))
+  expect report.verdict != :large_enough and spans(report.capacity_ul, 1178.02, 57_161.28)
+}
+
+const beaded = """
+  dimension t = 1 from -2 to 2
+  body = cylinder(diameter: 40, height: 70)
+  cavity = cylinder(diameter: 34, height: 90).move(z: 6) + sphere(diameter: t * t).move(z: 30)
+  """
+
+test "a range in which every size is sound is approved" {
+  (size, low) = each(("t * t", 1.0), ("t * t + 0.0011", -1.0))
+  report = measured(beaded.replace("t * t", size), [("t", low, 2.0)], 131_072)
+  expect report.verdict == :large_enough and spans(report.capacity_ul, 58_106.90, 58_106.90)
+}
+
+test "a range in which a size falls to zero is refused, with a value that does it" {
+  expect measured(beaded, [("t", -1.0, 2.0)], each(1, 1024)).verdict == :undecided
+  _ = measured(beaded, [("t", -1.0, 2.0)]) catch mistake {
+    value = mistake.message.cut_text(", with t=").1?.to_float()
+    expect mistake.kind == :bad_shape and value is some(t) and t.abs() < 0.032
+    return
+  }
+
+  panic("it wasn't refused")
+}
+
+test "a range that divides by zero at a single value is never approved" {
+  report = measured(beaded + "\nunused = 1 / (t - 1.3)", [("t", 1.0, 2.0)])
+  expect report.verdict == :undecided
+}
