@@ -46,26 +46,23 @@ pub fn Profile.landmarks(self, frame: Frame) -> List<Amount> {
     :sphere(_) | :torus(_) => []
   }
 
+  radii.map(radius => radius.times(fixed(frame.most_stretch)))
+    + @corners(frame).flat_map(corner => [corner.x, corner.y, corner.z])
+}
+
+// Returns the corners of the box that it stands in.
+pub fn Profile.corners(self, frame: Frame) -> List<Vector> {
   half = @half_size()
-  var lengths = radii.map(radius => radius.times(fixed(frame.most_stretch)))
+  List.filled_by(8, at => frame.point(Vector {
+    x: half.x.times(fixed(F64(at % 2 * 2 - 1))),
+    y: half.y.times(fixed(F64(at / 2 % 2 * 2 - 1))),
+    z: half.z.times(fixed(F64(at / 4 * 2))),
+  }))
+}
 
-  // No motion of its box leaves all four of these corners in place.
-  for (across, back, up) in [
-    (1.0, 1.0, 0.0),
-    (-1.0, -1.0, 0.0),
-    (1.0, -1.0, 2.0),
-    (-1.0, 1.0, 2.0),
-  ] {
-    Vector { x, y, z } = frame.point(Vector {
-      x: half.x.times(fixed(across)),
-      y: half.y.times(fixed(back)),
-      z: half.z.times(fixed(up)),
-    })
-
-    lengths += [x, y, z]
-  }
-
-  lengths
+// Returns the point that's a share of the way up its axis.
+pub fn Profile.on_axis(self, frame: Frame, share: F64) -> Vector {
+  frame.point(@half_size().along(2).times(fixed(2.0 * share)))
 }
 
 // The planes across one of a solid's own axes: its box's two faces, and the one between them.

@@ -41,9 +41,10 @@ pub fn Family.of(source: Program, ranges: [Interval]) -> Family fails Doubt {
 
   (body_grid, _) = parts.grid_and_lowest_top(source.body) else fail Doubt {}
   (cavity_grid, lowest_top) = parts.grid_and_lowest_top(source.cavity) else fail Doubt {}
+  doors = parts.doors(source.cavity, none, parts.tops(source.body, none))
   thickest = Walls { body: body.version(:outer), cavity: cavity.version(:inner) }
   Family {
-    shape: Shape { body, body_grid, cavity, cavity_grid, thickest },
+    shape: Shape { body, body_grid, cavity, cavity_grid, thickest, doors },
     lowest_top,
     main_dimension: if sways.any(sway => sway > 0.0) {
       sways.find_max_by(sway => sway)
@@ -172,4 +173,54 @@ fn Parts.extent(self, id: PartId, within: Box<Frame>?, side: Side) -> Extent? fa
       unboxed(within).extent(Vector.of((low + high) / 2.0), Vector.of((high - low) / 2.0), side)
     }
   }
+}
+
+// Returns some heights such that no point of the part is above all of them.
+fn Parts.tops(self, id: PartId, within: Box<Frame>?) -> List<Amount> fails Doubt {
+  proved require id < @source.parts.size
+  decreases id
+
+  claim terminates
+
+  match @source.parts[id] {
+    :form(form, operands) =>
+      form.profile(@ranged(operands)).corners(unboxed(within)).map(corner => corner.z)
+    :placed(inner, motion, operands) => @tops(inner, moved(within, motion, @ranged(operands)))
+    :combined(:union, a, b) => @tops(a, within) + @tops(b, within)
+    :combined(:difference | :intersection, a, _) => @tops(a, within)
+  }
+}
+
+// If the ranges move a mouth by more than the cavity sticks out of it, no one block is sure to be
+// open. But if all of a simple solid is cavity, and it always rises above the body, then all of it
+// is joined to an opening. This returns a few cells that are always within such a solid.
+fn Parts.doors(self, id: PartId, within: Box<Frame>?, body_tops: [Amount]) -> List<Block>
+    fails Doubt {
+  proved require id < @source.parts.size
+  decreases id
+
+  claim terminates
+
+  match @source.parts[id] {
+    :form(form, operands) => doors_in(form.profile(@ranged(operands)), within, body_tops)
+    :placed(inner, motion, operands) =>
+      @doors(inner, moved(within, motion, @ranged(operands)), body_tops)
+    :combined(:union, a, b) => @doors(a, within, body_tops) + @doors(b, within, body_tops)
+    :combined(:difference | :intersection, _, _) => []
+  }
+}
+
+fn doors_in(profile: Profile, within: Box<Frame>?, body_tops: [Amount]) -> List<Block> {
+  placed = unboxed(within)
+  tip = profile.on_axis(placed, 1.0).z
+  if profile is :torus(_) or not body_tops.all(top => tip.minus(top).values.low > margin) {
+    return []
+  }
+
+  around = Envelope.of(profile, placed) else return []
+  [0.05, 0.25, 0.5, 0.75].filter_map(share => {
+    point = profile.on_axis(placed, share).map(each => each.values.middle())
+    cell = (try cut.grid_around(Extent { low: point, high: point })).middle_cell()
+    if around.field(cut.region_of(cell)).high() < 0.0 { cell } else { none }
+  })
 }

@@ -129,3 +129,26 @@ test "one study bounds all the cups of a family closely" {
   expect 56_000 < capacity.low <= 56_291 and 59_923 <= capacity.high < 60_200
   expect 68_995 < brim.low <= 69_000 and 71_000 <= brim.high < 71_005
 }
+
+test "only a whole part that always rises above the body has doors" {
+  (cavity, count) = each(
+    ("bore", 3),
+    ("bore + bore.move(x: 12, z: -1.5)", 3),
+    ("bore.move(z: t)", 0),
+    ("bore.turn(x: 30 + t)", 0),
+    ("bore - plug", 0),
+    ("bore & plug", 0),
+    ("torus(diameter: 9, thickness: 9).move(z: 70 + s)", 0),
+  )
+
+  source = compiler.compile("""
+    {sliders}
+    plug = cylinder(diameter: 20, height: 1).move(z: 60)
+    bore = cylinder(diameter: 8, height: 41).move(z: 30 + 5 * s)
+    body = plug + cylinder(diameter: 40, height: 70 + 5 * s)
+    cavity = {cavity}
+    """)
+
+  ranges = List.filled(2, Interval { low: -1.0, high: 1.0 })
+  expect Family.of(source, ranges).shape.doors.size == count
+}

@@ -82,17 +82,29 @@ spec fn Room.has_all_that_is_joined(self, body: Solid, cavity: Solid) -> Bool {
     }
 }
 
+// True if each of the blocks really is a door.
+pub spec fn Room.has_doors(self, known: [Block], cavity: Solid) -> Bool {
+  every door in known {
+    every to: Tile {
+      if to.cut.is_found(cavity, to.block) and passage.are_joined(tiling.whole(door), to) {
+        @poured.tiles.has(to)
+      }
+    }
+  }
+}
+
 // `bottlenecks` is none unless some large part of the cavity is unsettled.
 pub data Found { tiling: Tiling, bottlenecks: Set<Block>? }
 
 // Turns the cavity's tiles into those of its room. There's known to be no opening below `floor`.
-pub fn find(cavity: Survey, search: OpeningSearch, floor: Int) -> Found {
+pub fn find(cavity: Survey, search: OpeningSearch, known_doors: [Block], floor: Int) -> Found {
   proved require identical(cavity.solid, search.cavity), cavity.grid == search.grid
   proved require search.is_sealed_below(floor)
 
   claim every whole: Figure, room: Room {
     if cut.is_figure_of(whole, search.cavity, search.grid)
-        and room.is_of(whole, search.body, search.cavity, search.grid) {
+        and room.is_of(whole, search.body, search.cavity, search.grid)
+        and room.has_doors(known_doors, search.cavity) {
       tiling.are_true_of(result.tiling.tiles, room.figure)
     }
   }
@@ -102,7 +114,7 @@ pub fn find(cavity: Survey, search: OpeningSearch, floor: Int) -> Found {
   index = Index(edit tiles, search.grid)
   proof order_is_ignored(unsorted, tiles, search.cavity, search.grid)
 
-  (sure, suspects) = (search.sure(), search.possible(floor))
+  (sure, suspects) = (search.sure() + known_doors, search.possible(floor))
   reach = flood.reach_of(tiles, index, sure, suspects)
   narrow = bottlenecks.find(tiles, index, reach, cavity.threshold)
 
@@ -110,7 +122,8 @@ pub fn find(cavity: Survey, search: OpeningSearch, floor: Int) -> Found {
   keep_room(edit tiles, reach)
   prove every whole: Figure, room: Room {
     if cut.is_figure_of(whole, search.cavity, search.grid)
-        and room.is_of(whole, search.body, search.cavity, search.grid) {
+        and room.is_of(whole, search.body, search.cavity, search.grid)
+        and room.has_doors(known_doors, search.cavity) {
       tiling.are_true_of(tiles, room.figure)
     }
   } by {

@@ -21,8 +21,9 @@ pub data Shape {
   cavity: Solid,
   cavity_grid: Block,
 
-  // It's none for a single bottle.
+  // Only a family has these. Its doors are those that are known without a search.
   thickest: Walls? = none,
+  doors: List<Block> = [],
 }
 
 // A body that's around each of a family's, and a cavity that's within each. Wherever these are
@@ -49,6 +50,7 @@ pub spec fn Truth.is_of(self, shape: Shape) -> Bool {
   is_open = around.has(@opening) and brim.is_never_sealed(@opening, shape.body, shape.cavity)
   cut.is_figure_of(@cavity, shape.cavity, around)
     and @room.is_of(@cavity, shape.body, shape.cavity, around)
+    and @room.has_doors(shape.doors, shape.cavity)
     and cut.is_figure_of(@glass, :combined(:difference, shape.body, shape.cavity), shape.body_grid)
     and (is_open or @opening.z == around.z.high)
     and @opening.z <= @brim_ceiling <= around.z.high
@@ -296,14 +298,14 @@ fn Searches.refine(edit self, _shape: Shape, bottlenecks: Set<Block>?, max_work:
   @cavity.refine(@cavity.work + (max_work - @work()))
 }
 
-fn Searches.room(self, _shape: Shape) -> Found {
-  proved require @are_of(_shape)
+fn Searches.room(self, shape: Shape) -> Found {
+  proved require @are_of(shape)
 
   claim every truth: Truth {
-    if truth.is_of(_shape) { tiling.are_true_of(result.tiling.tiles, truth.room.figure) }
+    if truth.is_of(shape) { tiling.are_true_of(result.tiling.tiles, truth.room.figure) }
   }
 
-  room.find(@cavity, @openings, @brim.height().low)
+  room.find(@cavity, @openings, shape.doors, @brim.height().low)
 }
 
 // `tiled` is the room, and `level` is what's already known of the perfume's level.

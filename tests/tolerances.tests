@@ -78,6 +78,11 @@ test "a taller flacon is large enough within its tolerances" {
   expect report.verdict == :large_enough and spans_closely(report.capacity_ul, 56_523.0, 65_628.0)
 }
 
+test "a flacon is approved though its mouth moves by more than its bore sticks out" {
+  report = molded_flacon([("height", 55.0, 57.0), ("shoulder", 7.5, 8.5)], 524_288)
+  expect report.verdict == :large_enough and spans(report.brim_um, 74_500.0, 77_500.0)
+}
+
 test "a range of a single value is measured as that value is" {
   (wall, budget) = (each(3.0, 5.0), each(1, 16_384))
   report = measured(flacon, [("wall", wall, wall)], budget)
