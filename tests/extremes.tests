@@ -2,6 +2,7 @@
 
 import random
 import ../bottle { Contents, Design }
+import ../src/numbers { Range }
 
 fn one_of(edit rng: random.Rng, choices: [Str]) -> Text { choices[rng.below(choices.size)] }
 
@@ -41,16 +42,19 @@ fn any_solid(edit rng: random.Rng, depth: Int) -> Text {
   }
 }
 
-fn expect_no_stop(seed: u32) {
-  var rng = random.new(seed)
+fn any_description(edit rng: random.Rng) -> Text {
   side = one_of(edit rng, ["0.004", "10", "1990"])
-  design = Design.compile("""
+  """
     world = box(width: {side}, depth: {side}, height: {side}).move(z: -{side} / 2)
     shared = {any_solid(edit rng, rng.below(4))}
     body = (shared {one_of(edit rng, ["+", "-"])} {any_solid(edit rng, rng.below(4))}) & world
     cavity = (shared {one_of(edit rng, ["+", "-", "&"])} {any_solid(edit rng, rng.below(3))}) & world
-    """)
+    """
+}
 
+fn expect_no_stop(seed: u32) {
+  var rng = random.new(seed)
+  design = Design.compile(any_description(edit rng))
   report = design.measure([], Contents { perfume_ul: 1, air_ul: 0 }, 1024) catch problem {
     expect problem.kind == :bad_shape
     return
@@ -61,4 +65,28 @@ fn expect_no_stop(seed: u32) {
 
 test "an extreme bottle is measured or refused, and never stops the call" (seed: u32) {
   expect_no_stop(seed)
+}
+
+test "an extreme range is measured or refused, and never stops the call" (seed: u32) {
+  var rng = random.new(seed)
+  var text = any_description(edit rng)
+  for label in ["diameter", "height", "top", "x", "y", "z"] {
+    text = text.replace("{label}: ", "{label}: {one_of(edit rng, ["", "", "t * ", "t - 1 + "])}")
+  }
+
+  design = Design.compile("dimension t = 1 from 0 to 1000000\n{text}")
+  (low, high) =
+    [(1.0, 1.0 + 1e-15), (1.0, 1.0000001), (1.0, 1.3), (0.5, 1.0), (0.0, 1e6)][rng.below(5)]
+  contents = Contents { perfume_ul: 1, air_ul: 0 }
+  report = design.measure_ranges(
+    [],
+    [Range { name: "t", low, high }],
+    contents,
+    4096,
+  ) catch problem {
+    expect problem.kind == :bad_shape
+    return
+  }
+
+  expect 0 <= report.capacity_ul.low and 0 <= report.glass_ul.low
 }

@@ -3,6 +3,7 @@
 
 import random
 import ../bottle { Contents, Design, Report }
+import ../src/numbers { Range }
 
 // A cube of the lattice, by its lowest corner.
 type Cube = [Int; 3]
@@ -156,6 +157,37 @@ fn check_drawn_bottle(seed: u32, budget: Int) {
 
 test "a bottle of boxes has its true measures within the bounds" (seed: u32, work: u8) {
   check_drawn_bottle(seed, 1 << (work % 13))
+}
+
+test "bottles of boxes whose pitch ranges have their true measures within the bounds" (seed: u32) {
+  set_time_limit(120s)
+  var rng = random.new(seed)
+  (body, cavity) = if rng.below(2) == 0 {
+    any_warren(edit rng)
+  } else {
+    any_bottle(edit rng, rng.below(3))
+  }
+
+  if body.cubes.is_empty() or cavity.cubes.is_empty() { return }
+
+  most = 5000 + [2, 100, 1000][rng.below(3)]
+  design =
+    Design.compile("dimension pitch = 5 from 5 to 6\nbody = {body.text}\ncavity = {cavity.text}")
+  ranges = [Range { name: "pitch", low: 5.0, high: F64(most) / 1000.0 }]
+  report = design.measure_ranges([], ranges, Contents { perfume_ul: 20, air_ul: 0 }, 8192)
+
+  (opening, room) = (lowest_opening(body, cavity), poured_into(body, cavity, :corner, :face))
+  for pitch in [5000, (5000 + most) / 2, most] {
+    if opening is some(level) {
+      expect report.brim_um.low <= level * pitch <= report.brim_um.high
+    }
+
+    capacity = room.volume_below((opening else 99) * pitch, pitch)
+    expect report.capacity_ul.low * microliter <= capacity <= report.capacity_ul.high * microliter
+
+    glass = body.minus(cavity).volume_below(99 * pitch, pitch)
+    expect report.glass_ul.low * microliter <= glass <= report.glass_ul.high * microliter
+  }
 }
 
 // Returns the same solid, put together from pieces that meet on faces, edges and corners.

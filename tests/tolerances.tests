@@ -186,3 +186,27 @@ test "a range that divides by zero at a single value is never approved" {
   report = measured(beaded + "\nunused = 1 / (t - 1.3)", [("t", 1.0, 2.0)])
   expect report.verdict == :undecided
 }
+
+test "parts may meet on a face that no range moves" {
+  cavity = each(
+    "cylinder(diameter: bore, height: 70 - base).move(z: base)",
+    "cylinder(diameter: 1, height: 1).stretch(x: bore, y: bore, z: 70 - base).move(z: base)",
+    "cylinder(diameter: bore, height: 70 - base, rounding: 1).turn(x: 180).move(z: 70)",
+  )
+
+  stacked = """
+    dimension bore = 34 from 30 to 38
+    dimension base = 6 from 1 to 12
+    body = cylinder(diameter: 40, height: 30) + cylinder(diameter: bore + 8, height: 40).move(z: 30)
+    cavity = {cavity}
+    """
+
+  report = measured(stacked, [("bore", 33.8, 34.2), ("base", 5.0, 7.0)])
+  expect report.verdict == :large_enough and spans(report.brim_um, 70_000.0, 70_000.0)
+}
+
+test "a range may take a size to its limit" {
+  rounding = each("t - 1", "(t - 1) * (t - 1)")
+  rounded = beaded.replace("height: 90", "height: 90, rounding: {rounding}")
+  expect measured(rounded, [("t", 1.0, 2.0)]).verdict == :large_enough
+}
