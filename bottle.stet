@@ -25,7 +25,7 @@ pub data Contents { perfume_ul: Int, air_ul: Int }
 pub type Verdict =
   // The lower capacity bound covers the perfume and its air space.
   | large_enough
-  // Even the upper bound doesn't.
+  // Even the upper bound doesn't. For ranges, that's the upper bound of some one bottle.
   | too_small
   // The bounds can't tell. A larger budget may.
   | undecided
@@ -56,7 +56,6 @@ pub data Report {
 
 // Each of its bounds means what it does in a Report, and holds for every bottle within the ranges.
 pub data RangeReport {
-  // It's too small if any one of the bottles is shown to be.
   verdict: Verdict,
   capacity_ul: Bounds,
   glass_ul: Bounds,

@@ -115,7 +115,7 @@ pub fn Envelope.of(take profile: Profile, frame: Frame) -> Envelope? {
   }
 }
 
-pub fn Envelope.version(self, side: Side) -> Envelope { Envelope { ..self, only: side } }
+pub fn Envelope.keep_version(edit self, side: Side) { @only = side }
 
 // For every value of the ranges, bounds a function that's negative inside the solid and positive
 // outside it.

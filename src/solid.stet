@@ -80,14 +80,21 @@ pub fn only_touch(a: Linear, b: Linear, thinnest: F64) -> Bool {
 }
 
 // Returns a solid that's within this one whatever the ranges' values, or one that's around it.
-pub fn Solid.version(self, side: Side) -> Solid {
-  match self {
-    :primitive(_) => self
-    :enveloped(around) => :enveloped(Box.of(around.value.version(side)))
-    :placed(solid, placement) => :placed(solid.version(side), placement)
-    :combined(:difference, a, b) =>
-      :combined(:difference, a.version(side), b.version(side.opposite()))
-    :combined(how, a, b) => :combined(how, a.version(side), b.version(side))
+pub fn Solid.version(take self, side: Side) -> Solid {
+  @keep_version(side)
+  self
+}
+
+// It works in place, since a new envelope in each frame would take too much stack.
+fn Solid.keep_version(edit self, side: Side) {
+  match edit self {
+    :primitive(_) => {}
+    :enveloped(around) => around.value.keep_version(side)
+    :placed(solid, _) => solid.keep_version(side)
+    :combined(how, a, b) => {
+      a.keep_version(side)
+      b.keep_version(if how is :difference { side.opposite() } else { side })
+    }
   }
 }
 

@@ -26,3 +26,20 @@ expect_gauge() {
 expect_gauge 0 'large enough'
 expect_gauge 1 'too small' width=40
 expect_gauge 2 'must be from 30 to 80' width=400
+
+tolerances='width=55.5..56.5 depth=31.5..32.5 base=7..9 wall=2.8..3.2'
+expect_gauge 0 'large enough' $tolerances height=56
+echo "$output" | grep -q '^1048576 '
+expect_gauge 1 'too small: base=9 depth=31.5 height=52 shoulder=8 wall=3.2 width=55.5' $tolerances
+
+# The bottle that's named can be pasted back, and keeps all of its digits.
+expect_gauge 1 'too small' ${output##*:}
+expect_gauge 1 'wall=4.999999999999999 width=56' wall=4.999999999999999..4.999999999999999
+
+expect_gauge 2 '`wall` is from 3.2 to 2.8, which is reversed' wall=3.2..2.8
+expect_gauge 2 '`wall` is from 0.5 to 3, but must be from 1 to 5' wall=0.5..3
+expect_gauge 2 'no dimension named `largeur`' largeur=1..2
+expect_gauge 2 '`wall` is set twice' wall=4..5 wall=2..3
+for ends in thin..3 2.. 2...3 2..3..4; do
+  expect_gauge 2 "\`wall\` needs two numbers, as in 1..2, not $ends" "wall=$ends"
+done

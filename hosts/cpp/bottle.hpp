@@ -1,5 +1,5 @@
 // A C++17 interface to the library, which frees what it owns and throws its failures. The fields of
-// a Report are described in the generated bottle.h.
+// each report are described in the generated bottle.h.
 #pragma once
 
 #include <map>
@@ -26,6 +26,23 @@ using Settings = std::map<std::string, double>;
 struct Dimension {
   std::string name;
   double initial, min, max;
+};
+
+// Every value of a dimension from `low` to `high`, including both.
+struct Range {
+  std::string name;
+  double low, high;
+};
+
+using Ranges = std::vector<Range>;
+
+struct RangeReport {
+  bottle_Verdict verdict;
+  Bounds capacity_ul, glass_ul;
+  bottle_BoundsOrNone fill_height_um;
+  Bounds brim_um;
+  Settings small_bottle;
+  int64_t work;
 };
 
 // A mistake in a description, its dimensions or a request.
@@ -73,10 +90,7 @@ class Design {
   }
 
   Report measure(const Settings &settings, Contents contents, int64_t budget) const {
-    std::vector<bottle_Setting> borrowed;
-    for (const auto &[name, value] : settings) {
-      borrowed.push_back({{name.data(), name.size(), 0}, value});
-    }
+    const std::vector<bottle_Setting> borrowed = borrow(settings);
 
     // A call that stops loses its heap, so this one doesn't use the design's.
     Heap scratch;
@@ -85,6 +99,31 @@ class Design {
                                     &contents, budget, &result));
     if (result.kind == bottle_ReportOrProblem_failed) throw Problem(result.failed);
     return result.ok;
+  }
+
+  // Measures every bottle within the ranges. Other dimensions have their settings or initial values.
+  RangeReport measure_ranges(const Settings &settings, const Ranges &ranges, Contents contents,
+                             int64_t budget) const {
+    const std::vector<bottle_Setting> values = borrow(settings);
+    std::vector<bottle_Range> ends;
+    for (const auto &[name, low, high] : ranges) {
+      ends.push_back({{name.data(), name.size(), 0}, low, high});
+    }
+
+    Heap scratch;
+    bottle_RangeReportOrProblem result;
+    check(bottle_try_Design_measure_ranges(&scratch.raw, &design_, {values.data(), values.size()},
+                                           {ends.data(), ends.size()}, &contents, budget, &result));
+    if (result.kind == bottle_RangeReportOrProblem_failed) throw Problem(result.failed);
+
+    const bottle_RangeReport &all = result.ok;
+    Settings small_bottle;
+    for (size_t i = 0; i < all.small_bottle.size; i++) {
+      const bottle_Setting &each = all.small_bottle.data[i];
+      small_bottle.emplace(std::string(each.name.data, each.name.size), each.value);
+    }
+    return {all.verdict, all.capacity_ul, all.glass_ul, all.fill_height_um,
+            all.brim_um, small_bottle,    all.work};
   }
 
  private:
@@ -97,6 +136,14 @@ class Design {
 
     bottle_Heap raw{};
   };
+
+  static std::vector<bottle_Setting> borrow(const Settings &settings) {
+    std::vector<bottle_Setting> borrowed;
+    for (const auto &[name, value] : settings) {
+      borrowed.push_back({{name.data(), name.size(), 0}, value});
+    }
+    return borrowed;
+  }
 
   static void check(bottle_TryStatus status) {
     if (status != bottle_RETURNED) throw Stopped(bottle_stopped());

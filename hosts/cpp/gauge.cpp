@@ -1,5 +1,5 @@
-// A small caller. It measures a bottle with more and more work, as a modeling program would once a
-// slider has come to rest.
+// A small caller. It measures a bottle, or all those within some ranges, with more and more work,
+// as a modeling program would once a slider has come to rest.
 #include <charconv>
 #include <chrono>
 #include <cstdio>
@@ -27,14 +27,38 @@ Number parse(std::string_view text) {
   return number;
 }
 
-bottle::Settings parse_settings(const std::vector<std::string> &arguments) {
+bottle::Range parse_range(const std::string &name, const std::string &ends) {
+  const std::runtime_error bad_range("`" + name + "` needs two numbers, as in 1..2, not " + ends);
+
+  // With a third dot, as in 0...5, either number could own it.
+  const size_t dots = ends.find("..");
+  if (dots != ends.rfind("..")) throw bad_range;
+  try {
+    return {name, parse<double>(ends.substr(0, dots)), parse<double>(ends.substr(dots + 2))};
+  } catch (const std::runtime_error &) {
+    throw bad_range;
+  }
+}
+
+struct Sliders {
   bottle::Settings settings;
+  bottle::Ranges ranges;
+};
+
+Sliders parse_sliders(const std::vector<std::string> &arguments) {
+  Sliders sliders;
   for (const std::string &argument : arguments) {
     const size_t equals = argument.find('=');
     if (equals == std::string::npos) throw std::runtime_error("expected NAME=VALUE: " + argument);
-    settings[argument.substr(0, equals)] = parse<double>(argument.substr(equals + 1));
+
+    const std::string name = argument.substr(0, equals), value = argument.substr(equals + 1);
+    if (value.find("..") == std::string::npos) {
+      sliders.settings[name] = parse<double>(value);
+    } else {
+      sliders.ranges.push_back(parse_range(name, value));
+    }
   }
-  return settings;
+  return sliders;
 }
 
 // Microliters print as milliliters, and microns as millimeters.
@@ -47,17 +71,17 @@ const char *verdict_name(bottle_Verdict verdict) {
   return verdict == bottle_Verdict_too_small ? "too small" : "undecided";
 }
 
-// Returns the last row's verdict.
-bottle_Verdict print_table(const bottle::Design &design, const bottle::Settings &settings,
-                           bottle::Contents contents) {
+// Returns the last row's report.
+template <typename Measure>
+auto print_table(int last_budget, Measure measure) {
   // This reports a bad setting before anything is printed.
-  bottle::Report report = design.measure(settings, contents, 1);
+  auto report = measure(1);
 
   std::printf("%7s%8s%20s%20s%20s%20s\n", "budget", "ms", "capacity (mL)", "glass (mL)",
               "brim (mm)", "fill height (mm)");
-  for (int budget = 1 << 10; budget <= 1 << 18; budget *= 4) {
+  for (int budget = 1 << 10; budget <= last_budget; budget *= 4) {
     const auto start = std::chrono::steady_clock::now();
-    report = design.measure(settings, contents, budget);
+    report = measure(budget);
     const std::chrono::duration<double, std::milli> time = std::chrono::steady_clock::now() - start;
 
     std::printf("%7d%8.1f", budget, time.count());
@@ -71,24 +95,54 @@ bottle_Verdict print_table(const bottle::Design &design, const bottle::Settings 
     }
     std::printf("  %s\n", verdict_name(report.verdict));
   }
+  return report;
+}
+
+// Each value has all the digits that it takes to be read back the same.
+void print_arguments(const bottle::Settings &settings) {
+  for (const auto &[name, value] : settings) {
+    char digits[32] = {};
+    std::to_chars(digits, digits + sizeof digits - 1, value);
+    std::printf(" %s=%s", name.c_str(), digits);
+  }
+}
+
+bottle_Verdict gauge(const bottle::Design &design, const Sliders &sliders, bottle::Contents contents) {
+  const auto measure_one = [&](int budget) {
+    return design.measure(sliders.settings, contents, budget);
+  };
+  if (sliders.ranges.empty()) return print_table(1 << 18, measure_one).verdict;
+
+  const bottle::RangeReport report = print_table(1 << 20, [&](int budget) {
+    return design.measure_ranges(sliders.settings, sliders.ranges, contents, budget);
+  });
+  if (report.verdict == bottle_Verdict_too_small) {
+    std::printf("too small:");
+    print_arguments(report.small_bottle);
+    std::printf("\n");
+  }
   return report.verdict;
 }
 
 }  // namespace
 
-// Exits with 0 if the bottle is large enough, 1 if it isn't known to be, and 2 for a mistake.
+// Exits with 0 if every bottle is large enough, 1 if that isn't known, and 2 for a mistake.
 int main(int argc, char **argv) {
   if (argc < 4) {
-    std::fprintf(stderr, "usage: gauge FILE PERFUME_MICROLITERS AIR_MICROLITERS [NAME=VALUE]...\n");
+    std::fprintf(stderr,
+                 "usage: gauge FILE PERFUME_MICROLITERS AIR_MICROLITERS "
+                 "[NAME=VALUE | NAME=LOW..HIGH]...\n");
     return 2;
   }
 
   try {
     const bottle::Design design(read_file(argv[1]));
     const bottle::Contents contents{parse<int64_t>(argv[2]), parse<int64_t>(argv[3])};
-    const bottle::Settings settings = parse_settings({argv + 4, argv + argc});
-    return print_table(design, settings, contents) == bottle_Verdict_large_enough ? 0 : 1;
+    const Sliders sliders = parse_sliders({argv + 4, argv + argc});
+    return gauge(design, sliders, contents) == bottle_Verdict_large_enough ? 0 : 1;
   } catch (const bottle::Problem &problem) {
+    // A mistake within the ranges may only be found after some rows.
+    std::fflush(stdout);
     if (const auto at = problem.position) {
       std::fprintf(stderr, "%s:%lld:%lld: ", argv[1], (long long)at->line, (long long)at->column);
     }

@@ -84,6 +84,36 @@ void mistakes_are_thrown_and_leave_the_design_usable() {
   CHECK(!problem_with(3));
 }
 
+void ranges_are_approved_refused_or_name_a_bottle() {
+  const bottle::Design design(vial);
+  const auto walls = [&](double low, double high) {
+    return design.measure_ranges({}, {{"épaisseur", low, high}}, fifty_ml, 65'536);
+  };
+  auto thin = std::async(std::launch::async, walls, 1.8, 2.2);
+  const bottle::RangeReport thick = walls(2, 3);
+  CHECK(thick.verdict == bottle_Verdict_too_small && thick.small_bottle.at("épaisseur") <= 3);
+  CHECK(design.measure(thick.small_bottle, fifty_ml, 65'536).verdict == bottle_Verdict_too_small);
+
+  const bottle::RangeReport all = thin.get();
+  CHECK(all.verdict == bottle_Verdict_large_enough && all.small_bottle.empty());
+  CHECK(has(all.brim_um, 60'000) && all.fill_height_um.is_some && all.work <= 65'536);
+  for (const double radius : {17.8, 18.2}) {
+    const double area = M_PI * radius * radius;
+    CHECK(has(all.capacity_ul, area * 55) && has(all.glass_ul, M_PI * 400 * 60 - area * 55));
+    CHECK(has(all.fill_height_um.value, (5 + 50'000 / area) * 1000));
+  }
+
+  const auto mistake = thrown_by<bottle::Problem>([&] { walls(21, 22); });
+  CHECK(mistake && std::string(mistake->what()).find(", with épaisseur=2") != std::string::npos);
+}
+
+void ranges_close_in_on_the_truth_at_the_largest_budget() {
+  const bottle::RangeReport all =
+      bottle::Design(vial).measure_ranges({}, {{"épaisseur", 1, 2}}, fifty_ml, bottle_max_budget);
+  CHECK(has(all.capacity_ul, M_PI * 18 * 18 * 55) && has(all.capacity_ul, M_PI * 19 * 19 * 55));
+  CHECK(within(all.capacity_ul, {55'960, 62'400}) && all.work <= bottle_max_budget);
+}
+
 void threads_agree_whatever_their_rounding_modes() {
   const bottle::Design design(vial);
   const bottle::Report alone = design.measure({}, fifty_ml, 50'000);
@@ -110,6 +140,13 @@ void *measure_the_deepest_description(void *) {
   // The search for leaks only goes through all of the body where the cavity comes near its surface.
   const bottle::Design bare(text + " cavity = body");
   CHECK(bare.measure({}, fifty_ml, 1000).verdict == bottle_Verdict_too_small);
+
+  // A range may reach none of the layers, or all of them.
+  for (const char *last_turn : {"0.01", "t"}) {
+    const bottle::Design turning("dimension t = 0 from 0 to 1 " + text.substr(0, text.rfind("0.01")) +
+                                 last_turn + ") cavity = body");
+    CHECK(turning.measure_ranges({}, {{"t", 0, 1}}, fifty_ml, 1024).glass_ul.high < 2000);
+  }
   return nullptr;
 }
 
@@ -123,10 +160,16 @@ void the_deepest_description_fits_a_small_stack() {
 
 }  // namespace
 
-int main() {
+int main(int argc, char **argv) {
+  if (argc > 1 && std::string(argv[1]) == "slow") {
+    ranges_close_in_on_the_truth_at_the_largest_budget();
+    return 0;
+  }
+
   dimensions_describe_the_sliders();
   bounds_close_in_on_the_truth_up_to_the_largest_budget();
   mistakes_are_thrown_and_leave_the_design_usable();
+  ranges_are_approved_refused_or_name_a_bottle();
   threads_agree_whatever_their_rounding_modes();
   the_deepest_description_fits_a_small_stack();
 }
