@@ -9,9 +9,10 @@ import ./src/cut
 import ./src/grid { Block }
 import ./src/interval { Interval }
 import ./src/numbers { Dimension, Range, Setting }
+import ./src/portion { Member }
 import ./src/problem { Problem }
 import ./src/program { Program }
-import ./src/study { Findings, Shape, Study, Truth, rounds_within }
+import ./src/study { Findings, Rounds, Shape, Study, Truth, rounds_within }
 import ./src/survey { Cells }
 import ./src/sweep { Sweep }
 import ./src/trials { Culprit, Question }
@@ -169,21 +170,125 @@ export fn Design.measure_ranges(
   contents: Contents,
   budget: Int,
 ) -> RangeReport fails Problem {
+  claim if succeeds {
+    (result.verdict is :large_enough)
+      == (result.capacity_ul.low >= contents.perfume_ul + contents.air_ul)
+  }
+
+  claim if succeeds {
+    (result.fill_height_um is not none) == (result.capacity_ul.low >= contents.perfume_ul)
+  }
+
+  claim if succeeds { result.work <= budget }
+  claim if succeeds {
+    contents.perfume_ul > 0 and contents.air_ul >= 0 and 1 <= budget <= max_budget
+  }
+
+  // A bottle that's named is within the ranges, and is too small by itself at the same budget.
+  claim if succeeds
+      and result.verdict is :too_small
+      and @program.numbers.intervals(settings, ranges) returns asked {
+    @program.numbers.are_set_within(result.small_bottle, asked)
+      and @is_too_small(result.small_bottle, contents, budget)
+  }
+
+  // A sound request is only refused if some values within its ranges give no bottle.
+  claim if fails
+      and contents.perfume_ul > 0
+      and contents.air_ul >= 0
+      and 1 <= budget <= max_budget
+      and @program.numbers.intervals(settings, ranges) returns asked {
+    @has_mistake_within(asked)
+  }
+
+  // If the geometry is right about a bottle within the ranges, its true values are within the
+  // bounds. And ranges aren't approved if any of their values give no bottle.
+  claim if succeeds and @program.numbers.intervals(settings, ranges) returns asked {
+    every member: Member {
+      if interval.have(asked, member.values)
+          and member.is_of(@question(asked, contents))
+          and not asked.all(Interval.is_single) {
+        if member.truth is some(truth) {
+          result.encloses(truth, contents)
+        } else {
+          result.verdict is not :large_enough
+        }
+      }
+    }
+  }
+
+  // Ranges of single values get that one bottle's answer.
+  claim if succeeds
+      and @program.numbers.intervals(settings, ranges) returns asked
+      and asked.all(Interval.is_single)
+      and @measure(@lowest_settings(asked), contents, budget) returns one {
+    (result.verdict, result.capacity_ul, result.glass_ul, result.fill_height_um, result.brim_um)
+      == (one.verdict, one.capacity_ul, one.glass_ul, one.fill_height_um, one.brim_um)
+  }
+
+  claim terminates
+  claim never panics except [
+    cut.field_is_broken,
+    study.geometry_contradicts_itself,
+    portion.ranges_contradict_themselves,
+    "deep recursion",
+  ]
+
   check_request(contents, budget)
   intervals = @program.numbers.intervals(settings, ranges)
   if intervals.all(Interval.is_single) {
-    only = @program.numbers.settings_at(intervals, List.filled(intervals.size, 0.0))
-    return @measure_only(only, contents, budget)
+    return @measure_only(@lowest_settings(intervals), contents, budget)
   }
 
-  question = Question {
+  @measure_all(intervals, contents, budget)
+}
+
+pub proof fn a_larger_budget_never_widens_ranges(
+  design: Design,
+  settings: [Setting],
+  ranges: [Range],
+  contents: Contents,
+  smaller: Int,
+  larger: Int,
+) {
+  require 1 <= smaller <= larger <= max_budget
+
+  claim if design.measure_ranges(settings, ranges, contents, smaller) returns rough
+      and design.measure_ranges(settings, ranges, contents, larger) returns fine {
+    fine.refines(rough)
+  }
+
+  // Nor does it turn a verdict into a refusal.
+  claim if design.measure_ranges(settings, ranges, contents, smaller) returns rough
+      and design.measure_ranges(settings, ranges, contents, larger) fails {
+    rough.verdict is :undecided
+  }
+
+  if design.program.numbers.intervals(settings, ranges) returns intervals
+      and contents.perfume_ul > 0
+      and rounds_within(smaller) returns fewer
+      and rounds_within(larger) returns more {
+    sweep.more_rounds_only_refine(design.question(intervals, contents), fewer, more)
+    if design.lowest_settings(intervals) returns only {
+      a_larger_budget_never_widens(design, only, contents, smaller, larger)
+    }
+  }
+}
+
+fn Design.question(self, intervals: [Interval], contents: Contents) -> Question {
+  Question {
     source: @program,
     ranges: intervals,
     perfume: contents.perfume_ul,
     needed: contents.needed(),
   }
+}
 
-  range_report(Sweep.after(question, rounds_within(budget)), contents)
+fn Design.lowest_settings(self, intervals: [Interval]) -> List<Setting> {
+  proved require intervals.size == @program.numbers.dimensions.size
+  proved require every range in intervals { range.low <= range.high }
+
+  @program.numbers.settings_at(intervals, List.filled(intervals.size, 0.0))
 }
 
 fn Design.measure_only(
@@ -204,16 +309,63 @@ fn Design.measure_only(
   }
 }
 
-fn range_report(finished: Sweep, contents: Contents) -> RangeReport {
-  (findings, culprit) = (finished.findings, finished.tried.culprit)
-  if culprit is some(Culprit { settings, fault: :mistake(mistake) }) {
-    fail made_by(settings, mistake)
+fn Design.measure_all(self, asked: [Interval], contents: Contents, budget: Int) -> RangeReport {
+  proved require @question(asked, contents).is_valid(),
+    contents.air_ul >= 0,
+    1 <= budget <= max_budget
+
+  claim if succeeds and result.verdict is :too_small {
+    @is_too_small(result.small_bottle, contents, budget)
   }
 
+  claim if fails { @has_mistake_within(asked) }
+
+  finished = Sweep.after(@question(asked, contents), rounds_within(budget))
+  Culprit { settings, fault } =
+    finished.tried.culprit else return range_report(finished, none, contents)
+  match fault {
+    :mistake(mistake) => fail made_by(settings, mistake)
+    :too_small(_rounds) => {
+      proof stays_too_small(self, asked, settings, contents, _rounds, budget)
+      range_report(finished, settings, contents)
+    }
+  }
+}
+
+proof fn stays_too_small(
+  design: Design,
+  asked: [Interval],
+  settings: [Setting],
+  contents: Contents,
+  rounds: Rounds,
+  budget: Int,
+) {
+  require 1 << rounds <= budget <= max_budget
+  require trials.falls_short(design.question(asked, contents), settings, rounds)
+
+  claim design.is_too_small(settings, contents, budget)
+
+  if design.program.shape(settings) returns shape and rounds_within(budget) returns more {
+    study.more_rounds_only_narrow(shape, contents.perfume_ul, rounds, more)
+  }
+}
+
+fn range_report(
+  finished: Sweep,
+  take small_bottle: List<Setting>?,
+  contents: Contents,
+) -> RangeReport {
+  claim every truth: Truth {
+    if finished.findings.hold_for(truth, contents.perfume_ul) { result.encloses(truth, contents) }
+  } by {
+    study.capacity_settles_a_need(truth, finished.findings.capacity, contents.perfume_ul)
+  }
+
+  findings = finished.findings
   RangeReport {
     verdict: if findings.capacity.low >= contents.needed() {
       :large_enough
-    } else if culprit is none {
+    } else if small_bottle is none {
       :undecided
     } else {
       :too_small
@@ -222,7 +374,7 @@ fn range_report(finished: Sweep, contents: Contents) -> RangeReport {
     glass_ul: findings.glass,
     fill_height_um: fill_height(findings, contents),
     brim_um: findings.brim,
-    small_bottle: culprit?.settings else [],
+    small_bottle: small_bottle else [],
     work: finished.work,
   }
 }
@@ -262,6 +414,50 @@ spec fn Report.encloses(self, truth: Truth, contents: Contents) -> Bool {
 
 // No bound is wider, and neither a fill height nor a verdict is taken back.
 spec fn Report.refines(self, rough: Report) -> Bool {
+  keeps_fill_height = if rough.fill_height_um is some(wide) {
+    @fill_height_um is some(height) and height.is_within(wide)
+  } else {
+    true
+  }
+
+  @capacity_ul.is_within(rough.capacity_ul)
+    and @glass_ul.is_within(rough.glass_ul)
+    and @brim_um.is_within(rough.brim_um)
+    and keeps_fill_height
+    and (rough.verdict is :undecided or @verdict == rough.verdict)
+}
+
+spec fn Design.has_mistake_within(self, asked: [Interval]) -> Bool {
+  any settings: List<Setting> {
+    @program.numbers.are_set_within(settings, asked) and trials.are_refused(settings, @program)
+  }
+}
+
+spec fn Design.is_too_small(self, settings: [Setting], contents: Contents, budget: Int) -> Bool {
+  @program.shape(settings) returns _
+    and if @measure(settings, contents, budget) returns alone { alone.verdict is :too_small }
+}
+
+spec fn RangeReport.encloses(self, truth: Truth, contents: Contents) -> Bool {
+  has_fill_height = if @fill_height_um is some(height) {
+    truth.falls_short_below(height.low, contents.perfume_ul)
+      and truth.holds_below(height.high, contents.perfume_ul)
+      and truth.holds_below(truth.opening.z, contents.perfume_ul)
+  } else {
+    true
+  }
+
+  truth.has_capacity(@capacity_ul)
+    and truth.has_glass(@glass_ul)
+    and truth.has_brim(@brim_um)
+    and has_fill_height
+    // Each bottle of an approved range really holds the perfume and its air below its lowest
+    // opening.
+    and (@verdict is not :large_enough
+      or truth.holds_below(truth.opening.z, contents.perfume_ul + contents.air_ul))
+}
+
+spec fn RangeReport.refines(self, rough: RangeReport) -> Bool {
   keeps_fill_height = if rough.fill_height_um is some(wide) {
     @fill_height_um is some(height) and height.is_within(wide)
   } else {

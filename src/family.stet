@@ -7,12 +7,12 @@ import ./cut
 import ./envelope { Envelope, Profile }
 import ./forms { Motion, Ranged }
 import ./frame { Frame, Vector }
-import ./grid { Block, Microns, max_microns, microns_per_mm }
+import ./grid { Block, Cube, Microns, max_microns, microns_per_mm }
 import ./interval { Interval, Side }
 import ./program { Operand, PartId, Program }
 import ./region { Extent }
 import ./solid { Solid }
-import ./study { Findings, Rounds, Shape, Study, Walls }
+import ./study { Findings, Rounds, Shape, Study, Truth, Walls }
 
 pub data Family {
   // Its grids cover each bottle's own.
@@ -23,6 +23,20 @@ pub data Family {
 
   // The dimension whose range moves some surface the furthest. This only guides the work.
   main_dimension: Size?,
+}
+
+// True if the geometry is right about this bottle in each of the family's blocks. If its cavity has
+// no opening, a study of the family takes its brim to be at the top of the family's grid.
+pub spec fn Family.stands_for(self, truth: Truth) -> Bool {
+  truth.is_of(@shape)
+    or (truth.room.cells.size == 0
+      and @lowest_top <= truth.opening.z <= truth.brim_ceiling <= @shape.cavity_grid.z.high
+      and @with_its_top(truth).is_of(@shape))
+}
+
+spec fn Family.with_its_top(self, truth: Truth) -> Truth {
+  top = @shape.cavity_grid.z.high
+  Truth { ..truth, opening: Cube { x: 0, y: 0, z: top }, brim_ceiling: top }
 }
 
 // Fails unless it's sure that `Program.shape` accepts all of the values.
@@ -57,18 +71,31 @@ pub fn Family.of(source: Program, ranges: [Interval]) -> Family fails Doubt {
 // Bounds the measures of each of its bottles. Unless the perfume is sure to fit, its level may be
 // as high as any grid goes.
 pub fn Family.findings(self, perfume: Int, rounds: Rounds) -> Findings {
-  found = Study.after(@shape, perfume, rounds).findings
-  Findings {
-    ..found,
+  proved require perfume > 0
 
-    // A cavity with no opening has its brim at the top of its own grid, and not of the family's.
-    brim: Bounds { ..found.brim, low: min(found.brim.low, @lowest_top) },
-    level: if found.capacity.low >= perfume {
-      found.level
-    } else {
-      Bounds { ..found.level, high: max_microns }
-    },
+  claim every truth: Truth {
+    if @stands_for(truth) { result.hold_for(truth, perfume) }
   }
+
+  found = Study.after(@shape, perfume, rounds).findings
+  top = if found.capacity.low >= perfume { found.level.high } else { max_microns }
+  open = Findings { ..found, level: Bounds { ..found.level, high: top } }
+  prove every truth: Truth {
+    if truth.is_of(@shape) { open.hold_for(truth, perfume) }
+  } by {
+    study.level_is_true_if_it_fits(found, truth, @shape, perfume)
+  }
+
+  // A cavity with no opening has its brim at the top of its own grid, and not of the family's.
+  all = Findings { ..open, brim: Bounds { ..open.brim, low: min(open.brim.low, @lowest_top) } }
+  prove every truth: Truth {
+    if @stands_for(truth) and not truth.is_of(@shape) { all.hold_for(truth, perfume) }
+  } by {
+    prove open.hold_for(@with_its_top(truth), perfume)
+    study.no_room_has_no_volume(@with_its_top(truth), @shape)
+  }
+
+  all
 }
 
 // A program's parts, with bounds on its formulas. `values` are those of the ones that are fixed.

@@ -8,8 +8,19 @@ pub fn only(value: F64) -> Interval { Interval { low: value, high: value } }
 pub fn Interval.has(self, value: F64) -> Bool { @low <= value <= @high }
 pub fn Interval.is_single(self) -> Bool { @low == @high }
 
+pub spec fn have(ranges: [Interval], values: [F64]) -> Bool {
+  ranges.size == values.size and every at, range in ranges { range.has(values[at]) }
+}
+
+pub spec fn are_within(ranges: [Interval], wider: [Interval]) -> Bool {
+  ranges.size == wider.size
+    and every at, range in ranges { wider[at].low <= range.low <= range.high <= wider[at].high }
+}
+
 // Returns the value that's a share of the way from the low end to the high one.
 pub fn Interval.at(self, share: F64) -> F64 {
+  claim if @low <= @high { @has(result) }
+
   // Rounding could take it a hair beyond an end.
   value = @low * (1.0 - share) + @high * share
   if @has(value) { value } else if value > @high { @high } else { @low }

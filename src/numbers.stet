@@ -27,6 +27,7 @@ pub type Numbers {
 }
   // A formula only refers to those before it.
   claim every slot, formula in @formulas { formula.refers_below(slot, @dimensions.size) }
+  claim every dimension in @dimensions { dimension.min <= dimension.initial <= dimension.max }
 
 spec fn Formula.refers_below(self, slots: Int, dimensions: Int) -> Bool {
   match self {
@@ -48,6 +49,8 @@ pub fn Numbers.add(edit self, formula: Formula) -> Slot {
 }
 
 pub fn Numbers.add_dimension(edit self, take dimension: Dimension) -> Slot {
+  proved require dimension.min <= dimension.initial <= dimension.max
+
   claim result == old @formulas.size and @formulas.size == result + 1
 
   @dimensions.push(dimension)
@@ -109,6 +112,9 @@ pub fn Numbers.evaluate_over(self, ranges: [Interval]) -> List<Amount> fails Dou
 // Returns the values that each dimension may have, in the order they were declared.
 pub fn Numbers.intervals(self, settings: [Setting], ranges: [Range]) -> List<Interval> {
   claim if succeeds { result.size == @dimensions.size }
+  claim if succeeds {
+    every range in result { range.low <= range.high }
+  }
 
   var chosen = List<Interval?>.filled(@dimensions.size, none)
   for setting in settings {
@@ -129,9 +135,19 @@ pub fn Numbers.intervals(self, settings: [Setting], ranges: [Range]) -> List<Int
   List.filled_by(chosen.size, at => chosen[at] else interval.only(@dimensions[at].initial))
 }
 
+// True if they set every dimension in turn, to a value that's in its interval.
+pub spec fn Numbers.are_set_within(self, settings: [Setting], ranges: [Interval]) -> Bool {
+  settings.size == ranges.size == @dimensions.size and every at, setting in settings {
+    setting.name == @dimensions[at].name and ranges[at].has(setting.value)
+  }
+}
+
 // Sets each dimension to the value that's a share of the way along its interval.
 pub fn Numbers.settings_at(self, ranges: [Interval], shares: [F64]) -> List<Setting> {
   proved require ranges.size == shares.size == @dimensions.size
+  proved require every range in ranges { range.low <= range.high }
+
+  claim @are_set_within(result, ranges)
 
   List.filled_by(ranges.size, at => Setting {
     name: @dimensions[at].name,

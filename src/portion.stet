@@ -5,7 +5,7 @@ import ./bounds { Bounds }
 import ./family { Family }
 import ./grid { cells_per_microliter, max_cells, max_microns }
 import ./interval { Interval }
-import ./study { Findings, Rounds, max_rounds }
+import ./study { Findings, Rounds, Truth, max_rounds }
 import ./trials { Question, Trials, min_rounds }
 
 // A trial has the dimension that would be best to halve, if any would help.
@@ -19,7 +19,7 @@ pub type Portion {
   // cut from.
   next: Task = :study,
   rounds: Rounds = min_rounds,
-  spent: Size = 0,
+  pub readonly spent: Size = 0,
   halvings: Size = 0,
   was_halved: Bool = false,
   has_stalled: Bool = false,
@@ -36,20 +36,81 @@ pub const anything = Findings {
   level: any_height,
 }
 
-pub fn Portion.new(question: Question) -> Portion { Portion { ranges: question.ranges } }
+// A value for each dimension, and the bottle that those really give, if they give one.
+pub spec data Member { values: List<F64>, truth: Truth? }
 
-// Returns the work that its next task takes.
-pub fn Portion.cost(self) -> Size {
-  1 << if @next is :study { @rounds } else { @trial_rounds() }
+// True if it's within a meter of the origin, and the geometry is right about it in each family
+// whose ranges have its values. So values that give no bottle are in no family. It's tested that
+// this is so, and all that's proved about the true values within ranges starts from here.
+pub spec fn Member.is_of(self, question: Question) -> Bool {
+  opaque
+
+  (if @truth is some(truth) { anything.hold_for(truth, question.perfume) })
+    and every ranges: List<Interval> {
+      if ranges.size == question.source.numbers.dimensions.size
+          and interval.have(ranges, @values)
+          and Family.of(question.source, ranges) returns all {
+        @truth is some(truth) and all.stands_for(truth)
+      }
+    }
 }
 
+// Values that give no bottle are promised no capacity.
+pub spec fn Member.is_within(self, findings: Findings, perfume: Int) -> Bool {
+  opaque
+
+  if @truth is some(truth) { findings.hold_for(truth, perfume) } else { findings.capacity.low <= 0 }
+}
+
+pub spec fn are_true_over(findings: Findings, ranges: [Interval], question: Question) -> Bool {
+  every member: Member {
+    if member.is_of(question) and interval.have(ranges, member.values) {
+      member.is_within(findings, question.perfume)
+    }
+  }
+}
+
+pub spec fn Portion.is_sound(self, question: Question) -> Bool {
+  interval.are_within(@ranges, question.ranges)
+    and are_true_over(@findings, @ranges, question)
+    and @halvings <= @spent
+}
+
+pub fn Portion.new(question: Question) -> Portion {
+  proved require question.is_valid()
+
+  claim result.is_sound(question) and identical(result.ranges, question.ranges)
+
+  Portion { ranges: question.ranges }
+}
+
+// Returns the work that its next task takes.
+pub fn Portion.cost(self) -> Size { 1 << @next_rounds() }
+
 // A family takes more work than one bottle, so it's compared with a trial that had less.
-fn Portion.trial_rounds(self) -> Rounds { max(@rounds - 1, min_rounds) }
+pub fn Portion.next_rounds(self) -> Rounds {
+  if @next is :study { @rounds } else { max(@rounds - 1, min_rounds) }
+}
 
 pub fn Portion.spent_after_next(self) -> Int { @spent + @cost() }
 
 // Does its next task. If that halves it, it keeps one half and returns the other.
 pub fn Portion.advance(edit self, question: Question, edit tried: Trials) -> Portion? {
+  proved require question.is_valid(), @is_sound(question), tried.are_of(question)
+  proved require @spent <= 1 << max_rounds
+
+  claim @is_sound(question) and if result is some(half) { half.is_sound(question) }
+  claim tried.follow(old tried, question, (old self).next_rounds())
+  claim @spent == (old self).spent_after_next() and (result?.spent else @spent) == @spent
+
+  // No bottle is ever lost from sight.
+  claim every values: List<F64> {
+    if interval.have(old @ranges, values) {
+      interval.have(@ranges, values)
+        or (result is some(half) and interval.have(half.ranges, values))
+    }
+  }
+
   @spent += @cost()
   match @next {
     :study => {
@@ -57,9 +118,9 @@ pub fn Portion.advance(edit self, question: Question, edit tried: Trials) -> Por
       none
     }
     :trial(dimension) => {
+      one = tried.measure(question, @ranges, @shares(), @next_rounds()) else @findings.capacity
       @next = :study
-      one = tried.measure(question, @ranges, @shares(), @trial_rounds()) else @findings.capacity
-      if 2 * one.width() < @findings.capacity.width() and dimension is some(at) {
+      if 2 * one.width() < @findings.capacity.width() and dimension is some(at) and @can_halve(at) {
         return @halve(at)
       }
 
@@ -70,6 +131,10 @@ pub fn Portion.advance(edit self, question: Question, edit tried: Trials) -> Por
 }
 
 fn Portion.study(edit self, question: Question) {
+  proved require question.is_valid(), @is_sound(question)
+
+  claim @is_sound(question) and identical(@ranges, old @ranges) and @spent == old @spent
+
   all = Family.of(question.source, @ranges) catch doubt {
     @next = :trial(doubt.dimension else @least_halved(question))
     return
@@ -96,6 +161,13 @@ fn is_climbing(before: Bounds, now: Bounds) -> Bool {
 }
 
 pub fn narrowed(known: Findings, latest: Findings) -> Findings {
+  claim result.is_within(known)
+  claim every member: Member, perfume: Int {
+    if member.is_within(known, perfume) and member.is_within(latest, perfume) {
+      member.is_within(result, perfume)
+    }
+  }
+
   if not known.overlap(latest) { ranges_contradict_themselves() }
   known.narrowed(latest)
 }
@@ -106,6 +178,8 @@ pub fn ranges_contradict_themselves() -> never {
 }
 
 fn Portion.least_halved(self, question: Question) -> Size? {
+  proved require @ranges.size == question.ranges.size
+
   shares = List.filled_by(@ranges.size, at => {
     if @ranges[at].is_single() { 0.0 } else { @ranges[at].radius() / question.ranges[at].radius() }
   })
@@ -120,10 +194,25 @@ fn Portion.shares(self) -> List<F64> {
   List.filled_by(@ranges.size, at => F64(eighths[(turn * (at % 2 + 1)).floor_mod(9)]) / 8.0)
 }
 
+// No value lies between two neighboring doubles.
+fn Portion.can_halve(self, dimension: Size) -> Bool {
+  @ranges.get(dimension) is some(range) and range.low < range.middle() < range.high
+}
+
 // However well halving seems to go, a longer study may be what's missing.
 const halvings_per_round = 6
 
 fn Portion.halve(edit self, dimension: Size) -> Portion {
+  proved require dimension < @ranges.size, every range in @ranges { range.low <= range.high }
+  proved require @halvings <= 1 << max_rounds
+
+  claim interval.are_within(@ranges, old @ranges)
+    and interval.are_within(result.ranges, old @ranges)
+  claim every values: List<F64> {
+    (interval.have(@ranges, values) or interval.have(result.ranges, values))
+      == interval.have(old @ranges, values)
+  }
+
   @halvings += 1
   @was_halved = true
   if @has_stalled or @halvings % halvings_per_round == 0 { @lengthen() }

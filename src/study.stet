@@ -130,6 +130,18 @@ pub spec fn Findings.enclose(self, truth: Truth, heights: Span, perfume: Int) ->
     and truth.has_level(@level, heights, perfume)
 }
 
+// The same, for bounds that aren't tied to one grid.
+pub spec fn Findings.hold_for(self, truth: Truth, perfume: Int) -> Bool {
+  truth.room.figure.fineness >= 1
+    and truth.glass.fineness >= 1
+    and truth.opening.z <= max_microns
+    and truth.has_capacity(@capacity)
+    and truth.has_glass(@glass)
+    and truth.has_brim(@brim)
+    and truth.falls_short_below(@level.low, perfume)
+    and (@level.high >= max_microns or truth.holds_below(@level.high, perfume))
+}
+
 pub data Searches {
   cavity: Survey,
   glass: Survey,
@@ -262,6 +274,8 @@ pub fn Findings.narrowed(self, other: Findings) -> Findings {
 }
 
 pub fn Findings.widened(self, other: Findings) -> Findings {
+  claim @is_within(result) and other.is_within(result)
+
   Findings {
     capacity: @capacity.widened(other.capacity),
     glass: @glass.widened(other.glass),

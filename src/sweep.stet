@@ -2,7 +2,8 @@
 // round doubles the work and never depends on how many will follow.
 
 import ./cut
-import ./portion { Portion }
+import ./interval
+import ./portion { Member, Portion }
 import ./study { Findings, Rounds }
 import ./trials { Culprit, Question, Trials }
 
@@ -13,7 +14,43 @@ pub type Sweep {
   pub readonly work: Size = 0,
 }
 
+spec fn Sweep.is_sound(self, question: Question, rounds: Rounds) -> Bool {
+  @work <= 1 << rounds
+    and (every each in @portions { each.is_sound(question) and each.spent <= @work })
+    and cover(@portions, question)
+    and portion.are_true_over(@findings, question.ranges, question)
+    and @tried.are_of(question)
+    and if @tried.culprit is some(found) { found.is_guilty(question, rounds) }
+}
+
+// True if each bottle within the ranges is in some portion.
+spec fn cover(portions: [Portion], question: Question) -> Bool {
+  every values: List<F64> {
+    if interval.have(question.ranges, values) {
+      any each in portions { interval.have(each.ranges, values) }
+    }
+  }
+}
+
+// No bound is wider, and no culprit is changed.
+pub spec fn Sweep.refines(self, rough: Sweep) -> Bool {
+  @findings.is_within(rough.findings)
+    and (rough.tried.culprit is none or identical(@tried.culprit, rough.tried.culprit))
+}
+
 pub fn Sweep.after(question: Question, rounds: Rounds) -> Sweep {
+  proved require question.is_valid()
+
+  claim result.is_sound(question, rounds)
+  claim result.findings.capacity.low < question.needed or result.tried.culprit is none
+  claim terminates
+  claim never panics except [
+    cut.field_is_broken,
+    study.geometry_contradicts_itself,
+    portion.ranges_contradict_themselves,
+    "deep recursion",
+  ]
+
   if rounds == 0 {
     return Sweep { portions: [Portion(question)], tried: Trials(question) }
   }
@@ -21,14 +58,33 @@ pub fn Sweep.after(question: Question, rounds: Rounds) -> Sweep {
   Sweep.after(question, rounds - 1).refined(question, rounds)
 }
 
+pub proof fn more_rounds_only_refine(question: Question, fewer: Rounds, more: Rounds) {
+  require question.is_valid(), fewer <= more
+  decreases more
+
+  claim if Sweep.after(question, fewer) returns rough and Sweep.after(question, more) returns fine {
+    fine.refines(rough)
+  }
+
+  if fewer < more { more_rounds_only_refine(question, fewer, more - 1) }
+}
+
 fn Sweep.refined(take self, question: Question, rounds: Rounds) -> Sweep {
+  proved require question.is_valid(), rounds > 0, @is_sound(question, rounds - 1)
+
+  claim result.is_sound(question, rounds) and result.refines(old self)
+  claim result.findings.capacity.low < question.needed or result.tried.culprit is none
+
   if not @has_verdict(question) { @work += @tried.try_corners(question, rounds) }
 
   while not @has_mistake() {
+    invariant @is_sound(question, rounds) and @refines(old self)
+    decreases (1 << rounds) - @work
+
     before = @work
-    @advance_neediest(question, 1 << rounds)
+    @advance_neediest(question, rounds)
     if @work == before { break }
-    @findings = portion.narrowed(@findings, around(@portions))
+    @findings = portion.narrowed(@findings, around(@portions, question))
   }
 
   if @is_approved(question) and @tried.culprit is not none {
@@ -48,7 +104,11 @@ fn Sweep.has_mistake(self) -> Bool { @tried.culprit is some(Culprit { fault: :mi
 
 // Of the portions that matter, those that have had the least work go first. So one that can never
 // be decided doesn't starve the others.
-fn Sweep.advance_neediest(edit self, question: Question, max_work: Size) {
+fn Sweep.advance_neediest(edit self, question: Question, rounds: Rounds) {
+  proved require question.is_valid(), @is_sound(question, rounds)
+
+  claim @is_sound(question, rounds) and @refines(old self) and @work >= old @work
+
   turns = @portions.map(each => if @depends_on(each.findings, question) {
     each.spent_after_next()
   } else {
@@ -57,7 +117,10 @@ fn Sweep.advance_neediest(edit self, question: Question, max_work: Size) {
 
   first = turns.filter_map(turn => turn).min() else return
   for at, turn in turns {
-    if turn == first and @work + @portions[at].cost() <= max_work {
+    invariant @is_sound(question, rounds) and @refines(old self) and @work >= old @work
+    invariant turns.size <= @portions.size
+
+    if turn == first and @work + @portions[at].cost() <= 1 << rounds {
       @work += @portions[at].cost()
       if @portions[at].advance(question, edit @tried) is some(half) { @portions.push(half) }
     }
@@ -72,8 +135,28 @@ fn Sweep.depends_on(self, part: Findings, question: Question) -> Bool {
     or part.glass.reaches_an_end_of(@findings.glass)
 }
 
-fn around(portions: [Portion]) -> Findings {
+fn around(portions: [Portion], _question: Question) -> Findings {
+  proved require cover(portions, _question), every each in portions { each.is_sound(_question) }
+
+  claim portion.are_true_over(result, _question.ranges, _question)
+
   var all = portions.first()?.findings else portion.anything
-  for each in portions { all = all.widened(each.findings) }
+  for at, each in portions {
+    invariant every earlier in portions[..at] { earlier.findings.is_within(all) }
+
+    all = all.widened(each.findings)
+  }
+
+  prove every member: Member {
+    if member.is_of(_question) and interval.have(_question.ranges, member.values) {
+      member.is_within(all, _question.perfume)
+    }
+  } by {
+    if portions.first_where(each => interval.have(each.ranges, member.values)) is some(own)
+        and member.truth is some(truth) {
+      study.wider_findings_hold(own.findings, all, truth, _question.perfume)
+    }
+  }
+
   all
 }

@@ -44,7 +44,7 @@ proof fn true_findings_overlap(
   claim earlier.overlap(later)
 }
 
-proof fn capacity_settles_a_need(truth: Truth, capacity: Bounds, needed: Int) {
+pub proof fn capacity_settles_a_need(truth: Truth, capacity: Bounds, needed: Int) {
   require truth.room.figure.fineness >= 1, truth.has_capacity(capacity)
 
   claim if capacity.low >= needed { truth.holds_below(truth.opening.z, needed) }
@@ -67,4 +67,16 @@ pub proof fn no_room_holds_nothing(truth: Truth, shape: Shape, capacity: Bounds)
   claim truth.room.cells.size > 0 or capacity.low <= 0
 
   if truth.room.cells.size == 0 { prove truth.room.figure.touched.size == 0 }
+}
+
+pub proof fn wider_findings_hold(close: Findings, wider: Findings, truth: Truth, perfume: Int) {
+  require close.hold_for(truth, perfume), close.is_within(wider)
+
+  claim wider.hold_for(truth, perfume)
+}
+
+pub proof fn no_room_has_no_volume(truth: Truth, shape: Shape) {
+  require truth.is_of(shape), truth.room.cells.size == 0
+
+  claim truth.room.figure.touched.size == 0 and truth.room.figure.filled.size == 0
 }
