@@ -171,6 +171,12 @@ test "a range in which every size is sound is approved" {
   expect report.verdict == :large_enough and spans(report.capacity_ul, 58_106.90, 58_106.90)
 }
 
+test "a bottle that's only too small in the middle of a range is found" {
+  waisted = beaded.replace("diameter: 34", "diameter: 32.3 + 9 * (t - 1.3) * (t - 1.3)")
+  report = measured(waisted, [("t", 1.0, 2.0)], 524_288)
+  expect report.verdict == :too_small and (named(report, "t") - 1.3).abs() < 0.139
+}
+
 test "a range in which a size falls to zero is refused, with a value that does it" {
   expect measured(beaded, [("t", -1.0, 2.0)], each(1, 1024)).verdict == :undecided
   _ = measured(beaded, [("t", -1.0, 2.0)]) catch mistake {
