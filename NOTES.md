@@ -49,5 +49,5 @@ None.
 - To protect the caller's memory and stack, a solid has at most 10,000 parts in 250 layers, and a
   formula nests at most 100 deep.
 - A dimension has at most one setting or range.
-- Ranges that have both a mistake and a bottle that's too small get whichever is found first. A larger
-  budget never turns that verdict into a refusal.
+- The bottle that's named as too small is the first that's found, and needn't be the smallest.
+- The gauge refuses a range with three dots, such as `0...5`, since either end could own the third.

@@ -379,8 +379,7 @@ fn range_report(
   }
 }
 
-// Adds the values that make a mistake to its message, with all the digits that it takes to repeat
-// it.
+// Adds the values that make a mistake to its message, with all of their digits.
 fn made_by(settings: [Setting], take mistake: Problem) -> Problem {
   if not settings.is_empty() { mistake.message.add(", with") }
   for Setting { name, value } in settings { mistake.message.add(" {name}={value}") }

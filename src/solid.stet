@@ -8,7 +8,7 @@ import ./region { Extent, Placement, Region }
 
 pub type Solid =
   | primitive(Primitive)
-  // Any of a range of primitives. What a field says of the solid holds whichever one it is.
+  // A primitive whose sizes or motions range. What a field says of it holds for all their values.
   | enveloped(Box<Envelope>)
   | placed(Solid, Placement)
   | combined(Combination, Solid, Solid)

@@ -22,8 +22,7 @@ pub type Fault = too_small(Rounds) | mistake(Problem)
 
 pub data Culprit { settings: List<Setting>, fault: Fault }
 
-// True if it's within the ranges, and has its fault when it's measured by itself for so many
-// rounds.
+// True if it's within the ranges, and shows its fault by itself within `most` rounds.
 pub spec fn Culprit.is_guilty(self, question: Question, most: Int) -> Bool {
   question.source.numbers.are_set_within(@settings, question.ranges) and match @fault {
     :too_small(rounds) => rounds <= most and falls_short(question, @settings, rounds)
