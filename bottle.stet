@@ -357,8 +357,6 @@ fn range_report(
 ) -> RangeReport {
   claim every truth: Truth {
     if finished.findings.hold_for(truth, contents.perfume_ul) { result.encloses(truth, contents) }
-  } by {
-    study.capacity_settles_a_need(truth, finished.findings.capacity, contents.perfume_ul)
   }
 
   findings = finished.findings

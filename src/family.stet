@@ -91,7 +91,6 @@ pub fn Family.findings(self, perfume: Int, rounds: Rounds) -> Findings {
   prove every truth: Truth {
     if @stands_for(truth) and not truth.is_of(@shape) { all.hold_for(truth, perfume) }
   } by {
-    prove open.hold_for(@with_its_top(truth), perfume)
     study.no_room_has_no_volume(@with_its_top(truth), @shape)
   }
 

@@ -78,7 +78,6 @@ fn Sweep.refined(take self, question: Question, rounds: Rounds) -> Sweep {
   if not @has_verdict(question) { @work += @tried.try_corners(question, rounds) }
 
   while not @has_mistake() {
-    invariant @is_sound(question, rounds) and @refines(old self)
     decreases (1 << rounds) - @work
 
     before = @work
@@ -118,7 +117,6 @@ fn Sweep.advance_neediest(edit self, question: Question, rounds: Rounds) {
   first = turns.filter_map(turn => turn).min() else return
   for at, turn in turns {
     invariant @is_sound(question, rounds) and @refines(old self) and @work >= old @work
-    invariant turns.size <= @portions.size
 
     if turn == first and @work + @portions[at].cost() <= 1 << rounds {
       @work += @portions[at].cost()

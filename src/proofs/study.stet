@@ -44,7 +44,7 @@ proof fn true_findings_overlap(
   claim earlier.overlap(later)
 }
 
-pub proof fn capacity_settles_a_need(truth: Truth, capacity: Bounds, needed: Int) {
+proof fn capacity_settles_a_need(truth: Truth, capacity: Bounds, needed: Int) {
   require truth.room.figure.fineness >= 1, truth.has_capacity(capacity)
 
   claim if capacity.low >= needed { truth.holds_below(truth.opening.z, needed) }
