@@ -64,6 +64,9 @@ pub fn Program.new(
 }
 
 pub fn Program.shape(self, settings: [Setting]) -> Shape {
+  // So the proofs about one bottle suppose nothing of the geometry of ranges.
+  claim if succeeds { result.thickest is none and result.doors.is_empty() }
+
   claim never panics except [cut.field_is_broken, "deep recursion"]
   claim terminates
 
