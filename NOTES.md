@@ -18,10 +18,15 @@ None.
    narrow the stretch of values at which one leaks, is sealed or isn't a bottle at all.
 9. No bottle within my ranges has a true value outside their bounds, and one that's named as too small
    really is.
+10. Room above my fill limit is never promised as capacity, for one bottle or for ranges.
 
 ## Other rules
 - A fill height is given only once the perfume alone is sure to fit. It ignores the meniscus.
 - A bottle whose capacity is exactly what's needed stays undecided, whatever the budget.
+- A fill limit may be any number. One that's above the brim changes nothing, and a leak below it still
+  ends the capacity there.
+- The stopper neither seals an opening nor blocks a passage. So room below the limit counts even if
+  its only passage rises above the limit.
 - A budget is from 1 to 16,777,216, which limits a call's memory. It's rounded down to a power of two.
 - The perfume is at least a microliter, and the air space isn't negative.
 - A cavity with no opening has its brim at the top of its grid.
