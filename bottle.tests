@@ -121,17 +121,18 @@ const carafe = """
 
 fn frustum(bottom: F64, top: F64) -> F64 { 4.0 * pi * (bottom * bottom + bottom * top + top * top) }
 
-test "a carafe's true measures are within the bounds" (sizes: [u8; 3], share: u8, work: u16) {
+// Returns true if there was a fill height to check. The perfume is a `share` of the capacity.
+fn check_carafe(sizes: [u8; 3], share: F64, budget: Int) -> Bool {
   (radius, tall, wall) =
     (5.0 + F64(sizes[0]) / 7.0, 5.0 + F64(sizes[1]) / 7.0, 0.5 + F64(sizes[2]) / 70.0)
   (area, outer) = (pi * radius * radius, radius + wall)
   capacity = area * tall + frustum(radius, radius / 2.0)
   body = pi * outer * outer * (wall + tall) + frustum(outer, radius / 2.0 + wall)
-  perfume = (capacity * F64(share) / 220.0).floor() + 1.0
+  perfume = (capacity * share).floor() + 1.0
 
   contents = Contents { perfume_ul: perfume.to_int() else panic("it's finite"), air_ul: 0 }
   settings = [set("radius", radius), set("tall", tall), set("wall", wall)]
-  measured = Design.compile(carafe).measure(settings, contents, 1 + work % 3000)
+  measured = Design.compile(carafe).measure(settings, contents, budget)
   expect has(measured.capacity_ul, capacity) and has(measured.glass_ul, body - capacity)
   expect has(measured.brim_um, (wall + tall + 12.0) * 1000.0)
 
@@ -143,7 +144,17 @@ test "a carafe's true measures are within the bounds" (sizes: [u8; 3], share: u8
     tall + 24.0 * (1.0 - (1.0 - in_shoulder / (8.0 * area)).cbrt())
   }
 
-  if measured.fill_height_um is some(height) { expect has(height, (wall + depth) * 1000.0) }
+  height = measured.fill_height_um else return false
+  expect has(height, (wall + depth) * 1000.0)
+  true
+}
+
+test "a carafe's true measures are within the bounds" (sizes: [u8; 3], share: u8, work: u16) {
+  set_time_limit(120s)
+  _ = check_carafe(sizes, F64(share) / 220.0, 1 + work % 3000)
+
+  // Those budgets seldom give a fill height, so every run goes on to one, for a perfume that fits.
+  expect [4096, 16_384, 262_144].any(budget => check_carafe(sizes, F64(share) / 270.0, budget))
 }
 
 // With so few sizes, faces often coincide, touch or cancel, which is where bounds are hardest.
@@ -172,19 +183,34 @@ fn any_solid(edit rng: random.Rng, depth: Int) -> Text {
 
 fn meet(a: Bounds, b: Bounds) -> Bool { a.low <= b.high and b.low <= a.high }
 
-test "an odd bottle's bounds agree with those of the same bottle on another grid" (seed: u32) {
-  var rng = random.new(seed)
-  (outer, inner) = (any_solid(edit rng, 3), any_solid(edit rng, 2))
+// Returns true if both grids gave a fill height to compare.
+fn compare_grids(body: Str, cavity: Str, budget: Int) -> Bool {
   design = Design.compile("""
     dimension angle = 0 from 0 to 90
-    body = ({outer} + box(width: 20, depth: 20, height: 10).move(z: -10)).turn(z: angle)
-    cavity = ({inner} + sphere(diameter: 5)).turn(z: angle)
+    body = ({body}).turn(z: angle)
+    cavity = ({cavity}).turn(z: angle)
     """)
 
   contents = Contents { perfume_ul: 20, air_ul: 0 }
-  (first, second) =
-    (design.measure([], contents, 2048), design.measure([set("angle", 31.0)], contents, 1024))
+  first = design.measure([], contents, budget)
+  second = design.measure([set("angle", 31.0)], contents, budget / 2)
   expect meet(first.capacity_ul, second.capacity_ul) and meet(first.glass_ul, second.glass_ul)
   expect meet(first.brim_um, second.brim_um)
-  if first.fill_height_um is some(a) and second.fill_height_um is some(b) { expect meet(a, b) }
+
+  (some(a), some(b)) = (first.fill_height_um, second.fill_height_um) else return false
+  expect meet(a, b)
+  true
+}
+
+test "an odd bottle's bounds agree with those of the same bottle on another grid" (seed: u32) {
+  set_time_limit(120s)
+  var rng = random.new(seed)
+  body = "{any_solid(edit rng, 3)} + box(width: 20, depth: 20, height: 10).move(z: -10)"
+  cavity = "{any_solid(edit rng, 2)} + sphere(diameter: 5)"
+  _ = compare_grids(body, cavity, 2048)
+
+  // Most of those leak or have no mouth. Set in a block and bored, each one has a fill height.
+  sound = "{body} + box(width: 90, depth: 90, height: 45).move(z: -40)"
+  bored = "{cavity} + cylinder(diameter: 4, height: 90)"
+  expect [2048, 8192, 32_768, 262_144].any(budget => compare_grids(sound, bored, budget))
 }
