@@ -405,8 +405,8 @@ spec fn Report.encloses(self, truth: Truth, contents: Contents) -> Bool {
     and (truth.room.cells.size > 0 or (@capacity_ul.low <= 0 and @fill_height_um is none))
     // An approved bottle really holds the perfume and its air below its lowest opening.
     and (@verdict is not :large_enough or truth.holds_below(truth.opening.z, needed))
-    // A rejected one really doesn't.
-    and (@verdict is not :too_small or truth.falls_short_below(truth.brim_ceiling, needed))
+    // A rejected one really doesn't, below that and its fill limit.
+    and (@verdict is not :too_small or truth.falls_short_below(truth.top_ceiling(), needed))
 }
 
 // No bound is wider, and neither a fill height nor a verdict is taken back.

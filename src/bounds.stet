@@ -23,6 +23,11 @@ pub fn Bounds.widened(self, other: Bounds) -> Bounds {
   Bounds { low: min(@low, other.low), high: max(@high, other.high) }
 }
 
+// Returns bounds on the lesser of the two values.
+pub fn Bounds.lesser(self, other: Bounds) -> Bounds {
+  Bounds { low: min(@low, other.low), high: min(@high, other.high) }
+}
+
 pub fn Bounds.reaches_an_end_of(self, other: Bounds) -> Bool {
   @low <= other.low or other.high <= @high
 }

@@ -21,6 +21,9 @@ pub data Shape {
   cavity: Solid,
   cavity_grid: Block,
 
+  // The height of the stopper's underside, in microns. Room above it isn't capacity.
+  fill_limit: Bounds? = none,
+
   // Only a family has these. Its doors are those that are known without a search.
   thickest: Walls? = none,
   doors: List<Block> = [],
@@ -34,12 +37,24 @@ fn Shape.glass(self) -> Solid { :combined(:difference, @body, @cavity) }
 
 // A bottle as it really is. Its brim is in the cell `opening`, or else at the top of the cavity's
 // grid, so `opening.z` is the brim's height rounded down. `brim_ceiling` is that height rounded up.
+// `fill_limit` is its own, if it has one, rounded down and up in the same way.
 pub spec data Truth {
   cavity: Figure,
   room: Room,
   glass: Figure,
   opening: Cube,
   brim_ceiling: Microns,
+  fill_limit: Bounds?,
+}
+
+// The capacity ends at the brim or the fill limit, whichever is lower. This is rounded down.
+pub spec fn Truth.top_floor(self) -> Int {
+  if @fill_limit is some(limit) { min(@opening.z, limit.low) } else { @opening.z }
+}
+
+// The same height, rounded up.
+pub spec fn Truth.top_ceiling(self) -> Int {
+  if @fill_limit is some(limit) { min(@brim_ceiling, limit.high) } else { @brim_ceiling }
 }
 
 // True if the floating-point geometry is right about this bottle in each single block, and
@@ -55,16 +70,22 @@ pub spec fn Truth.is_of(self, shape: Shape) -> Bool {
     and (is_open or @opening.z == around.z.high)
     and @opening.z <= @brim_ceiling <= around.z.high
     and brim.is_never_open_below(@brim_ceiling, shape.body, shape.cavity)
+    and @has_fill_limit(shape.fill_limit)
     and if shape.thickest is some(walls) {
       brim.is_never_open_below(@brim_ceiling, walls.body, walls.cavity)
     }
 }
 
-// The capacity is the room's volume below the brim, so the low end counts nothing above the lowest
-// opening.
+spec fn Truth.has_fill_limit(self, microns: Bounds?) -> Bool {
+  wide = microns else return @fill_limit is none
+  @fill_limit is some(own) and own.is_within(wide)
+}
+
+// The capacity is the room's volume below both the brim and the fill limit, so the low end counts
+// nothing above the lowest opening or the stopper's underside.
 pub spec fn Truth.has_capacity(self, microliters: Bounds) -> Bool {
-  @room.figure.has_at_least(microliters.low * 1_000_000_000, @opening.z)
-    and @room.figure.has_at_most(microliters.high * 1_000_000_000, @brim_ceiling)
+  @room.figure.has_at_least(microliters.low * 1_000_000_000, @top_floor())
+    and @room.figure.has_at_most(microliters.high * 1_000_000_000, @top_ceiling())
 }
 
 pub spec fn Truth.has_glass(self, microliters: Bounds) -> Bool {
@@ -92,7 +113,7 @@ pub spec fn Truth.has_level(self, level: Bounds, heights: Span, perfume: Int) ->
 
 // True if the specks are small enough to tell each volume to within a microliter.
 spec fn Truth.is_sharp(self) -> Bool {
-  @room.figure.touched_below(@opening.z) - @room.figure.filled_below(@brim_ceiling)
+  @room.figure.touched_below(@top_floor()) - @room.figure.filled_below(@top_ceiling())
       < 1_000_000_000 * @room.figure.specks_per_cell()
     and @glass.touched_below(max_microns) - @glass.filled_below(max_microns)
       < 1_000_000_000 * @glass.specks_per_cell()
@@ -323,12 +344,12 @@ fn Searches.room(self, shape: Shape) -> Found {
 }
 
 // `tiled` is the room, and `level` is what's already known of the perfume's level.
-fn Searches.findings(self, _shape: Shape, tiled: Tiling, perfume: Int, level: Bounds) -> Findings {
-  spec heights = _shape.cavity_grid.z
+fn Searches.findings(self, shape: Shape, tiled: Tiling, perfume: Int, level: Bounds) -> Findings {
+  spec heights = shape.cavity_grid.z
 
-  proved require @are_of(_shape), heights.low <= level.low, level.high <= heights.high
+  proved require @are_of(shape), heights.low <= level.low, level.high <= heights.high
   proved require every truth: Truth {
-    if truth.is_of(_shape) {
+    if truth.is_of(shape) {
       tiling.are_true_of(tiled.tiles, truth.room.figure)
         and truth.has_level(level, heights, perfume)
     }
@@ -336,22 +357,23 @@ fn Searches.findings(self, _shape: Shape, tiled: Tiling, perfume: Int, level: Bo
 
   claim result.level.is_within(level)
   claim every truth: Truth {
-    if truth.is_of(_shape) { result.enclose(truth, heights, perfume) }
+    if truth.is_of(shape) { result.enclose(truth, heights, perfume) }
   }
 
   glass = volume_of(@glass)
   brim = @brim_height()
 
-  capacity = in_microliters(volume_below_brim(tiled, brim))
+  top = if shape.fill_limit is some(limit) { brim.lesser(limit) } else { brim }
+  capacity = in_microliters(volume_up_to(tiled, top))
   prove every truth: Truth {
-    if truth.is_of(_shape) { truth.has_capacity(capacity) }
+    if truth.is_of(shape) { truth.has_capacity(capacity) }
   } by {
-    capacity_is_true(tiled, truth, brim, capacity)
+    capacity_is_true(tiled, truth, top, capacity)
   }
 
   closer = level_within(tiled, perfume, level)
   prove every truth: Truth {
-    if truth.is_of(_shape) { truth.has_level(closer, heights, perfume) }
+    if truth.is_of(shape) { truth.has_level(closer, heights, perfume) }
   } by {
     level_is_true(tiled, truth, perfume, closer)
   }
@@ -389,12 +411,12 @@ fn volume_of(whole: Survey) -> Bounds {
   in_microliters(Tiling(whole.tiles()).volume_below(max_microns))
 }
 
-fn volume_below_brim(tiled: Tiling, brim: Bounds) -> Bounds {
-  claim result.low == tiling.least_below(tiled.tiles, brim.low)
-    and result.high == tiling.most_below(tiled.tiles, brim.high)
+fn volume_up_to(tiled: Tiling, top: Bounds) -> Bounds {
+  claim result.low == tiling.least_below(tiled.tiles, top.low)
+    and result.high == tiling.most_below(tiled.tiles, top.high)
 
-  proof tiling.sums_are_ordered(tiled.tiles, brim.low, brim.high)
-  Bounds { low: tiled.volume_below(brim.low).low, high: tiled.volume_below(brim.high).high }
+  proof tiling.sums_are_ordered(tiled.tiles, top.low, top.high)
+  Bounds { low: tiled.volume_below(top.low).low, high: tiled.volume_below(top.high).high }
 }
 
 // The perfume rises past any height that can't hold it, and not past one that surely does.

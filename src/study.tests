@@ -32,3 +32,14 @@ test "a little work gives close bounds" {
   expect found.glass.high - found.glass.low < 2000
   expect found.level.high - found.level.low < 500
 }
+
+test "a fill limit ends the capacity if it's below the brim, and changes nothing else" {
+  (low, high) =
+    each((30_000, 30_000), (20_000, 40_000), (0, 5000), (45_000, 55_000), (60_000, 60_001))
+  found = Study.after(Shape { ..cup(), fill_limit: Bounds { low, high } }, 20_000, 14).findings
+  expect found == Findings { ..Study.after(cup(), 20_000, 14).findings, capacity: found.capacity }
+
+  held = [low, high].map(microns => 225.0 * pi * (F64(microns) / 1000.0 - 5.0).clamp(0.0, 45.0))
+  expect held[0] - 500.0 < F64(found.capacity.low) <= held[0]
+  expect held[1] <= F64(found.capacity.high) < held[1] + 500.0
+}

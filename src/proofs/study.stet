@@ -1,17 +1,18 @@
 part of study
 
-proof fn capacity_is_true(tiled: Tiling, truth: Truth, brim: Bounds, capacity: Bounds) {
+proof fn capacity_is_true(tiled: Tiling, truth: Truth, top: Bounds, capacity: Bounds) {
   spec low = capacity.low * 1_000_000_000
   spec high = capacity.high * 1_000_000_000
 
-  require tiling.are_true_of(tiled.tiles, truth.room.figure), truth.has_brim(brim)
-  require low <= tiling.least_below(tiled.tiles, brim.low),
-    high >= tiling.most_below(tiled.tiles, brim.high)
+  require tiling.are_true_of(tiled.tiles, truth.room.figure)
+  require top.low <= truth.top_floor(), truth.top_ceiling() <= top.high
+  require low <= tiling.least_below(tiled.tiles, top.low),
+    high >= tiling.most_below(tiled.tiles, top.high)
 
   claim truth.has_capacity(capacity)
 
-  tiling.bounds_are_true(tiled.tiles, truth.room.figure, brim.low, low, high)
-  tiling.bounds_are_true(tiled.tiles, truth.room.figure, brim.high, low, high)
+  tiling.bounds_are_true(tiled.tiles, truth.room.figure, top.low, low, high)
+  tiling.bounds_are_true(tiled.tiles, truth.room.figure, top.high, low, high)
 }
 
 proof fn level_is_true(tiled: Tiling, truth: Truth, perfume: Int, level: Bounds) {
@@ -47,8 +48,8 @@ proof fn true_findings_overlap(
 proof fn capacity_settles_a_need(truth: Truth, capacity: Bounds, needed: Int) {
   require truth.room.figure.fineness >= 1, truth.has_capacity(capacity)
 
-  claim if capacity.low >= needed { truth.holds_below(truth.opening.z, needed) }
-  claim if capacity.high < needed { truth.falls_short_below(truth.brim_ceiling, needed) }
+  claim if capacity.low >= needed { truth.holds_below(truth.top_floor(), needed) }
+  claim if capacity.high < needed { truth.falls_short_below(truth.top_ceiling(), needed) }
 }
 
 // Nothing is below the grid, and a perfume that fits is below its top.
