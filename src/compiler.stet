@@ -64,7 +64,8 @@ pub fn compile(source: Str) -> Program fails Problem {
   }
 
   (body, cavity) = (compiler.output("body"), compiler.output("cavity"))
-  Program(compiler.numbers, compiler.parts, body, cavity)
+  fill_limit = if compiler.names.get("fill_limit") is some(:number(slot)) { slot } else { none }
+  Program(compiler.numbers, compiler.parts, body, cavity, fill_limit)
 }
 
 fn Compiler.output(self, name: Str) -> PartId {
@@ -75,11 +76,16 @@ fn Compiler.output(self, name: Str) -> PartId {
 fn Compiler.statement(edit self) {
   claim if succeeds { @tokens.remaining() < (old self).tokens.remaining() }
 
+  position = @tokens.position()
   name = @new_name()
   if name == "dimension" { return @dimension() }
 
   @tokens.demand("=")
   value = @sum()
+  if name == "fill_limit" and value is :solid(_) {
+    fail mistake(position, "`fill_limit` must be a number")
+  }
+
   @names[name] = value
 }
 

@@ -59,3 +59,21 @@ test "a slab's planes are rounded away from the surface" {
   found = Cut.of(linear.sloping(0.5, vec3(1.0, 1.0, 1.0)), Block { x: side, y: side, z: side })
   expect found is :undecided(slab) and (slab.inner_limit, slab.outer_limit) == (655_357, 655_358)
 }
+
+test "a height is rounded outward to the nearest microns, within a meter" {
+  (mm, low, high) = each(
+    (66.0, 66_000, 66_000),
+    (0.0, 0, 0),
+    (1.0005, 1000, 1001),
+    (1e-300, 0, 1),
+    (1000.5, max_microns, max_microns),
+    (F64.max_value(), max_microns, max_microns),
+    // As doubles, these are a hair over and a hair under what's written.
+    (6.2, 6200, 6201),
+    (6.1, 6099, 6100),
+  )
+
+  expect heights_around(interval.only(mm)) == Bounds { low, high }
+  expect heights_around(interval.only(-mm)) == Bounds { low: -high, high: -low }
+  expect heights_around(Interval { low: -mm, high: mm }) == Bounds { low: -high, high }
+}

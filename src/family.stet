@@ -57,8 +57,9 @@ pub fn Family.of(source: Program, ranges: [Interval]) -> Family fails Doubt {
   (cavity_grid, lowest_top) = parts.grid_and_lowest_top(source.cavity) else fail Doubt {}
   doors = parts.doors(source.cavity, none, parts.tops(source.body, none))
   thickest = Walls { body: body.version(:outer), cavity: cavity.version(:inner) }
+  fill_limit = source.fill_limit.map(slot => cut.heights_around(parts.amounts[slot].values))
   Family {
-    shape: Shape { body, body_grid, cavity, cavity_grid, thickest, doors },
+    shape: Shape { body, body_grid, cavity, cavity_grid, fill_limit, thickest, doors },
     lowest_top,
     main_dimension: if sways.any(sway => sway > 0.0) {
       sways.find_max_by(sway => sway)

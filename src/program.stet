@@ -4,6 +4,7 @@ import scan { Position }
 import ./cut
 import ./forms { Argument, Form, Label, Motion }
 import ./grid { Block }
+import ./interval
 import ./numbers { Numbers, Setting, Slot }
 import ./problem { Problem }
 import ./solid { Combination, Solid }
@@ -49,18 +50,22 @@ pub type Program {
   pub readonly parts: List<Part>,
   pub readonly body: PartId,
   pub readonly cavity: PartId,
+  pub readonly fill_limit: Slot?,
 }
   claim are_complete(@parts, @numbers.formulas.size), @body < @parts.size, @cavity < @parts.size
+  claim if @fill_limit is some(slot) { slot < @numbers.formulas.size }
 
 pub fn Program.new(
   take numbers: Numbers,
   take parts: List<Part>,
   body: PartId,
   cavity: PartId,
+  fill_limit: Slot?,
 ) -> Program {
   proved require are_complete(parts, numbers.formulas.size), body < parts.size, cavity < parts.size
+  proved require if fill_limit is some(slot) { slot < numbers.formulas.size }
 
-  Program { numbers, parts, body, cavity }
+  Program { numbers, parts, body, cavity, fill_limit }
 }
 
 pub fn Program.shape(self, settings: [Setting]) -> Shape {
@@ -72,7 +77,13 @@ pub fn Program.shape(self, settings: [Setting]) -> Shape {
 
   values = @numbers.evaluate(settings)
   (body, cavity) = (@solid(@body, values), @solid(@cavity, values))
-  Shape { body_grid: grid_for(body, "body"), cavity_grid: grid_for(cavity, "cavity"), body, cavity }
+  Shape {
+    body_grid: grid_for(body, "body"),
+    cavity_grid: grid_for(cavity, "cavity"),
+    body,
+    cavity,
+    fill_limit: @fill_limit.map(slot => cut.heights_around(interval.only(values[slot]))),
+  }
 }
 
 fn Program.solid(self, id: PartId, values: [F64]) -> Solid {

@@ -7,10 +7,10 @@ import ../src/bounds { Bounds }
 import ../src/numbers { Range, Setting }
 import ../src/problem { Problem }
 
-const fifty_ml = Contents { perfume_ul: 50_000, air_ul: 3000 }
+pub const fifty_ml = Contents { perfume_ul: 50_000, air_ul: 3000 }
 
 // Whenever a bottle is named, it's expected to be within the ranges, and too small by itself.
-fn measured(description: Str, ends: [(Str, F64, F64)], budget: Int = 65_536) -> RangeReport {
+pub fn measured(description: Str, ends: [(Str, F64, F64)], budget: Int = 65_536) -> RangeReport {
   design = Design.compile(description)
   ranges = ends.map(((name, low, high)) => Range { name, low, high })
   report = design.measure_ranges([], ranges, fifty_ml, budget)
@@ -22,15 +22,15 @@ fn measured(description: Str, ends: [(Str, F64, F64)], budget: Int = 65_536) -> 
   report
 }
 
-fn named(report: RangeReport, name: Str) -> F64 {
+pub fn named(report: RangeReport, name: Str) -> F64 {
   report.small_bottle.first_where(setting => setting.name == name)?.value else F64.nan()
 }
 
-fn spans(bounds: Bounds?, least: F64, most: F64) -> Bool {
+pub fn spans(bounds: Bounds?, least: F64, most: F64) -> Bool {
   bounds is some(Bounds { low, high }) and F64(low) <= least and most <= F64(high)
 }
 
-fn spans_closely(bounds: Bounds, least: F64, most: F64) -> Bool {
+pub fn spans_closely(bounds: Bounds, least: F64, most: F64) -> Bool {
   spans(bounds, least, most) and 0.97 * least < F64(bounds.low) and F64(bounds.high) < 1.03 * most
 }
 
@@ -59,7 +59,7 @@ test "a cup with loose tolerances is too small, though the one in the middle isn
 }
 
 const flacon_file: [u8] = embed "../examples/flacon.bottle"
-const flacon = flacon_file.utf8_lossy()
+pub const flacon = flacon_file.utf8_lossy()
 
 fn molded_flacon(more: [(Str, F64, F64)], budget: Int) -> RangeReport {
   var ends = copy more

@@ -1,0 +1,94 @@
+// Bottles that have a fill limit. The true values are in microliters and microns.
+
+import ../bottle { Design, Report }
+import ../src/bounds { Bounds }
+import ../src/numbers { Setting }
+import ./tolerances { fifty_ml, flacon, measured, named, spans, spans_closely }
+
+const open_jar = """
+  dimension height = 70 from 60 to 80
+  dimension plug = 4 from 1 to 75
+  body = cylinder(diameter: 40, height: height)
+  cavity = cylinder(diameter: 34, height: 90).move(z: 6)
+  """
+
+fn limited(description: Str, limit: Str) -> Text { "{description}\nfill_limit = {limit}" }
+
+const jar = limited(open_jar, "height - plug")
+
+fn one(description: Str, settings: [Setting] = []) -> Report {
+  report = Design.compile(description).measure(settings, fifty_ml, 262_144)
+  expect report.capacity_ul.width() <= 30
+  report
+}
+
+fn plugged(depth: F64) -> Report { one(jar, [Setting { name: "plug", value: depth }]) }
+fn has(bounds: Bounds?, value: F64) -> Bool { spans(bounds, value, value) }
+
+test "the room that a stopper takes isn't capacity" {
+  (report, open) = (one(jar), one(open_jar))
+  expect report.verdict == :large_enough and has(report.capacity_ul, 54_475.22)
+  expect has(report.glass_ul, 29_857.70) and has(report.brim_um, 70_000.0)
+  expect has(report.fill_height_um, 61_070.91)
+  expect has(open.capacity_ul, 58_106.90)
+  expect report == Report { ..open, capacity_ul: report.capacity_ul }
+}
+
+test "a deeper stopper takes the air space, and then the perfume's" {
+  (deep, deeper) = (plugged(8.0), plugged(10.0))
+  expect deep.verdict == :too_small and has(deep.capacity_ul, 50_843.54)
+  expect has(deep.fill_height_um, 61_070.91)
+  expect deeper.verdict == :too_small and has(deeper.capacity_ul, 49_027.69)
+  expect deeper.fill_height_um is none
+}
+
+test "a limit at or below the floor leaves no capacity" {
+  report = plugged(each(64.0, 66.0, 75.0))
+  expect report.verdict == :too_small and report.fill_height_um is none
+  expect report.capacity_ul.low == 0 and report.capacity_ul.high <= 1
+  expect has(report.glass_ul, 29_857.70) and has(report.brim_um, 70_000.0)
+}
+
+test "the flacon's limit may be in its neck or its shoulder" {
+  (limit, verdict, capacity) =
+    each(("neck_top - 10", bottle.Verdict.large_enough, 55_348), ("50", :too_small, 51_929))
+  report = one(limited(flacon, limit))
+  expect report.verdict == verdict and has(report.brim_um, 72_000.0)
+  expect report.capacity_ul.overlaps(Bounds { low: capacity - 2, high: capacity + 2 })
+}
+
+test "a limit above the brim changes nothing, however high it is" {
+  expect one(limited(open_jar, each("71", "1" + "0".repeat(308)))) == one(open_jar)
+}
+
+test "the limit may be a dimension" {
+  sliding = open_jar + "\ndimension fill_limit = 66 from -5000 to 5000"
+  expect has(one(sliding).capacity_ul, 54_475.22)
+
+  report = measured(sliding, [("fill_limit", -5000.0, 5000.0)])
+  expect report.verdict == :too_small and spans(report.capacity_ul, 0.0, 58_106.90)
+}
+
+test "jars with short stoppers are large enough" {
+  set_time_limit(120s)
+  report = measured(jar, [("height", 69.5, 70.5), ("plug", 2.0, 4.0)], 1_048_576)
+  expect report.verdict == :large_enough and spans_closely(report.capacity_ul, 54_021.26, 56_745.02)
+  expect spans(report.brim_um, 69_500.0, 70_500.0) and has(report.fill_height_um, 61_070.91)
+}
+
+test "a range of stoppers names one that's too deep" {
+  set_time_limit(120s)
+  report = measured(jar, [("plug", 2.0, 8.0)], 1_048_576)
+  expect report.verdict == :too_small and spans_closely(report.capacity_ul, 50_843.54, 56_291.06)
+  expect named(report, "plug") > 5.62 and has(report.fill_height_um, 61_070.91)
+}
+
+test "a solid named fill_limit is a mistake" {
+  _ = Design.compile(limited(open_jar, "sphere(diameter: 5)")) catch mistake {
+    expect mistake.kind == :bad_description
+    expect "{mistake}" == "line 5, column 1: `fill_limit` must be a number"
+    return
+  }
+
+  panic("it compiled")
+}
