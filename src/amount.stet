@@ -45,6 +45,13 @@ pub fn Amount.sway(self, dimension: Int) -> F64 {
   @terms.sum(term => if term.dimension == dimension { term.weight.abs() } else { 0.0 })
 }
 
+// The part of that which isn't linear, and so may make its bounds wider than its true values.
+pub fn Amount.bend(self, dimension: Int) -> F64 {
+  @terms
+    .filter(term => term.dimension == dimension and term.cause != dimension)
+    .sum(term => term.weight.abs())
+}
+
 pub fn Amount.main_dimension(self) -> Size? { @terms.max_by(term => term.weight.abs())?.dimension }
 
 // Allows for the rounding in a calculation on numbers up to `magnitude`.

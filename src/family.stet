@@ -21,7 +21,8 @@ pub data Family {
   // No bottle's own grid for its cavity ends below this.
   lowest_top: Microns,
 
-  // The dimension whose range moves some surface the furthest. This only guides the work.
+  // The dimension whose range moves some surface, or bends the fill limit, the furthest. This only
+  // guides the work.
   main_dimension: Size?,
 }
 
@@ -58,6 +59,11 @@ pub fn Family.of(source: Program, ranges: [Interval]) -> Family fails Doubt {
   doors = parts.doors(source.cavity, none, parts.tops(source.body, none))
   thickest = Walls { body: body.version(:outer), cavity: cavity.version(:inner) }
   fill_limit = source.fill_limit.map(slot => cut.heights_around(parts.amounts[slot].values))
+  if source.fill_limit is some(slot) {
+    // A linear limit's bounds are already close, so halving for its sake would only cost work.
+    for at in 0..sways.size { sways[at] = max(sways[at], parts.amounts[slot].bend(at)) }
+  }
+
   Family {
     shape: Shape { body, body_grid, cavity, cavity_grid, fill_limit, thickest, doors },
     lowest_top,

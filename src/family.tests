@@ -72,6 +72,11 @@ test "the main dimension is the one that moves a surface furthest" {
   expect family_of("ball", -1.0).main_dimension is none
 }
 
+test "a fill limit only chooses the main dimension if it isn't linear" {
+  expect family_of("ball.move(x: s) fill_limit = 9 * t", -1.0).main_dimension == 0
+  expect family_of("ball.move(x: s) fill_limit = 9 * t * t", -1.0).main_dimension == 1
+}
+
 test "a turn about several axes takes them in order" {
   grid = family_of("ball.move(z: 20).turn(x: 90 + t, z: 90)", 0.5).shape.body_grid
   expect grid.x.low > 19_000

@@ -1,6 +1,7 @@
 // Bottles that have a fill limit. The true values are in microliters and microns.
 
-import ../bottle { Design, Report }
+import math { pi }
+import ../bottle { Design, Report, Verdict }
 import ../src/bounds { Bounds }
 import ../src/numbers { Setting }
 import ./tolerances { fifty_ml, flacon, measured, named, spans, spans_closely }
@@ -51,7 +52,7 @@ test "a limit at or below the floor leaves no capacity" {
 
 test "the flacon's limit may be in its neck or its shoulder" {
   (limit, verdict, capacity) =
-    each(("neck_top - 10", bottle.Verdict.large_enough, 55_348), ("50", :too_small, 51_929))
+    each(("neck_top - 10", Verdict.large_enough, 55_348), ("50", :too_small, 51_929))
   report = one(limited(flacon, limit))
   expect report.verdict == verdict and has(report.brim_um, 72_000.0)
   expect report.capacity_ul.overlaps(Bounds { low: capacity - 2, high: capacity + 2 })
@@ -81,6 +82,21 @@ test "a range of stoppers names one that's too deep" {
   report = measured(jar, [("plug", 2.0, 8.0)], 1_048_576)
   expect report.verdict == :too_small and spans_closely(report.capacity_ul, 50_843.54, 56_291.06)
   expect named(report, "plug") > 5.62 and has(report.fill_height_um, 61_070.91)
+}
+
+test "a limit that's lowest in the middle of a range is decided there" {
+  (lowest, verdict) = each((65, Verdict.large_enough), (64, :too_small))
+  dipping = limited(open_jar, "{lowest} + 9 * (plug - 2.3) * (plug - 2.3)")
+  report = measured(dipping, [("plug", 1.0, 4.0)], 524_288)
+  expect report.verdict == verdict
+  expect spans(report.capacity_ul, pi * 17.0 * 17.0 * F64(lowest - 6), 58_106.90)
+}
+
+test "each bottle has its own limit, and not the lowest within the ranges" {
+  rising = limited(open_jar.replace("z: 6", "z: plug"), "plug + 60")
+  report = measured(rising, [("plug", 2.0, 8.0)], 524_288)
+  expect report.verdict == :large_enough and has(report.capacity_ul, 54_475.22)
+  expect spans(report.fill_height_um, 57_070.91, 63_070.91)
 }
 
 test "a solid named fill_limit is a mistake" {
