@@ -90,3 +90,32 @@ test "an extreme range is measured or refused, and never stops the call" (seed: 
 
   expect 0 <= report.capacity_ul.low and 0 <= report.glass_ul.low
 }
+
+test "an extreme fill limit is measured or refused, and never stops the call" (seed: u32) {
+  var rng = random.new(seed)
+  terms = ["t", "t", "-t", "huge", "tiny", "0", "0.001", "1000"]
+  var limit = "t"
+  for _ in 0..rng.below(5) {
+    limit = "({limit} {one_of(edit rng, ["+", "-", "*", "/"])} {one_of(edit rng, terms)})"
+  }
+
+  design = Design.compile("""
+    dimension t = 1 from -1000000 to 1000000
+    huge = 1{"0".repeat(307)}
+    tiny = 1 / huge / 1000000
+    body = box(width: 20, depth: 20, height: 10)
+    cavity = box(width: 10, depth: 10, height: 10).move(z: 0.5)
+    fill_limit = {limit}
+    """)
+
+  (low, high) =
+    [(1.0, 1.0), (1.0, 1.0 + 1e-15), (0.0, 1e-300), (0.5, 9.0), (-1e6, 1e6)][rng.below(5)]
+  ranges = [Range { name: "t", low, high }]
+  contents = Contents { perfume_ul: 1, air_ul: 0 }
+  report = design.measure_ranges([], ranges, contents, 4096) catch problem {
+    expect problem.kind == :bad_shape
+    return
+  }
+
+  expect 0 <= report.capacity_ul.low <= 950
+}

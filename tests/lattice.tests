@@ -120,9 +120,18 @@ fn Model.volume_below(self, microns: Int, pitch: Int) -> Int {
 
 const microliter = 1_000_000_000
 
-// Expects the true measures to be within a report's bounds. The pitch is in microns.
-fn measured(body: Model, cavity: Model, pitch: Int, perfume_ul: Int, budget: Int) -> Report {
-  description = "pitch = {pitch} / 1000\nbody = {body.text}\ncavity = {cavity.text}"
+// Expects the true measures to be within a report's bounds. The pitch and the fill limit are in
+// microns.
+fn measured(
+  body: Model,
+  cavity: Model,
+  pitch: Int,
+  perfume_ul: Int,
+  budget: Int,
+  limit: Int? = none,
+) -> Report {
+  var description = "pitch = {pitch} / 1000\nbody = {body.text}\ncavity = {cavity.text}"
+  if limit is some(microns) { description.add("\nfill_limit = {microns} / 1000") }
   report = Design.compile(description).measure([], Contents { perfume_ul, air_ul: 0 }, budget)
 
   opening = lowest_opening(body, cavity)
@@ -131,7 +140,8 @@ fn measured(body: Model, cavity: Model, pitch: Int, perfume_ul: Int, budget: Int
   }
 
   room = poured_into(body, cavity, :corner, :face)
-  capacity = room.volume_below((opening else 99) * pitch, pitch)
+  brim = (opening else 99) * pitch
+  capacity = room.volume_below(min(brim, limit else brim), pitch)
   expect report.capacity_ul.low * microliter <= capacity <= report.capacity_ul.high * microliter
 
   glass = body.minus(cavity).volume_below(99 * pitch, pitch)
@@ -244,6 +254,49 @@ test "just the room that's joined to an opening is counted, in a warren of boxes
     capacity_ul.low * microliter > surely.volume_below(brim_um.low, 5000) - half_cube
       and capacity_ul.high * microliter < maybe.volume_below(brim_um.high, 5000) + half_cube
   })
+}
+
+test "just the room below the fill limit is counted, in a warren of boxes" (seed: u32) {
+  set_time_limit(120s)
+  var rng = random.new(seed)
+  (body, cavity) = any_warren(edit rng)
+
+  // Half of the limits are level with the boxes' faces.
+  limit = (rng.below(8) - 1) * 5000 + rng.below(2) * rng.below(5000)
+  _ = measured(body, cavity, 5000, 1 + rng.below(300), 8192, limit)
+}
+
+test "warrens whose fill limit ranges have their true capacities within the bounds" (seed: u32) {
+  set_time_limit(120s)
+  var rng = random.new(seed)
+  (body, cavity) = any_warren(edit rng)
+  (level, most, deepest) = (rng.below(7), 5000 + [0, 2, 100][rng.below(3)], 1 + rng.below(6000))
+  design = Design.compile("""
+    dimension pitch = 5 from 5 to 6
+    dimension plug = 0 from 0 to 6
+    body = {body.text}
+    cavity = {cavity.text}
+    fill_limit = {level} * pitch - plug
+    """)
+
+  ranges = [
+    Range { name: "pitch", low: 5.0, high: F64(most) / 1000.0 },
+    Range { name: "plug", low: 0.0, high: F64(deepest) / 1000.0 },
+  ]
+  report = design.measure_ranges([], ranges, Contents { perfume_ul: 20, air_ul: 0 }, 16_384)
+
+  (opening, room) = (lowest_opening(body, cavity), poured_into(body, cavity, :corner, :face))
+  for (pitch, plug) in [(5000, 0), (5000, deepest), (most, 0), (most, deepest)] {
+    capacity = room.volume_below(min((opening else 99) * pitch, level * pitch - plug), pitch)
+    expect report.capacity_ul.low * microliter <= capacity <= report.capacity_ul.high * microliter
+  }
+}
+
+test "room counts though its only passage is above the fill limit" {
+  body = box_between([-1, -1, -1], [4, 2, 4])
+  wells = box_between([0, 0, 0], [1, 1, 5]).plus(box_between([2, 0, 0], [3, 1, 3]))
+  cavity = wells.plus(box_between([0, 0, 2], [3, 1, 3]))
+  expect measured(body, cavity, 10_000, 1900, 16_384, 10_000).verdict == :large_enough
 }
 
 test "drawn bottles whose leaks were once missed" {

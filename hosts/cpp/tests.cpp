@@ -107,6 +107,15 @@ void ranges_are_approved_refused_or_name_a_bottle() {
   CHECK(mistake && std::string(mistake->what()).find(", with épaisseur=2") != std::string::npos);
 }
 
+void a_fill_limit_ends_the_capacity() {
+  const bottle::Design design(std::string(vial) + "fill_limit = 60 - 2 * épaisseur");
+  const bottle::Report one = design.measure({}, fifty_ml, 65'536);
+  CHECK(one.verdict == bottle_Verdict_too_small && has(one.capacity_ul, M_PI * 18 * 18 * 51));
+
+  const auto all = design.measure_ranges({}, {{"épaisseur", 1.8, 2.2}}, fifty_ml, 65'536);
+  CHECK(all.verdict == bottle_Verdict_too_small && has(all.capacity_ul, M_PI * 17.8 * 17.8 * 50.6));
+}
+
 void ranges_close_in_on_the_truth_at_the_largest_budget() {
   const bottle::RangeReport all =
       bottle::Design(vial).measure_ranges({}, {{"épaisseur", 1, 2}}, fifty_ml, bottle_max_budget);
@@ -170,6 +179,7 @@ int main(int argc, char **argv) {
   bounds_close_in_on_the_truth_up_to_the_largest_budget();
   mistakes_are_thrown_and_leave_the_design_usable();
   ranges_are_approved_refused_or_name_a_bottle();
+  a_fill_limit_ends_the_capacity();
   threads_agree_whatever_their_rounding_modes();
   the_deepest_description_fits_a_small_stack();
 }
