@@ -5,7 +5,6 @@ import ./bounds { Bounds }
 import ./figure { Figure }
 import ./grid { Block, Cube, Microns, Span, max_microns, microns_per_mm }
 import ./half_space { HalfSpace, Limit, Normal, Slope, max_limit, max_slope }
-import ./interval { Interval }
 import ./joints
 import ./linear { Linear, Triple }
 import ./region { Extent, Region }
@@ -90,19 +89,14 @@ fn microns(mm: F64, spare: F64) -> Microns? {
   ((mm * microns_per_mm).round() + spare).to_int(-max_microns, max_microns)
 }
 
-// Rounds heights outward to whole microns. No solid is over a meter from the origin, so a height
-// beyond that has the same volume below it as the meter does, and becomes the meter.
-pub fn heights_around(mm: Interval) -> Bounds {
-  (low, high) = (microns_below(mm.low), -microns_below(-mm.high))
-  if low > high { field_is_broken() }
-  Bounds { low, high }
-}
+// Rounds a height down and up. No solid is over a meter from the origin, so all heights beyond that
+// have the same volume below them, and the next micron stands for them all.
+pub fn microns_around(mm: F64) -> Bounds {
+  nearest = (mm * microns_per_mm).round().to_int_clamped(-max_microns, max_microns)
 
-fn microns_below(mm: F64) -> Microns {
-  // The product may have been rounded up to a whole number, which the fused difference shows.
-  guess = (mm * microns_per_mm).floor()
-  below = if mm.mul_add(microns_per_mm, -guess) < 0.0 { guess - 1.0 } else { guess }
-  below.to_int_clamped(-max_microns, max_microns)
+  // This is only rounded once, so its sign is exact.
+  excess = mm.mul_add(microns_per_mm, -F64(nearest))
+  Bounds { low: nearest - Int(excess < 0.0), high: nearest + Int(excess > 0.0) }
 }
 
 pub fn region_of(block: Block) -> Region { region_around(middle_of(block), half_of(block)) }

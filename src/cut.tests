@@ -66,14 +66,13 @@ test "a height is rounded outward to the nearest microns, within a meter" {
     (0.0, 0, 0),
     (1.0005, 1000, 1001),
     (1e-300, 0, 1),
-    (1000.5, max_microns, max_microns),
-    (F64.max_value(), max_microns, max_microns),
+    (1000.5, max_microns, max_microns + 1),
+    (F64.max_value(), max_microns, max_microns + 1),
     // As doubles, these are a hair over and a hair under what's written.
     (6.2, 6200, 6201),
     (6.1, 6099, 6100),
   )
 
-  expect heights_around(interval.only(mm)) == Bounds { low, high }
-  expect heights_around(interval.only(-mm)) == Bounds { low: -high, high: -low }
-  expect heights_around(Interval { low: -mm, high: mm }) == Bounds { low: -high, high }
+  expect microns_around(mm) == Bounds { low, high }
+  expect microns_around(-mm) == Bounds { low: -high, high: -low }
 }

@@ -58,7 +58,11 @@ pub fn Family.of(source: Program, ranges: [Interval]) -> Family fails Doubt {
   (cavity_grid, lowest_top) = parts.grid_and_lowest_top(source.cavity) else fail Doubt {}
   doors = parts.doors(source.cavity, none, parts.tops(source.body, none))
   thickest = Walls { body: body.version(:outer), cavity: cavity.version(:inner) }
-  fill_limit = source.fill_limit.map(slot => cut.heights_around(parts.amounts[slot].values))
+  fill_limit = source.fill_limit.map(slot => {
+    Interval { low, high } = parts.amounts[slot].values
+    cut.microns_around(low).widened(cut.microns_around(high))
+  })
+
   if source.fill_limit is some(slot) {
     // A linear limit's bounds are already close, so halving for its sake would only cost work.
     for at in 0..sways.size { sways[at] = max(sways[at], parts.amounts[slot].bend(at)) }

@@ -1,6 +1,6 @@
 import random
 import ./compiler
-import ./drawn { any_range, any_solid, sliders }
+import ./drawn { any_formula, any_range, any_solid, sliders }
 import ./joints
 import ./numbers { Setting }
 import ./points { any_triple, has }
@@ -40,6 +40,23 @@ test "each bottle of a family is sound, and agrees with the family's grids and f
     expect lowest_top <= one.cavity_grid.z.high
     expect_fields_to_hold(edit rng, all.body, one.body)
     expect_fields_to_hold(edit rng, all.cavity, one.cavity)
+  }
+}
+
+test "each bottle's own fill limit is within its family's" (seed: u32) {
+  var rng = random.new(seed)
+  limit = "{any_formula(edit rng, 50.0, 30.0)} - ({any_formula(edit rng, 20.0, 30.0)})"
+  source =
+    compiler.compile("{sliders} body = sphere(diameter: 9) cavity = body fill_limit = {limit}")
+  ranges = [any_range(edit rng), any_range(edit rng)]
+  all = Family.of(source, ranges).shape.fill_limit else panic("it has a limit")
+  for at in 0..25 {
+    one = source.shape([
+      Setting { name: "s", value: ranges[0].at(F64(at % 5) / 4.0) },
+      Setting { name: "t", value: ranges[1].at(F64(at / 5) / 4.0) },
+    ])
+
+    expect one.fill_limit?.widened(all) == all
   }
 }
 

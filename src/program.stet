@@ -4,7 +4,6 @@ import scan { Position }
 import ./cut
 import ./forms { Argument, Form, Label, Motion }
 import ./grid { Block }
-import ./interval
 import ./numbers { Numbers, Setting, Slot }
 import ./problem { Problem }
 import ./solid { Combination, Solid }
@@ -82,7 +81,7 @@ pub fn Program.shape(self, settings: [Setting]) -> Shape {
     cavity_grid: grid_for(cavity, "cavity"),
     body,
     cavity,
-    fill_limit: @fill_limit.map(slot => cut.heights_around(interval.only(values[slot]))),
+    fill_limit: @fill_limit.map(slot => cut.microns_around(values[slot])),
   }
 }
 
