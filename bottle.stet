@@ -407,6 +407,12 @@ spec fn Report.encloses(self, truth: Truth, contents: Contents) -> Bool {
     and (@verdict is not :large_enough or truth.holds_below(truth.opening.z, needed))
     // A rejected one really doesn't, below that and its fill limit.
     and (@verdict is not :too_small or truth.falls_short_below(truth.top_ceiling(), needed))
+    and is_clear_of_stopper(truth, @capacity_ul)
+}
+
+// All of the capacity that's promised is really there below the bottle's own fill limit.
+spec fn is_clear_of_stopper(truth: Truth, capacity: Bounds) -> Bool {
+  if truth.fill_limit is some(limit) { truth.holds_below(limit.low, capacity.low) } else { true }
 }
 
 // No bound is wider, and neither a fill height nor a verdict is taken back.
@@ -452,6 +458,7 @@ spec fn RangeReport.encloses(self, truth: Truth, contents: Contents) -> Bool {
     // opening.
     and (@verdict is not :large_enough
       or truth.holds_below(truth.opening.z, contents.perfume_ul + contents.air_ul))
+    and is_clear_of_stopper(truth, @capacity_ul)
 }
 
 spec fn RangeReport.refines(self, rough: RangeReport) -> Bool {
@@ -494,6 +501,7 @@ fn report(finished: Study, _shape: Shape, contents: Contents) -> Report {
   } by {
     study.level_is_true_if_it_fits(finished.findings, truth, _shape, contents.perfume_ul)
     study.no_room_holds_nothing(truth, _shape, finished.findings.capacity)
+    study.capacity_is_below_each_top(truth, finished.findings.capacity)
   }
 
   Study { searches, findings, .. } = finished

@@ -92,11 +92,21 @@ fn microns(mm: F64, spare: F64) -> Microns? {
 // Rounds a height down and up. No solid is over a meter from the origin, so all heights beyond that
 // have the same volume below them, and the next micron stands for them all.
 pub fn microns_around(mm: F64) -> Bounds {
+  claim are_around(result, mm)
+
   nearest = (mm * microns_per_mm).round().to_int_clamped(-max_microns, max_microns)
 
   // This is only rounded once, so its sign is exact.
   excess = mm.mul_add(microns_per_mm, -F64(nearest))
   Bounds { low: nearest - Int(excess < 0.0), high: nearest + Int(excess > 0.0) }
+}
+
+// It leaves a picometer for the rounding in its own arithmetic.
+pub spec fn are_around(microns: Bounds, mm: F64) -> Bool {
+  microns.high - microns.low <= 1
+    and if mm.abs() <= 1000.0 {
+      F64(microns.low) - 1e-6 <= mm * 1000.0 <= F64(microns.high) + 1e-6
+    }
 }
 
 pub fn region_of(block: Block) -> Region { region_around(middle_of(block), half_of(block)) }

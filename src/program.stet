@@ -71,6 +71,12 @@ pub fn Program.shape(self, settings: [Setting]) -> Shape {
   // So the proofs about one bottle suppose nothing of the geometry of ranges.
   claim if succeeds { result.thickest is none and result.doors.is_empty() }
 
+  // It has a fill limit just if the description does, and that's the one that these settings give.
+  claim if succeeds { (result.fill_limit is none) == (@fill_limit is none) }
+  claim if succeeds and @fill_limit is some(slot) and @numbers.evaluate(settings) returns known {
+    result.fill_limit is some(limit) and cut.are_around(limit, known[slot])
+  }
+
   claim never panics except [cut.field_is_broken, "deep recursion"]
   claim terminates
 

@@ -45,6 +45,13 @@ proof fn true_findings_overlap(
   claim earlier.overlap(later)
 }
 
+pub proof fn capacity_is_below_each_top(truth: Truth, capacity: Bounds) {
+  require truth.has_capacity(capacity)
+
+  claim truth.holds_below(truth.opening.z, capacity.low)
+  claim if truth.fill_limit is some(limit) { truth.holds_below(limit.low, capacity.low) }
+}
+
 proof fn capacity_settles_a_need(truth: Truth, capacity: Bounds, needed: Int) {
   require truth.room.figure.fineness >= 1, truth.has_capacity(capacity)
 
