@@ -67,7 +67,7 @@ proof fn corner_sum_scales(n: Int, d: Int, x: Int, y: Int, z: Int) {
 
   cubed_scales(n, d)
   cubed_scales(n, d - x)
-  cubed_scales(n, d - y)
+  cubed_scales(n, d - y)  // The prover could find this one, but the list would have a gap.
   cubed_scales(n, d - z)  // There's one of these for each of the box's corners.
   cubed_scales(n, d - x - y)
   cubed_scales(n, d - x - z)
