@@ -27,8 +27,8 @@ None.
   ends the capacity there.
 - The stopper neither seals an opening nor blocks a passage. So room below the limit counts even if
   its only passage rises above the limit.
-- A limit that's right on the cavity's floor may leave an upper capacity bound of a microliter or so,
-  since bounds are rounded outward.
+- A limit that's right on the cavity's floor may leave a micron's depth of room in the upper capacity
+  bound, since bounds are rounded outward. Asking for no more than that may stay undecided.
 - A budget is from 1 to 16,777,216, which limits a call's memory. It's rounded down to a power of two.
 - The perfume is at least a microliter, and the air space isn't negative.
 - A cavity with no opening has its brim at the top of its grid.
