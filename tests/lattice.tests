@@ -100,17 +100,32 @@ fn lowest_opening(body: Model, cavity: Model) -> Int? {
   levels.min()
 }
 
-// Returns the cubes of the cavity that can be reached from outside, given the least contact that
-// makes an opening and the least that makes a passage.
-fn poured_into(body: Model, cavity: Model, opening: Contact, passage: Contact) -> Model {
-  var pending = cavity.cubes.keys()
-    .filter(cube => touching(cube, opening).any(near => not body.cubes.has(near)))
+// Returns the cubes that can be reached from those that are pending, through those that are free.
+fn flooded(take pending: List<Cube>, passage: Contact, is_free: fn(Cube) -> Bool) -> Set<Cube> {
   var cubes = Set<Cube>()
   while pending.pop() is some(cube) {
-    if cavity.cubes.has(cube) and cubes.add(cube) { pending.append(touching(cube, passage)) }
+    if is_free(cube) and cubes.add(cube) { pending.append(touching(cube, passage)) }
   }
 
-  Model { text: "", cubes }
+  cubes
+}
+
+// Returns the open air, as far as a cube beyond both solids.
+fn open_air(body: Model, cavity: Model, passage: Contact) -> Set<Cube> {
+  all = body.plus(cavity).cubes.keys()
+  low = [0, 1, 2].map(axis => (all.map(cube => cube[axis]).min() else 0) - 1)
+  high = [0, 1, 2].map(axis => (all.map(cube => cube[axis]).max() else 0) + 1)
+  flooded([[low[0], low[1], low[2]]], passage, cube => {
+    not body.cubes.has(cube) and [0, 1, 2].all(axis => low[axis] <= cube[axis] <= high[axis])
+  })
+}
+
+// Returns the cubes of the cavity that can be reached from the open air, given the least contact
+// that makes an opening and the least that makes a passage.
+fn poured_into(body: Model, cavity: Model, opening: Contact, passage: Contact) -> Model {
+  air = open_air(body, cavity, passage)
+  mouths = cavity.cubes.keys().filter(cube => touching(cube, opening).any(near => air.has(near)))
+  Model { text: "", cubes: flooded(mouths, passage, cube => cavity.cubes.has(cube)) }
 }
 
 // Returns the volume below a height, in cubic microns.
@@ -179,12 +194,15 @@ test "bottles of boxes whose pitch ranges have their true measures within the bo
   }
 
   if body.cubes.is_empty() or cavity.cubes.is_empty() { return }
+  check_pitches(body, cavity, 5000 + [2, 100, 1000][rng.below(3)], 8192)
+}
 
-  most = 5000 + [2, 100, 1000][rng.below(3)]
+// Expects the true measures to be within the bounds for all pitches from 5,000 microns to `most`.
+fn check_pitches(body: Model, cavity: Model, most: Int, budget: Int) {
   design =
     Design.compile("dimension pitch = 5 from 5 to 6\nbody = {body.text}\ncavity = {cavity.text}")
   ranges = [Range { name: "pitch", low: 5.0, high: F64(most) / 1000.0 }]
-  report = design.measure_ranges([], ranges, Contents { perfume_ul: 20, air_ul: 0 }, 8192)
+  report = design.measure_ranges([], ranges, Contents { perfume_ul: 20, air_ul: 0 }, budget)
 
   (opening, room) = (lowest_opening(body, cavity), poured_into(body, cavity, :corner, :face))
   for pitch in [5000, (5000 + most) / 2, most] {
@@ -221,8 +239,8 @@ test "no leak is suspected below a bottle's lowest opening, however its boxes me
   expect report.brim_um.low > (lowest_opening(body, cavity) else top) * 5000 - 2500
 }
 
-// Returns a block of glass, with chambers and rods of cavity that may meet and may reach its top.
-fn any_warren(edit rng: random.Rng) -> (Model, Model) {
+// Returns chambers and rods that may meet, and may rise to a level of 5 or beyond.
+fn any_rods(edit rng: random.Rng) -> Model {
   rooms = List.filled_by(2 + rng.below(6), _ => {
     low = [rng.below(5), rng.below(2), rng.below(5)]
     var sides = [1 + rng.below(2), 1, 1]
@@ -231,8 +249,14 @@ fn any_warren(edit rng: random.Rng) -> (Model, Model) {
     box_between(low, high, rng.below(4) == 0)
   })
 
-  var cavity = rooms[0]
-  for room in rooms[1..] { cavity = cavity.plus(room) }
+  var all = rooms[0]
+  for room in rooms[1..] { all = all.plus(room) }
+  all
+}
+
+// Returns a block of glass, with rods of cavity that may reach its top.
+fn any_warren(edit rng: random.Rng) -> (Model, Model) {
+  cavity = any_rods(edit rng)
 
   // A notch in the top gives some mouths a lower brim than others.
   body = box_between([-1, -1, -1], [6, 3, 5])
@@ -254,6 +278,35 @@ test "just the room that's joined to an opening is counted, in a warren of boxes
     capacity_ul.low * microliter > surely.volume_below(brim_um.low, 5000) - half_cube
       and capacity_ul.high * microliter < maybe.volume_below(brim_um.high, 5000) + half_cube
   })
+}
+
+// Returns a block of glass with two closed wells. Their only ways out are the rods that are cut
+// from the block, which may reach its top or its side, or may be closed.
+fn any_sponge(edit rng: random.Rng) -> (Model, Model) {
+  block = box_between([-1, -1, -2], [5 + Int(rng.below(4) > 0), 3, 4 + rng.below(2)])
+  body = block.minus(any_rods(edit rng)).minus(any_rods(edit rng))
+  left = box_between([0, 0, -1], [2, 2, rng.below(3)])
+  (body, left.plus(box_between([3, 0, -1], [4, 2, rng.below(3)])))
+}
+
+test "just the room that's joined to the open air is promised, in a sponge of boxes" (seed: u32) {
+  set_time_limit(300s)
+  var rng = random.new(seed)
+  (whole, cavity) = any_sponge(edit rng)
+  body = whole.reassembled(edit rng)
+  surely = poured_into(body, cavity, :face, :face)
+  half_cube = 5000 * 5000 * 2500
+  expect [8192, 32_768, 262_144].any(budget => {
+    Report { capacity_ul, brim_um, .. } = measured(body, cavity, 5000, 100, budget)
+    capacity_ul.low * microliter > surely.volume_below(brim_um.low, 5000) - half_cube
+  })
+}
+
+test "sponges whose pitch ranges have their true measures within the bounds" (seed: u32) {
+  set_time_limit(120s)
+  var rng = random.new(seed)
+  (body, cavity) = any_sponge(edit rng)
+  check_pitches(body, cavity, 5000 + [2, 100][rng.below(2)], 16_384)
 }
 
 test "just the room below the fill limit is counted, in a warren of boxes" (seed: u32) {
