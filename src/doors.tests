@@ -40,6 +40,17 @@ test "a probe finds a mouth that's flush with a curved body, unless there's a li
   expect (probe(ball(radius), cavity, block) is not none) == is_open
 }
 
+test "a probe's porch is well clear of a curved mouth, but never beyond a film of glass" {
+  cavity = Solid.combined(:intersection, drum(2.0, -40.0, 40.0), ball(30.0))
+  block = column(29_300, 30_300)
+  expect probe(ball(30.0), cavity, block) is some(far) and far.porch.z.low > 31_000
+
+  gap = each(0.1, 0.5, 5.0)
+  roofed = Solid.combined(:union, ball(30.0), drum(9.0, 30.0 + gap, 30.000001 + gap))
+  expect probe(roofed, cavity, column(29_300, 30_050)) is some(near)
+    and F64(near.porch.z.high) <= (30.0 + gap) * 1000.0
+}
+
 // True unless the straight way from a point in the cavity ends at glass.
 fn meets_no_glass(body: Solid, cavity: Solid, from: Triple, to: Triple) -> Bool {
   for step in 0..=200 {
@@ -51,6 +62,13 @@ fn meets_no_glass(body: Solid, cavity: Solid, from: Triple, to: Triple) -> Bool 
   }
 
   false
+}
+
+// Both ends are in microns.
+fn is_free_of_glass(body: Solid, cavity: Solid, from: Triple, to: Triple) -> Bool {
+  List
+    .filled_by(200, step => from.mix(to, (F64(step) + 0.37) / 200.0) / 1000.0)
+    .all(point => has(cavity, point) or not has(body, point))
 }
 
 fn any_point(block: Block, edit rng: random.Rng) -> Triple {
@@ -69,7 +87,10 @@ test "the model can always get from a door to the outside" (seed: u32) {
       if has(cavity, from) and not has(body, to) { expect meets_no_glass(body, cavity, from, to) }
     }
 
-    if probe(body, cavity, block) is some(cell) {
+    if probe(body, cavity, block) is some(Door { block: cell, porch }) {
+      expect not has(body, any_point(porch, edit rng))
+      expect is_free_of_glass(body, cavity, cut.middle_of(cell), cut.middle_of(porch))
+
       // The line is as long as the block, and the probe looks a little beyond its end.
       (from, reach) = (cut.middle_of(cell) / 1000.0, (cut.half_of(block) + 0.5) / 500.0)
       steps = [vec3(reach.x, 0.0, 0.0), vec3(0.0, reach.y, 0.0), vec3(0.0, 0.0, reach.z)]

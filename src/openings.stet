@@ -3,12 +3,12 @@
 
 import ./brim
 import ./cut
-import ./doors
+import ./doors { Door }
 import ./grid { Block, Cube }
 import ./solid { Solid }
 
 // A suspect is a block that may have an opening, and isn't a door.
-type Leads { suspects: Heap<Block>, doors: List<Block> }
+type Leads { suspects: Heap<Block>, doors: List<Door> }
 
 pub type OpeningSearch {
   pub readonly body: Solid,
@@ -31,7 +31,7 @@ spec fn Leads.are_sound(self, body: Solid, cavity: Solid) -> Bool {
 }
 
 spec fn Leads.have(self, cell: Cube) -> Bool {
-  (any block in @suspects.items() { block.has(cell) }) or any door in @doors { door.has(cell) }
+  (any block in @suspects.items() { block.has(cell) }) or any door in @doors { door.block.has(cell) }
 }
 
 // True if the geometry sees no opening below the height.
@@ -51,8 +51,8 @@ pub fn OpeningSearch.new(take body: Solid, take cavity: Solid, grid: Block) -> O
   OpeningSearch { body, cavity, grid, leads }
 }
 
-// Returns blocks whose cavity is sure to be joined to an opening.
-pub fn OpeningSearch.sure(self) -> [Block] {
+// Returns the doors that it has found, whether or not they lead to the open air.
+pub fn OpeningSearch.sure(self) -> [Door] {
   claim every door in result { doors.is_found(door, @body, @cavity) }
 
   @leads.doors
@@ -68,7 +68,7 @@ pub fn OpeningSearch.possible(self, floor: Int) -> List<Block> {
     }
   }
 
-  (@leads.suspects.unordered() + @leads.doors).filter_map(block => block.above(floor))
+  (@leads.suspects.unordered() + @leads.doors.map(door => door.block)).filter_map(block => block.above(floor))
 }
 
 // Splits the largest suspects until its work in all would pass `max_work`, or it can learn no more.
@@ -123,7 +123,7 @@ fn Leads.examine(edit self, body: Solid, cavity: Solid, block: Block) {
 
   if brim.is_sealed(body, cavity, block) { return }
   if doors.is_door(body, cavity, block) {
-    @doors.push(block)
+    @doors.push(Door { block, porch: block })
   } else {
     @suspects.push(block, is_larger)
   }

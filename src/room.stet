@@ -5,7 +5,7 @@ part proofs/room
 import ./bottlenecks
 import ./brim
 import ./cut { Cut }
-import ./doors
+import ./doors { Door }
 import ./figure { Figure }
 import ./flood { Poured, Reach }
 import ./grid { Block, Cube, max_microns }
@@ -66,10 +66,10 @@ spec fn is_never_parted(cell: Cube, next: Cube, cavity: Solid) -> Bool {
 // A tile that the geometry joins to a door, or to a tile of the room, is the room's too.
 spec fn Room.has_all_that_is_joined(self, body: Solid, cavity: Solid) -> Bool {
   (every tile in @poured.tiles { tile.cut.is_true_of(@figure, tile.block) })
-    and (every door: Block, to: Tile {
+    and (every door: Door, to: Tile {
       if doors.is_found(door, body, cavity)
           and to.cut.is_found(cavity, to.block)
-          and passage.are_joined(tiling.whole(door), to) {
+          and passage.are_joined(tiling.whole(door.block), to) {
         @poured.tiles.has(to)
       }
     })
@@ -114,7 +114,7 @@ pub fn find(cavity: Survey, search: OpeningSearch, known_doors: [Block], floor: 
   index = Index(edit tiles, search.grid)
   proof order_is_ignored(unsorted, tiles, search.cavity, search.grid)
 
-  (sure, suspects) = (search.sure() + known_doors, search.possible(floor))
+  (sure, suspects) = (search.sure().map(door => door.block) + known_doors, search.possible(floor))
   reach = flood.reach_of(tiles, index, sure, suspects)
   narrow = bottlenecks.find(tiles, index, reach, cavity.threshold)
 
