@@ -89,17 +89,6 @@ fn microns(mm: F64, spare: F64) -> Microns? {
   ((mm * microns_per_mm).round() + spare).to_int(-max_microns, max_microns)
 }
 
-// Returns the cell that has a point, which is in microns, or none if it's beyond those that can be
-// counted.
-pub fn cell_at(point: Triple) -> Block? {
-  Block { x: try span_at(point.x), y: try span_at(point.y), z: try span_at(point.z) }
-}
-
-fn span_at(coordinate: F64) -> Span? {
-  low = try coordinate.floor().to_int(-max_microns, max_microns - 1)
-  Span { low, high: low + 1 }
-}
-
 // Rounds a height down and up. No solid is over a meter from the origin, so all heights beyond that
 // have the same volume below them, and the next micron stands for them all.
 pub fn microns_around(mm: F64) -> Bounds {

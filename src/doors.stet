@@ -13,23 +13,45 @@ import ./solid { Solid }
 // That may be the open air, or a closed hollow.
 pub data Door { block: Block, porch: Block }
 
-// True if the geometry calls it a door. A block that's a door by itself is its own porch.
+// True if the geometry calls it a door.
 pub spec fn is_found(door: Door, body: Solid, cavity: Solid) -> Bool {
   opaque
 
-  (door.porch == door.block and is_door(body, cavity, door.block))
-    or any block: Block { probe(body, cavity, block) == door }
+  any block: Block {
+    look_at(body, cavity, block) == door or probe(body, cavity, block) == door
+  }
 }
 
-pub fn is_door(body: Solid, cavity: Solid, block: Block) -> Bool {
-  region = cut.region_just_beyond(cut.middle_of(block), cut.half_of(block))
-  is_open(cavity.field(region), body.field(region).negated())
+// Returns the block as a door, if it is one. It's its own porch, unless it only just gets outside.
+pub fn look_at(body: Solid, cavity: Solid, block: Block) -> Door? {
+  claim if result is some(door) { door.block == block }
+
+  (middle, half) = (cut.middle_of(block), cut.half_of(block))
+  region = cut.region_just_beyond(middle, half)
+  exposed = body.field(region).negated()
+  if not is_open(cavity.field(region), exposed) { return none }
+
+  if dips_below_zero(exposed.over_middle((half - cut.margin) / (half + cut.margin))) {
+    return Door { block, porch: block }
+  }
+
+  outward = toward(-exposed.slope / half)
+  Door { block, porch: walk(body, middle + outward * (half + cut.margin), outward) else block }
 }
 
 // True if the region has a point outside the body, and no wall to stop the cavity on the way there.
 fn is_open(hollow: Linear, exposed: Linear) -> Bool {
-  exposed.center - exposed.rise() + exposed.slack < 0.0
+  dips_below_zero(exposed)
     and (exposed.high() < 0.0 or hollow.high() < 0.0 or brim.has_no_wall(hollow, exposed))
+}
+
+fn dips_below_zero(field: Linear) -> Bool { field.center - field.rise() + field.slack < 0.0 }
+
+// Returns the unit step along an axis that's most nearly in the direction.
+fn toward(direction: Triple) -> Triple {
+  axis = direction.dominant_axis()
+  ahead = vec3(F64(Int(axis == 0)), F64(Int(axis == 1)), F64(Int(axis == 2)))
+  if direction.component(axis) > 0.0 { ahead } else { -ahead }
 }
 
 // Follows a line through the middle of the block, from the face that's deepest in the cavity. If it
@@ -44,9 +66,10 @@ pub fn probe(body: Solid, cavity: Solid, block: Block) -> Door? {
   start = cut.middle_of(cell)
   if cavity.field(cut.region_just_beyond(start, cut.half_of(cell))).high() >= 0.0 { return none }
 
-  ahead = vec3(F64(Int(axis == 0)), F64(Int(axis == 1)), F64(Int(axis == 2)))
-  direction = if is_forward { ahead } else { -ahead }
-  Door { block: cell, porch: try porch_ahead(body, cavity, start, direction, F64(span.length())) }
+  Door {
+    block: cell,
+    porch: try porch_ahead(body, cavity, start, toward(slope), F64(span.length())),
+  }
 }
 
 // Each step about squares the share of the line that's in doubt.
@@ -86,9 +109,10 @@ fn porch_ahead(
 }
 
 // In microns. The further a line is from the body, the longer a stretch of it can be seen to be.
-const strides = [2.0, 16.0, 128.0, 1024.0, 8192.0, 65_536.0]
+const strides = [4.0, 32.0, 256.0, 2048.0, 16_384.0]
 
-// Follows a line while it's sure to be outside the body, and returns the last cell that is too.
+// Follows a line while it's sure to be outside the body, and returns the last block around it that
+// is too.
 fn walk(body: Solid, start: Triple, direction: Triple) -> Block? {
   var at = start, last: Block? = none
   for stride in strides {
@@ -96,7 +120,10 @@ fn walk(body: Solid, start: Triple, direction: Triple) -> Block? {
     if not is_clear(body, cut.region_around(at + half, half.abs())) { break }
 
     at += direction * stride
-    if cut.cell_at(at) is some(cell) and is_clear(body, cut.region_of(cell)) { last = cell }
+    around = cut.region_around(at, vec3(stride, stride, stride) / 8.0).extent()
+    if cut.grid_around(around) is some(block) and is_clear(body, cut.region_of(block)) {
+      last = block
+    }
   }
 
   last

@@ -18,6 +18,15 @@ fn column(bottom: grid.Microns, top: grid.Microns) -> Block {
   Block { x: side, y: side, z: Span { low: bottom, high: top } }
 }
 
+fn is_door(body: Solid, cavity: Solid, block: Block) -> Bool {
+  look_at(body, cavity, block) is not none
+}
+
+test "a block that ends just at a flat mouth has its porch beyond that" {
+  door = look_at(drum(20.0, 0.0, 50.0), drum(15.0, 5.0, 50.0), column(49_000, 50_000))
+  expect door is some(found) and found.porch.z.low > 50_000
+}
+
 test "a block at a flat mouth is a door, unless there's a lid of a nanometer" {
   (top, is_open) = each((60.0, true), (50.0, true), (49.999999, false))
   block = column(49_000, each(50_000, 50_500))
@@ -82,7 +91,8 @@ test "the model can always get from a door to the outside" (seed: u32) {
   cavity = Solid.combined(Combination.all[rng.below(3)], any_solid(edit rng, rng.below(3)), body)
   var block = cut.grid_around(cavity.extent() else return) else panic("it's small")
   while block.cells() > 1 {
-    if is_door(body, cavity, block) {
+    if look_at(body, cavity, block) is some(Door { porch, .. }) {
+      expect is_free_of_glass(body, cavity, cut.middle_of(block), cut.middle_of(porch))
       (from, to) = (any_point(block, edit rng), any_point(block, edit rng))
       if has(cavity, from) and not has(body, to) { expect meets_no_glass(body, cavity, from, to) }
     }

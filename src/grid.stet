@@ -50,6 +50,37 @@ pub spec fn Block.is_within(self, other: Block) -> Bool {
 
 spec fn Span.is_within(self, other: Span) -> Bool { other.low <= @low and @high <= other.high }
 
+// True if it's within the other, and touches none of its faces.
+pub fn Block.is_inside(self, other: Block) -> Bool {
+  @x.is_inside(other.x) and @y.is_inside(other.y) and @z.is_inside(other.z)
+}
+
+fn Span.is_inside(self, other: Span) -> Bool { other.low < @low and @high < other.high }
+
+// Returns a layer of cells on each of its faces, unless those can't be counted.
+pub fn Block.surroundings(self) -> List<Block> {
+  var layers = List<Block>()
+  for axis in 0..3 {
+    Span { low, high } = @span(axis)
+    if low > -max_microns {
+      layers.push(@with_span(axis, Span { low: low - 1, high: low }))
+    }
+
+    if high < max_microns {
+      layers.push(@with_span(axis, Span { low: high, high: high + 1 }))
+    }
+  }
+
+  layers
+}
+
+// Returns it with another cell on each side, as far as those can be counted.
+pub fn Block.grown(self) -> Block { Block { x: @x.grown(), y: @y.grown(), z: @z.grown() } }
+
+fn Span.grown(self) -> Span {
+  Span { low: max(@low - 1, -max_microns), high: min(@high + 1, max_microns) }
+}
+
 // Returns the smallest block that has both.
 pub fn Block.joined(self, other: Block) -> Block {
   Block { x: @x.joined(other.x), y: @y.joined(other.y), z: @z.joined(other.z) }

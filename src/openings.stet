@@ -31,7 +31,8 @@ spec fn Leads.are_sound(self, body: Solid, cavity: Solid) -> Bool {
 }
 
 spec fn Leads.have(self, cell: Cube) -> Bool {
-  (any block in @suspects.items() { block.has(cell) }) or any door in @doors { door.block.has(cell) }
+  (any block in @suspects.items() { block.has(cell) })
+    or any door in @doors { door.block.has(cell) }
 }
 
 // True if the geometry sees no opening below the height.
@@ -68,7 +69,9 @@ pub fn OpeningSearch.possible(self, floor: Int) -> List<Block> {
     }
   }
 
-  (@leads.suspects.unordered() + @leads.doors.map(door => door.block)).filter_map(block => block.above(floor))
+  (@leads.suspects.unordered() + @leads.doors.map(door => door.block)).filter_map(
+    block => block.above(floor)
+  )
 }
 
 // Splits the largest suspects until its work in all would pass `max_work`, or it can learn no more.
@@ -122,8 +125,8 @@ fn Leads.examine(edit self, body: Solid, cavity: Solid, block: Block) {
   }
 
   if brim.is_sealed(body, cavity, block) { return }
-  if doors.is_door(body, cavity, block) {
-    @doors.push(Door { block, porch: block })
+  if doors.look_at(body, cavity, block) is some(door) {
+    @doors.push(door)
   } else {
     @suspects.push(block, is_larger)
   }

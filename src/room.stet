@@ -1,7 +1,8 @@
-// A bottle's room is the part of its cavity that's joined to an opening. Only that holds perfume.
+// A bottle's room is the part of its cavity that's joined to the open air. Only that holds perfume.
 
 part proofs/room
 
+import ./air { Air, OpenAir }
 import ./bottlenecks
 import ./brim
 import ./cut { Cut }
@@ -19,13 +20,13 @@ import ./tiling { Tile, Tiling }
 
 // The room as it really is. `cells` are those that have any of it, in an order in which perfume
 // could get to them from the openings.
-pub spec data Room { figure: Figure, cells: List<Cube>, poured: Poured }
+pub spec data Room { figure: Figure, cells: List<Cube>, poured: Poured, air: OpenAir }
 
 // True if the geometry is right about this room, in each single block and each two neighbors.
 pub spec fn Room.is_of(self, whole: Figure, body: Solid, cavity: Solid, grid: Block) -> Bool {
   @is_part_of(whole)
     and @has_only_what_may_be_joined(body, cavity, grid)
-    and @has_all_that_is_joined(body, cavity)
+    and @has_all_that_is_joined(cavity)
 }
 
 pub spec fn Room.is_part_of(self, whole: Figure) -> Bool {
@@ -63,16 +64,9 @@ spec fn is_never_parted(cell: Cube, next: Cube, cavity: Solid) -> Bool {
   }
 }
 
-// A tile that the geometry joins to a door, or to a tile of the room, is the room's too.
-spec fn Room.has_all_that_is_joined(self, body: Solid, cavity: Solid) -> Bool {
+// A tile that the geometry joins to a tile of the room is the room's too.
+spec fn Room.has_all_that_is_joined(self, cavity: Solid) -> Bool {
   (every tile in @poured.tiles { tile.cut.is_true_of(@figure, tile.block) })
-    and (every door: Door, to: Tile {
-      if doors.is_found(door, body, cavity)
-          and to.cut.is_found(cavity, to.block)
-          and passage.are_joined(tiling.whole(door.block), to) {
-        @poured.tiles.has(to)
-      }
-    })
     and every from: Tile, to: Tile {
       if @poured.tiles.has(from)
           and to.cut.is_found(cavity, to.block)
@@ -82,13 +76,25 @@ spec fn Room.has_all_that_is_joined(self, body: Solid, cavity: Solid) -> Bool {
     }
 }
 
-// True if each of the blocks really is a door.
+// True if the geometry is right about the open air, and each door whose porch that reaches is a
+// mouth. Nothing is supposed of a door to a closed hollow.
+pub spec fn Room.has_mouths(self, body: Solid, body_grid: Block, cavity: Solid) -> Bool {
+  @air.is_of(body, body_grid) and every door: Door {
+    if doors.is_found(door, body, cavity) and @air.reaches(door.porch, body_grid) {
+      @is_poured_from(door.block, cavity)
+    }
+  }
+}
+
+// True if each of the blocks really is a door to the open air.
 pub spec fn Room.has_doors(self, known: [Block], cavity: Solid) -> Bool {
-  every door in known {
-    every to: Tile {
-      if to.cut.is_found(cavity, to.block) and passage.are_joined(tiling.whole(door), to) {
-        @poured.tiles.has(to)
-      }
+  every door in known { @is_poured_from(door, cavity) }
+}
+
+spec fn Room.is_poured_from(self, mouth: Block, cavity: Solid) -> Bool {
+  every to: Tile {
+    if to.cut.is_found(cavity, to.block) and passage.are_joined(tiling.whole(mouth), to) {
+      @poured.tiles.has(to)
     }
   }
 }
@@ -97,13 +103,20 @@ pub spec fn Room.has_doors(self, known: [Block], cavity: Solid) -> Bool {
 pub data Found { tiling: Tiling, bottlenecks: Set<Block>? }
 
 // Turns the cavity's tiles into those of its room. There's known to be no opening below `floor`.
-pub fn find(cavity: Survey, search: OpeningSearch, known_doors: [Block], floor: Int) -> Found {
+pub fn find(
+  cavity: Survey,
+  search: OpeningSearch,
+  outside: Air,
+  known_doors: [Block],
+  floor: Int,
+) -> Found {
   proved require identical(cavity.solid, search.cavity), cavity.grid == search.grid
-  proved require search.is_sealed_below(floor)
+  proved require identical(outside.body, search.body), search.is_sealed_below(floor)
 
   claim every whole: Figure, room: Room {
     if cut.is_figure_of(whole, search.cavity, search.grid)
         and room.is_of(whole, search.body, search.cavity, search.grid)
+        and room.has_mouths(search.body, outside.grid, search.cavity)
         and room.has_doors(known_doors, search.cavity) {
       tiling.are_true_of(result.tiling.tiles, room.figure)
     }
@@ -114,7 +127,8 @@ pub fn find(cavity: Survey, search: OpeningSearch, known_doors: [Block], floor: 
   index = Index(edit tiles, search.grid)
   proof order_is_ignored(unsorted, tiles, search.cavity, search.grid)
 
-  (sure, suspects) = (search.sure().map(door => door.block) + known_doors, search.possible(floor))
+  mouths = search.sure().filter(door => outside.reaches(door.porch)).map(door => door.block)
+  (sure, suspects) = (mouths + known_doors, search.possible(floor))
   reach = flood.reach_of(tiles, index, sure, suspects)
   narrow = bottlenecks.find(tiles, index, reach, cavity.threshold)
 
@@ -123,6 +137,7 @@ pub fn find(cavity: Survey, search: OpeningSearch, known_doors: [Block], floor: 
   prove every whole: Figure, room: Room {
     if cut.is_figure_of(whole, search.cavity, search.grid)
         and room.is_of(whole, search.body, search.cavity, search.grid)
+        and room.has_mouths(search.body, outside.grid, search.cavity)
         and room.has_doors(known_doors, search.cavity) {
       tiling.are_true_of(tiles, room.figure)
     }

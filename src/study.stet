@@ -13,6 +13,7 @@ import ./room { Found, Room }
 import ./solid { Solid }
 import ./survey { Survey }
 import ./tiling { Tiling }
+import ./vents { VentSearch }
 
 // The glass is the body without the cavity. Each grid covers its solid.
 pub data Shape {
@@ -65,6 +66,7 @@ pub spec fn Truth.is_of(self, shape: Shape) -> Bool {
   is_open = around.has(@opening) and brim.is_never_sealed(@opening, shape.body, shape.cavity)
   cut.is_figure_of(@cavity, shape.cavity, around)
     and @room.is_of(@cavity, shape.body, shape.cavity, around)
+    and @room.has_mouths(shape.body, shape.body_grid, shape.cavity)
     and @room.has_doors(shape.doors, shape.cavity)
     and cut.is_figure_of(@glass, :combined(:difference, shape.body, shape.cavity), shape.body_grid)
     and (is_open or @opening.z == around.z.high)
@@ -168,6 +170,7 @@ pub data Searches {
   glass: Survey,
   brim: BrimSearch,
   openings: OpeningSearch,
+  vents: VentSearch,
 
   // In a family, `brim` never gets past the lowest bottle's brim, so this looks for the highest.
   highest_brim: BrimSearch?,
@@ -183,10 +186,12 @@ spec fn Searches.are_of(self, shape: Shape) -> Bool {
     and identical(@brim.cavity, shape.cavity)
     and identical(@openings.body, shape.body)
     and identical(@openings.cavity, shape.cavity)
+    and identical(@vents.air.body, shape.body)
     and @cavity.grid == shape.cavity_grid
     and @glass.grid == shape.body_grid
     and @brim.grid == shape.cavity_grid
     and @openings.grid == shape.cavity_grid
+    and @vents.air.grid == shape.body_grid
     and if @highest_brim is some(search) {
       shape.thickest is some(walls)
         and identical(search.body, walls.body)
@@ -237,6 +242,7 @@ fn Study.new(shape: Shape, perfume: Int) -> Study {
     glass: Survey(shape.glass(), shape.body_grid),
     brim: BrimSearch(shape.body, shape.cavity, shape.cavity_grid),
     openings: OpeningSearch(shape.body, shape.cavity, shape.cavity_grid),
+    vents: VentSearch(shape.body, shape.body_grid),
     highest_brim: shape.thickest.map(
       walls => BrimSearch(walls.body, walls.cavity, shape.cavity_grid)
     ),
@@ -306,7 +312,12 @@ pub fn Findings.widened(self, other: Findings) -> Findings {
 }
 
 pub fn Searches.work(self) -> Int {
-  @cavity.work + @glass.work + @brim.work + @openings.work + (@highest_brim?.work else 0)
+  @cavity.work
+    + @glass.work
+    + @brim.work
+    + @openings.work
+    + @vents.work
+    + (@highest_brim?.work else 0)
 }
 
 // Shares out the work that's left. The brim is often found early, and the others then get its part.
@@ -322,11 +333,17 @@ fn Searches.refine(edit self, _shape: Shape, bottlenecks: Set<Block>?, max_work:
     search.refine(search.work + left / 8)
   }
 
-  @glass.refine(@glass.work + (max_work - @work()) / 2)
+  // Where a large part of the cavity is unsettled, an opening, a vent or a passage is in doubt. The
+  // vents borrow from the glass, on which no verdict waits.
+  half = (max_work - @work()) / 2
+  outer_work = @glass.work + @vents.work + half
+  if bottlenecks is not none {
+    @openings.refine(@openings.work + half / 3, @brim.height().low)
+    @vents.refine(@openings.sure(), @vents.work + half * 2 / 3)
+  }
 
-  // Where a large part of the cavity is unsettled, either an opening or a passage is in doubt.
+  @glass.refine(outer_work - @vents.work)
   if bottlenecks is some(wanted) {
-    @openings.refine(@openings.work + (max_work - @work()) / 3, @brim.height().low)
     @cavity.refine_where(wanted, @cavity.work + (max_work - @work()) / 2)
   }
 
@@ -340,7 +357,7 @@ fn Searches.room(self, shape: Shape) -> Found {
     if truth.is_of(shape) { tiling.are_true_of(result.tiling.tiles, truth.room.figure) }
   }
 
-  room.find(@cavity, @openings, shape.doors, @brim.height().low)
+  room.find(@cavity, @openings, @vents.air, shape.doors, @brim.height().low)
 }
 
 // `tiled` is the room, and `level` is what's already known of the perfume's level.

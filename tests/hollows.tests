@@ -50,3 +50,55 @@ test "a bubble that touches nothing does no harm" {
   expect report.verdict == :large_enough
   expect has(report.capacity_ul, 68_046.90) and has(report.glass_ul, 38_277.16)
 }
+
+test "a vent may be narrow, and may bend" {
+  vent = each(
+    "- cylinder(diameter: 0.1, height: 30).turn(y: 40, z: 30).move(z: 72)",
+    "- torus(diameter: 40, thickness: 1).turn(x: 90).move(z: 92)",
+  )
+
+  report = one(bubbled(90.0, vent))
+  expect report.verdict == :large_enough and has(report.capacity_ul, 71_449.24)
+}
+
+test "a hollow that parts of the body enclose between them isn't a mouth" {
+  (lid, verdict) = each((80.0, bottle.Verdict.undecided), (80.5, :large_enough))
+  report = one("""
+    cup = cylinder(diameter: 44, height: 80) - cylinder(diameter: 20, height: 20).move(z: 68)
+    body = cup + cylinder(diameter: 44, height: 5).move(z: {lid})
+    cavity = cylinder(diameter: 38, height: 65).move(z: 5)
+    """)
+
+  expect report.verdict == verdict and (report.capacity_ul.low == 0) == (lid == 80.0)
+}
+
+test "a closed hollow is no way into a chamber, even from a well that's open" {
+  report = one("""
+    body = box(width: 90, depth: 50, height: 60) - box(width: 30, depth: 4, height: 4).move(z: 45)
+    well = box(width: 10, depth: 10, height: 70).move(x: -18, z: 5)
+    cavity = well + box(width: 40, depth: 40, height: 45).move(x: 22, z: 5)
+    """)
+
+  expect 3990 < report.capacity_ul.low <= 4000 and has(report.brim_um, 45_000.0)
+}
+
+test "a closed bubble ends an open bottle's capacity, unless it's added to the cavity" {
+  (body, cavity, brim) =
+    each(("drum - bubble", "bore", 40_000.0), ("drum", "bore + bubble", 70_000.0))
+  report = one("""
+    drum = cylinder(diameter: 60, height: 70)
+    bubble = sphere(diameter: 6).move(x: 19, z: 40)
+    bore = cylinder(diameter: 42, height: 90).move(z: 1)
+    body = {body}
+    cavity = {cavity}
+    """)
+
+  expect report.verdict == :large_enough and has(report.brim_um, brim)
+}
+
+test "ranges in which a bubble is always open are approved" {
+  set_time_limit(120s)
+  vent = "- cylinder(diameter: 4, height: 30).move(z: 72)"
+  (cuts, low, high) = each(("", 71.0, 73.0), (vent, 72.0, 90.0))
+  expect measured(bubbled(90.0, cuts), [("top", low, high)], 262_144).verdict == :large_enough
+}
