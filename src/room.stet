@@ -79,6 +79,8 @@ spec fn Room.has_all_that_is_joined(self, cavity: Solid) -> Bool {
 // True if the geometry is right about the open air, and each door whose porch that reaches is a
 // mouth. Nothing is supposed of a door to a closed hollow.
 pub spec fn Room.has_mouths(self, body: Solid, body_grid: Block, cavity: Solid) -> Bool {
+  opaque
+
   @air.is_of(body, body_grid) and every door: Door {
     if doors.is_found(door, body, cavity) and @air.reaches(door.porch, body_grid) {
       @is_poured_from(door.block, cavity)
@@ -127,8 +129,7 @@ pub fn find(
   index = Index(edit tiles, search.grid)
   proof order_is_ignored(unsorted, tiles, search.cavity, search.grid)
 
-  mouths = search.sure().filter(door => outside.reaches(door.porch)).map(door => door.block)
-  (sure, suspects) = (mouths + known_doors, search.possible(floor))
+  (sure, suspects) = (mouths(search, outside) + known_doors, search.possible(floor))
   reach = flood.reach_of(tiles, index, sure, suspects)
   narrow = bottlenecks.find(tiles, index, reach, cavity.threshold)
 
@@ -146,6 +147,18 @@ pub fn find(
   }
 
   Found { tiling: Tiling(tiles), bottlenecks: narrow }
+}
+
+fn mouths(search: OpeningSearch, outside: Air) -> List<Block> {
+  proved require identical(outside.body, search.body)
+
+  claim every room: Room {
+    if room.has_mouths(search.body, outside.grid, search.cavity) {
+      room.has_doors(result, search.cavity)
+    }
+  }
+
+  search.sure().filter(door => outside.reaches(door.porch)).map(door => door.block)
 }
 
 fn keep_room(edit tiles: [Tile], reach: [Reach]) {
