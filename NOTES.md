@@ -12,8 +12,8 @@ None.
 4. A larger work budget never widens a bound, and never takes back a verdict.
 5. Room that perfume would leak out of is never promised as capacity.
 6. A mistake in my description or my dimensions is reported, and never crashes my modeling program.
-7. Room that's sealed off from every opening is never promised as capacity, and never lowers my fill
-   line.
+7. Room that's sealed off from the open air is never promised as capacity, and never lowers my fill
+   line. So a bottle that nothing can be poured into is never approved, alone or within ranges.
 8. Ranges are approved only if every bottle within them holds the perfume and its air space, however
    narrow the stretch of values at which one leaks, is sealed or isn't a bottle at all.
 9. No bottle within my ranges has a true value outside their bounds, and one that's named as too small
@@ -36,8 +36,10 @@ None.
 - A cavity that only reaches the outside along an edge or at a point has its brim there. But if that's
   its only opening, it may stay undecided.
 - A bottle may stay undecided if curved parts of its cavity only touch, along a line, at a point or on
-  a face.
-- A passage or a film that's under a few microns, the size of the grid's cells, may never be decided.
+  a face. So it may if its only vent is cut exactly to a curved face of the body.
+- A hollow in the body is closed even if the cavity of an open bottle reaches it, so a chamber beyond
+  it isn't promised. One that only reaches the open air along an edge or at a point isn't a mouth.
+- A passage, a vent or a film that's under a few microns, the size of the grid's cells, may never be decided.
 - A wall of no thickness is a leak. If it's flat and upright, the bottle may stay undecided, and not
   be called too small. A crack or a film under 0.1 nm is taken not to exist.
 - Parts of a body may meet on flat faces, in any order, with up to six different surfaces through
