@@ -108,3 +108,19 @@ test "a solid named fill_limit is a mistake" {
 
   panic("it compiled")
 }
+
+test "a misspelled limit is a mistake" {
+  name = each("fill_limt", "Fill_limit")
+  _ = Design.compile("{open_jar}\n{name} = height - plug") catch mistake {
+    expect mistake.kind == :bad_description
+    expect "{mistake}" == "line 5, column 1: `{name}` is never used"
+    return
+  }
+
+  panic("it compiled")
+}
+
+test "a dimension or a solid may be left unused" {
+  report = one(open_jar + "\nsize = 5\nspare = sphere(diameter: size)")
+  expect report.verdict == :large_enough and has(report.capacity_ul, 58_106.90)
+}
