@@ -1,3 +1,4 @@
+import random
 import vectors { vec3 }
 import ./numbers { Setting }
 import ./primitive { Sphere }
@@ -49,6 +50,53 @@ test "a mistake in a number says where it is" {
   expect complaint("dimension a = 1") == "line 1, column 16: expected `from`"
   expect complaint("dimension a = 1 from 2 to 3")
     == "line 1, column 11: `a` starts outside its range"
+}
+
+// Some of these are also the words for a form or a label, which aren't uses of them.
+const names: List<Text> = ["a", "é", "fill_limit", "Fill_limit", "sphere", "diameter", "z"]
+
+test "the first number that no later line uses is a mistake, and nothing else is" (seed: u32) {
+  var rng = random.new(seed), unnamed = copy names
+  rng.shuffle(edit unnamed)
+
+  var source: Text = any_bottle
+  var defined = List<Text>()
+  var used = Set<Text>()
+  var complaints = List<(Text, Text)>()
+  for at, name in unnamed[..rng.below(names.size + 1)] {
+    terms = defined.filter(_ => rng.below(3) == 0)
+    (formula, indent) = (if terms.is_empty() { "1" } else { terms.join(" * ") }, rng.below(3))
+    source.add("\n" + " ".repeat(indent))
+    match rng.below(4) {
+      0 => {
+        source.add("dimension {name} = 1 from 0 to 2 # {formula}")
+        defined.push(name)
+      }
+      1 => {
+        source.add("spare{at} = sphere(diameter: 1).move(z: {formula})")
+        used.extend(terms)
+      }
+      else => {
+        source.add("{name} = {formula}")
+        used.extend(terms)
+        defined.push(name)
+        complaints.push((name, "line {at + 2}, column {indent + 1}: `{name}` is never used"))
+      }
+    }
+  }
+
+  first = complaints.first_where(((name, _)) => name != "fill_limit" and not used.has(name))
+  expect complaint(source) == (first?.1 else "accepted")
+}
+
+test "any other mistake in the text is reported before a number that's never used" {
+  (rest, message) = each(
+    ("", "there's no solid named `body`"),
+    ("body = sphere(diameter: 1) cavity = 2", "there's no solid named `cavity`"),
+    ("{any_bottle}\nb = c", "line 3, column 5: `c` isn't defined above"),
+  )
+
+  expect complaint("a = 1\n{rest}") == message
 }
 
 test "endless nesting is refused" {
