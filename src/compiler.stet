@@ -33,6 +33,10 @@ type Compiler {
   numbers: Numbers = Numbers(),
   parts: List<Part> = [],
   names: Map<Text, Value> = Map(),
+
+  // Where each number was defined by `name = …`, in order, and each name that has been used since.
+  defined_numbers: List<(Text, Position)> = [],
+  used: Set<Text> = Set(),
 }
   claim program.are_complete(@parts, @numbers.formulas.size)
   claim every _, value in @names { @knows(value) }
@@ -64,6 +68,7 @@ pub fn compile(source: Str) -> Program fails Problem {
   }
 
   (body, cavity) = (compiler.output("body"), compiler.output("cavity"))
+  compiler.demand_numbers_are_used()
   fill_limit = if compiler.names.get("fill_limit") is some(:number(slot)) { slot } else { none }
   Program(compiler.numbers, compiler.parts, body, cavity, fill_limit)
 }
@@ -71,6 +76,15 @@ pub fn compile(source: Str) -> Program fails Problem {
 fn Compiler.output(self, name: Str) -> PartId {
   if @names.get(name) is some(:solid(assembly)) { return assembly.id }
   fail Problem { kind: :bad_description, message: "there's no solid named `{name}`" }
+}
+
+// A number that nothing uses may be a misspelled `fill_limit`.
+fn Compiler.demand_numbers_are_used(self) {
+  for (name, position) in @defined_numbers {
+    if name != "fill_limit" and not @used.has(name) {
+      fail mistake(position, "`{name}` is never used")
+    }
+  }
 }
 
 fn Compiler.statement(edit self) {
@@ -86,6 +100,7 @@ fn Compiler.statement(edit self) {
     fail mistake(position, "`fill_limit` must be a number")
   }
 
+  if value is :number(_) { @defined_numbers.push((name, position)) }
   @names[name] = value
 }
 
@@ -244,6 +259,7 @@ fn Compiler.atom(edit self) -> Value {
   position = @tokens.position()
   name = @tokens.name() else fail mistake(position, "expected a number, a name or `(`")
   if not @tokens.eat("(") {
+    @used.add(name)
     return @names.get(name) else fail mistake(position, "`{name}` isn't defined above")
   }
 

@@ -7,7 +7,7 @@ import ./solid { Solid }
 const any_bottle = "body = sphere(diameter: 9) cavity = body"
 
 fn value_of(formula: Str, settings: [Setting] = []) -> F64? {
-  source = "{any_bottle}\ndimension wall = 3 from -1 to 5\nanswer = {formula}"
+  source = "{any_bottle}\ndimension wall = 3 from -1 to 5\nanswer = {formula}\nspare = sphere(diameter: answer)"
   compile(source).numbers.evaluate(settings).last()
 }
 
@@ -46,7 +46,8 @@ test "a mistake in a number says where it is" {
   expect complaint("a = 1\na = 2") == "line 2, column 1: `a` is already defined"
   expect complaint("a = 1,5") == "line 1, column 6: expected a name"
   expect complaint("a = (1") == "line 1, column 7: expected `)`"
-  expect complaint("é = 1 / (2 - 2) {any_bottle}") == "line 1, column 7: this divides by zero"
+  expect complaint("é = 1 / (2 - 2) fill_limit = é {any_bottle}")
+    == "line 1, column 7: this divides by zero"
   expect complaint("dimension a = 1") == "line 1, column 16: expected `from`"
   expect complaint("dimension a = 1 from 2 to 3")
     == "line 1, column 11: `a` starts outside its range"

@@ -69,7 +69,7 @@ test "a family is only made once each kind of mistake is ruled out" {
   body = each(
     "sphere(diameter: t * t)",
     "ball - sphere(diameter: t)",
-    "ball unused = 1 / t",
+    "ball unused = sphere(diameter: 1 / t)",
     "ball & ball.move(x: 9 - 5 * t)",
     "ball.move(x: 1000 - 10 * t)",
     "ball - ball.stretch(x: 1000000).stretch(x: 500000).stretch(x: 2 - t)",

@@ -50,8 +50,9 @@ fn last_bounds(formulas: Str, ranges: [Range]) -> Interval {
 }
 
 test "each formula's bounds have its value at any setting within the ranges" (places: [u8; 2]) {
-  numbers =
-    sliders("a = wall * épaule b = a / (base - wall) - a * a + 0.1 * 3 c = b / wall - b + a")
+  numbers = sliders(
+    "a = wall * épaule b = a / (base - wall) - a * a + 0.1 * 3 fill_limit = b / wall - b + a"
+  )
   ranges = numbers.intervals([], [range("wall", 2.9, 3.3), range("épaule", -0.3, 0.4)])
   values = numbers.evaluate([
     Setting { name: "wall", value: ranges[0].at(F64(places[0]) / 255.0) },
@@ -62,16 +63,16 @@ test "each formula's bounds have its value at any setting within the ranges" (pl
 }
 
 test "a formula that no range reaches has just the value that doubles give" {
-  expect last_bounds("a = base * 0.1 / 7", [range("wall", 2.0, 3.0)])
+  expect last_bounds("fill_limit = base * 0.1 / 7", [range("wall", 2.0, 3.0)])
     == interval.only(F64(6.0) * 0.1 / 7.0)
 }
 
 test "a named product cancels" {
   ranges = [range("wall", 2.0, 3.0), range("base", 2.0, 3.0)]
-  expect last_bounds("a = wall * base b = 70 - a + a", ranges).radius() < 1e-11
+  expect last_bounds("a = wall * base fill_limit = 70 - a + a", ranges).radius() < 1e-11
 }
 
 test "a divisor that may be zero is in doubt, and its dimension is blamed" {
   ranges = [range("wall", 1.0, 5.0), range("épaule", -0.1, 0.2)]
-  expect last_bounds("a = wall / épaule", ranges) fails Doubt { dimension: some(1) }
+  expect last_bounds("fill_limit = wall / épaule", ranges) fails Doubt { dimension: some(1) }
 }

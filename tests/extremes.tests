@@ -103,6 +103,7 @@ test "an extreme fill limit is measured or refused, and never stops the call" (s
     dimension t = 1 from -1000000 to 1000000
     huge = 1{"0".repeat(307)}
     tiny = 1 / huge / 1000000
+    spare = sphere(diameter: tiny)
     body = box(width: 20, depth: 20, height: 10)
     cavity = box(width: 10, depth: 10, height: 10).move(z: 0.5)
     fill_limit = {limit}

@@ -189,7 +189,7 @@ test "a range in which a size falls to zero is refused, with a value that does i
 }
 
 test "a range that divides by zero at a single value is never approved" {
-  report = measured(beaded + "\nunused = 1 / (t - 1.3)", [("t", 1.0, 2.0)])
+  report = measured(beaded + "\nunused = sphere(diameter: 1 / (t - 1.3))", [("t", 1.0, 2.0)])
   expect report.verdict == :undecided
 }
 
