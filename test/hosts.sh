@@ -11,12 +11,13 @@ done
 
 dist/tests
 
-# Runs the gauge on the flacon, and expects an exit code and the end of what it prints.
+# Runs the gauge on the description, and expects an exit code and the end of what it prints.
+description=examples/flacon.bottle
 expect_gauge() {
   code=$1 ending=$2
   shift 2
   status=0
-  output=$(dist/gauge examples/flacon.bottle 50000 3000 "$@" 2>&1) || status=$?
+  output=$(dist/gauge "$description" 50000 3000 "$@" 2>&1) || status=$?
   case "$status $output" in
     "$code "*"$ending") ;;
     *) echo "gauge $* exited with $status: $output"; exit 1 ;;
@@ -43,3 +44,22 @@ expect_gauge 2 '`wall` is set twice' wall=4..5 wall=2..3
 for ends in thin..3 2.. 2...3 2..3..4; do
   expect_gauge 2 "\`wall\` needs two numbers, as in 1..2, not $ends" "wall=$ends"
 done
+
+description=dist/jar.bottle
+cat > "$description" <<END
+dimension height = 70 from 60 to 80
+dimension plug = 4 from 1 to 75
+body = cylinder(diameter: 40, height: height)
+cavity = cylinder(diameter: 34, height: 90).move(z: 6)
+fill_limit = height - plug
+END
+
+# Expects the plug to be refused, with nothing else printed.
+expect_twice() {
+  expect_gauge 2 '`plug` is set twice' "$@"
+  [ "$output" = '`plug` is set twice' ] || { echo "gauge $* printed more: $output"; exit 1; }
+}
+
+expect_twice plug=10 plug=4
+expect_twice plug=4 plug=4
+expect_twice plug=10 height=70..71 plug=4
