@@ -63,3 +63,14 @@ expect_twice() {
 expect_twice plug=10 plug=4
 expect_twice plug=4 plug=4
 expect_twice plug=10 height=70..71 plug=4
+
+# No way of giving a dimension hides another, wherever the two are among the arguments.
+for first in 4 10 4..4 2..3; do
+  for second in 4 10 4..4 2..3; do
+    for other in height=70 height=70..71; do
+      expect_twice "$other" "plug=$first" "plug=$second"
+      expect_twice "plug=$first" "$other" "plug=$second"
+      expect_twice "plug=$first" "plug=$second" "$other"
+    done
+  done
+done
