@@ -57,6 +57,6 @@ None.
   loosen, and then the box passes that meter. Turning each copy from the original avoids it.
 - To protect the caller's memory and stack, a solid has at most 10,000 parts in 250 layers, and a
   formula nests at most 100 deep.
-- A dimension has at most one setting or range.
+- A dimension has at most one setting or range, even if two would agree.
 - The bottle that's named as too small is the first that's found, and needn't be the smallest.
 - The gauge refuses a range with three dots, such as `0...5`, since either end could own the third.

@@ -52,10 +52,11 @@ Sliders parse_sliders(const std::vector<std::string> &arguments) {
     if (equals == std::string::npos) throw std::runtime_error("expected NAME=VALUE: " + argument);
 
     const std::string name = argument.substr(0, equals), value = argument.substr(equals + 1);
-    if (value.find("..") == std::string::npos) {
-      sliders.settings[name] = parse<double>(value);
-    } else {
+    if (value.find("..") != std::string::npos) {
       sliders.ranges.push_back(parse_range(name, value));
+    } else if (!sliders.settings.emplace(name, parse<double>(value)).second) {
+      // The library refuses any other repeat, but the map would hide this one from it.
+      throw std::runtime_error("`" + name + "` is set twice");
     }
   }
   return sliders;
