@@ -192,6 +192,21 @@ export fn Design.measure_ranges(
       and @is_too_small(result.small_bottle, contents, budget)
   }
 
+  // Up to three ranges aren't left undecided if a bottle at their ends is plainly too small.
+  claim if succeeds
+      and budget >= 1_048_576
+      and @program.numbers.intervals(settings, ranges) returns asked
+      and 1 <= asked.count(range => not range.is_single()) <= 3 {
+    every are_high: List<Bool> {
+      if interval.is_corner(are_high, asked)
+          and @program.numbers.settings_at_ends(asked, are_high) returns corner
+          and @measure(corner, contents, 16_384) returns alone
+          and alone.verdict is :too_small {
+        result.verdict is not :undecided
+      }
+    }
+  }
+
   // A sound request is only refused if some values within its ranges give no bottle.
   claim if fails
       and contents.perfume_ul > 0

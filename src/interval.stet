@@ -17,6 +17,12 @@ pub spec fn are_within(ranges: [Interval], wider: [Interval]) -> Bool {
     and every at, range in ranges { wider[at].low <= range.low <= range.high <= wider[at].high }
 }
 
+// True if it picks an end of each range, and the low one of a single value.
+pub spec fn is_corner(are_high: [Bool], ranges: [Interval]) -> Bool {
+  are_high.size == ranges.size
+    and every at, range in ranges { not (are_high[at] and range.is_single()) }
+}
+
 // Returns the value that's a share of the way from the low end to the high one.
 pub fn Interval.at(self, share: F64) -> F64 {
   claim if @low <= @high { @has(result) }

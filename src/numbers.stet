@@ -155,6 +155,22 @@ pub fn Numbers.settings_at(self, ranges: [Interval], shares: [F64]) -> List<Sett
   })
 }
 
+// Sets each dimension to the high end of its interval, or else to the low one.
+pub fn Numbers.settings_at_ends(self, ranges: [Interval], are_high: [Bool]) -> List<Setting> {
+  proved require ranges.size == are_high.size == @dimensions.size
+  proved require every range in ranges { range.low <= range.high }
+
+  claim @are_set_within(result, ranges)
+  claim every at, setting in result {
+    setting.value == if are_high[at] { ranges[at].high } else { ranges[at].low }
+  }
+
+  List.filled_by(ranges.size, at => Setting {
+    name: @dimensions[at].name,
+    value: if are_high[at] { ranges[at].high } else { ranges[at].low },
+  })
+}
+
 fn Numbers.find_unset(self, spelling: Str, chosen: [Interval?]) -> Size {
   proved require chosen.size == @dimensions.size
 
