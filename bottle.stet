@@ -255,7 +255,36 @@ export fn Design.measure_ranges(
     return @measure_only(@lowest_settings(intervals), contents, budget)
   }
 
+  prove every are_high: List<Bool> {
+    if intervals.count(range => not range.is_single()) <= 3
+        and interval.is_corner(are_high, intervals)
+        and @program.numbers.settings_at_ends(intervals, are_high) returns corner
+        and @measure(corner, contents, 16_384) returns alone
+        and alone.verdict is :too_small {
+      trials.has_small_corner(@question(intervals, contents))
+    }
+  } by {
+    small_corner_is_plain(self, intervals, are_high, contents)
+  }
+
   @measure_all(intervals, contents, budget)
+}
+
+proof fn small_corner_is_plain(
+  design: Design,
+  asked: [Interval],
+  are_high: [Bool],
+  contents: Contents,
+) {
+  require design.question(asked, contents).is_valid()
+
+  claim if asked.count(range => not range.is_single()) <= 3
+      and interval.is_corner(are_high, asked)
+      and design.program.numbers.settings_at_ends(asked, are_high) returns corner
+      and design.measure(corner, contents, 16_384) returns alone
+      and alone.verdict is :too_small {
+    trials.is_plainly_small(are_high, design.question(asked, contents))
+  }
 }
 
 pub proof fn a_larger_budget_never_widens_ranges(
@@ -331,6 +360,12 @@ fn Design.measure_all(self, asked: [Interval], contents: Contents, budget: Int) 
 
   claim if succeeds and result.verdict is :too_small {
     @is_too_small(result.small_bottle, contents, budget)
+  }
+
+  claim if succeeds
+      and budget >= 1_048_576
+      and trials.has_small_corner(@question(asked, contents)) {
+    result.verdict is not :undecided
   }
 
   claim if fails { @has_mistake_within(asked) }

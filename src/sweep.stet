@@ -43,6 +43,10 @@ pub fn Sweep.after(question: Question, rounds: Rounds) -> Sweep {
 
   claim result.is_sound(question, rounds)
   claim result.findings.capacity.low < question.needed or result.tried.culprit is none
+  claim if rounds >= trials.rounds_to_find and trials.has_small_corner(question) {
+    result.has_verdict(question)
+  }
+
   claim terminates
   claim never panics except [
     cut.field_is_broken,
@@ -74,6 +78,9 @@ fn Sweep.refined(take self, question: Question, rounds: Rounds) -> Sweep {
 
   claim result.is_sound(question, rounds) and result.refines(old self)
   claim result.findings.capacity.low < question.needed or result.tried.culprit is none
+  claim if rounds >= trials.rounds_to_find and trials.has_small_corner(question) {
+    result.has_verdict(question)
+  }
 
   if not @has_verdict(question) { @work += @tried.try_corners(question, rounds) }
 

@@ -43,3 +43,26 @@ test "the first culprit stands, whether it's too small or a mistake" {
     and found.settings[0].value == 35.0 * first
     and (found.fault is :mistake(_)) == (first == 0.0)
 }
+
+test "a small corner is found wherever it is, though no one range leads toward it" {
+  [a, b, c] = [each(-1.0, 1.0), each(-1.0, 1.0), each(-1.0, 1.0)]
+  source = compiler.compile("""
+    dimension a = 0 from -1 to 1
+    dimension still = 0 from -1 to 1
+    dimension b = 0 from -1 to 1
+    dimension c = 0 from -1 to 1
+    body = box(width: 60, depth: 50, height: 35)
+    cavity = box(width: 50, depth: 40, height: 40).move(z: 5)
+    fill_limit = 50 - 8 * ({a} * a + {b} * b + {c} * c)
+    """)
+
+  ends = ["a", "b", "c"].map(name => Range { name, low: -1.0, high: 1.0 })
+  ranges = source.numbers.intervals([], ends)
+  question = Question { source, ranges, perfume: 50_000, needed: 53_000 }
+  var trials = Trials(question)
+  for rounds in 0..=18 { _ = trials.try_corners(question, rounds) }
+  expect trials.culprit?.settings.map(setting => setting.value) == [a, 0.0, b, c]
+
+  // The others are large enough, and cost nothing more.
+  expect trials.try_corners(question, 19) == 8192
+}
