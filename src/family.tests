@@ -1,4 +1,5 @@
 import random
+import vectors { vec3 }
 import ./compiler
 import ./drawn { any_formula, any_range, any_solid, sliders }
 import ./joints
@@ -41,6 +42,53 @@ test "each bottle of a family is sound, and agrees with the family's grids and f
     expect_fields_to_hold(edit rng, all.body, one.body)
     expect_fields_to_hold(edit rng, all.cavity, one.cavity)
   }
+}
+
+// Its foot and its top are flat for at least 10 mm around the z axis.
+fn any_flat_part(edit rng: random.Rng, height: Str) -> Text {
+  (width, rounding) = (any_formula(edit rng, 40.0, 4.0), ["0", "2", "2 + t"][rng.below(3)])
+  match rng.below(4) {
+    0 => "box(width: {width}, depth: 30, height: {height}, rounding: {rounding})"
+    1 => "cylinder(diameter: {width}, height: {height}, rounding: {rounding})"
+    2 => "cone(bottom: {width}, top: 30, height: {height})"
+    else => "cylinder(diameter: 1, height: 1).stretch(x: {width}, y: 30, z: {height})"
+  }
+}
+
+test "a face that two parts share is seen through wherever it moves, and a gap isn't" (seed: u32) {
+  var rng = random.new(seed)
+  (a, b) = (any_flat_part(edit rng, "tall"), any_flat_part(edit rng, "short"))
+  gap = ["0", "0", "0", "0.000001", "0.000001 * (1 + t)", "s - t"][rng.below(6)]
+
+  // The first part ends at z = 0, where the second is cut from it or joined to it.
+  (first, sign, second) = [
+    (a, "-", "{b}.move(z: {gap})"),
+    ("{a}.move(z: -tall)", "-", "{b}.move(x: s, z: -short - ({gap}))"),
+    ("{a}.move(z: -tall)", "+", "{b}.move(z: {gap})"),
+    (a, "+", "{b}.turn(x: 180).move(z: -({gap}))"),
+  ][rng.below(4)]
+
+  lifted = if rng.below(2) == 0 {
+    "({first} {sign} {second}).move(z: lift)"
+  } else {
+    "({first}.move(z: lift).move(z: 7) {sign} {second}.move(z: lift + 7)).move(z: -7)"
+  }
+
+  placed = ["move(x: t)", "turn(z: 9 * t)", "turn(x: 33, y: 7)", "stretch(x: 1 + t / 9, z: 1.5)"]
+  source = compiler.compile("""
+    {sliders}
+    tall = {any_formula(edit rng, 30.0, 3.0)}
+    short = {any_formula(edit rng, 20.0, 3.0)}
+    lift = {any_formula(edit rng, 0.0, 1.0)}
+    body = {lifted}.{placed[rng.below(4)]}
+    cavity = body
+    """)
+
+  body = Family.of(source, List.filled(2, Interval { low: -1.0, high: 1.0 })).shape.body
+  around = Extent { low: vec3(-2.0, -2.0, -2.0), high: vec3(2.0, 2.0, 2.0) }.region()
+  field = joints.field(body, around)
+  expect (field.low() > 0.0, field.high() < 0.0)
+    == (gap == "0" and sign == "-", gap == "0" and sign == "+")
 }
 
 test "each bottle's own fill limit is within its family's" (seed: u32) {
