@@ -7,7 +7,7 @@ import ./frame { Frame, Vector }
 import ./interval { Side }
 import ./linear { Linear, larger, mix, past_corner }
 import ./region { Extent, Region }
-import ./ruler { Ruler }
+import ./ruler { Plane, Ruler }
 
 // These are the solids of primitive.stet, with sizes that range.
 pub type Profile = sphere(Amount) | box(Cuboid) | cylinder(Cylinder) | cone(Cone) | torus(Torus)
@@ -82,6 +82,9 @@ fn Planes.is_tame(self) -> Bool { @first.is_tame() and @middle.is_tame() and @la
 fn Planes.past_ends(self, at: Region, side: Side) -> Linear {
   larger(@first.past(at, side), @last.past(at, side))
 }
+
+// True if the region is always further than this behind both faces.
+fn Planes.are_clear(self, at: Region, depth: F64) -> Bool { @past_ends(at, :inner).high() < -depth }
 
 pub type Envelope {
   profile: Profile,
@@ -167,20 +170,48 @@ fn Envelope.past_slope(self, at: Region, side: Side, cone: Cone) -> Linear {
   mix(wall, height / slant, @z.first.past(at, foot), flare / slant)
 }
 
-// Returns a field for each smooth part of the surface, as `Primitive.faces` does.
-pub fn Envelope.faces(self, at: Region) -> List<Linear> {
+// A smooth part of a surface. A flat one that may cross the region also has its plane, since its
+// field only says where it may be, and not which other faces move with it.
+pub data Face { field: Linear, plane: Plane? = none }
+
+pub fn Face.times(self, factor: F64) -> Face {
+  Face { field: @field.times(factor), plane: @plane?.times(factor) }
+}
+
+pub fn Face.negated(self) -> Face { Face { field: @field.negated(), plane: @plane?.times(-1.0) } }
+
+// Returns each smooth part of the surface, as `Primitive.faces` does.
+pub fn Envelope.faces(self, at: Region) -> List<Face> {
   match @profile {
-    :box(Cuboid { rounding, .. }) if rounding.values.high <= 0.0 =>
+    :box(Cuboid { rounding, .. }) if @is_sharp_box(at, rounding.values.high) =>
       @ends(@x, at) + @ends(@y, at) + @ends(@z, at)
-    :cylinder(Cylinder { radius, rounding, .. }) if rounding.values.high <= 0.0 =>
-      @ends(@z, at) + [@blended(side => @past_wall(at, side, radius))]
-    :cone(cone) => @ends(@z, at) + [@blended(side => @past_slope(at, side, cone))]
-    else => [@field(at)]
+    :cylinder(Cylinder { radius, rounding, .. })
+      if rounding.values.high <= 0.0
+        or @past_wall(at, :inner, radius).high() < -rounding.values.high =>
+          @ends(@z, at) + [Face { field: @blended(side => @past_wall(at, side, radius)) }]
+    :cone(cone) => @ends(@z, at) + [Face { field: @blended(side => @past_slope(at, side, cone)) }]
+    else => [Face { field: @field(at) }]
   }
 }
 
-fn Envelope.ends(self, planes: Planes, at: Region) -> List<Linear> {
-  [@blended(side => planes.first.past(at, side)), @blended(side => planes.last.past(at, side))]
+// True if no rounded edge is in the region.
+fn Envelope.is_sharp_box(self, at: Region, rounding: F64) -> Bool {
+  rounding <= 0.0
+    or Int(@x.are_clear(at, rounding))
+        + Int(@y.are_clear(at, rounding))
+        + Int(@z.are_clear(at, rounding))
+      >= 2
+}
+
+fn Envelope.ends(self, planes: Planes, at: Region) -> List<Face> {
+  [@flat_face(planes.first, at), @flat_face(planes.last, at)]
+}
+
+// One version's faces don't move.
+fn Envelope.flat_face(self, ruler: Ruler, at: Region) -> Face {
+  field = @blended(side => ruler.past(at, side))
+  if @only is not none or not field.may_be_zero() { return Face { field } }
+  Face { field, plane: ruler.plane(at).times(@most_stretch) }
 }
 
 fn Envelope.blended(self, of_side: fn(Side) -> Linear) -> Linear {

@@ -2,8 +2,10 @@
 //
 // A solid's own field only finds a joint between the two sides of one combination. This lists the
 // different surfaces that cross a region, and works out for each choice of their sides whether the
-// solid is there. If it always is, or never is, the order of its parts doesn't matter.
+// solid is there. If it always is, or never is, the order of its parts doesn't matter. Faces that
+// ranges move together count as one surface.
 
+import ./envelope { Face }
 import ./linear { Linear }
 import ./region { Region }
 import ./solid { Solid, contact, only_touch }
@@ -28,7 +30,7 @@ pub fn field(solid: Solid, at: Region) -> Linear {
   plain = solid.field(at)
   if plain.high() < 0.0 or plain.low() > 0.0 { return plain }
 
-  var surfaces = List<Linear>()
+  var surfaces = List<Face>()
   inside = choices_in(solid, at, 1.0, edit surfaces) else return plain
   if inside == always {
     linear.constant(-1.0)
@@ -41,7 +43,7 @@ pub fn field(solid: Solid, at: Region) -> Linear {
 
 // Returns none if too many surfaces cross the region. `scale` is the most that the stretches around
 // the solid lengthen a distance.
-fn choices_in(solid: Solid, at: Region, scale: F64, edit surfaces: List<Linear>) -> Choices? {
+fn choices_in(solid: Solid, at: Region, scale: F64, edit surfaces: List<Face>) -> Choices? {
   decreases layers(solid)
 
   // Motions are undone in a loop, since a long chain of them would take too much stack.
@@ -52,8 +54,11 @@ fn choices_in(solid: Solid, at: Region, scale: F64, edit surfaces: List<Linear>)
     decreases layers(inner)
 
     match inner {
-      :primitive(primitive) =>
-        return choices_within(primitive.faces(region), inner_scale, edit surfaces)
+      :primitive(primitive) => return choices_within(
+        primitive.faces(region).map(field => Face { field }),
+        inner_scale,
+        edit surfaces,
+      )
       :enveloped(around) =>
         return choices_within(around.value.faces(region), inner_scale, edit surfaces)
       :placed(next, placement) => {
@@ -84,12 +89,12 @@ spec fn layers(solid: Solid) -> Int {
   }
 }
 
-fn choices_within(faces: [Linear], scale: F64, edit surfaces: List<Linear>) -> Choices? {
-  if faces.any(face => face.low() > 0.0) { return 0 }
+fn choices_within(faces: [Face], scale: F64, edit surfaces: List<Face>) -> Choices? {
+  if faces.any(face => face.field.low() > 0.0) { return 0 }
 
   var inside = always
   for face in faces {
-    if face.high() >= 0.0 {
+    if face.field.high() >= 0.0 {
       inside &= try choices_behind(face.times(scale), edit surfaces)
     }
   }
@@ -98,7 +103,7 @@ fn choices_within(faces: [Linear], scale: F64, edit surfaces: List<Linear>) -> C
 }
 
 // Finds a face among the surfaces, or adds it to them.
-fn choices_behind(face: Linear, edit surfaces: List<Linear>) -> Choices? {
+fn choices_behind(take face: Face, edit surfaces: List<Face>) -> Choices? {
   for at, surface in surfaces {
     if coincide(face, surface) { return behind.get(at) }
     if coincide(face.negated(), surface) { return ~(try behind.get(at)) }
@@ -110,6 +115,8 @@ fn choices_behind(face: Linear, edit surfaces: List<Linear>) -> Choices? {
 
 // Two faces may be on either side of the surface that stands for both, so each gets half of the
 // gap.
-fn coincide(a: Linear, b: Linear) -> Bool {
-  only_touch(a, b.negated(), contact / 2.0) and only_touch(a.negated(), b, contact / 2.0)
+fn coincide(a: Face, b: Face) -> Bool {
+  gap = contact / 2.0
+  (only_touch(a.field, b.field.negated(), gap) and only_touch(a.field.negated(), b.field, gap))
+    or (a.plane is some(first) and b.plane is some(second) and first.moves_with(second, gap))
 }
