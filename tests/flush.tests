@@ -17,3 +17,38 @@ test "a jar with a punt is approved though its base ranges" {
   expect report.verdict == :large_enough and spans(report.capacity_ul, least, most)
   expect spans(report.brim_um, 70_000.0, 70_000.0)
 }
+
+test "so it is if its floor is rounded, or is moved apart from its punt" {
+  jar = each(
+    punted.replace("height: 80", "height: 80, rounding: 3"),
+    punted.replace("80) - punt).move(z: base)", "80).move(z: base) - punt.move(z: base))"),
+  )
+
+  expect measured(jar, [("base", 4.0, 8.0)]).verdict == :large_enough
+}
+
+// Any cavity under the upper punt runs out through the lower one.
+test "a punt that may stand above the cavity's floor is never approved" {
+  above = "dimension rise = 5 from 3 to 10\n" + punted
+  foot = each("rise", "base + 0.000001", "base + (base - 5) / 1000")
+  jar = above.replace("80) - punt).move(z: base)", "80).move(z: base) - punt.move(z: {foot}))")
+  report = measured(jar, [("base", 4.9, 5.1), ("rise", 4.9, 5.1)])
+  expect report.capacity_ul.low == 0 and report.brim_um.low <= 5100
+}
+
+test "parts of the body may be stacked on a top that ranges, or cut flush with it" {
+  (part, brim) = each(
+    ("+ cylinder(diameter: 15, height: 10).move(z: height)", 79_000.0),
+    ("- cylinder(diameter: 20, height: 5).move(z: height - 5)", 64_000.0),
+  )
+
+  jar = """
+    dimension height = 70 from 60 to 80
+    body = cylinder(diameter: 44, height: height) {part}
+    chamber = cylinder(diameter: 38, height: 52).move(z: 5)
+    cavity = chamber + cylinder(diameter: 8, height: {brim / 1000.0 - 47.0}).move(z: 50)
+    """
+
+  report = measured(jar, [("height", 69.0, 71.0)])
+  expect report.verdict == :large_enough and spans(report.brim_um, brim, brim + 2000.0)
+}
