@@ -75,8 +75,9 @@ pub fn probe(body: Solid, cavity: Solid, block: Block) -> Door? {
 // Each step about squares the share of the line that's in doubt.
 const max_steps = 5
 
-// Closes in on where a line from a point in the cavity first meets its surface. If that's flush
-// with a curved body, only a region far shorter than a cell can show that there's no wall.
+// Closes in on where a line from a point in the cavity first meets its surface, and walks on if
+// that's open. If it's flush with a curved body, only a region far shorter than a cell can show
+// that there's no wall.
 fn porch_ahead(
   body: Solid,
   cavity: Solid,

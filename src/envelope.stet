@@ -83,9 +83,6 @@ fn Planes.past_ends(self, at: Region, side: Side) -> Linear {
   larger(@first.past(at, side), @last.past(at, side))
 }
 
-// True if the region is always further than this behind both faces.
-fn Planes.are_clear(self, at: Region, depth: F64) -> Bool { @past_ends(at, :inner).high() < -depth }
-
 pub type Envelope {
   profile: Profile,
   x: Planes,
@@ -183,24 +180,26 @@ pub fn Face.negated(self) -> Face { Face { field: @field.negated(), plane: @plan
 // Returns each smooth part of the surface, as `Primitive.faces` does.
 pub fn Envelope.faces(self, at: Region) -> List<Face> {
   match @profile {
-    :box(Cuboid { rounding, .. }) if @is_sharp_box(at, rounding.values.high) =>
+    :box(Cuboid { rounding, .. }) if @is_sharp_box(at, rounding) =>
       @ends(@x, at) + @ends(@y, at) + @ends(@z, at)
-    :cylinder(Cylinder { radius, rounding, .. })
-      if rounding.values.high <= 0.0
-        or @past_wall(at, :inner, radius).high() < -rounding.values.high =>
-          @ends(@z, at) + [Face { field: @blended(side => @past_wall(at, side, radius)) }]
+    :cylinder(Cylinder { radius, rounding, .. }) if @is_sharp_drum(at, radius, rounding) =>
+      @ends(@z, at) + [Face { field: @blended(side => @past_wall(at, side, radius)) }]
     :cone(cone) => @ends(@z, at) + [Face { field: @blended(side => @past_slope(at, side, cone)) }]
     else => [Face { field: @field(at) }]
   }
 }
 
-// True if no rounded edge is in the region.
-fn Envelope.is_sharp_box(self, at: Region, rounding: F64) -> Bool {
-  rounding <= 0.0
-    or Int(@x.are_clear(at, rounding))
-        + Int(@y.are_clear(at, rounding))
-        + Int(@z.are_clear(at, rounding))
-      >= 2
+// True if no rounded edge is in the region, so that the faces there are those of a sharp solid.
+fn Envelope.is_sharp_box(self, at: Region, rounding: Amount) -> Bool {
+  edge = rounding.values.high
+  if edge <= 0.0 { return true }
+  depths = [@x.past_ends(at, :inner), @y.past_ends(at, :inner), @z.past_ends(at, :inner)]
+  depths.count(past => past.high() < -edge) >= 2
+}
+
+fn Envelope.is_sharp_drum(self, at: Region, radius: Amount, rounding: Amount) -> Bool {
+  edge = rounding.values.high
+  edge <= 0.0 or @past_wall(at, :inner, radius).high() < -edge
 }
 
 fn Envelope.ends(self, planes: Planes, at: Region) -> List<Face> {

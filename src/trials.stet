@@ -137,7 +137,6 @@ fn corners_of(ranges: [Interval]) -> List<List<Bool>> {
   var corners: List<List<Bool>> = [List.filled(ranges.size, false)]
   for at, range in ranges {
     invariant corners.size == 1 << ranges[..at].count(each => not each.is_single())
-    invariant every are_high in corners { are_high.size == ranges.size }
     invariant every are_high: List<Bool> {
       if interval.is_corner(are_high, ranges) and are_low_from(at, are_high) {
         corners.has(are_high)
@@ -185,7 +184,7 @@ pub fn Trials.measure(
   proved require question.is_valid(), @are_of(question), shares.size == ranges.size
   proved require interval.are_within(ranges, question.ranges)
 
-  claim @follow(old self, question, rounds)
+  claim @follow(old self, question, rounds) and identical(@weakest, old @weakest)
 
   @measure_with(question, question.source.numbers.settings_at(ranges, shares), rounds)
 }

@@ -66,7 +66,7 @@ proof fn corner_sum_scales(n: Int, d: Int, x: Int, y: Int, z: Int) {
   claim corner_sum(n * d, n * x, n * y, n * z) == n * n * n * corner_sum(d, x, y, z)
 
   cubed_scales(n, d)
-  cubed_scales(n, d - x)
+  cubed_scales(n, d - x)  // Either this one or the next is needed.
   cubed_scales(n, d - y)  // The prover could find this one, but the list would have a gap.
   cubed_scales(n, d - z)  // There's one of these for each of the box's corners.
   cubed_scales(n, d - x - y)
