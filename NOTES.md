@@ -38,8 +38,10 @@ None.
 - A bottle may stay undecided if curved parts of its cavity only touch, along a line, at a point or on
   a face. So it may if its only vent is cut exactly to a curved face of the body.
 - A hollow in the body is closed even if the cavity of an open bottle reaches it, so a chamber beyond
-  it isn't promised. One that only reaches the open air along an edge or at a point isn't a mouth.
-- A passage, a vent or a film that's under a few microns, the size of the grid's cells, may never be decided.
+  it isn't promised. If one only reaches the open air along an edge or at a point, a bottle with no
+  other mouth may stay undecided.
+- A passage, a vent or a film that's under a few microns, the size of the grid's cells, may never be
+  decided.
 - A wall of no thickness is a leak. If it's flat and upright, the bottle may stay undecided, and not
   be called too small. A crack or a film under 0.1 nm is taken not to exist.
 - Parts of a body may meet on flat faces, in any order, with up to six different surfaces through
