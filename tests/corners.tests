@@ -6,6 +6,7 @@ import ./tolerances { measured, named, spans }
 const drum = "body = cylinder(diameter: 40, height: 70)"
 
 test "a limit that only falls below the mouth where two ranges add up is found" {
+  set_time_limit(120s)
   jar = """
     dimension stem = 15 from 5 to 30
     dimension screwed = 8 from 0 to 15

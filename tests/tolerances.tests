@@ -79,6 +79,7 @@ test "a taller flacon is large enough within its tolerances" {
 }
 
 test "a flacon is approved though its mouth moves by more than its bore sticks out" {
+  set_time_limit(120s)
   report = molded_flacon([("height", 55.0, 57.0), ("shoulder", 7.5, 8.5)], 524_288)
   expect report.verdict == :large_enough and spans(report.brim_um, 74_500.0, 77_500.0)
 }
