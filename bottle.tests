@@ -1,12 +1,12 @@
 import math { pi }
 import random
+import ./src/true_values { has }
 
 const flacon_file: [u8] = embed "examples/flacon.bottle"
 const fifty_ml = Contents { perfume_ul: 50_000, air_ul: 3000 }
 
 fn flacon() -> Design { Design.compile(flacon_file.utf8_lossy()) }
 fn set(name: Str, value: F64) -> Setting { Setting { name, value } }
-fn has(bounds: Bounds, value: F64) -> Bool { F64(bounds.low) <= value <= F64(bounds.high) }
 
 test "a design lists its dimensions" {
   design = flacon()

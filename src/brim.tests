@@ -4,12 +4,8 @@ import ./linear { Triple }
 import ./points { any_solid, any_triple, has }
 import ./primitive { Cylinder, Sphere }
 import ./region { Placement, Turn }
+import ./samples { drum }
 import ./solid { Combination }
-
-fn drum(radius: F64, bottom: F64, top: F64) -> Solid {
-  cylinder = Cylinder { radius, height: top - bottom, rounding: 0.0 }
-  :placed(:primitive(:cylinder(cylinder)), :move(vec3(0.0, 0.0, bottom)))
-}
 
 // Expects the true height to be within the bounds all the way, and returns the last bounds' width.
 fn final_doubt(body: Solid, cavity: Solid, mm: F64) -> Int {

@@ -2,6 +2,7 @@ import random
 import vectors { vec3 }
 import ./numbers { Setting }
 import ./primitive { Sphere }
+import ./samples { ball }
 import ./solid { Solid }
 
 const any_bottle = "body = sphere(diameter: 9) cavity = body"
@@ -108,7 +109,6 @@ const three_balls = "a = sphere(diameter: 2) b = sphere(diameter: 4) cavity = sp
 
 fn body_of(formula: Str) -> Solid { compile("{three_balls} body = {formula}").shape([]).body }
 fn body_complaint(formula: Str) -> Text { complaint("{three_balls} body =\n{formula}") }
-fn ball(radius: F64) -> Solid { :primitive(:sphere(Sphere { radius })) }
 
 test "solids combine from the left, after motions and intersections" {
   (a, b, c) = (ball(1.0), ball(2.0), ball(3.0))

@@ -1,16 +1,8 @@
 import random
 import ./points { any_solid, any_triple, has }
 import ./primitive { Cylinder, Sphere }
+import ./samples { centered_ball, drum }
 import ./solid { Combination }
-
-fn drum(radius: F64, bottom: F64, top: F64) -> Solid {
-  cylinder = Cylinder { radius, height: top - bottom, rounding: 0.0 }
-  :placed(:primitive(:cylinder(cylinder)), :move(vec3(0.0, 0.0, bottom)))
-}
-
-fn ball(radius: F64) -> Solid {
-  :placed(:primitive(:sphere(Sphere { radius })), :move(vec3(0.0, 0.0, -radius)))
-}
 
 // It's off the axis, so that a ball's surface slopes within it.
 fn column(bottom: grid.Microns, top: grid.Microns) -> Block {
@@ -43,19 +35,19 @@ test "a block that has a mouth and a sealed room isn't a door" {
 test "a probe finds a mouth that's flush with a curved body, unless there's a lid of a nanometer" {
   (radius, microns) = each((3.0, 3000), (30.0, 30_000))
   (lid, is_open) = each((0.0, true), (1e-6, false))
-  cavity = Solid.combined(:intersection, drum(2.0, -40.0, 40.0), ball(radius - lid))
+  cavity = Solid.combined(:intersection, drum(2.0, -40.0, 40.0), centered_ball(radius - lid))
   block = each(column(microns - 700, microns + 300), column(-microns - 300, -microns + 700))
-  expect not is_door(ball(radius), cavity, block)
-  expect (probe(ball(radius), cavity, block) is not none) == is_open
+  expect not is_door(centered_ball(radius), cavity, block)
+  expect (probe(centered_ball(radius), cavity, block) is not none) == is_open
 }
 
 test "a probe's porch is well clear of a curved mouth, but never beyond a film of glass" {
-  cavity = Solid.combined(:intersection, drum(2.0, -40.0, 40.0), ball(30.0))
+  cavity = Solid.combined(:intersection, drum(2.0, -40.0, 40.0), centered_ball(30.0))
   block = column(29_300, 30_300)
-  expect probe(ball(30.0), cavity, block) is some(far) and far.porch.z.low > 31_000
+  expect probe(centered_ball(30.0), cavity, block) is some(far) and far.porch.z.low > 31_000
 
   gap = each(0.1, 0.5, 5.0)
-  roofed = Solid.combined(:union, ball(30.0), drum(9.0, 30.0 + gap, 30.000001 + gap))
+  roofed = Solid.combined(:union, centered_ball(30.0), drum(9.0, 30.0 + gap, 30.000001 + gap))
   expect probe(roofed, cavity, column(29_300, 30_050)) is some(near)
     and F64(near.porch.z.high) <= (30.0 + gap) * 1000.0
 }

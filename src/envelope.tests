@@ -49,10 +49,8 @@ test "an envelope's fields agree with the model of a solid within it" (seed: u32
     middle = any_triple(edit rng, -15.0, 20.0)
     half = any_triple(edit rng, -4.0, 3.0).map(power => power.exp2())
     region = Extent { low: middle - half, high: middle + half }.region()
-    for fields in [
-      [envelope.field(region)].map(field => field),
-      envelope.faces(region).map(face => face.field),
-    ] {
+    whole: List<Linear> = [envelope.field(region)]
+    for fields in [whole, envelope.faces(region).map(face => face.field)] {
       for _ in 0..10 {
         at = any_triple(edit rng, -2.0, 2.0).map(share => share.clamp(-1.0, 1.0))
         if has(solid, middle + half * at) {

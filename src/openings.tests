@@ -1,17 +1,13 @@
 import vectors { vec3 }
 import ./grid { Span }
 import ./primitive { Cylinder }
-
-fn drum(x: F64, radius: F64, bottom: F64, top: F64) -> Solid {
-  cylinder = Cylinder { radius, height: top - bottom, rounding: 0.0 }
-  :placed(:primitive(:cylinder(cylinder)), :move(vec3(x, 0.0, bottom)))
-}
+import ./samples { drum }
 
 // The body is a short tower beside a tall one. Each has a well, which rises to the height given.
 fn searched(short_well: F64, tall_well: F64) -> OpeningSearch {
-  body = Solid.combined(:union, drum(-20.0, 15.0, 0.0, 30.0), drum(20.0, 15.0, 0.0, 50.0))
+  body = Solid.combined(:union, drum(15.0, 0.0, 30.0, x: -20.0), drum(15.0, 0.0, 50.0, x: 20.0))
   cavity =
-    Solid.combined(:union, drum(-20.0, 9.0, 5.0, short_well), drum(20.0, 9.0, 5.0, tall_well))
+    Solid.combined(:union, drum(9.0, 5.0, short_well, x: -20.0), drum(9.0, 5.0, tall_well, x: 20.0))
   grid = cut.grid_around(cavity.extent() else panic("it isn't empty")) else panic("it's small")
   var search = OpeningSearch(body, cavity, grid)
   search.refine(4000, grid.z.low)

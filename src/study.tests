@@ -1,10 +1,8 @@
 import math { pi }
 import vectors { vec3 }
 import ./primitive { Cylinder }
-
-fn drum(radius: F64, height: F64) -> Solid {
-  :primitive(:cylinder(Cylinder { radius, height, rounding: 0.0 }))
-}
+import ./samples { drum }
+import ./true_values { has }
 
 fn grid_of(solid: Solid) -> Block {
   cut.grid_around(solid.extent() else panic("it isn't empty")) else panic("it's small")
@@ -12,11 +10,9 @@ fn grid_of(solid: Solid) -> Block {
 
 // A cup 50 mm tall, with a base of 5 mm. Its cavity is described as going on above its mouth.
 fn cup() -> Shape {
-  (body, cavity) = (drum(20.0, 50.0), Solid.placed(drum(15.0, 60.0), :move(vec3(0.0, 0.0, 5.0))))
+  (body, cavity) = (drum(20.0, 0.0, 50.0), drum(15.0, 5.0, 65.0))
   Shape { body, body_grid: grid_of(body), cavity, cavity_grid: grid_of(cavity) }
 }
-
-fn has(bounds: Bounds, value: F64) -> Bool { F64(bounds.low) <= value <= F64(bounds.high) }
 
 test "a cup's true measures are within the bounds after every round" {
   found = Study.after(cup(), 20_000, each(0..=13)).findings

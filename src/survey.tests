@@ -2,6 +2,7 @@ import math { pi }
 import vectors { vec3 }
 import ./primitive { Cone, Cuboid, Cylinder, Sphere, Torus }
 import ./region { Turn }
+import ./samples { ball }
 import ./tiling { Tiling }
 
 fn surveyed(solid: Solid, work: Size) -> Survey {
@@ -20,8 +21,6 @@ fn expect_volume(solid: Solid, cubic_mm: F64, work: Size, share: F64) {
   expect cells.inside + cells.outside + cells.undecided == cells.whole_grid
   expect cells.inside <= volume.low and volume.high <= cells.whole_grid - cells.outside
 }
-
-fn ball(radius: F64) -> Solid { :primitive(:sphere(Sphere { radius })) }
 
 // The volumes are from the formulas of Archimedes, Steiner and Pappus.
 fn known_volumes() -> List<(Solid, F64)> {

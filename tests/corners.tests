@@ -1,7 +1,8 @@
 // Ranges that only have bottles which are too small near one combination of their ends. A verdict
 // that's reached at these budgets stands at any larger one.
 
-import ./tolerances { measured, named, spans }
+import ../src/true_values { spans }
+import ./tolerances { measured, named }
 
 const drum = "body = cylinder(diameter: 40, height: 70)"
 

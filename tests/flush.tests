@@ -1,7 +1,8 @@
 // Ranges that move a face which two parts share. The true values come from school geometry, and are
 // in microliters and microns. A verdict that's reached at these budgets stands at any larger one.
 
-import ./tolerances { measured, spans }
+import ../src/true_values { spans }
+import ./tolerances { measured }
 
 const punted = """
   dimension base = 5 from 3 to 10

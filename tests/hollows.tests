@@ -3,13 +3,12 @@
 
 import ../bottle { Design, Report }
 import ../src/bounds { Bounds }
-import ./tolerances { fifty_ml, measured, spans }
+import ../src/true_values { has }
+import ./tolerances { fifty_ml, measured }
 
 fn one(description: Str, budget: Int = 262_144) -> Report {
   Design.compile(description).measure([], fifty_ml, budget)
 }
-
-fn has(bounds: Bounds?, value: F64) -> Bool { spans(bounds, value, value) }
 
 // The cavity is closed, and a bubble from 68 to 74 mm dips into its top.
 fn bubbled(top: F64, cuts: Str = "") -> Text {

@@ -5,10 +5,7 @@ import math { pi }
 import random
 import ../bottle { Contents, Design, Report }
 import ../src/bounds { Bounds }
-
-fn has(bounds: Bounds?, value: F64) -> Bool {
-  bounds is some(Bounds { low, high }) and F64(low) <= value <= F64(high)
-}
+import ../src/true_values { has }
 
 fn measured(
   description: Str,

@@ -4,7 +4,8 @@ import math { pi }
 import ../bottle { Design, Report, Verdict }
 import ../src/bounds { Bounds }
 import ../src/numbers { Setting }
-import ./tolerances { fifty_ml, flacon, measured, named, spans, spans_closely }
+import ../src/true_values { has, spans, spans_closely }
+import ./tolerances { fifty_ml, flacon, measured, named }
 
 const open_jar = """
   dimension height = 70 from 60 to 80
@@ -24,7 +25,6 @@ fn one(description: Str, settings: [Setting] = []) -> Report {
 }
 
 fn plugged(depth: F64) -> Report { one(jar, [Setting { name: "plug", value: depth }]) }
-fn has(bounds: Bounds?, value: F64) -> Bool { spans(bounds, value, value) }
 
 test "the room that a stopper takes isn't capacity" {
   (report, open) = (one(jar), one(open_jar))

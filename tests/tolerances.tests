@@ -6,6 +6,7 @@ import ../bottle { Contents, Design, RangeReport }
 import ../src/bounds { Bounds }
 import ../src/numbers { Range, Setting }
 import ../src/problem { Problem }
+import ../src/true_values { spans, spans_closely }
 
 pub const fifty_ml = Contents { perfume_ul: 50_000, air_ul: 3000 }
 
@@ -24,14 +25,6 @@ pub fn measured(description: Str, ends: [(Str, F64, F64)], budget: Int = 65_536)
 
 pub fn named(report: RangeReport, name: Str) -> F64 {
   report.small_bottle.first_where(setting => setting.name == name)?.value else F64.nan()
-}
-
-pub fn spans(bounds: Bounds?, least: F64, most: F64) -> Bool {
-  bounds is some(Bounds { low, high }) and F64(low) <= least and most <= F64(high)
-}
-
-pub fn spans_closely(bounds: Bounds, least: F64, most: F64) -> Bool {
-  spans(bounds, least, most) and 0.97 * least < F64(bounds.low) and F64(bounds.high) < 1.03 * most
 }
 
 const cup = """
