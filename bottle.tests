@@ -1,33 +1,30 @@
 import math { pi }
 import random
 import ./src/true_values { has }
+import ./tests/helpers { fifty_ml, flacon, measure_one }
 
-const flacon_file: [u8] = embed "examples/flacon.bottle"
-const fifty_ml = Contents { perfume_ul: 50_000, air_ul: 3000 }
-
-fn flacon() -> Design { Design.compile(flacon_file.utf8_lossy()) }
 fn set(name: Str, value: F64) -> Setting { Setting { name, value } }
 
 test "a design lists its dimensions" {
-  design = flacon()
+  design = Design.compile(flacon)
   expect design.dimensions().size == 6
   expect design.dimensions()[0] == Dimension { name: "width", initial: 56.0, min: 30.0, max: 80.0 }
 }
 
 test "the verdict follows the dimensions and the budget" {
-  expect flacon().measure([], fifty_ml, 16_384).verdict == :large_enough
-  expect flacon().measure([], fifty_ml, 1).verdict == :undecided
-  narrow = flacon().measure([set("width", 40.0)], fifty_ml, 4096)
+  expect measure_one(flacon, budget: 16_384).verdict == :large_enough
+  expect measure_one(flacon, budget: 1).verdict == :undecided
+  narrow = measure_one(flacon, budget: 4096, settings: [set("width", 40.0)])
   expect narrow.verdict == :too_small and narrow.fill_height_um is none
 }
 
 test "the flacon's capacity is bounded to 30 microliters at a budget of 262,144" {
-  capacity = flacon().measure([], fifty_ml, 262_144).capacity_ul
+  capacity = measure_one(flacon, budget: 262_144).capacity_ul
   expect capacity.high - capacity.low <= 30
 }
 
 test "a dimple that breaks through the base leaves no capacity" {
-  leaking = flacon().measure([set("base", 2.0)], fifty_ml, 4096)
+  leaking = measure_one(flacon, budget: 4096, settings: [set("base", 2.0)])
   expect leaking.verdict == :too_small and has(leaking.brim_um, 2000.0)
   expect leaking.capacity_ul.low == 0 and leaking.capacity_ul.high < 10
 }

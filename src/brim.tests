@@ -2,7 +2,7 @@ import random
 import vectors { vec3 }
 import ./linear { Triple }
 import ./points { any_solid, any_triple, has }
-import ./primitive { Cylinder, Sphere }
+import ./primitive { Sphere }
 import ./region { Placement, Turn }
 import ./samples { drum }
 import ./solid { Combination }

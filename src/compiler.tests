@@ -1,7 +1,6 @@
 import random
 import vectors { vec3 }
 import ./numbers { Setting }
-import ./primitive { Sphere }
 import ./samples { ball }
 import ./solid { Solid }
 

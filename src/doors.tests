@@ -1,6 +1,5 @@
 import random
 import ./points { any_solid, any_triple, has }
-import ./primitive { Cylinder, Sphere }
 import ./samples { centered_ball, drum }
 import ./solid { Combination }
 

@@ -1,6 +1,4 @@
-import vectors { vec3 }
 import ./grid { Span }
-import ./primitive { Cylinder }
 import ./samples { drum }
 
 // The body is a short tower beside a tall one. Each has a well, which rises to the height given.

@@ -1,6 +1,4 @@
 import math { pi }
-import vectors { vec3 }
-import ./primitive { Cylinder }
 import ./samples { drum }
 import ./true_values { has }
 

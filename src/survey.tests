@@ -1,6 +1,6 @@
 import math { pi }
 import vectors { vec3 }
-import ./primitive { Cone, Cuboid, Cylinder, Sphere, Torus }
+import ./primitive { Cone, Cuboid, Cylinder, Torus }
 import ./region { Turn }
 import ./samples { ball }
 import ./tiling { Tiling }

@@ -2,7 +2,7 @@
 // that's reached at these budgets stands at any larger one.
 
 import ../src/true_values { spans }
-import ./tolerances { measured, named }
+import ./helpers { measure_ranges, named }
 
 const drum = "body = cylinder(diameter: 40, height: 70)"
 
@@ -16,7 +16,7 @@ test "a limit that only falls below the mouth where two ranges add up is found" 
     fill_limit = 95 - stem - screwed
     """
 
-  report = measured(jar, [("stem", 10.0, 22.0), ("screwed", 0.0, 10.0)], 262_144)
+  report = measure_ranges(jar, [("stem", 10.0, 22.0), ("screwed", 0.0, 10.0)], 262_144)
   expect report.verdict == :too_small and spans(report.capacity_ul, 51_751.46, 58_106.90)
   expect named(report, "stem") + named(report, "screwed") > 30.62
 }
@@ -32,7 +32,8 @@ test "a limit that only falls where three ranges are all high is found" {
     fill_limit = 70 - swell * (plug + sink)
     """
 
-  report = measured(jar, [("plug", 0.0, 3.0), ("sink", 0.0, 3.0), ("swell", 0.0, 1.0)], 1_048_576)
+  report =
+    measure_ranges(jar, [("plug", 0.0, 3.0), ("sink", 0.0, 3.0), ("swell", 0.0, 1.0)], 1_048_576)
   expect report.verdict == :too_small
   expect named(report, "swell") * (named(report, "plug") + named(report, "sink")) > 5.62
 }
@@ -46,6 +47,6 @@ test "a cavity that only leaks where it's off center both ways is found" {
     cavity = cylinder(diameter: 34, height: 90).move(x: x, y: y, z: 6)
     """
 
-  report = measured(jar, [("x", -1.0, 2.2), ("y", -1.0, 2.2)], 1_048_576)
+  report = measure_ranges(jar, [("x", -1.0, 2.2), ("y", -1.0, 2.2)], 1_048_576)
   expect report.verdict == :too_small and named(report, "x").hypot(named(report, "y")) >= 3.0
 }

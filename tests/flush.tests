@@ -2,7 +2,7 @@
 // in microliters and microns. A verdict that's reached at these budgets stands at any larger one.
 
 import ../src/true_values { spans }
-import ./tolerances { measured }
+import ./helpers { measure_ranges }
 
 const punted = """
   dimension base = 5 from 3 to 10
@@ -14,7 +14,7 @@ const punted = """
 test "a jar with a punt is approved though its base ranges" {
   (low, high, least, most) =
     each((4.9, 5.1, 72_347.42, 72_574.25), (4.0, 8.0, 69_058.49, 73_594.95))
-  report = measured(punted, [("base", low, high)], 131_072)
+  report = measure_ranges(punted, [("base", low, high)], 131_072)
   expect report.verdict == :large_enough and spans(report.capacity_ul, least, most)
   expect spans(report.brim_um, 70_000.0, 70_000.0)
 }
@@ -25,7 +25,7 @@ test "so it is if its floor is rounded, or is moved apart from its punt" {
     punted.replace("80) - punt).move(z: base)", "80).move(z: base) - punt.move(z: base))"),
   )
 
-  expect measured(jar, [("base", 4.0, 8.0)]).verdict == :large_enough
+  expect measure_ranges(jar, [("base", 4.0, 8.0)]).verdict == :large_enough
 }
 
 // Any cavity under the upper punt runs out through the lower one.
@@ -33,7 +33,7 @@ test "a punt that may stand above the cavity's floor is never approved" {
   above = "dimension rise = 5 from 3 to 10\n" + punted
   foot = each("rise", "base + 0.000001", "base + (base - 5) / 1000")
   jar = above.replace("80) - punt).move(z: base)", "80).move(z: base) - punt.move(z: {foot}))")
-  report = measured(jar, [("base", 4.9, 5.1), ("rise", 4.9, 5.1)])
+  report = measure_ranges(jar, [("base", 4.9, 5.1), ("rise", 4.9, 5.1)])
   expect report.capacity_ul.low == 0 and report.brim_um.low <= 5100
 }
 
@@ -50,6 +50,6 @@ test "parts of the body may be stacked on a top that ranges, or cut flush with i
     cavity = chamber + cylinder(diameter: 8, height: {brim / 1000.0 - 47.0}).move(z: 50)
     """
 
-  report = measured(jar, [("height", 69.0, 71.0)])
+  report = measure_ranges(jar, [("height", 69.0, 71.0)])
   expect report.verdict == :large_enough and spans(report.brim_um, brim, brim + 2000.0)
 }

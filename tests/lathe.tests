@@ -78,7 +78,7 @@ fn any_hole(edit rng: random.Rng, floor: F64) -> Text {
 
 // Expects a drawn bottle's true measures to be within the bounds. It's asked to hold a share of
 // what it truly does.
-fn measured(seed: u32, share: F64, budget: Int) -> Report {
+fn checked_report(seed: u32, share: F64, budget: Int) -> Report {
   var rng = random.new(seed)
   rings = any_rings(edit rng)
   var body = "cylinder(diameter: 50, height: 3) + {stack(rings, ring => ring.outer)}"
@@ -109,11 +109,12 @@ fn measured(seed: u32, share: F64, budget: Int) -> Report {
 }
 
 test "a round bottle is never promised more than it holds below its leak" (seed: u32, work: u8) {
-  expect measured(seed, 1.001, 16_384 >> (work % 8)).verdict != :large_enough
+  expect checked_report(seed, 1.001, 16_384 >> (work % 8)).verdict != :large_enough
 }
 
 // Bounds that said nothing would pass the test above. A very thin wall takes more work than this.
 test "most round bottles are approved for half of what they hold" {
-  approved = List.filled_by(20, seed => measured(u32(seed), 0.5, 16_384).verdict is :large_enough)
+  approved =
+    List.filled_by(20, seed => checked_report(u32(seed), 0.5, 16_384).verdict is :large_enough)
   expect approved.count(is_approved => is_approved) > 10
 }

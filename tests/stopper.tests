@@ -5,7 +5,7 @@ import ../bottle { Design, Report, Verdict }
 import ../src/bounds { Bounds }
 import ../src/numbers { Setting }
 import ../src/true_values { has, spans, spans_closely }
-import ./tolerances { fifty_ml, flacon, measured, named }
+import ./helpers { flacon, measure_closely, measure_ranges, named }
 
 const open_jar = """
   dimension height = 70 from 60 to 80
@@ -18,16 +18,12 @@ fn limited(description: Str, limit: Str) -> Text { "{description}\nfill_limit = 
 
 const jar = limited(open_jar, "height - plug")
 
-fn one(description: Str, settings: [Setting] = []) -> Report {
-  report = Design.compile(description).measure(settings, fifty_ml, 262_144)
-  expect report.capacity_ul.width() <= 30
-  report
+fn plugged(depth: F64) -> Report {
+  measure_closely(jar, [Setting { name: "plug", value: depth }])
 }
 
-fn plugged(depth: F64) -> Report { one(jar, [Setting { name: "plug", value: depth }]) }
-
 test "the room that a stopper takes isn't capacity" {
-  (report, open) = (one(jar), one(open_jar))
+  (report, open) = (measure_closely(jar), measure_closely(open_jar))
   expect report.verdict == :large_enough and has(report.capacity_ul, 54_475.22)
   expect has(report.glass_ul, 29_857.70) and has(report.brim_um, 70_000.0)
   expect has(report.fill_height_um, 61_070.91)
@@ -53,33 +49,34 @@ test "a limit at or below the floor leaves no capacity" {
 test "the flacon's limit may be in its neck or its shoulder" {
   (limit, verdict, capacity) =
     each(("neck_top - 10", Verdict.large_enough, 55_348), ("50", :too_small, 51_929))
-  report = one(limited(flacon, limit))
+  report = measure_closely(limited(flacon, limit))
   expect report.verdict == verdict and has(report.brim_um, 72_000.0)
   expect report.capacity_ul.overlaps(Bounds { low: capacity - 2, high: capacity + 2 })
 }
 
 test "a limit above the brim changes nothing, however high it is" {
-  expect one(limited(open_jar, each("71", "1" + "0".repeat(308)))) == one(open_jar)
+  expect measure_closely(limited(open_jar, each("71", "1" + "0".repeat(308))))
+    == measure_closely(open_jar)
 }
 
 test "the limit may be a dimension" {
   sliding = open_jar + "\ndimension fill_limit = 66 from -5000 to 5000"
-  expect has(one(sliding).capacity_ul, 54_475.22)
+  expect has(measure_closely(sliding).capacity_ul, 54_475.22)
 
-  report = measured(sliding, [("fill_limit", -5000.0, 5000.0)])
+  report = measure_ranges(sliding, [("fill_limit", -5000.0, 5000.0)])
   expect report.verdict == :too_small and spans(report.capacity_ul, 0.0, 58_106.90)
 }
 
 test "jars with short stoppers are large enough" {
   set_time_limit(120s)
-  report = measured(jar, [("height", 69.5, 70.5), ("plug", 2.0, 4.0)], 1_048_576)
+  report = measure_ranges(jar, [("height", 69.5, 70.5), ("plug", 2.0, 4.0)], 1_048_576)
   expect report.verdict == :large_enough and spans_closely(report.capacity_ul, 54_021.26, 56_745.02)
   expect spans(report.brim_um, 69_500.0, 70_500.0) and has(report.fill_height_um, 61_070.91)
 }
 
 test "a range of stoppers names one that's too deep" {
   set_time_limit(120s)
-  report = measured(jar, [("plug", 2.0, 8.0)], 1_048_576)
+  report = measure_ranges(jar, [("plug", 2.0, 8.0)], 1_048_576)
   expect report.verdict == :too_small and spans_closely(report.capacity_ul, 50_843.54, 56_291.06)
   expect named(report, "plug") > 5.62 and has(report.fill_height_um, 61_070.91)
 }
@@ -87,14 +84,14 @@ test "a range of stoppers names one that's too deep" {
 test "a limit that's lowest in the middle of a range is decided there" {
   (lowest, verdict) = each((65, Verdict.large_enough), (64, :too_small))
   dipping = limited(open_jar, "{lowest} + 9 * (plug - 2.3) * (plug - 2.3)")
-  report = measured(dipping, [("plug", 1.0, 4.0)], 524_288)
+  report = measure_ranges(dipping, [("plug", 1.0, 4.0)], 524_288)
   expect report.verdict == verdict
   expect spans(report.capacity_ul, pi * 17.0 * 17.0 * F64(lowest - 6), 58_106.90)
 }
 
 test "each bottle has its own limit, and not the lowest within the ranges" {
   rising = limited(open_jar.replace("z: 6", "z: plug"), "plug + 60")
-  report = measured(rising, [("plug", 2.0, 8.0)], 524_288)
+  report = measure_ranges(rising, [("plug", 2.0, 8.0)], 524_288)
   expect report.verdict == :large_enough and has(report.capacity_ul, 54_475.22)
   expect spans(report.fill_height_um, 57_070.91, 63_070.91)
 }
@@ -121,6 +118,6 @@ test "a misspelled limit is a mistake" {
 }
 
 test "a dimension or a solid may be left unused" {
-  report = one(open_jar + "\nsize = 5\nspare = sphere(diameter: size)")
+  report = measure_closely(open_jar + "\nsize = 5\nspare = sphere(diameter: size)")
   expect report.verdict == :large_enough and has(report.capacity_ul, 58_106.90)
 }

@@ -2,30 +2,11 @@
 // and microns. A verdict that's reached at these budgets stands at any larger one.
 
 import math { pi }
-import ../bottle { Contents, Design, RangeReport }
-import ../src/bounds { Bounds }
-import ../src/numbers { Range, Setting }
+import ../bottle { RangeReport }
+import ../src/numbers { Setting }
 import ../src/problem { Problem }
 import ../src/true_values { spans, spans_closely }
-
-pub const fifty_ml = Contents { perfume_ul: 50_000, air_ul: 3000 }
-
-// Whenever a bottle is named, it's expected to be within the ranges, and too small by itself.
-pub fn measured(description: Str, ends: [(Str, F64, F64)], budget: Int = 65_536) -> RangeReport {
-  design = Design.compile(description)
-  ranges = ends.map(((name, low, high)) => Range { name, low, high })
-  report = design.measure_ranges([], ranges, fifty_ml, budget)
-  if report.verdict is :too_small {
-    expect design.measure(report.small_bottle, fifty_ml, budget).verdict == :too_small
-    expect ranges.all(range => range.low <= named(report, range.name) <= range.high)
-  }
-
-  report
-}
-
-pub fn named(report: RangeReport, name: Str) -> F64 {
-  report.small_bottle.first_where(setting => setting.name == name)?.value else F64.nan()
-}
+import ./helpers { flacon, measure_one, measure_ranges, named }
 
 const cup = """
   dimension bore = 34 from 30 to 38
@@ -36,7 +17,7 @@ const cup = """
   """
 
 test "a cup with close tolerances is large enough" {
-  report = measured(cup, [("bore", 33.8, 34.2), ("base", 5.0, 7.0), ("height", 69.5, 70.5)])
+  report = measure_ranges(cup, [("bore", 33.8, 34.2), ("base", 5.0, 7.0), ("height", 69.5, 70.5)])
   expect report.verdict == :large_enough and report.small_bottle.is_empty()
   expect spans_closely(report.capacity_ul, 56_079.39, 60_170.47)
   expect spans(report.glass_ul, 28_084.44, 31_616.25) and spans(report.brim_um, 69_500.0, 70_500.0)
@@ -44,20 +25,17 @@ test "a cup with close tolerances is large enough" {
 }
 
 test "a cup with loose tolerances is too small, though the one in the middle isn't" {
-  report = measured(cup, [("bore", 33.0, 35.0), ("base", 5.0, 9.0), ("height", 69.0, 71.0)])
+  report = measure_ranges(cup, [("bore", 33.0, 35.0), ("base", 5.0, 9.0), ("height", 69.0, 71.0)])
   expect report.verdict == :too_small and spans(report.capacity_ul, 51_317.92, 63_499.44)
 
   (radius, depth) = (named(report, "bore") / 2.0, named(report, "height") - named(report, "base"))
   expect pi * radius * radius * depth < 53_000.0
 }
 
-const flacon_file: [u8] = embed "../examples/flacon.bottle"
-pub const flacon = flacon_file.utf8_lossy()
-
 fn molded_flacon(more: [(Str, F64, F64)], budget: Int) -> RangeReport {
   var ends = copy more
   ends += [("width", 55.5, 56.5), ("depth", 31.5, 32.5), ("base", 7.0, 9.0), ("wall", 2.8, 3.2)]
-  measured(flacon, ends, budget)
+  measure_ranges(flacon, ends, budget)
 }
 
 test "the flacon is too small within its tolerances" {
@@ -79,15 +57,15 @@ test "a flacon is approved though its mouth moves by more than its bore sticks o
 
 test "a range of a single value is measured as that value is" {
   (wall, budget) = (each(3.0, 5.0), each(1, 16_384))
-  report = measured(flacon, [("wall", wall, wall)], budget)
-  one = Design.compile(flacon).measure([Setting { name: "wall", value: wall }], fifty_ml, budget)
+  report = measure_ranges(flacon, [("wall", wall, wall)], budget)
+  one = measure_one(flacon, budget: budget, settings: [Setting { name: "wall", value: wall }])
   expect (report.verdict, report.capacity_ul, report.glass_ul)
     == (one.verdict, one.capacity_ul, one.glass_ul)
   expect (report.brim_um, report.fill_height_um) == (one.brim_um, one.fill_height_um)
 }
 
 test "a bottle that's too small is named by all of its dimensions" {
-  report = measured(flacon, [("wall", 5.0, 5.0)], 16_384)
+  report = measure_ranges(flacon, [("wall", 5.0, 5.0)], 16_384)
   expect report.small_bottle.map(setting => "{setting.name}={setting.value}").join(" ")
     == "width=56 depth=32 height=52 shoulder=8 base=8 wall=5"
 }
@@ -95,11 +73,12 @@ test "a bottle that's too small is named by all of its dimensions" {
 test "a bad range or request is refused" {
   range =
     each(("wall", 3.2, 2.8), ("wall", 0.5, 3.0), ("largeur", 1.0, 2.0), ("wall", 3.0, F64.nan()))
-  expect measured(flacon, [range]) fails Problem { kind: :bad_setting, .. }
-  expect measured(flacon, [("wall", 2.8, 3.2)], each(0, bottle.max_budget + 1)) fails Problem {
-    kind: :bad_request,
-    ..,
-  }
+  expect measure_ranges(flacon, [range]) fails Problem { kind: :bad_setting, .. }
+  expect measure_ranges(
+    flacon,
+    [("wall", 2.8, 3.2)],
+    each(0, bottle.max_budget + 1),
+  ) fails Problem { kind: :bad_request, .. }
 }
 
 const dimpled = """
@@ -111,21 +90,21 @@ const dimpled = """
   """
 
 test "a dimple that stays clear of the cavity is safe all the way" {
-  report = measured(dimpled, [("shift", 10.0, 20.0)])
+  report = measure_ranges(dimpled, [("shift", 10.0, 20.0)])
   expect report.verdict == :large_enough and spans(report.capacity_ul, 67_040.41, 67_040.41)
 }
 
 test "a dimple that's safe at both ends pierces the base on the way" {
-  report = measured(dimpled, [("shift", -8.0, 20.0)])
+  report = measure_ranges(dimpled, [("shift", -8.0, 20.0)])
   expect report.verdict == :too_small and named(report, "shift").abs() < 5.46
   for shift in [-8.0, 6.0, 20.0] {
-    expect measured(dimpled, [("shift", shift, shift)], 16_384).verdict == :large_enough
+    expect measure_ranges(dimpled, [("shift", shift, shift)], 16_384).verdict == :large_enough
   }
 }
 
 test "a dimple that only just pierces the base is never approved" {
   ends = [("shift", -8.0, 20.0), ("rise", 5.0001, 5.0001)]
-  report = measured(dimpled, ends, each(1, 4096, 262_144))
+  report = measure_ranges(dimpled, ends, each(1, 4096, 262_144))
   expect report.verdict is :undecided or named(report, "shift").abs() < 0.078
   expect report.capacity_ul.low == 0 and report.fill_height_um is none
 }
@@ -138,18 +117,18 @@ const vial = """
   """
 
 test "a neck that always overlaps its chamber is joined to it" {
-  report = measured(vial, [("gap", -1.0, -0.2)])
+  report = measure_ranges(vial, [("gap", -1.0, -0.2)])
   expect report.verdict == :large_enough and spans(report.capacity_ul, 57_161.28, 57_161.28)
 }
 
 test "a range that seals the chamber off is too small" {
-  report = measured(vial, [("gap", -1.0, 0.5)], 262_144)
+  report = measure_ranges(vial, [("gap", -1.0, 0.5)], 262_144)
   expect report.verdict == :too_small and named(report, "gap") > 0.0
   expect spans(report.capacity_ul, 1138.83, 57_161.28)
 }
 
 test "a range that only just seals the chamber off is never approved" {
-  report = measured(vial, [("gap", -1.0, 0.001)], each(1, 4096, 262_144))
+  report = measure_ranges(vial, [("gap", -1.0, 0.001)], each(1, 4096, 262_144))
   expect report.verdict != :large_enough and spans(report.capacity_ul, 1178.02, 57_161.28)
 }
 
@@ -161,19 +140,19 @@ const beaded = """
 
 test "a range in which every size is sound is approved" {
   (size, low) = each(("t * t", 1.0), ("t * t + 0.0011", -1.0))
-  report = measured(beaded.replace("t * t", size), [("t", low, 2.0)], 131_072)
+  report = measure_ranges(beaded.replace("t * t", size), [("t", low, 2.0)], 131_072)
   expect report.verdict == :large_enough and spans(report.capacity_ul, 58_106.90, 58_106.90)
 }
 
 test "a bottle that's only too small in the middle of a range is found" {
   waisted = beaded.replace("diameter: 34", "diameter: 32.3 + 9 * (t - 1.3) * (t - 1.3)")
-  report = measured(waisted, [("t", 1.0, 2.0)], 524_288)
+  report = measure_ranges(waisted, [("t", 1.0, 2.0)], 524_288)
   expect report.verdict == :too_small and (named(report, "t") - 1.3).abs() < 0.139
 }
 
 test "a range in which a size falls to zero is refused, with a value that does it" {
-  expect measured(beaded, [("t", -1.0, 2.0)], each(1, 1024)).verdict == :undecided
-  _ = measured(beaded, [("t", -1.0, 2.0)]) catch mistake {
+  expect measure_ranges(beaded, [("t", -1.0, 2.0)], each(1, 1024)).verdict == :undecided
+  _ = measure_ranges(beaded, [("t", -1.0, 2.0)]) catch mistake {
     value = mistake.message.cut_text(", with t=").1?.to_float()
     expect mistake.kind == :bad_shape and value is some(t) and t.abs() < 0.032
     return
@@ -183,7 +162,7 @@ test "a range in which a size falls to zero is refused, with a value that does i
 }
 
 test "a range that divides by zero at a single value is never approved" {
-  report = measured(beaded + "\nunused = sphere(diameter: 1 / (t - 1.3))", [("t", 1.0, 2.0)])
+  report = measure_ranges(beaded + "\nunused = sphere(diameter: 1 / (t - 1.3))", [("t", 1.0, 2.0)])
   expect report.verdict == :undecided
 }
 
@@ -201,12 +180,12 @@ test "parts may meet on a face that no range moves" {
     cavity = {cavity}
     """
 
-  report = measured(stacked, [("bore", 33.8, 34.2), ("base", 5.0, 7.0)])
+  report = measure_ranges(stacked, [("bore", 33.8, 34.2), ("base", 5.0, 7.0)])
   expect report.verdict == :large_enough and spans(report.brim_um, 70_000.0, 70_000.0)
 }
 
 test "a range may take a size to its limit" {
   rounding = each("t - 1", "(t - 1) * (t - 1)")
   rounded = beaded.replace("height: 90", "height: 90, rounding: {rounding}")
-  expect measured(rounded, [("t", 1.0, 2.0)]).verdict == :large_enough
+  expect measure_ranges(rounded, [("t", 1.0, 2.0)]).verdict == :large_enough
 }
