@@ -2,7 +2,8 @@
 // exactly, with none of the library's geometry. Faces coincide everywhere, as do the grid's splits.
 
 import random
-import ../bottle { Contents, Design, Report }
+import ../bottle { Contents, Design, RangeReport, Report }
+import ../src/bounds { Bounds }
 import ../src/numbers { Range }
 
 // A cube of the lattice, by its lowest corner.
@@ -135,9 +136,40 @@ fn Model.volume_below(self, microns: Int, pitch: Int) -> Int {
 
 const microliter = 1_000_000_000
 
-// Expects the true measures to be within a report's bounds. The pitch and the fill limit are in
-// microns.
-fn measured(
+// What a bottle's cubes say of it, whatever their pitch. `opening` is a level of the lattice.
+data Counted { opening: Int?, room: Model, glass: Model }
+
+fn Counted.of(body: Model, cavity: Model) -> Counted {
+  Counted {
+    opening: lowest_opening(body, cavity),
+    room: poured_into(body, cavity, :corner, :face),
+    glass: body.minus(cavity),
+  }
+}
+
+// The bounds of either kind of report, and the perfume that it was asked about.
+data Reported { capacity: Bounds, glass: Bounds, brim: Bounds, fill: Bounds?, perfume_ul: Int }
+
+// Expects the true measures to be within the bounds. The pitch and the fill limit are in microns.
+fn Counted.expect_within(self, reported: Reported, pitch: Int, limit: Int? = none) {
+  Reported { capacity, glass, brim, fill, perfume_ul } = reported
+  if @opening is some(level) { expect brim.low <= level * pitch <= brim.high }
+
+  top = (@opening else 99) * pitch
+  true_capacity = @room.volume_below(min(top, limit else top), pitch)
+  expect capacity.low * microliter <= true_capacity <= capacity.high * microliter
+
+  true_glass = @glass.volume_below(99 * pitch, pitch)
+  expect glass.low * microliter <= true_glass <= glass.high * microliter
+
+  if fill is some(height) {
+    expect @room.volume_below(height.low, pitch) < perfume_ul * microliter
+    expect @room.volume_below(height.high, pitch) >= perfume_ul * microliter
+  }
+}
+
+// Measures one bottle, and expects its true measures to be within the bounds.
+fn checked_report(
   body: Model,
   cavity: Model,
   pitch: Int,
@@ -149,25 +181,18 @@ fn measured(
   if limit is some(microns) { description.add("\nfill_limit = {microns} / 1000") }
   report = Design.compile(description).measure([], Contents { perfume_ul, air_ul: 0 }, budget)
 
-  opening = lowest_opening(body, cavity)
-  if opening is some(level) {
-    expect report.brim_um.low <= level * pitch <= report.brim_um.high
-  }
-
-  room = poured_into(body, cavity, :corner, :face)
-  brim = (opening else 99) * pitch
-  capacity = room.volume_below(min(brim, limit else brim), pitch)
-  expect report.capacity_ul.low * microliter <= capacity <= report.capacity_ul.high * microliter
-
-  glass = body.minus(cavity).volume_below(99 * pitch, pitch)
-  expect report.glass_ul.low * microliter <= glass <= report.glass_ul.high * microliter
-
-  if report.fill_height_um is some(height) {
-    expect room.volume_below(height.low, pitch) < perfume_ul * microliter
-    expect room.volume_below(height.high, pitch) >= perfume_ul * microliter
-  }
-
+  Report { capacity_ul: capacity, glass_ul: glass, brim_um: brim, fill_height_um: fill, .. } =
+    report
+  Counted.of(body, cavity)
+    .expect_within(Reported { capacity, glass, brim, fill, perfume_ul }, pitch, limit)
   report
+}
+
+fn reported_over(design: Design, ranges: [Range], budget: Int) -> Reported {
+  perfume_ul = 20
+  RangeReport { capacity_ul: capacity, glass_ul: glass, brim_um: brim, fill_height_um: fill, .. } =
+    design.measure_ranges([], ranges, Contents { perfume_ul, air_ul: 0 }, budget)
+  Reported { capacity, glass, brim, fill, perfume_ul }
 }
 
 fn check_drawn_bottle(seed: u32, budget: Int) {
@@ -177,7 +202,7 @@ fn check_drawn_bottle(seed: u32, budget: Int) {
 
   // With a pitch of a few microns, the search gets down to single cells.
   pitch = [2, 3, 1000, 5000][rng.below(4)]
-  _ = measured(body, cavity, pitch, 1 + rng.below(8) * pitch / 40, budget)
+  _ = checked_report(body, cavity, pitch, 1 + rng.below(8) * pitch / 40, budget)
 }
 
 test "a bottle of boxes has its true measures within the bounds" (seed: u32, work: u8) {
@@ -202,20 +227,8 @@ fn check_pitches(body: Model, cavity: Model, most: Int, budget: Int) {
   design =
     Design.compile("dimension pitch = 5 from 5 to 6\nbody = {body.text}\ncavity = {cavity.text}")
   ranges = [Range { name: "pitch", low: 5.0, high: F64(most) / 1000.0 }]
-  report = design.measure_ranges([], ranges, Contents { perfume_ul: 20, air_ul: 0 }, budget)
-
-  (opening, room) = (lowest_opening(body, cavity), poured_into(body, cavity, :corner, :face))
-  for pitch in [5000, (5000 + most) / 2, most] {
-    if opening is some(level) {
-      expect report.brim_um.low <= level * pitch <= report.brim_um.high
-    }
-
-    capacity = room.volume_below((opening else 99) * pitch, pitch)
-    expect report.capacity_ul.low * microliter <= capacity <= report.capacity_ul.high * microliter
-
-    glass = body.minus(cavity).volume_below(99 * pitch, pitch)
-    expect report.glass_ul.low * microliter <= glass <= report.glass_ul.high * microliter
-  }
+  (reported, counted) = (reported_over(design, ranges, budget), Counted.of(body, cavity))
+  for pitch in [5000, (5000 + most) / 2, most] { counted.expect_within(reported, pitch) }
 }
 
 // Returns the same solid, put together from pieces that meet on faces, edges and corners.
@@ -234,7 +247,7 @@ test "no leak is suspected below a bottle's lowest opening, however its boxes me
   (body, cavity) = any_bottle(edit rng, rng.below(3))
   if body.cubes.is_empty() or cavity.cubes.is_empty() { return }
 
-  report = measured(body.reassembled(edit rng), cavity.reassembled(edit rng), 5000, 1, 8192)
+  report = checked_report(body.reassembled(edit rng), cavity.reassembled(edit rng), 5000, 1, 8192)
   top = 1 + (cavity.cubes.keys().map(cube => cube[2]).max() else panic("it has a cube"))
   expect report.brim_um.low > (lowest_opening(body, cavity) else top) * 5000 - 2500
 }
@@ -274,7 +287,7 @@ test "just the room that's joined to an opening is counted, in a warren of boxes
     (poured_into(body, cavity, :face, :face), poured_into(body, cavity, :corner, :corner))
   half_cube = 5000 * 5000 * 2500
   expect [8192, 32_768, 262_144].any(budget => {
-    Report { capacity_ul, brim_um, .. } = measured(body, cavity, 5000, perfume_ul, budget)
+    Report { capacity_ul, brim_um, .. } = checked_report(body, cavity, 5000, perfume_ul, budget)
     capacity_ul.low * microliter > surely.volume_below(brim_um.low, 5000) - half_cube
       and capacity_ul.high * microliter < maybe.volume_below(brim_um.high, 5000) + half_cube
   })
@@ -297,7 +310,7 @@ test "just the room that's joined to the open air is promised, in a sponge of bo
   surely = poured_into(body, cavity, :face, :face)
   half_cube = 5000 * 5000 * 2500
   expect [8192, 32_768, 262_144].any(budget => {
-    Report { capacity_ul, brim_um, .. } = measured(body, cavity, 5000, 100, budget)
+    Report { capacity_ul, brim_um, .. } = checked_report(body, cavity, 5000, 100, budget)
     capacity_ul.low * microliter > surely.volume_below(brim_um.low, 5000) - half_cube
   })
 }
@@ -316,7 +329,7 @@ test "just the room below the fill limit is counted, in a warren of boxes" (seed
 
   // Half of the limits are level with the boxes' faces.
   limit = (rng.below(8) - 1) * 5000 + rng.below(2) * rng.below(5000)
-  _ = measured(body, cavity, 5000, 1 + rng.below(300), 8192, limit)
+  _ = checked_report(body, cavity, 5000, 1 + rng.below(300), 8192, limit)
 }
 
 test "warrens whose fill limit ranges have their true capacities within the bounds" (seed: u32) {
@@ -336,12 +349,10 @@ test "warrens whose fill limit ranges have their true capacities within the boun
     Range { name: "pitch", low: 5.0, high: F64(most) / 1000.0 },
     Range { name: "plug", low: 0.0, high: F64(deepest) / 1000.0 },
   ]
-  report = design.measure_ranges([], ranges, Contents { perfume_ul: 20, air_ul: 0 }, 16_384)
 
-  (opening, room) = (lowest_opening(body, cavity), poured_into(body, cavity, :corner, :face))
+  (reported, counted) = (reported_over(design, ranges, 16_384), Counted.of(body, cavity))
   for (pitch, plug) in [(5000, 0), (5000, deepest), (most, 0), (most, deepest)] {
-    capacity = room.volume_below(min((opening else 99) * pitch, level * pitch - plug), pitch)
-    expect report.capacity_ul.low * microliter <= capacity <= report.capacity_ul.high * microliter
+    counted.expect_within(reported, pitch, level * pitch - plug)
   }
 }
 
@@ -349,7 +360,7 @@ test "room counts though its only passage is above the fill limit" {
   body = box_between([-1, -1, -1], [4, 2, 4])
   wells = box_between([0, 0, 0], [1, 1, 5]).plus(box_between([2, 0, 0], [3, 1, 3]))
   cavity = wells.plus(box_between([0, 0, 2], [3, 1, 3]))
-  expect measured(body, cavity, 10_000, 1900, 16_384, 10_000).verdict == :large_enough
+  expect checked_report(body, cavity, 10_000, 1900, 16_384, 10_000).verdict == :large_enough
 }
 
 test "drawn bottles whose leaks were once missed" {
@@ -358,13 +369,13 @@ test "drawn bottles whose leaks were once missed" {
 
 test "an open side is found when it's on a face that two solids share" {
   (body, cavity) = (box_between([-2, -1, -1], [2, 3, 2]), box_between([-1, 0, 0], [1, 3, 1]))
-  report = measured(body.plus(body), cavity.overlap(cavity), 3, 1, 4096)
+  report = checked_report(body.plus(body), cavity.overlap(cavity), 3, 1, 4096)
   expect report.brim_um.low <= 0
 }
 
 test "a sound bottle of boxes is measured closely" {
   body = box_between([-3, -3, -1], [3, 3, 0]).plus(box_between([-3, -3, 0], [3, 3, 4]))
   cavity = box_between([-2, -2, 0], [2, 2, 2]).plus(box_between([-1, -1, 2], [1, 1, 4]))
-  report = measured(body, cavity, 10_000, 39_000, 16_384)
+  report = checked_report(body, cavity, 10_000, 39_000, 16_384)
   expect report.verdict == :large_enough and report.brim_um.high - report.brim_um.low <= 2
 }
