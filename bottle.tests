@@ -18,6 +18,12 @@ test "the verdict follows the dimensions and the budget" {
   expect narrow.verdict == :too_small and narrow.fill_height_um is none
 }
 
+test "a budget is rounded down to a power of two" {
+  report = measure_one(flacon, budget: 32_767)
+  expect report == measure_one(flacon, budget: 16_384) and report.verdict == :large_enough
+  expect report.capacity_ul == Bounds { low: 55_160, high: 56_007 }
+}
+
 test "the flacon's capacity is bounded to 30 microliters at a budget of 262,144" {
   capacity = measure_one(flacon, budget: 262_144).capacity_ul
   expect capacity.high - capacity.low <= 30
@@ -54,6 +60,11 @@ test "the air space has to fit too" {
   measured = Design.compile(tank).measure([], Contents { perfume_ul: 40_000, air_ul }, 131_072)
   expect measured.verdict == expected
   expect measured.fill_height_um is some(height) and has(height, 25_000.0)
+}
+
+test "a bottle that holds exactly what's needed is undecided" {
+  report = measure_one(tank, 47_000, budget: each(1024, 4096, 16_384, 65_536, 262_144))
+  expect report.verdict == :undecided and has(report.capacity_ul, 50_000.0)
 }
 
 test "a line after a comment counts, even if a carriage return alone ends the comment" {

@@ -74,3 +74,35 @@ for first in 4 10 4..4 2..3; do
     done
   done
 done
+
+# Expects the gauge to print no table, to exit with 2, and to say just this on standard error.
+expect_refusal() {
+  message=$1
+  shift
+  status=0
+  table=$(cd dist && ./gauge "$@" 2> errors.txt) || status=$?
+  [ "$status" = 2 ] && [ -z "$table" ] && [ "$(cat dist/errors.txt)" = "$message" ] ||
+    { echo "gauge $* exited with $status: $table$(cat dist/errors.txt)"; exit 1; }
+}
+
+flacon=../examples/flacon.bottle
+expect_refusal 'usage: gauge FILE PERFUME_MICROLITERS AIR_MICROLITERS [NAME=VALUE | NAME=LOW..HIGH]...' \
+  $flacon 50000
+expect_refusal "can't read nowhere.bottle" nowhere.bottle 50000 3000
+expect_refusal 'bad number: 50,5' $flacon 50,5 3000
+expect_refusal 'expected NAME=VALUE: wall' $flacon 50000 3000 wall
+
+printf 'body = sphere(diameter: 9)\ncavity = bodi\n' > dist/jar.bottle
+expect_refusal "jar.bottle:2:10: \`bodi\` isn't defined above" jar.bottle 50000 3000
+
+# This tank holds exactly what's needed, so each row is undecided.
+cat > dist/tank.bottle <<END
+body = box(width: 60, depth: 50, height: 30)
+cavity = box(width: 50, depth: 40, height: 25).move(z: 5)
+END
+
+status=0
+output=$(dist/gauge dist/tank.bottle 47000 3000) || status=$?
+rows=$(echo "$output" | awk 'NR > 1 { print $1, $NF }')
+[ "$status" = 1 ] && [ "$rows" = "$(printf '%s undecided\n' 1024 4096 16384 65536 262144)" ] ||
+  { echo "the tank's gauge exited with $status: $output"; exit 1; }

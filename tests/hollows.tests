@@ -2,7 +2,9 @@
 // true values come from school geometry, and are in microliters and microns.
 
 import ../bottle
-import ../src/true_values { has }
+import ../src/bounds { Bounds }
+import ../src/numbers { Setting }
+import ../src/true_values { has, spans }
 import ./helpers { measure_one, measure_ranges }
 
 // The cavity is closed, and a bubble from 68 to 74 mm dips into its top.
@@ -95,4 +97,29 @@ test "ranges in which a bubble is always open are approved" {
   vent = "- cylinder(diameter: 4, height: 30).move(z: 72)"
   (cuts, low, high) = each(("", 71.0, 73.0), (vent, 72.0, 90.0))
   expect measure_ranges(bubbled(90.0, cuts), [("top", low, high)], 262_144).verdict == :large_enough
+}
+
+const recessed = """
+  dimension sink = 8 from 1 to 12
+  body = cylinder(diameter: 44, height: 80) - cylinder(diameter: 12, height: 20).move(z: 80 - sink)
+  cavity = cylinder(diameter: 38, height: 55).move(z: 5) + cylinder(diameter: 8, height: 16).move(z: 59)
+  """
+
+test "a mouth may be sunk in a recess" {
+  report = measure_one(recessed)
+  expect report.verdict == :large_enough and has(report.capacity_ul, 62_979.51)
+  expect has(report.brim_um, 72_000.0) and has(report.glass_ul, 57_758.18)
+}
+
+test "a recess that stops short of the bore leaves no mouth" {
+  report = measure_one(recessed, settings: [Setting { name: "sink", value: 4.0 }])
+  expect report.verdict == :too_small and report.fill_height_um is none
+  expect report.capacity_ul == Bounds { low: 0, high: 0 }
+}
+
+test "ranges in which a recess always reaches the bore are approved" {
+  set_time_limit(120s)
+  report = measure_ranges(recessed, [("sink", 6.0, 10.0)], 1_048_576)
+  expect report.verdict == :large_enough and spans(report.capacity_ul, 62_878.98, 63_080.04)
+  expect spans(report.brim_um, 70_000.0, 74_000.0)
 }

@@ -5,7 +5,7 @@ import ../bottle { Design, Report, Verdict }
 import ../src/bounds { Bounds }
 import ../src/numbers { Setting }
 import ../src/true_values { has, spans, spans_closely }
-import ./helpers { flacon, measure_closely, measure_ranges, named }
+import ./helpers { flacon, measure_closely, measure_one, measure_ranges, named }
 
 const open_jar = """
   dimension height = 70 from 60 to 80
@@ -57,6 +57,30 @@ test "the flacon's limit may be in its neck or its shoulder" {
 test "a limit above the brim changes nothing, however high it is" {
   expect measure_closely(limited(open_jar, each("71", "1" + "0".repeat(308))))
     == measure_closely(open_jar)
+}
+
+test "a jar and its limit may be below z = 0" {
+  report = measure_closely("""
+    body = cylinder(diameter: 40, height: 70).move(z: -100)
+    cavity = cylinder(diameter: 34, height: 90).move(z: -94)
+    fill_limit = -34
+    """)
+
+  expect report.verdict == :large_enough and has(report.capacity_ul, 54_475.22)
+  expect has(report.brim_um, -30_000.0) and has(report.fill_height_um, -38_929.09)
+}
+
+test "the capacity ends at a pinhole or at the limit, whichever is lower" {
+  pierced = """
+    pin = cylinder(diameter: 1, height: 30).turn(y: 90).move(z: 50.5)
+    body = cylinder(diameter: 40, height: 70) - pin
+    cavity = cylinder(diameter: 34, height: 90).move(z: 6)
+    """
+
+  (limit, capacity) = each(("66", 39_948.49), ("40", 30_869.29))
+  report = measure_one(limited(pierced, limit))
+  expect report.verdict == :too_small
+  expect has(report.capacity_ul, capacity) and has(report.brim_um, 50_000.0)
 }
 
 test "the limit may be a dimension" {

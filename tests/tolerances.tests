@@ -3,6 +3,7 @@
 
 import math { pi }
 import ../bottle { RangeReport }
+import ../src/bounds { Bounds }
 import ../src/numbers { Setting }
 import ../src/problem { Problem }
 import ../src/true_values { spans, spans_closely }
@@ -53,6 +54,14 @@ test "a flacon is approved though its mouth moves by more than its bore sticks o
   set_time_limit(120s)
   report = molded_flacon([("height", 55.0, 57.0), ("shoulder", 7.5, 8.5)], 524_288)
   expect report.verdict == :large_enough and spans(report.brim_um, 74_500.0, 77_500.0)
+}
+
+test "a budget under 256 only says that each bottle is within a meter of the origin" {
+  report = measure_ranges(flacon, [("wall", 2.8, 3.2)], 255)
+  expect report.verdict == :undecided and report.fill_height_um is none
+  expect report.capacity_ul == Bounds { low: 0, high: 8_000_000_000 }
+  expect report.glass_ul == report.capacity_ul
+  expect report.brim_um == Bounds { low: -1_000_000, high: 1_000_000 }
 }
 
 test "a range of a single value is measured as that value is" {
