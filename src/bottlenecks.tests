@@ -4,7 +4,7 @@ import ./grid { Block, Span }
 import ./linear { Linear }
 
 // Each character of the row is a cell, which is cavity (o) or maybe cavity (?). The first is a
-// door. It returns the row with a ! for each bottleneck.
+// mouth. It returns the row with a ! for each bottleneck.
 fn marked(row: Str, volume: Int = 0) -> Text? {
   side = Span { low: 0, high: 3 }
   unknown = Linear { ..linear.sloping(0.0, vec3(0.1, 0.1, 0.1)), slack: 1.0 }

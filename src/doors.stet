@@ -1,5 +1,8 @@
 // Finds doors, where the cavity is sure to lead out of the body. This is the geometry of a single
 // block, and is only tested.
+//
+// A door may lead to a closed hollow, so perfume is never poured through one as such. A block
+// that's sure to lead to the open air is called a mouth, and room.stet decides which doors are.
 
 import vectors { Axis, vec3 }
 import ./brim

@@ -56,7 +56,7 @@ pub fn Family.of(source: Program, ranges: [Interval]) -> Family fails Doubt {
 
   (body_grid, _) = parts.grid_and_lowest_top(source.body) else fail Doubt {}
   (cavity_grid, lowest_top) = parts.grid_and_lowest_top(source.cavity) else fail Doubt {}
-  doors = parts.doors(source.cavity, none, parts.tops(source.body, none))
+  mouths = parts.mouths(source.cavity, none, parts.tops(source.body, none))
   thickest = Walls { body: body.version(:outer), cavity: cavity.version(:inner) }
   fill_limit = source.fill_limit.map(slot => {
     Interval { low, high } = parts.amounts[slot].values
@@ -69,7 +69,7 @@ pub fn Family.of(source: Program, ranges: [Interval]) -> Family fails Doubt {
   }
 
   Family {
-    shape: Shape { body, body_grid, cavity, cavity_grid, fill_limit, thickest, doors },
+    shape: Shape { body, body_grid, cavity, cavity_grid, fill_limit, thickest, mouths },
     lowest_top,
     main_dimension: if sways.any(sway => sway > 0.0) {
       sways.find_max_by(sway => sway)
@@ -230,8 +230,8 @@ fn Parts.tops(self, id: PartId, within: Box<Frame>?) -> List<Amount> fails Doubt
 
 // If the ranges move a mouth by more than the cavity sticks out of it, no one block is sure to be
 // open. But if all of a simple solid is cavity, and it always rises above the body, then all of it
-// is joined to an opening. This returns a few cells that are always within such a solid.
-fn Parts.doors(self, id: PartId, within: Box<Frame>?, body_tops: [Amount]) -> List<Block>
+// is joined to the open air. This returns a few cells that are always within such a solid.
+fn Parts.mouths(self, id: PartId, within: Box<Frame>?, body_tops: [Amount]) -> List<Block>
     fails Doubt {
   proved require id < @source.parts.size
   decreases id
@@ -239,15 +239,15 @@ fn Parts.doors(self, id: PartId, within: Box<Frame>?, body_tops: [Amount]) -> Li
   claim terminates
 
   match @source.parts[id] {
-    :form(form, operands) => doors_in(form.profile(@ranged(operands)), within, body_tops)
+    :form(form, operands) => mouths_in(form.profile(@ranged(operands)), within, body_tops)
     :placed(inner, motion, operands) =>
-      @doors(inner, moved(within, motion, @ranged(operands)), body_tops)
-    :combined(:union, a, b) => @doors(a, within, body_tops) + @doors(b, within, body_tops)
+      @mouths(inner, moved(within, motion, @ranged(operands)), body_tops)
+    :combined(:union, a, b) => @mouths(a, within, body_tops) + @mouths(b, within, body_tops)
     :combined(:difference | :intersection, _, _) => []
   }
 }
 
-fn doors_in(profile: Profile, within: Box<Frame>?, body_tops: [Amount]) -> List<Block> {
+fn mouths_in(profile: Profile, within: Box<Frame>?, body_tops: [Amount]) -> List<Block> {
   placed = unboxed(within)
   tip = profile.on_axis(placed, 1.0).z
   if profile is :torus(_) or not body_tops.all(top => tip.minus(top).values.low > margin) {

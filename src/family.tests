@@ -162,7 +162,7 @@ test "one study bounds all the cups of a family closely" {
   expect 68_995 < brim.low <= 69_000 and 71_000 <= brim.high < 71_005
 }
 
-test "only a whole part that always rises above the body has doors" {
+test "only a whole part that always rises above the body has mouths" {
   (cavity, count) = each(
     ("bore", 3),
     ("bore + bore.move(x: 12, z: -1.5)", 3),
@@ -182,5 +182,5 @@ test "only a whole part that always rises above the body has doors" {
     """)
 
   ranges = List.filled(2, Interval { low: -1.0, high: 1.0 })
-  expect Family.of(source, ranges).shape.doors.size == count
+  expect Family.of(source, ranges).shape.mouths.size == count
 }

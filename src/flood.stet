@@ -1,4 +1,4 @@
-// Follows the cavity from its openings, tile by tile, to find which tiles are joined to one.
+// Follows the cavity from its mouths, tile by tile, to find which tiles are joined to the open air.
 
 import ./grid { Block }
 import ./neighbors { Index }
@@ -6,18 +6,18 @@ import ./passage
 import ./tiling { Tile }
 
 pub type Reach =
-  // None of the tile's cavity is joined to an opening.
+  // None of the tile's cavity is joined to the open air, or even to a closed hollow.
   | cut_off
   | unsettled
-  // All that's sure to be cavity in it is joined to one.
+  // All that's sure to be cavity in it is joined to the open air.
   | joined
 
-// The tiles of which all that's sure to be cavity really is joined to an opening.
+// The tiles of which all that's sure to be cavity really is joined to the open air.
 pub spec data Poured { tiles: List<Tile> }
 
-// True if it has each of the tiles that's joined to a door, or to another that it has.
-pub spec fn Poured.is_closed(self, tiles: [Tile], doors: [Block]) -> Bool {
-  (every door in doors { @follows(tiles, tiling.whole(door)) }) and every tile in tiles {
+// True if it has each of the tiles that's joined to a mouth, or to another that it has.
+pub spec fn Poured.is_closed(self, tiles: [Tile], mouths: [Block]) -> Bool {
+  (every mouth in mouths { @follows(tiles, tiling.whole(mouth)) }) and every tile in tiles {
     if @tiles.has(tile) { @follows(tiles, tile) }
   }
 }
@@ -72,15 +72,16 @@ spec fn Flood.steps_left(self) -> Int {
     + @reach.count(each => each is not :joined)
 }
 
-// Returns each tile's reach. The doors are sure to be open, and the suspects have every opening.
-pub fn reach_of(tiles: [Tile], index: Index, doors: [Block], suspects: [Block]) -> List<Reach> {
+// Returns each tile's reach. The mouths are sure to lead to the open air. The suspects have every
+// opening, wherever it leads.
+pub fn reach_of(tiles: [Tile], index: Index, mouths: [Block], suspects: [Block]) -> List<Reach> {
   proved require index.is_of(tiles)
 
   claim result.size == tiles.size
 
-  // It only calls a tile joined if there's a sure way to it from a door.
+  // It only calls a tile joined if there's a sure way to it from a mouth.
   claim every poured: Poured {
-    if poured.is_closed(tiles, doors) { poured.has_the_joined(tiles, result) }
+    if poured.is_closed(tiles, mouths) { poured.has_the_joined(tiles, result) }
   }
 
   // It only calls a tile cut off if there's no possible way to it from a suspect.
@@ -90,8 +91,8 @@ pub fn reach_of(tiles: [Tile], index: Index, doors: [Block], suspects: [Block]) 
   }
 
   var flood = Flood { reach: List.filled(tiles.size, Reach.cut_off) }
-  for door in doors {
-    flood.spread(tiles, index.bordering(tiles, door), tiling.whole(door), true)
+  for mouth in mouths {
+    flood.spread(tiles, index.bordering(tiles, mouth), tiling.whole(mouth), true)
   }
 
   for done, suspect in suspects {
@@ -108,7 +109,7 @@ pub fn reach_of(tiles: [Tile], index: Index, doors: [Block], suspects: [Block]) 
 
     // It only spreads as joined from a tile that really is, and so only reaches others that are.
     invariant every poured: Poured {
-      if poured.is_closed(tiles, doors) { poured.has_the_joined(tiles, flood.reach) }
+      if poured.is_closed(tiles, mouths) { poured.has_the_joined(tiles, flood.reach) }
     }
 
     decreases flood.steps_left()

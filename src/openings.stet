@@ -53,7 +53,7 @@ pub fn OpeningSearch.new(take body: Solid, take cavity: Solid, grid: Block) -> O
 }
 
 // Returns the doors that it has found, whether or not they lead to the open air.
-pub fn OpeningSearch.sure(self) -> [Door] {
+pub fn OpeningSearch.doors(self) -> [Door] {
   claim every door in result { doors.is_found(door, @body, @cavity) }
 
   @leads.doors

@@ -25,7 +25,7 @@ test "each well is shown to be open or sealed, however high its mouth is" {
   (short_well, tall_well) = (each(29.0, 30.0, 40.0), each(49.0, 50.0, 60.0))
   search = searched(short_well, tall_well)
   expected = (short_well >= 30.0, tall_well >= 50.0)
-  expect sides_of(search.sure().map(door => door.block)) == expected
+  expect sides_of(search.doors().map(door => door.block)) == expected
   expect sides_of(search.possible(search.grid.z.low)) == expected
 }
 

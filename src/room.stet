@@ -78,7 +78,12 @@ spec fn Room.has_all_that_is_joined(self, cavity: Solid) -> Bool {
 
 // True if the geometry is right about the open air, and each door whose porch that reaches is a
 // mouth. Nothing is supposed of a door to a closed hollow.
-pub spec fn Room.has_mouths(self, body: Solid, body_grid: Block, cavity: Solid) -> Bool {
+pub spec fn Room.is_poured_from_open_doors(
+  self,
+  body: Solid,
+  body_grid: Block,
+  cavity: Solid,
+) -> Bool {
   opaque
 
   @air.is_of(body, body_grid) and every door: Door {
@@ -88,9 +93,9 @@ pub spec fn Room.has_mouths(self, body: Solid, body_grid: Block, cavity: Solid) 
   }
 }
 
-// True if each of the blocks really is a door to the open air.
-pub spec fn Room.has_doors(self, known: [Block], cavity: Solid) -> Bool {
-  every door in known { @is_poured_from(door, cavity) }
+// True if each of the blocks really is a mouth, whose cavity is joined to the open air.
+pub spec fn Room.has_mouths(self, mouths: [Block], cavity: Solid) -> Bool {
+  every mouth in mouths { @is_poured_from(mouth, cavity) }
 }
 
 spec fn Room.is_poured_from(self, mouth: Block, cavity: Solid) -> Bool {
@@ -109,7 +114,7 @@ pub fn find(
   cavity: Survey,
   search: OpeningSearch,
   outside: Air,
-  known_doors: [Block],
+  known_mouths: [Block],
   floor: Int,
 ) -> Found {
   proved require identical(cavity.solid, search.cavity), cavity.grid == search.grid
@@ -118,8 +123,8 @@ pub fn find(
   claim every whole: Figure, room: Room {
     if cut.is_figure_of(whole, search.cavity, search.grid)
         and room.is_of(whole, search.body, search.cavity, search.grid)
-        and room.has_mouths(search.body, outside.grid, search.cavity)
-        and room.has_doors(known_doors, search.cavity) {
+        and room.is_poured_from_open_doors(search.body, outside.grid, search.cavity)
+        and room.has_mouths(known_mouths, search.cavity) {
       tiling.are_true_of(result.tiling.tiles, room.figure)
     }
   }
@@ -129,8 +134,8 @@ pub fn find(
   index = Index(edit tiles, search.grid)
   proof order_is_ignored(unsorted, tiles, search.cavity, search.grid)
 
-  (sure, suspects) = (mouths(search, outside) + known_doors, search.possible(floor))
-  reach = flood.reach_of(tiles, index, sure, suspects)
+  (mouths, suspects) = (mouths_among_doors(search, outside) + known_mouths, search.possible(floor))
+  reach = flood.reach_of(tiles, index, mouths, suspects)
   narrow = bottlenecks.find(tiles, index, reach, cavity.threshold)
 
   spec flooded = tiles
@@ -138,8 +143,8 @@ pub fn find(
   prove every whole: Figure, room: Room {
     if cut.is_figure_of(whole, search.cavity, search.grid)
         and room.is_of(whole, search.body, search.cavity, search.grid)
-        and room.has_mouths(search.body, outside.grid, search.cavity)
-        and room.has_doors(known_doors, search.cavity) {
+        and room.is_poured_from_open_doors(search.body, outside.grid, search.cavity)
+        and room.has_mouths(known_mouths, search.cavity) {
       tiling.are_true_of(tiles, room.figure)
     }
   } by {
@@ -149,16 +154,18 @@ pub fn find(
   Found { tiling: Tiling(tiles), bottlenecks: narrow }
 }
 
-fn mouths(search: OpeningSearch, outside: Air) -> List<Block> {
+// Only a door whose porch the open air reaches is a mouth. Pouring through any other would approve
+// a closed bottle.
+fn mouths_among_doors(search: OpeningSearch, outside: Air) -> List<Block> {
   proved require identical(outside.body, search.body)
 
   claim every room: Room {
-    if room.has_mouths(search.body, outside.grid, search.cavity) {
-      room.has_doors(result, search.cavity)
+    if room.is_poured_from_open_doors(search.body, outside.grid, search.cavity) {
+      room.has_mouths(result, search.cavity)
     }
   }
 
-  search.sure().filter(door => outside.reaches(door.porch)).map(door => door.block)
+  search.doors().filter(door => outside.reaches(door.porch)).map(door => door.block)
 }
 
 fn keep_room(edit tiles: [Tile], reach: [Reach]) {

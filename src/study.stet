@@ -25,9 +25,9 @@ pub data Shape {
   // The height of the stopper's underside, in microns. Room above it isn't capacity.
   fill_limit: Bounds? = none,
 
-  // Only a family has these. Its doors are those that are known without a search.
+  // Only a family has these. Its mouths are those that are known without a search.
   thickest: Walls? = none,
-  doors: List<Block> = [],
+  mouths: List<Block> = [],
 }
 
 // A body that's around each of a family's, and a cavity that's within each. Wherever these are
@@ -66,8 +66,8 @@ pub spec fn Truth.is_of(self, shape: Shape) -> Bool {
   is_open = around.has(@opening) and brim.is_never_sealed(@opening, shape.body, shape.cavity)
   cut.is_figure_of(@cavity, shape.cavity, around)
     and @room.is_of(@cavity, shape.body, shape.cavity, around)
-    and @room.has_mouths(shape.body, shape.body_grid, shape.cavity)
-    and @room.has_doors(shape.doors, shape.cavity)
+    and @room.is_poured_from_open_doors(shape.body, shape.body_grid, shape.cavity)
+    and @room.has_mouths(shape.mouths, shape.cavity)
     and cut.is_figure_of(@glass, :combined(:difference, shape.body, shape.cavity), shape.body_grid)
     and (is_open or @opening.z == around.z.high)
     and @opening.z <= @brim_ceiling <= around.z.high
@@ -339,7 +339,7 @@ fn Searches.refine(edit self, _shape: Shape, bottlenecks: Set<Block>?, max_work:
   outer_work = @glass.work + @vents.work + half
   if bottlenecks is not none {
     @openings.refine(@openings.work + half / 3, @brim.height().low)
-    @vents.refine(@openings.sure(), @vents.work + half * 2 / 3)
+    @vents.refine(@openings.doors(), @vents.work + half * 2 / 3)
   }
 
   @glass.refine(outer_work - @vents.work)
@@ -357,7 +357,7 @@ fn Searches.room(self, shape: Shape) -> Found {
     if truth.is_of(shape) { tiling.are_true_of(result.tiling.tiles, truth.room.figure) }
   }
 
-  room.find(@cavity, @openings, @vents.air, shape.doors, @brim.height().low)
+  room.find(@cavity, @openings, @vents.air, shape.mouths, @brim.height().low)
 }
 
 // `tiled` is the room, and `level` is what's already known of the perfume's level.
