@@ -46,12 +46,12 @@ fn leads_beyond(tile: Tile, grid: Block) -> Bool {
 }
 
 // Following `leader` ends at the first member of a group, whose `is_open` speaks for them all.
-type Member { tile: Tile, leader: Size, is_open: Bool }
+type GroupedTile { tile: Tile, leader: Size, is_open: Bool }
 
 pub type Air {
   pub readonly body: Solid,
   pub readonly grid: Block,
-  members: List<Member> = [],
+  members: List<GroupedTile> = [],
   places: Map<Block, Size> = Map(),
 }
   claim every at, member in @members { member.leader <= at and is_found(member.tile, @body) }
@@ -62,7 +62,7 @@ pub type Air {
     if open.is_of(@body, @grid) { agree(@members, open) }
   }
 
-spec fn agree(members: [Member], open: OpenAir) -> Bool {
+spec fn agree(members: [GroupedTile], open: OpenAir) -> Bool {
   every member in members {
     member.leader < members.size
       and open.blocks.has(member.tile.block) == open.blocks.has(members[member.leader].tile.block)
@@ -100,7 +100,7 @@ pub fn Air.place(edit self, block: Block) -> Size {
 
   (at, tile) = (@members.size, tile_of(@body, block))
   prove is_found(tile, @body)
-  @members.push(Member { tile, leader: at, is_open: leads_beyond(tile, @grid) })
+  @members.push(GroupedTile { tile, leader: at, is_open: leads_beyond(tile, @grid) })
   @places[block] = at
   at
 }

@@ -8,7 +8,9 @@ import ./neighbors { Index }
 import ./passage
 import ./tiling { Tile }
 
-type Side = joined | stranded | neither
+// The way between the joined tiles and the stranded ones is sought from both ends. This says which
+// of those has got to a tile.
+type Front = joined | stranded | neither
 
 // Returns the blocks that lie between the joined ones and the stranded ones, or none if none is
 // stranded. An unsettled tile is stranded if it has over `volume` cells of cavity, or is joined to
@@ -19,56 +21,56 @@ pub fn find(tiles: [Tile], index: Index, reach: [Reach], volume: Int) -> Set<Blo
   claim terminates
   claim never panics
 
-  var sides = reach.map(each => if each is :joined { Side.joined } else { :neither })
+  var fronts = reach.map(each => if each is :joined { Front.joined } else { :neither })
   var pending = List<Size>()
   for at, tile in tiles {
     if reach[at] is :unsettled and tile.volume_below(max_microns).low > volume {
-      sides[at] = :stranded
+      fronts[at] = :stranded
       pending.push(at)
     }
   }
 
   if pending.is_empty() { return none }
   while pending.pop() is some(at) {
-    decreases pending.size + sides.count(side => side is :neither)
+    decreases pending.size + fronts.count(front => front is :neither)
 
-    spec left = pending.size + sides.count(side => side is :neither)
+    spec left = pending.size + fronts.count(front => front is :neither)
     for next in index.neighbors[at] {
-      invariant pending.size + sides.count(side => side is :neither) == left
+      invariant pending.size + fronts.count(front => front is :neither) == left
 
-      if sides[next] is :neither and passage.are_joined(tiles[at], tiles[next]) {
-        sides[next] = :stranded
+      if fronts[next] is :neither and passage.are_joined(tiles[at], tiles[next]) {
+        fronts[next] = :stranded
         pending.push(next)
       }
     }
   }
 
-  ways_between(tiles, index, sides)
+  ways_between(tiles, index, fronts)
 }
 
-// Both sides spread through the other tiles at the same pace, and their ways are marked if they
+// Both fronts spread through the other tiles at the same pace, and their ways are marked if they
 // meet.
-fn ways_between(tiles: [Tile], index: Index, take sides: List<Side>) -> Set<Block> {
-  proved require index.is_of(tiles), sides.size == tiles.size
+fn ways_between(tiles: [Tile], index: Index, take fronts: List<Front>) -> Set<Block> {
+  proved require index.is_of(tiles), fronts.size == tiles.size
 
   var pending = Deque<Size>(), came_from = List<Size>.filled_by(tiles.size, at => at)
-  for at, side in sides {
-    if side is not :neither { pending.push_back(at) }
+  for at, front in fronts {
+    if front is not :neither { pending.push_back(at) }
   }
 
   var is_marked = List.filled(tiles.size, false)
   while pending.pop_front() is some(at) {
     invariant every each in pending { each < tiles.size }
-    decreases pending.size + sides.count(side => side is :neither)
+    decreases pending.size + fronts.count(front => front is :neither)
 
-    spec left = pending.size + sides.count(each => each is :neither)
-    side = sides[at]
+    spec left = pending.size + fronts.count(each => each is :neither)
+    front = fronts[at]
     for next in index.neighbors[at] {
-      invariant pending.size + sides.count(each => each is :neither) == left
+      invariant pending.size + fronts.count(each => each is :neither) == left
 
-      if sides[next] == side or not passage.may_be_joined(tiles[at], tiles[next]) { continue }
-      if sides[next] is :neither {
-        sides[next] = side
+      if fronts[next] == front or not passage.may_be_joined(tiles[at], tiles[next]) { continue }
+      if fronts[next] is :neither {
+        fronts[next] = front
         came_from[next] = at
         pending.push_back(next)
       } else {

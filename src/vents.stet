@@ -11,11 +11,11 @@ import ./solid { Solid }
 import ./tiling { Tile }
 
 // A cube's side is a power of two, and its corners are at multiples of that.
-type Side = Int where 1 <= it <= max_microns
+type CubeSide = Int where 1 <= it <= max_microns
 
 // The cubes of one size that overlap an area may be joined to the tile at `from`. `width` is that
 // of the widest way that they may turn up. In a split, the area is a cube that left some doubt.
-type Lead { from: Size, area: Block, side: Side, width: Int, is_split: Bool = false }
+type Lead { from: Size, area: Block, side: CubeSide, width: Int, is_split: Bool = false }
 
 pub type VentSearch {
   pub readonly air: Air,
@@ -73,12 +73,12 @@ fn VentSearch.set_out(edit self, from: Size) {
   block = @air.tile(from).block
   side = side_of(block)
   @leads.push(Lead { from, area: block.grown(), side, width: side }, is_wider)
-  if Side.of(2 * side) is some(larger) {
+  if CubeSide.of(2 * side) is some(larger) {
     @leads.push(Lead { from, area: block.middle_cell(), side: larger, width: larger }, is_wider)
   }
 }
 
-fn VentSearch.follow(edit self, from: Size, cubes: [Block], side: Side, is_split: Bool) {
+fn VentSearch.follow(edit self, from: Size, cubes: [Block], side: CubeSide, is_split: Bool) {
   proved require from < @air.size(), @work + cubes.size <= 1 << 56
 
   claim old @work <= @work <= old @work + cubes.size and @air.extends(old @air)
@@ -105,7 +105,13 @@ fn VentSearch.follow(edit self, from: Size, cubes: [Block], side: Side, is_split
 
 // Tries to join a tile to the cube, if that's been reached, or to a larger one that hides nothing
 // of its size. Otherwise the small cubes from a vent would fill all of the hollow at its end.
-fn VentSearch.join_known(edit self, from: Size, cube: Block, side: Side, is_split: Bool) -> Bool {
+fn VentSearch.join_known(
+  edit self,
+  from: Size,
+  cube: Block,
+  side: CubeSide,
+  is_split: Bool,
+) -> Bool {
   proved require from < @air.size()
 
   claim @work == old @work and @leads.size == old @leads.size and @air.extends(old @air)
@@ -122,7 +128,7 @@ fn VentSearch.join_known(edit self, from: Size, cube: Block, side: Side, is_spli
     }
 
     if is_split { return false }
-    larger = Side.of(2 * larger) else return false
+    larger = CubeSide.of(2 * larger) else return false
   }
 }
 
@@ -134,13 +140,13 @@ fn hidden_width(tile: Tile) -> Int? {
 }
 
 // Returns the largest side that isn't longer than the block.
-fn side_of(block: Block) -> Side {
+fn side_of(block: Block) -> CubeSide {
   var side = 1
   while 2 * side <= min(block.span(block.longest_axis()).length(), max_microns) { side *= 2 }
   side
 }
 
-fn cubes_over(area: Block, side: Side) -> List<Block> {
+fn cubes_over(area: Block, side: CubeSide) -> List<Block> {
   var cubes = List<Block>()
   for x in spans_over(area.x, side) {
     for y in spans_over(area.y, side) {
@@ -151,7 +157,7 @@ fn cubes_over(area: Block, side: Side) -> List<Block> {
   cubes
 }
 
-fn spans_over(span: Span, side: Side) -> List<Span> {
+fn spans_over(span: Span, side: CubeSide) -> List<Span> {
   var spans = List<Span>(), next = span.low
   while next < span.high {
     decreases span.high - next
@@ -164,13 +170,13 @@ fn spans_over(span: Span, side: Side) -> List<Span> {
   spans
 }
 
-fn cube_around(smaller: Block, side: Side) -> Block {
+fn cube_around(smaller: Block, side: CubeSide) -> Block {
   Block { x, y, z } = smaller
   Block { x: span_at(x.low, side), y: span_at(y.low, side), z: span_at(z.low, side) }
 }
 
 // A cube is cut short where the cells that can be counted end.
-fn span_at(cell: Microns, side: Side) -> Span {
+fn span_at(cell: Microns, side: CubeSide) -> Span {
   proved require cell < max_microns
 
   claim result.low <= cell < result.high
