@@ -6,16 +6,19 @@ must only panic explicitly
 import ./src/bounds { Bounds }
 import ./src/compiler
 import ./src/cut
+import ./src/findings { Findings, level_is_true_if_it_fits }
 import ./src/grid { Block }
 import ./src/interval { Interval }
 import ./src/numbers { Dimension, Range, Setting }
 import ./src/portion { Member }
 import ./src/problem { Problem }
 import ./src/program { Program }
-import ./src/study { Findings, Rounds, Shape, Study, Truth, rounds_within }
+import ./src/shape { Shape }
+import ./src/study { Rounds, Study, rounds_within }
 import ./src/survey { Cells }
 import ./src/sweep { Sweep }
 import ./src/trials { Culprit, Question }
+import ./src/truth { Truth, capacity_is_below_each_top, no_room_holds_nothing }
 
 // The largest work budget. It limits the memory that one call takes.
 export const max_budget: Int = 1 << study.max_rounds
@@ -549,9 +552,9 @@ fn report(finished: Study, _shape: Shape, contents: Contents) -> Report {
   claim every truth: Truth {
     if truth.is_of(_shape) { result.encloses(truth, contents) }
   } by {
-    study.level_is_true_if_it_fits(finished.findings, truth, _shape, contents.perfume_ul)
-    study.no_room_holds_nothing(truth, _shape, finished.findings.capacity)
-    study.capacity_is_below_each_top(truth, finished.findings.capacity)
+    level_is_true_if_it_fits(finished.findings, truth, _shape, contents.perfume_ul)
+    no_room_holds_nothing(truth, _shape, finished.findings.capacity)
+    capacity_is_below_each_top(truth, finished.findings.capacity)
   }
 
   Study { searches, findings, .. } = finished

@@ -5,14 +5,17 @@ import ./amount { Amount, Doubt, fixed }
 import ./bounds { Bounds }
 import ./cut
 import ./envelope { Envelope, Profile }
+import ./findings { Findings, level_is_true_if_it_fits }
 import ./forms { Motion, Ranged }
 import ./frame { Frame, Vector }
 import ./grid { Block, Cube, Microns, max_microns, microns_per_mm }
 import ./interval { Interval, Side }
 import ./program { Operand, PartId, Program }
 import ./region { Extent }
+import ./shape { Shape, Walls }
 import ./solid { Solid }
-import ./study { Findings, Rounds, Shape, Study, Truth, Walls }
+import ./study { Rounds, Study }
+import ./truth { Truth, no_room_has_no_volume }
 
 pub data Family {
   // Its grids cover each bottle's own.
@@ -94,7 +97,7 @@ pub fn Family.findings(self, perfume: Int, rounds: Rounds) -> Findings {
   prove every truth: Truth {
     if truth.is_of(@shape) { open.hold_for(truth, perfume) }
   } by {
-    study.level_is_true_if_it_fits(found, truth, @shape, perfume)
+    level_is_true_if_it_fits(found, truth, @shape, perfume)
   }
 
   // A cavity with no opening has its brim at the top of its own grid, and not of the family's.
@@ -102,7 +105,7 @@ pub fn Family.findings(self, perfume: Int, rounds: Rounds) -> Findings {
   prove every truth: Truth {
     if @stands_for(truth) and not truth.is_of(@shape) { all.hold_for(truth, perfume) }
   } by {
-    study.no_room_has_no_volume(@with_its_top(truth), @shape)
+    no_room_has_no_volume(@with_its_top(truth), @shape)
   }
 
   all

@@ -155,7 +155,7 @@ test "one study bounds all the cups of a family closely" {
     """)
 
   all = Family.of(source, List.filled(2, Interval { low: -1.0, high: 1.0 })).shape
-  study.Findings { capacity, brim, .. } = study.Study.after(all, 50_000, 16).findings
+  Findings { capacity, brim, .. } = Study.after(all, 50_000, 16).findings
 
   // They hold from 56,291.06 to 59,922.74 microliters.
   expect 56_000 < capacity.low <= 56_291 and 59_923 <= capacity.high < 60_200

@@ -3,10 +3,12 @@
 
 import ./bounds { Bounds }
 import ./family { Family }
+import ./findings { Findings }
 import ./grid { cells_per_microliter, max_cells, max_microns }
 import ./interval { Interval }
-import ./study { Findings, Rounds, Truth, max_rounds }
+import ./study { Rounds, max_rounds }
 import ./trials { Question, Trials, min_rounds }
+import ./truth { Truth }
 
 // A trial has the dimension that would be best to halve, if any would help.
 type Task = study | trial(Size?)

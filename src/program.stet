@@ -6,8 +6,8 @@ import ./forms { Argument, Form, Label, Motion }
 import ./grid { Block }
 import ./numbers { Numbers, Setting, Slot }
 import ./problem { Problem }
+import ./shape { Shape }
 import ./solid { Combination, Solid }
-import ./study { Shape }
 
 // The position of a part in its program.
 pub type PartId = Size

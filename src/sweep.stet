@@ -2,9 +2,10 @@
 // round doubles the work and never depends on how many will follow.
 
 import ./cut
+import ./findings { Findings, wider_findings_hold }
 import ./interval
 import ./portion { Member, Portion }
-import ./study { Findings, Rounds }
+import ./study { Rounds }
 import ./trials { Culprit, Question, Trials }
 
 pub type Sweep {
@@ -159,7 +160,7 @@ fn around(portions: [Portion], _question: Question) -> Findings {
   } by {
     if portions.first_where(each => interval.have(each.ranges, member.values)) is some(own)
         and member.truth is some(truth) {
-      study.wider_findings_hold(own.findings, all, truth, _question.perfume)
+      wider_findings_hold(own.findings, all, truth, _question.perfume)
     }
   }
 
