@@ -12,7 +12,7 @@ import ./grid { Block, Cube, Microns, max_microns, microns_per_mm }
 import ./interval { Interval, Side }
 import ./program { Operand, PartId, Program }
 import ./region { Extent }
-import ./shape { Shape, Walls }
+import ./shape { CommonOpenings, Shape }
 import ./solid { Solid }
 import ./study { Rounds, Study }
 import ./truth { Truth, no_room_has_no_volume }
@@ -59,8 +59,12 @@ pub fn Family.of(source: Program, ranges: [Interval]) -> Family fails Doubt {
 
   (body_grid, _) = parts.grid_and_lowest_top(source.body) else fail Doubt {}
   (cavity_grid, lowest_top) = parts.grid_and_lowest_top(source.cavity) else fail Doubt {}
-  mouths = parts.mouths(source.cavity, none, parts.tops(source.body, none))
-  thickest = Walls { body: body.version(:outer), cavity: cavity.version(:inner) }
+  common = CommonOpenings {
+    mouths: parts.mouths(source.cavity, none, parts.tops(source.body, none)),
+    outer_body: body.version(:outer),
+    inner_cavity: cavity.version(:inner),
+  }
+
   fill_limit = source.fill_limit.map(slot => {
     Interval { low, high } = parts.amounts[slot].values
     cut.microns_around(low).widened(cut.microns_around(high))
@@ -72,7 +76,7 @@ pub fn Family.of(source: Program, ranges: [Interval]) -> Family fails Doubt {
   }
 
   Family {
-    shape: Shape { body, body_grid, cavity, cavity_grid, fill_limit, thickest, mouths },
+    shape: Shape { body, body_grid, cavity, cavity_grid, fill_limit, family: common },
     lowest_top,
     main_dimension: if sways.any(sway => sway > 0.0) {
       sways.find_max_by(sway => sway)

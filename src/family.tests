@@ -182,5 +182,5 @@ test "only a whole part that always rises above the body has mouths" {
     """)
 
   ranges = List.filled(2, Interval { low: -1.0, high: 1.0 })
-  expect Family.of(source, ranges).shape.mouths.size == count
+  expect Family.of(source, ranges).shape.family?.mouths.size == count
 }

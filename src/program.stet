@@ -69,7 +69,7 @@ pub fn Program.new(
 
 pub fn Program.shape(self, settings: [Setting]) -> Shape {
   // So the proofs about one bottle suppose nothing of the geometry of ranges.
-  claim if succeeds { result.thickest is none and result.mouths.is_empty() }
+  claim if succeeds { result.family is none }
 
   // It has a fill limit just if the description does, and that's the one that these settings give.
   claim if succeeds { (result.fill_limit is none) == (@fill_limit is none) }

@@ -3,7 +3,7 @@
 part proofs/searches
 
 import ./bounds { Bounds }
-import ./brim { BrimSearch }
+import ./brims { Brims }
 import ./findings { Findings }
 import ./grid { Block }
 import ./openings { OpeningSearch }
@@ -18,69 +18,64 @@ import ./volumes { in_microliters, level_within, volume_of, volume_up_to }
 pub data Searches {
   cavity: Survey,
   glass: Survey,
-  brim: BrimSearch,
+  brims: Brims,
   openings: OpeningSearch,
   vents: VentSearch,
-
-  // In a family, `brim` never gets past the lowest bottle's brim, so this looks for the highest.
-  highest_brim: BrimSearch?,
 }
 
 pub spec fn Searches.are_of(self, shape: Shape) -> Bool {
   identical(@cavity.solid, shape.cavity)
     and identical(@glass.solid, shape.glass())
-    and identical(@brim.body, shape.body)
-    and identical(@brim.cavity, shape.cavity)
+    and @brims.are_of(shape)
     and identical(@openings.body, shape.body)
     and identical(@openings.cavity, shape.cavity)
     and identical(@vents.air.body, shape.body)
     and @cavity.grid == shape.cavity_grid
     and @glass.grid == shape.body_grid
-    and @brim.grid == shape.cavity_grid
     and @openings.grid == shape.cavity_grid
     and @vents.air.grid == shape.body_grid
-    and if @highest_brim is some(search) {
-      shape.thickest is some(walls)
-        and identical(search.body, walls.body)
-        and identical(search.cavity, walls.cavity)
-        and search.grid.z.high == shape.cavity_grid.z.high
-    }
+}
+
+pub fn Searches.new(shape: Shape) -> Searches {
+  claim result.are_of(shape) and result.work() == 0
+
+  Searches {
+    cavity: Survey(shape.cavity, shape.cavity_grid),
+    glass: Survey(shape.glass(), shape.body_grid),
+    brims: Brims(shape),
+    openings: OpeningSearch(shape.body, shape.cavity, shape.cavity_grid),
+    vents: VentSearch(shape.body, shape.body_grid),
+  }
 }
 
 pub fn Searches.work(self) -> Int {
-  @cavity.work
-    + @glass.work
-    + @brim.work
-    + @openings.work
-    + @vents.work
-    + (@highest_brim?.work else 0)
+  @cavity.work + @glass.work + @brims.work() + @openings.work + @vents.work
 }
 
-// Shares out the work that's left. The brim is often found early, and the others then get its part.
+// Shares out the work that's left. The shares only decide how soon the bounds close in, and any
+// others would give true bounds too. The cavity goes last, and gets all that the others don't use.
 pub fn Searches.refine(edit self, _shape: Shape, bottlenecks: Set<Block>?, max_work: Size) {
   proved require @are_of(_shape), @work() <= max_work
 
   claim @are_of(_shape) and @work() <= max_work
 
-  @brim.refine(@brim.work + (max_work - @work()) / 3)
-  left = max_work - @work()
-  if edit @highest_brim is some(search) {
-    search.skip_to(@brim.height().low)
-    search.refine(search.work + left / 8)
-  }
-
-  // Where a large part of the cavity is unsettled, an opening, a vent or a passage is in doubt. The
-  // vents borrow from the glass, on which no verdict waits.
+  // The brim is often found early. The glass and the cavity then have half each of what it leaves.
+  @brims.refine(max_work - @work())
   half = (max_work - @work()) / 2
-  outer_work = @glass.work + @vents.work + half
-  if bottlenecks is not none {
-    @openings.refine(@openings.work + half / 3, @brim.height().low)
-    @vents.refine(@openings.doors(), @vents.work + half * 2 / 3)
-  }
-
-  @glass.refine(outer_work - @vents.work)
   if bottlenecks is some(wanted) {
+    // A large part of the cavity is unsettled, so an opening, a vent or a passage is in doubt. The
+    // openings take a third of the cavity's half. The vents may take more of the glass's, since no
+    // verdict waits on the glass.
+    @openings.refine(@openings.work + half / 3, @brims.floor())
+    vents_before = @vents.work
+    @vents.refine(@openings.doors(), @vents.work + half * 2 / 3)
+    spent_on_vents = @vents.work - vents_before
+    @glass.refine(@glass.work + half - spent_on_vents)
+
+    // The passages may never be settled, so half is kept for the cavity's volume.
     @cavity.refine_where(wanted, @cavity.work + (max_work - @work()) / 2)
+  } else {
+    @glass.refine(@glass.work + half)
   }
 
   @cavity.refine(@cavity.work + (max_work - @work()))
@@ -93,7 +88,7 @@ pub fn Searches.room(self, shape: Shape) -> Found {
     if truth.is_of(shape) { tiling.are_true_of(result.tiling.tiles, truth.room.figure) }
   }
 
-  room.find(@cavity, @openings, @vents.air, shape.mouths, @brim.height().low)
+  room.find(@cavity, @openings, @vents.air, shape.family?.mouths else [], @brims.floor())
 }
 
 // `tiled` is the room, and `level` is what's already known of the perfume's level.
@@ -120,7 +115,7 @@ pub fn Searches.findings(
   }
 
   glass = volume_of(@glass)
-  brim = @brim_height()
+  brim = @brims.height()
 
   top = if shape.fill_limit is some(limit) { brim.lesser(limit) } else { brim }
   capacity = in_microliters(volume_up_to(tiled, top))
@@ -138,13 +133,4 @@ pub fn Searches.findings(
   }
 
   Findings { capacity, glass, brim, level: closer }
-}
-
-fn Searches.brim_height(self) -> Bounds {
-  height = @brim.height()
-  if @highest_brim is some(search) and height.low <= search.height().high < height.high {
-    Bounds { ..height, high: search.height().high }
-  } else {
-    height
-  }
 }

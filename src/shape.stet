@@ -14,13 +14,20 @@ pub data Shape {
   // The height of the stopper's underside, in microns. Room above it isn't capacity.
   fill_limit: Bounds? = none,
 
-  // Only a family has these. Its mouths are those that are known without a search.
-  thickest: Walls? = none,
-  mouths: List<Block> = [],
+  // It's none for one bottle.
+  family: CommonOpenings? = none,
 }
 
-// A body that's around each of a family's, and a cavity that's within each. Wherever these are
-// open, every one of its bottles is.
-pub data Walls { body: Solid, cavity: Solid }
+// Where every bottle of a family is open. The family's own solids can't show that, since they're in
+// doubt wherever the ranges move a surface.
+pub data CommonOpenings {
+  // This body is around each bottle's, and this cavity is within each. Wherever these are open,
+  // every bottle is.
+  outer_body: Solid,
+  inner_cavity: Solid,
+
+  // The mouths that are known without a search.
+  mouths: List<Block>,
+}
 
 pub fn Shape.glass(self) -> Solid { :combined(:difference, @body, @cavity) }

@@ -2,17 +2,13 @@
 // will follow, and keeps the best bounds so far, so more rounds can only narrow them.
 
 import ./bounds { Bounds }
-import ./brim { BrimSearch }
 import ./cut
 import ./findings { Findings, true_findings_overlap }
 import ./grid { Block }
-import ./openings { OpeningSearch }
 import ./room { Found }
 import ./searches { Searches }
 import ./shape { Shape }
-import ./survey { Survey }
 import ./truth { Truth }
-import ./vents { VentSearch }
 
 pub const max_rounds = 24
 
@@ -68,17 +64,7 @@ pub proof fn more_rounds_only_narrow(shape: Shape, perfume: Int, fewer: Rounds, 
 fn Study.new(shape: Shape, perfume: Int) -> Study {
   claim result.is_sound(shape, perfume) and result.searches.work() == 0
 
-  searches = Searches {
-    cavity: Survey(shape.cavity, shape.cavity_grid),
-    glass: Survey(shape.glass(), shape.body_grid),
-    brim: BrimSearch(shape.body, shape.cavity, shape.cavity_grid),
-    openings: OpeningSearch(shape.body, shape.cavity, shape.cavity_grid),
-    vents: VentSearch(shape.body, shape.body_grid),
-    highest_brim: shape.thickest.map(
-      walls => BrimSearch(walls.body, walls.cavity, shape.cavity_grid)
-    ),
-  }
-
+  searches = Searches(shape)
   any_level = Bounds { low: shape.cavity_grid.z.low, high: shape.cavity_grid.z.high }
   Found { tiling: tiled, bottlenecks } = searches.room(shape)
   Study { findings: searches.findings(shape, tiled, perfume, any_level), searches, bottlenecks }

@@ -1,7 +1,7 @@
 import math { pi }
 import ./samples { drum }
-import ./true_values { has }
 import ./solid { Solid }
+import ./true_values { has }
 
 fn grid_of(solid: Solid) -> Block {
   cut.grid_around(solid.extent() else panic("it isn't empty")) else panic("it's small")

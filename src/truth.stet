@@ -42,14 +42,14 @@ pub spec fn Truth.is_of(self, shape: Shape) -> Bool {
   cut.is_figure_of(@cavity, shape.cavity, around)
     and @room.is_of(@cavity, shape.body, shape.cavity, around)
     and @room.is_poured_from_open_doors(shape.body, shape.body_grid, shape.cavity)
-    and @room.has_mouths(shape.mouths, shape.cavity)
     and cut.is_figure_of(@glass, :combined(:difference, shape.body, shape.cavity), shape.body_grid)
     and (is_open or @opening.z == around.z.high)
     and @opening.z <= @brim_ceiling <= around.z.high
     and brim.is_never_open_below(@brim_ceiling, shape.body, shape.cavity)
     and @has_fill_limit(shape.fill_limit)
-    and if shape.thickest is some(walls) {
-      brim.is_never_open_below(@brim_ceiling, walls.body, walls.cavity)
+    and if shape.family is some(common) {
+      @room.has_mouths(common.mouths, shape.cavity)
+        and brim.is_never_open_below(@brim_ceiling, common.outer_body, common.inner_cavity)
     }
 }
 
