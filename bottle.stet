@@ -5,6 +5,7 @@ must only panic explicitly
 
 import ./src/bounds { Bounds }
 import ./src/compiler
+import ./src/corners
 import ./src/cut
 import ./src/findings { Findings, level_is_true_if_it_fits }
 import ./src/grid { Block }
@@ -264,7 +265,7 @@ export fn Design.measure_ranges(
         and @program.numbers.settings_at_ends(intervals, are_high) returns corner
         and @measure(corner, contents, 16_384) returns alone
         and alone.verdict is :too_small {
-      trials.has_small_corner(@question(intervals, contents))
+      corners.has_small_corner(@question(intervals, contents))
     }
   } by {
     small_corner_is_plain(self, intervals, are_high, contents)
@@ -286,7 +287,7 @@ proof fn small_corner_is_plain(
       and design.program.numbers.settings_at_ends(asked, are_high) returns corner
       and design.measure(corner, contents, 16_384) returns alone
       and alone.verdict is :too_small {
-    trials.is_plainly_small(are_high, design.question(asked, contents))
+    corners.is_plainly_small(are_high, design.question(asked, contents))
   }
 }
 
@@ -367,7 +368,7 @@ fn Design.measure_all(self, asked: [Interval], contents: Contents, budget: Int) 
 
   claim if succeeds
       and budget >= 1_048_576
-      and trials.has_small_corner(@question(asked, contents)) {
+      and corners.has_small_corner(@question(asked, contents)) {
     result.verdict is not :undecided
   }
 

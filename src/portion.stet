@@ -98,7 +98,7 @@ pub fn Portion.spent_after_next(self) -> Int { @spent + @cost() }
 
 // Does its next task. If that halves it, it keeps one half and returns the other.
 pub fn Portion.advance(edit self, question: Question, edit tried: Trials) -> Portion? {
-  proved require question.is_valid(), @is_sound(question), tried.are_of(question)
+  proved require question.is_valid(), @is_sound(question)
   proved require @spent <= 1 << max_rounds
 
   claim @is_sound(question) and if result is some(half) { half.is_sound(question) }
@@ -120,7 +120,8 @@ pub fn Portion.advance(edit self, question: Question, edit tried: Trials) -> Por
       none
     }
     :trial(dimension) => {
-      one = tried.measure(question, @ranges, @shares(), @next_rounds()) else @findings.capacity
+      settings = question.source.numbers.settings_at(@ranges, @shares())
+      one = tried.measure(question, settings, @next_rounds()) else @findings.capacity
       @next = :study
       if 2 * one.width() < @findings.capacity.width() and dimension is some(at) and @can_halve(at) {
         return @halve(at)

@@ -20,7 +20,7 @@ fn ranges(least_width: F64, least_height: F64) -> List<Interval> {
 test "a portion is halved once its ranges are what keep its bounds apart" {
   (source, asked) = (tank(), ranges(30.0, 30.0))
   question = Question { source, ranges: asked, perfume: 1000, needed: 1000 }
-  var lower = Portion(question), tried = Trials(question), upper: Portion? = none
+  var lower = Portion(question), tried = Trials(), upper: Portion? = none
   while upper is none and lower.spent < 10_000 { upper = lower.advance(question, edit tried) }
 
   expect lower.findings.capacity.low <= 30_000 and 50_000 <= lower.findings.capacity.high

@@ -1,6 +1,7 @@
 // Measures every bottle within some ranges, by dividing them into portions. As in a study, each
 // round doubles the work and never depends on how many will follow.
 
+import ./corners { CornerSearch }
 import ./cut
 import ./findings { Findings, wider_findings_hold }
 import ./interval
@@ -10,7 +11,8 @@ import ./trials { Culprit, Question, Trials }
 
 pub type Sweep {
   portions: List<Portion>,
-  pub readonly tried: Trials,
+  corners: CornerSearch,
+  pub readonly tried: Trials = Trials(),
   pub readonly findings: Findings = portion.anything,
   pub readonly work: Size = 0,
 }
@@ -20,7 +22,7 @@ spec fn Sweep.is_sound(self, question: Question, rounds: Rounds) -> Bool {
     and (every each in @portions { each.is_sound(question) and each.spent <= @work })
     and cover(@portions, question)
     and portion.are_true_over(@findings, question.ranges, question)
-    and @tried.are_of(question)
+    and @corners.is_of(question)
     and if @tried.culprit is some(found) { found.is_guilty(question, rounds) }
 }
 
@@ -44,7 +46,7 @@ pub fn Sweep.after(question: Question, rounds: Rounds) -> Sweep {
 
   claim result.is_sound(question, rounds)
   claim result.findings.capacity.low < question.needed or result.tried.culprit is none
-  claim if rounds >= trials.rounds_to_find and trials.has_small_corner(question) {
+  claim if rounds >= corners.rounds_to_find and corners.has_small_corner(question) {
     result.has_verdict(question)
   }
 
@@ -57,7 +59,7 @@ pub fn Sweep.after(question: Question, rounds: Rounds) -> Sweep {
   ]
 
   if rounds == 0 {
-    return Sweep { portions: [Portion(question)], tried: Trials(question) }
+    return Sweep { portions: [Portion(question)], corners: CornerSearch(question) }
   }
 
   Sweep.after(question, rounds - 1).refined(question, rounds)
@@ -79,11 +81,11 @@ fn Sweep.refined(take self, question: Question, rounds: Rounds) -> Sweep {
 
   claim result.is_sound(question, rounds) and result.refines(old self)
   claim result.findings.capacity.low < question.needed or result.tried.culprit is none
-  claim if rounds >= trials.rounds_to_find and trials.has_small_corner(question) {
+  claim if rounds >= corners.rounds_to_find and corners.has_small_corner(question) {
     result.has_verdict(question)
   }
 
-  if not @has_verdict(question) { @work += @tried.try_corners(question, rounds) }
+  if not @has_verdict(question) { @work += @corners.refine(question, edit @tried, rounds) }
 
   while not @has_mistake() {
     decreases (1 << rounds) - @work
