@@ -3,6 +3,8 @@
 
 must only panic explicitly
 
+part src/promises, src/reports, src/proofs/bottle
+
 import ./src/bounds { Bounds }
 import ./src/compiler
 import ./src/corners
@@ -144,27 +146,6 @@ export fn Design.measure(self, settings: [Setting], contents: Contents, budget: 
   report(Study.after(shape, contents.perfume_ul, rounds_within(budget)), shape, contents)
 }
 
-pub proof fn a_larger_budget_never_widens(
-  design: Design,
-  settings: [Setting],
-  contents: Contents,
-  smaller: Int,
-  larger: Int,
-) {
-  require 1 <= smaller <= larger <= max_budget
-
-  claim if design.measure(settings, contents, smaller) returns rough
-      and design.measure(settings, contents, larger) returns fine {
-    fine.refines(rough)
-  }
-
-  if design.program.shape(settings) returns shape
-      and rounds_within(smaller) returns fewer
-      and rounds_within(larger) returns more {
-    study.more_rounds_only_narrow(shape, contents.perfume_ul, fewer, more)
-  }
-}
-
 // Measures every bottle whose dimensions are within the ranges, in every combination. The other
 // dimensions have their settings or their initial values. `budget` is for the whole call.
 export fn Design.measure_ranges(
@@ -272,318 +253,4 @@ export fn Design.measure_ranges(
   }
 
   @measure_all(intervals, contents, budget)
-}
-
-proof fn small_corner_is_plain(
-  design: Design,
-  asked: [Interval],
-  are_high: [Bool],
-  contents: Contents,
-) {
-  require design.question(asked, contents).is_valid()
-
-  claim if asked.count(range => not range.is_single()) <= 3
-      and interval.is_corner(are_high, asked)
-      and design.program.numbers.settings_at_ends(asked, are_high) returns corner
-      and design.measure(corner, contents, 16_384) returns alone
-      and alone.verdict is :too_small {
-    corners.is_plainly_small(are_high, design.question(asked, contents))
-  }
-}
-
-pub proof fn a_larger_budget_never_widens_ranges(
-  design: Design,
-  settings: [Setting],
-  ranges: [Range],
-  contents: Contents,
-  smaller: Int,
-  larger: Int,
-) {
-  require 1 <= smaller <= larger <= max_budget
-
-  claim if design.measure_ranges(settings, ranges, contents, smaller) returns rough
-      and design.measure_ranges(settings, ranges, contents, larger) returns fine {
-    fine.refines(rough)
-  }
-
-  // Nor does it turn a verdict into a refusal.
-  claim if design.measure_ranges(settings, ranges, contents, smaller) returns rough
-      and design.measure_ranges(settings, ranges, contents, larger) fails {
-    rough.verdict is :undecided
-  }
-
-  if design.program.numbers.intervals(settings, ranges) returns intervals
-      and contents.perfume_ul > 0
-      and rounds_within(smaller) returns fewer
-      and rounds_within(larger) returns more {
-    sweep.more_rounds_only_refine(design.question(intervals, contents), fewer, more)
-    if design.lowest_settings(intervals) returns only {
-      a_larger_budget_never_widens(design, only, contents, smaller, larger)
-    }
-  }
-}
-
-fn Design.question(self, intervals: [Interval], contents: Contents) -> Question {
-  Question {
-    source: @program,
-    ranges: intervals,
-    perfume: contents.perfume_ul,
-    needed: contents.needed(),
-  }
-}
-
-fn Design.lowest_settings(self, intervals: [Interval]) -> List<Setting> {
-  proved require intervals.size == @program.numbers.dimensions.size
-  proved require every range in intervals { range.low <= range.high }
-
-  @program.numbers.settings_at(intervals, List.filled(intervals.size, 0.0))
-}
-
-fn Design.measure_only(
-  self,
-  take settings: List<Setting>,
-  contents: Contents,
-  budget: Int,
-) -> RangeReport {
-  one = @measure(settings, contents, budget) catch mistake { fail made_by(settings, mistake) }
-  RangeReport {
-    verdict: one.verdict,
-    capacity_ul: one.capacity_ul,
-    glass_ul: one.glass_ul,
-    fill_height_um: one.fill_height_um,
-    brim_um: one.brim_um,
-    small_bottle: if one.verdict is :too_small { settings } else { [] },
-    work: one.work,
-  }
-}
-
-fn Design.measure_all(self, asked: [Interval], contents: Contents, budget: Int) -> RangeReport {
-  proved require @question(asked, contents).is_valid(),
-    contents.air_ul >= 0,
-    1 <= budget <= max_budget
-
-  claim if succeeds and result.verdict is :too_small {
-    @is_too_small(result.small_bottle, contents, budget)
-  }
-
-  claim if succeeds
-      and budget >= 1_048_576
-      and corners.has_small_corner(@question(asked, contents)) {
-    result.verdict is not :undecided
-  }
-
-  claim if fails { @has_mistake_within(asked) }
-
-  finished = Sweep.after(@question(asked, contents), rounds_within(budget))
-  Culprit { settings, fault } =
-    finished.tried.culprit else return range_report(finished, none, contents)
-  match fault {
-    :mistake(mistake) => fail made_by(settings, mistake)
-    :too_small(_rounds) => {
-      proof stays_too_small(self, asked, settings, contents, _rounds, budget)
-      range_report(finished, settings, contents)
-    }
-  }
-}
-
-proof fn stays_too_small(
-  design: Design,
-  asked: [Interval],
-  settings: [Setting],
-  contents: Contents,
-  rounds: Rounds,
-  budget: Int,
-) {
-  require 1 << rounds <= budget <= max_budget
-  require trials.falls_short(design.question(asked, contents), settings, rounds)
-
-  claim design.is_too_small(settings, contents, budget)
-
-  if design.program.shape(settings) returns shape and rounds_within(budget) returns more {
-    study.more_rounds_only_narrow(shape, contents.perfume_ul, rounds, more)
-  }
-}
-
-fn range_report(
-  finished: Sweep,
-  take small_bottle: List<Setting>?,
-  contents: Contents,
-) -> RangeReport {
-  claim every truth: Truth {
-    if finished.findings.hold_for(truth, contents.perfume_ul) { result.encloses(truth, contents) }
-  }
-
-  findings = finished.findings
-  RangeReport {
-    verdict: if findings.capacity.low >= contents.needed() {
-      :large_enough
-    } else if small_bottle is none {
-      :undecided
-    } else {
-      :too_small
-    },
-    capacity_ul: findings.capacity,
-    glass_ul: findings.glass,
-    fill_height_um: fill_height(findings, contents),
-    brim_um: findings.brim,
-    small_bottle: small_bottle else [],
-    work: finished.work,
-  }
-}
-
-// Adds the values that make a mistake to its message, with all of their digits.
-fn made_by(settings: [Setting], take mistake: Problem) -> Problem {
-  if not settings.is_empty() { mistake.message.add(", with") }
-  for Setting { name, value } in settings { mistake.message.add(" {name}={value}") }
-  mistake
-}
-
-spec fn Report.encloses(self, truth: Truth, contents: Contents) -> Bool {
-  needed = contents.perfume_ul + contents.air_ul
-  has_fill_height = if @fill_height_um is some(height) {
-    truth.falls_short_below(height.low, contents.perfume_ul)
-      and truth.holds_below(height.high, contents.perfume_ul)
-      // No fill line is shown for perfume that would leak out before it got there.
-      and truth.holds_below(truth.opening.z, contents.perfume_ul)
-  } else {
-    true
-  }
-
-  truth.has_capacity(@capacity_ul)
-    and truth.has_glass(@glass_ul)
-    and truth.has_brim(@brim_um)
-    and @cavity_cells.are_true_of(truth.cavity)
-    and @glass_cells.are_true_of(truth.glass)
-    and has_fill_height
-    // Nothing is promised of a cavity that no opening leads into.
-    and (truth.room.cells.size > 0 or (@capacity_ul.low <= 0 and @fill_height_um is none))
-    // An approved bottle really holds the perfume and its air below its lowest opening.
-    and (@verdict is not :large_enough or truth.holds_below(truth.opening.z, needed))
-    // A rejected one really doesn't, below that and its fill limit.
-    and (@verdict is not :too_small or truth.falls_short_below(truth.top_ceiling(), needed))
-    and is_clear_of_stopper(truth, @capacity_ul)
-}
-
-// All of the capacity that's promised is really there below the bottle's own fill limit.
-spec fn is_clear_of_stopper(truth: Truth, capacity: Bounds) -> Bool {
-  if truth.fill_limit is some(limit) { truth.holds_below(limit.low, capacity.low) } else { true }
-}
-
-// No bound is wider, and neither a fill height nor a verdict is taken back.
-spec fn Report.refines(self, rough: Report) -> Bool {
-  keeps_fill_height = if rough.fill_height_um is some(wide) {
-    @fill_height_um is some(height) and height.is_within(wide)
-  } else {
-    true
-  }
-
-  @capacity_ul.is_within(rough.capacity_ul)
-    and @glass_ul.is_within(rough.glass_ul)
-    and @brim_um.is_within(rough.brim_um)
-    and keeps_fill_height
-    and (rough.verdict is :undecided or @verdict == rough.verdict)
-}
-
-spec fn Design.has_mistake_within(self, asked: [Interval]) -> Bool {
-  any settings: List<Setting> {
-    @program.numbers.are_set_within(settings, asked) and trials.are_refused(settings, @program)
-  }
-}
-
-spec fn Design.is_too_small(self, settings: [Setting], contents: Contents, budget: Int) -> Bool {
-  @program.shape(settings) returns _
-    and if @measure(settings, contents, budget) returns alone { alone.verdict is :too_small }
-}
-
-spec fn RangeReport.encloses(self, truth: Truth, contents: Contents) -> Bool {
-  has_fill_height = if @fill_height_um is some(height) {
-    truth.falls_short_below(height.low, contents.perfume_ul)
-      and truth.holds_below(height.high, contents.perfume_ul)
-      and truth.holds_below(truth.opening.z, contents.perfume_ul)
-  } else {
-    true
-  }
-
-  truth.has_capacity(@capacity_ul)
-    and truth.has_glass(@glass_ul)
-    and truth.has_brim(@brim_um)
-    and has_fill_height
-    // Each bottle of an approved range really holds the perfume and its air below its lowest
-    // opening.
-    and (@verdict is not :large_enough
-      or truth.holds_below(truth.opening.z, contents.perfume_ul + contents.air_ul))
-    and is_clear_of_stopper(truth, @capacity_ul)
-}
-
-spec fn RangeReport.refines(self, rough: RangeReport) -> Bool {
-  keeps_fill_height = if rough.fill_height_um is some(wide) {
-    @fill_height_um is some(height) and height.is_within(wide)
-  } else {
-    true
-  }
-
-  @capacity_ul.is_within(rough.capacity_ul)
-    and @glass_ul.is_within(rough.glass_ul)
-    and @brim_um.is_within(rough.brim_um)
-    and keeps_fill_height
-    and (rough.verdict is :undecided or @verdict == rough.verdict)
-}
-
-spec fn adds_up(cells: Cells, grid: Block) -> Bool {
-  Cells { inside, outside, undecided, whole_grid } = cells
-  inside >= 0
-    and outside >= 0
-    and undecided >= 0
-    and inside + outside + undecided == whole_grid == grid.cells()
-}
-
-fn check_request(contents: Contents, budget: Int) {
-  if contents.perfume_ul <= 0 { fail bad_request("the perfume's volume must be positive") }
-  if contents.air_ul < 0 { fail bad_request("the air space can't be negative") }
-  if not 1 <= budget <= max_budget {
-    fail bad_request("the budget must be from 1 to {max_budget}")
-  }
-}
-
-fn bad_request(message: Str) -> Problem { Problem { kind: :bad_request, message } }
-
-fn report(finished: Study, _shape: Shape, contents: Contents) -> Report {
-  proved require finished.is_sound(_shape, contents.perfume_ul), contents.perfume_ul > 0
-
-  claim every truth: Truth {
-    if truth.is_of(_shape) { result.encloses(truth, contents) }
-  } by {
-    level_is_true_if_it_fits(finished.findings, truth, _shape, contents.perfume_ul)
-    no_room_holds_nothing(truth, _shape, finished.findings.capacity)
-    capacity_is_below_each_top(truth, finished.findings.capacity)
-  }
-
-  Study { searches, findings, .. } = finished
-  Report {
-    verdict: verdict(findings.capacity, contents),
-    capacity_ul: findings.capacity,
-    glass_ul: findings.glass,
-    fill_height_um: fill_height(findings, contents),
-    brim_um: findings.brim,
-    cavity_cells: searches.cavity.cells(),
-    glass_cells: searches.glass.cells(),
-    work: searches.work(),
-  }
-}
-
-fn fill_height(findings: Findings, contents: Contents) -> Bounds? {
-  if findings.capacity.low >= contents.perfume_ul { findings.level } else { none }
-}
-
-fn Contents.needed(self) -> i128 { i128(@perfume_ul) + @air_ul }
-
-fn verdict(capacity: Bounds, contents: Contents) -> Verdict {
-  needed = contents.needed()
-  if capacity.low >= needed {
-    :large_enough
-  } else if capacity.high < needed {
-    :too_small
-  } else {
-    :undecided
-  }
 }
