@@ -1,5 +1,7 @@
 // Compiles a bottle that's described as combined solids, and gives guaranteed bounds on its
 // capacity, glass volume and fill height for each set of dimensions, or for whole ranges of them.
+//
+// This file is the interface. The terms that its claims use are defined in src/promises.stet.
 
 must only panic explicitly
 
@@ -41,7 +43,8 @@ pub type Verdict =
 pub data Report {
   verdict: Verdict,
 
-  // The volume below the brim of the cavity that's joined to an opening.
+  // The volume of the cavity that's joined to the open air, up to the brim or the fill limit,
+  // whichever is lower.
   capacity_ul: Bounds,
 
   // The volume of the body without the cavity.
@@ -181,14 +184,9 @@ export fn Design.measure_ranges(
   claim if succeeds
       and budget >= 1_048_576
       and @program.numbers.intervals(settings, ranges) returns asked
-      and 1 <= asked.count(range => not range.is_single()) <= 3 {
+      and not asked.all(Interval.is_single) {
     every are_high: List<Bool> {
-      if interval.is_corner(are_high, asked)
-          and @program.numbers.settings_at_ends(asked, are_high) returns corner
-          and @measure(corner, contents, 16_384) returns alone
-          and alone.verdict is :too_small {
-        result.verdict is not :undecided
-      }
+      if @is_small_corner(are_high, asked, contents) { result.verdict is not :undecided }
     }
   }
 
@@ -209,7 +207,7 @@ export fn Design.measure_ranges(
           and member.is_of(@question(asked, contents))
           and not asked.all(Interval.is_single) {
         if member.truth is some(truth) {
-          result.encloses(truth, contents)
+          result.answer().encloses(truth, contents)
         } else {
           result.verdict is not :large_enough
         }
@@ -222,8 +220,7 @@ export fn Design.measure_ranges(
       and @program.numbers.intervals(settings, ranges) returns asked
       and asked.all(Interval.is_single)
       and @measure(@lowest_settings(asked), contents, budget) returns one {
-    (result.verdict, result.capacity_ul, result.glass_ul, result.fill_height_um, result.brim_um)
-      == (one.verdict, one.capacity_ul, one.glass_ul, one.fill_height_um, one.brim_um)
+    result.answer() == one.answer()
   }
 
   claim terminates
@@ -240,17 +237,6 @@ export fn Design.measure_ranges(
     return @measure_only(@lowest_settings(intervals), contents, budget)
   }
 
-  prove every are_high: List<Bool> {
-    if intervals.count(range => not range.is_single()) <= 3
-        and interval.is_corner(are_high, intervals)
-        and @program.numbers.settings_at_ends(intervals, are_high) returns corner
-        and @measure(corner, contents, 16_384) returns alone
-        and alone.verdict is :too_small {
-      corners.has_small_corner(@question(intervals, contents))
-    }
-  } by {
-    small_corner_is_plain(self, intervals, are_high, contents)
-  }
-
+  proof small_corners_are_plain(self, intervals, contents)
   @measure_all(intervals, contents, budget)
 }

@@ -13,7 +13,7 @@ pub proof fn a_larger_budget_never_widens(
 
   claim if design.measure(settings, contents, smaller) returns rough
       and design.measure(settings, contents, larger) returns fine {
-    fine.refines(rough)
+    fine.answer().refines(rough.answer())
   }
 
   if design.program.shape(settings) returns shape
@@ -35,7 +35,7 @@ pub proof fn a_larger_budget_never_widens_ranges(
 
   claim if design.measure_ranges(settings, ranges, contents, smaller) returns rough
       and design.measure_ranges(settings, ranges, contents, larger) returns fine {
-    fine.refines(rough)
+    fine.answer().refines(rough.answer())
   }
 
   // Nor does it turn a verdict into a refusal.
@@ -55,7 +55,27 @@ pub proof fn a_larger_budget_never_widens_ranges(
   }
 }
 
-spec fn Report.encloses(self, truth: Truth, contents: Contents) -> Bool {
+// What both kinds of report have. A promise that's made of this is made for one bottle and for
+// ranges.
+spec data Answer {
+  verdict: Verdict,
+  capacity_ul: Bounds,
+  glass_ul: Bounds,
+  fill_height_um: Bounds?,
+  brim_um: Bounds,
+}
+
+spec fn Report.answer(self) -> Answer {
+  Report { verdict, capacity_ul, glass_ul, fill_height_um, brim_um, .. } = self
+  Answer { verdict, capacity_ul, glass_ul, fill_height_um, brim_um }
+}
+
+spec fn RangeReport.answer(self) -> Answer {
+  RangeReport { verdict, capacity_ul, glass_ul, fill_height_um, brim_um, .. } = self
+  Answer { verdict, capacity_ul, glass_ul, fill_height_um, brim_um }
+}
+
+spec fn Answer.encloses(self, truth: Truth, contents: Contents) -> Bool {
   needed = contents.perfume_ul + contents.air_ul
   has_fill_height = if @fill_height_um is some(height) {
     truth.falls_short_below(height.low, contents.perfume_ul)
@@ -69,45 +89,27 @@ spec fn Report.encloses(self, truth: Truth, contents: Contents) -> Bool {
   truth.has_capacity(@capacity_ul)
     and truth.has_glass(@glass_ul)
     and truth.has_brim(@brim_um)
-    and @cavity_cells.are_true_of(truth.cavity)
-    and @glass_cells.are_true_of(truth.glass)
     and has_fill_height
-    // Nothing is promised of a cavity that no opening leads into.
-    and (truth.room.cells.size > 0 or (@capacity_ul.low <= 0 and @fill_height_um is none))
     // An approved bottle really holds the perfume and its air below its lowest opening.
     and (@verdict is not :large_enough or truth.holds_below(truth.opening.z, needed))
-    // A rejected one really doesn't, below that and its fill limit.
+    // All of the capacity that's promised is really there below the bottle's own fill limit.
+    and if truth.fill_limit is some(limit) { truth.holds_below(limit.low, @capacity_ul.low) }
+}
+
+// A report on one bottle promises more than its answer does.
+spec fn Report.encloses(self, truth: Truth, contents: Contents) -> Bool {
+  needed = contents.perfume_ul + contents.air_ul
+  @answer().encloses(truth, contents)
+    and @cavity_cells.are_true_of(truth.cavity)
+    and @glass_cells.are_true_of(truth.glass)
+    // Nothing is promised of a cavity that the open air doesn't get to.
+    and (truth.room.cells.size > 0 or (@capacity_ul.low <= 0 and @fill_height_um is none))
+    // A rejected bottle really lacks the room, below its lowest opening and its fill limit.
     and (@verdict is not :too_small or truth.falls_short_below(truth.top_ceiling(), needed))
-    and is_clear_of_stopper(truth, @capacity_ul)
-}
-
-spec fn RangeReport.encloses(self, truth: Truth, contents: Contents) -> Bool {
-  has_fill_height = if @fill_height_um is some(height) {
-    truth.falls_short_below(height.low, contents.perfume_ul)
-      and truth.holds_below(height.high, contents.perfume_ul)
-      and truth.holds_below(truth.opening.z, contents.perfume_ul)
-  } else {
-    true
-  }
-
-  truth.has_capacity(@capacity_ul)
-    and truth.has_glass(@glass_ul)
-    and truth.has_brim(@brim_um)
-    and has_fill_height
-    // Each bottle of an approved range really holds the perfume and its air below its lowest
-    // opening.
-    and (@verdict is not :large_enough
-      or truth.holds_below(truth.opening.z, contents.perfume_ul + contents.air_ul))
-    and is_clear_of_stopper(truth, @capacity_ul)
-}
-
-// All of the capacity that's promised is really there below the bottle's own fill limit.
-spec fn is_clear_of_stopper(truth: Truth, capacity: Bounds) -> Bool {
-  if truth.fill_limit is some(limit) { truth.holds_below(limit.low, capacity.low) } else { true }
 }
 
 // No bound is wider, and neither a fill height nor a verdict is taken back.
-spec fn Report.refines(self, rough: Report) -> Bool {
+spec fn Answer.refines(self, rough: Answer) -> Bool {
   keeps_fill_height = if rough.fill_height_um is some(wide) {
     @fill_height_um is some(height) and height.is_within(wide)
   } else {
@@ -121,18 +123,21 @@ spec fn Report.refines(self, rough: Report) -> Bool {
     and (rough.verdict is :undecided or @verdict == rough.verdict)
 }
 
-spec fn RangeReport.refines(self, rough: RangeReport) -> Bool {
-  keeps_fill_height = if rough.fill_height_um is some(wide) {
-    @fill_height_um is some(height) and height.is_within(wide)
-  } else {
-    true
-  }
-
-  @capacity_ul.is_within(rough.capacity_ul)
-    and @glass_ul.is_within(rough.glass_ul)
-    and @brim_um.is_within(rough.brim_um)
-    and keeps_fill_height
-    and (rough.verdict is :undecided or @verdict == rough.verdict)
+// True if there are up to three ranges, and the bottle at these ends of them is too small by itself
+// at a budget of 16,384.
+spec fn Design.is_small_corner(
+  self,
+  are_high: [Bool],
+  asked: [Interval],
+  contents: Contents,
+) -> Bool {
+  asked.count(range => not range.is_single()) <= 3
+    and interval.is_corner(are_high, asked)
+    and @program.numbers.settings_at_ends(asked, are_high) returns _
+    and if @program.numbers.settings_at_ends(asked, are_high) returns corner {
+      @measure(corner, contents, 16_384) returns _
+        and if @measure(corner, contents, 16_384) returns alone { alone.verdict is :too_small }
+    }
 }
 
 spec fn Design.has_mistake_within(self, asked: [Interval]) -> Bool {

@@ -122,7 +122,9 @@ fn range_report(
   contents: Contents,
 ) -> RangeReport {
   claim every truth: Truth {
-    if finished.findings.hold_for(truth, contents.perfume_ul) { result.encloses(truth, contents) }
+    if finished.findings.hold_for(truth, contents.perfume_ul) {
+      result.answer().encloses(truth, contents)
+    }
   }
 
   findings = finished.findings

@@ -1,19 +1,16 @@
 part of bottle
 
-proof fn small_corner_is_plain(
-  design: Design,
-  asked: [Interval],
-  are_high: [Bool],
-  contents: Contents,
-) {
-  require design.question(asked, contents).is_valid()
+proof fn small_corners_are_plain(design: Design, asked: [Interval], contents: Contents) {
+  spec question = design.question(asked, contents)
 
-  claim if asked.count(range => not range.is_single()) <= 3
-      and interval.is_corner(are_high, asked)
-      and design.program.numbers.settings_at_ends(asked, are_high) returns corner
-      and design.measure(corner, contents, 16_384) returns alone
-      and alone.verdict is :too_small {
-    corners.is_plainly_small(are_high, design.question(asked, contents))
+  require question.is_valid()
+
+  claim every are_high: List<Bool> {
+    if design.is_small_corner(are_high, asked, contents) { corners.has_small_corner(question) }
+  } by {
+    if design.is_small_corner(are_high, asked, contents) {
+      prove corners.is_plainly_small(are_high, question)
+    }
   }
 }
 
