@@ -17,28 +17,37 @@ None.
 6. A mistake in my description or my dimensions is reported, and never crashes my modeling program.
 
 ## Other rules
-- A fill height is given only once the perfume alone is sure to fit. It ignores the meniscus.
-- A fill limit may be any number. The stopper neither seals an opening nor blocks a passage, so room
-  below the limit counts even if its only passage rises above the limit.
-- A budget is from 1 to 16,777,216, which limits a call's memory. It's rounded down to a power of two.
+- A budget is at least 1, and is rounded down to a power of two. For ranges it's for the whole call,
+  and `work` counts all that each measurement was allowed.
 - The perfume is at least a microliter, and the air space isn't negative.
+- A fill height ignores the meniscus.
+- A passage counts however narrow or bent it is, and even if it rises above the brim or the fill limit.
+  Two chambers that each have a mouth both count, and so does a pocket that would trap air. Parts of
+  the cavity that only touch along an edge or at a point aren't joined.
+- A sealed bubble in the cavity is neither room nor glass, and its cells are still the cavity's.
+- A hollow in the body is only a mouth if it leads to the open air without passing through the body, by
+  however winding a vent. So it's closed even if the cavity of an open bottle reaches it, and a chamber
+  beyond it isn't promised.
 - The brim is the lowest opening of any part of the cavity, even a stray piece outside the body, or
   one that only reaches the outside along an edge or at a point. A cavity with no opening has its
   brim at the top of its grid.
-- A hollow in the body is closed even if the cavity of an open bottle reaches it, so a chamber beyond
-  it isn't promised.
+- A fill limit may be any number, and one at or below the cavity's floor leaves no capacity. It doesn't
+  change the glass, the brim, the height of the perfume or the counts of cells, and the stopper seals no
+  opening. Within ranges, each bottle has the limit that its own dimensions give.
 - A wall of no thickness is a leak, but a crack or a film under 0.1 nm is taken not to exist.
 - Parts of a body may meet on flat faces, in any order, with up to six different surfaces through
   one point.
-- A bottle may stay undecided at any budget if its verdict hangs on something that has no size, or
-  is under a few microns, the size of the grid's cells. That covers:
-  - a capacity that's exactly what's needed, which always stays undecided;
-  - the micron's depth of room that a limit on the cavity's floor may leave in the upper bound;
-  - a passage, a vent or a film that's so thin, and a flat, upright wall of no thickness;
-  - a cavity or a hollow whose only way to the open air is along an edge or at a point;
-  - curved parts of the cavity that only touch, and a vent that's cut exactly to a curved face;
-  - parts of the body that only touch along a curved face within the cavity, or have more than six
-    surfaces through a point there. Such a bottle can't be shown to be sealed.
+- Besides the cases in README.md, a bottle may stay undecided at any budget if:
+  - it needs no more than the micron's depth of room that a limit on its floor may leave in the upper
+    bound;
+  - it has a flat, upright wall of no thickness;
+  - its only way to the open air is along an edge or at a point, or by a vent that's cut exactly to a
+    curved face of the body;
+  - curved parts of its cavity only touch, along a line, at a point or on a face;
+  - parts of its body only touch along a curved face within the cavity, or more than six surfaces meet
+    there, so that it can't be shown to be sealed.
+- Of the numbers that are never used, the first is reported, if compiling finds no other mistake.
+  Dimensions and solids may be left unused.
 - A comment ends at any of Unicode's line ends, such as a carriage return by itself.
 - A description's arithmetic is done in doubles, and the bounds are for the sizes that it gives.
 - A size is from a micron to a kilometer, though a cone's end or a rounding may be 0. A rounding is
@@ -52,5 +61,9 @@ None.
 - To protect the caller's memory and stack, a solid has at most 10,000 parts in 250 layers, and a
   formula nests at most 100 deep.
 - A dimension has at most one setting or range, even if two would agree.
+- A range is refused if its ends are reversed, aren't numbers or go beyond its slider's.
+- Values within ranges that give no bottle are thrown at the end of the mistake's message, as in
+  `…, with t=0.015625`, unless a bottle was found to be too small first. Until mistakes are ruled out,
+  and at budgets under 256, the bounds only say that each bottle is within a meter of the origin.
 - The bottle that's named as too small is the first that's found, and needn't be the smallest.
 - The gauge refuses a range with three dots, such as `0...5`, since either end could own the third.

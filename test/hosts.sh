@@ -106,3 +106,17 @@ output=$(dist/gauge dist/tank.bottle 47000 3000) || status=$?
 rows=$(echo "$output" | awk 'NR > 1 { print $1, $NF }')
 [ "$status" = 1 ] && [ "$rows" = "$(printf '%s undecided\n' 1024 4096 16384 65536 262144)" ] ||
   { echo "the tank's gauge exited with $status: $output"; exit 1; }
+
+# Prints README.md's blocks of one kind.
+readme_blocks() { sed -n "/^\`\`\`$1\$/,/^\`\`\`\$/p" README.md | grep -v '^```'; }
+
+# README.md's examples print what it shows, apart from the gauge's times.
+readme_blocks cpp > dist/readme.cpp
+c++ -std=c++17 -O2 -Wall -Wextra -Werror -Idist -Ihosts/cpp dist/readme.cpp dist/libbottle.a -pthread \
+  -o dist/readme
+readme_blocks text > dist/shown.txt
+dist/readme | diff dist/shown.txt -
+
+without_times() { awk '$1 ~ /^[0-9]+$/ { $2 = "" } { print }'; }
+readme_blocks console | grep -v '^\$ ' | without_times > dist/shown.txt
+readme_blocks console | sed -n 's/^\$ //p' | sh | without_times | diff dist/shown.txt -

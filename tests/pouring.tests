@@ -168,6 +168,16 @@ test "a mouth that's flush with a curved body is an opening" {
   expect measure_one(flask, 60_000, budget: 16_384).verdict == :large_enough
 }
 
+test "a cutter that's wider than the side that it cuts needs only a small budget" {
+  jar = """
+    body = cylinder(diameter: 40, height: 70)
+    cavity = cylinder(diameter: 34, height: 90) - cylinder(diameter: 35, height: 6)
+    """
+
+  report = measure_one(jar, budget: 16_384)
+  expect report.verdict == :large_enough and has(report.capacity_ul, 58_106.90)
+}
+
 test "a ball counts just if it overlaps the well, however the bottle is turned" (seed: u32) {
   var rng = random.new(seed)
   (radius, gap) = (3.0 + F64(rng.below(8)), F64(rng.below(3) - 1) / F64(1 << rng.below(12)))
