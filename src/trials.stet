@@ -50,7 +50,11 @@ pub spec fn falls_short(question: Question, settings: [Setting], rounds: Rounds)
 
 pub type Trials { pub readonly culprit: Culprit? = none }
 
-pub fn Trials.new() -> Trials { Trials {} }
+pub fn Trials.new() -> Trials {
+  claim result.culprit is none
+
+  Trials {}
+}
 
 // True if it has kept its culprit, or else any that it has found in so many rounds is guilty.
 pub spec fn Trials.follow(self, earlier: Trials, question: Question, rounds: Int) -> Bool {
