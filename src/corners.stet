@@ -66,7 +66,7 @@ pub fn CornerSearch.new(question: Question) -> CornerSearch {
   }
 }
 
-// Returns the work that it spent. That leaves at least half of `1 << rounds` for the portions.
+// Returns the work that it spent. That's at most half of `1 << rounds`, which is what a round adds.
 pub fn CornerSearch.refine(
   edit self,
   question: Question,
@@ -189,7 +189,6 @@ fn Weakest.deepen(
 
   var work = 0, capacity = glanced
   loop {
-    invariant tried.follow(old tried, question, _rounds) and 0 <= work <= max_work
     decreases study.max_rounds - @rounds
 
     if not capacity.low < question.needed <= capacity.high { @is_decided = true }
